@@ -1,0 +1,14 @@
+# Notes
+
+## Open questions about the spec
+- **How large is a stretch, and may it grow?** The spec doesn't say. Here the request that opens a stretch sets its size, `count * stride`, and that never changes. So a request has to fit wholly in one stretch, or wholly outside them all, and can be refused though bytes on both sides of a stretch's edge are free.
+- **Does the alignment apply to every run?** Here it applies to the first. The rest are aligned too if the stride is a multiple of it.
+
+## Rules that must always hold
+1. No byte ever belongs to two views, even when their spans overlap.
+2. A request takes the lowest legal position in an existing stretch, and a new stretch is opened only if there's none.
+3. Freeing a view leaves every byte of its neighbors unchanged.
+4. A view reads and writes only its own bytes, and none at all once it's freed.
+5. A view has the run length, stride, count and alignment that were asked for, and lies inside the region.
+6. A call that's refused changes nothing.
+7. A stretch's report counts exactly the bytes that its views hold.
