@@ -1,0 +1,66 @@
+// The geometry of evenly spaced runs of bytes: which bytes they cover, and whether two sets of them
+// share one.
+
+// No list is longer than this, so neither is a region.
+pub const max_size = 1 << 48
+
+pub type Offset = Int where 0 <= it <= max_size
+pub type Length = Int where 1 <= it <= max_size
+
+// `count` runs of `run` bytes, each of which starts `stride` bytes after the one before it.
+pub data Pattern { run: Length, stride: Length, count: Length }
+  where run <= stride and (count - 1) * stride + run <= max_size
+
+// The distance from the first byte to just past the last, gaps included.
+pub fn Pattern.span(self) -> Length { (@count - 1) * @stride + @run }
+
+// How many bytes the runs hold.
+pub fn Pattern.size(self) -> Length { @count * @run }
+
+// A pattern at a position.
+pub data Comb { start: Offset, pattern: Pattern }
+
+pub fn Comb.end(self) -> Int { @start + @pattern.span() }
+
+// Two runs that share a byte, each by its index in its own comb.
+pub data Collision { mine: Int, theirs: Int }
+
+// Finds the first of this comb's runs that meets the other comb, and the last of the other's runs
+// that it meets. The time that it takes is logarithmic in the strides, whatever the counts are.
+pub fn Comb.collision(self, other: Comb) -> Collision? {
+  mine = @pattern
+  theirs = other.pattern
+
+  // Runs are measured by their last byte, from the other comb's start. Only those from `first` on
+  // reach that start, and only those within `reach` of the first begin before the other's end.
+  lead = @start + mine.run - 1 - other.start
+  first = if lead >= 0 { 0 } else { (-lead).ceil_div(mine.stride) }
+  offset = lead + first * mine.stride
+  reach = min((mine.count - 1 - first) * mine.stride, theirs.span() + mine.run - 2 - offset)
+  if reach < 0 { return none }
+
+  width = mine.run + theirs.run - 1
+  steps = try first_landing(offset % theirs.stride, mine.stride, theirs.stride, width, reach)
+  row = (offset + steps * mine.stride) / theirs.stride
+  Collision { mine: first + steps, theirs: min(row, theirs.count - 1) }
+}
+
+// Walks around a circle of `modulus` points from `offset`, `step` at a time and at most `reach` in
+// all. Returns the number of steps to the first landing on a point below `width`.
+//
+// This is Euclid's algorithm. Each lap starts `modulus % step` earlier than the one before, so
+// finding the first lap that lands there is the same problem on a circle of `step` points.
+fn first_landing(offset: Int, step: Int, modulus: Int, width: Int, reach: Int) -> Int? {
+  require 0 <= offset < modulus, step >= 0, width >= 1, reach >= 0
+  decreases step
+
+  if offset < width { return 0 }
+  if step == 0 or step == modulus or offset + reach < modulus { return none }
+
+  to_next_lap = modulus - offset
+  spare_laps = (reach - to_next_lap) / modulus
+  drift = modulus % step
+  laps = try first_landing((to_next_lap + width - 1) % step, drift, step, width, spare_laps * drift)
+  steps = (to_next_lap + laps * modulus).ceil_div(step)
+  if steps * step <= reach { steps } else { none }
+}
