@@ -67,3 +67,16 @@ test "the largest combs don't overflow" {
     == Collision { mine: 1, theirs: max_size / 2 - 1 }
   expect comb(max_size, max_size, max_size, 1).collision(evens) is none
 }
+
+test "first_landing agrees with walking round the circle" (seed: u64) {
+  var rng = random.new(seed)
+  modulus = rng.between(1, 50)
+  (offset, step, width) = (rng.below(modulus), rng.below(80), rng.between(1, 4))
+  for reach in 0..300 {
+    walked = List.filled_by(300, steps => steps).first_where(steps => {
+      steps * step <= reach and (offset + steps * step) % modulus < width
+    })
+
+    expect first_landing(offset, step, modulus, width, reach) == walked
+  }
+}

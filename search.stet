@@ -1,6 +1,10 @@
 // Finds the lowest position at which a pattern fits among the combs that are already there.
+//
+// Each collision yields a ban, which rules out a range of positions and says how that range
+// repeats. When the bans add up to one whole period, the search jumps to where they stop repeating.
+// So a full stretch is ruled out in about one step for each comb, however many rows it has.
 
-import ./comb { Comb, Offset, Pattern }
+import ./comb { Comb, Length, Offset, Pattern }
 
 pub type Alignment = Int where it >= 1
 
@@ -14,12 +18,12 @@ pub fn lowest_fit(
   to: Offset,
 ) -> Offset? {
   last = to - pattern.span()
-  var sweep = Sweep {}, at = from.round_up(alignment)
+  var sweep = Sweep {}, streak = Streak {}, at = from.round_up(alignment)
   while at <= last {
     decreases last - at
 
     ban = sweep.find_ban(Comb { start: at, pattern }, combs) else return at
-    at = ban.end.round_up(alignment)
+    at = streak.skip(at, ban, alignment).round_up(alignment)
   }
 
   none
@@ -53,8 +57,9 @@ fn Sweep.find_ban(edit self, candidate: Comb, combs: [Comb]) -> Ban? {
   none
 }
 
-// Rules out every position from a candidate's own up to `end`.
-data Ban { end: Int }
+// Rules out every position from a candidate's own up to `end`. It also rules out every position
+// below `until` that's a whole number of periods after one of those.
+data Ban { end: Int, period: Length, until: Int }
 
 // Returns the positions that `other` rules out, if the candidate collides with it.
 fn ban_from(candidate: Comb, other: Comb) -> Ban? {
@@ -67,5 +72,80 @@ fn ban_from(candidate: Comb, other: Comb) -> Ban? {
   width = mine.run + theirs.run - 1
   my_row = if mine.stride <= width { 0 } else { hit.mine }
   their_row = if theirs.stride <= width { theirs.count - 1 } else { hit.theirs }
-  Ban { end: other.start + their_row * theirs.stride + theirs.run - my_row * mine.stride }
+  shift = their_row * theirs.stride - my_row * mine.stride
+  end = other.start + shift + theirs.run
+
+  divisor: Length = mine.stride.gcd(theirs.stride)
+  if last_shift_in_step(mine, theirs, divisor, shift) is some(last) {
+    // The collision comes back at every multiple of the divisor. If that leaves no room between
+    // them, the whole range is out.
+    further = last - shift
+    if divisor <= width {
+      return Ban { end: end + further, period: divisor, until: end + further }
+    }
+
+    return Ban { end, period: divisor, until: candidate.start + further + divisor }
+  }
+
+  // Otherwise the collision comes back for each of my earlier runs, and each of their later ones.
+  their_repeats = theirs.count - 1 - their_row
+  (period, repeats) = if my_row > their_repeats {
+    (mine.stride, my_row)
+  } else {
+    (theirs.stride, their_repeats)
+  }
+
+  Ban { end, period, until: candidate.start + (repeats + 1) * period }
+}
+
+// A shift is a distance between two combs' starts at which a run of each starts on the same byte,
+// so it's a multiple of the strides' greatest common divisor. While the combs overlap for a whole
+// common multiple of their strides, every multiple of that divisor is a shift. If `shift` is in
+// that range, this returns the range's last one.
+fn last_shift_in_step(mine: Pattern, theirs: Pattern, divisor: Length, shift: Int) -> Int? {
+  my_rows = theirs.stride / divisor
+  their_rows = mine.stride / divisor
+  if mine.count < my_rows or theirs.count < their_rows { return none }
+
+  first = (my_rows - mine.count) * mine.stride
+  last = (theirs.count - 1) * theirs.stride - (my_rows - 1) * mine.stride
+  if first <= shift <= last { last } else { none }
+}
+
+// How many bans a streak is given at first.
+const first_patience = 8
+
+// The bans that have ruled out every aligned position since `start`. They all repeat after
+// `period`, so once the streak is that long, nothing is free below `until`.
+type Streak {
+  start: Int = 0,
+  period: Int = 1,
+  until: Int = 0,
+  bans: Int = 0,
+  patience: Int = first_patience,
+}
+
+// Takes the ban on position `at`, and returns the lowest position that isn't ruled out yet.
+fn Streak.skip(edit self, at: Int, ban: Ban, alignment: Alignment) -> Int {
+  // One ban with a long period would hide a short one that the rest share. So a streak that drags
+  // on is given up, and the next gets twice as long.
+  is_stale = @bans >= @patience
+  if is_stale or at >= @until {
+    patience = if is_stale { @patience * 2 } else { first_patience }
+    self = Streak { start: at, period: alignment, until: ban.until, patience }
+  }
+
+  @bans += 1
+  @until = min(@until, ban.until)
+  @period = least_common_multiple(@period, ban.period) else {
+    @until = at  // No region is that long, so the streak ends here.
+    return ban.end
+  }
+
+  if ban.end - @start >= @period { max(ban.end, @until) } else { ban.end }
+}
+
+// Returns none if it's too large for an Int.
+fn least_common_multiple(a: Int, b: Length) -> Int? {
+  if a % b == 0 { a } else { (a / a.gcd(b)).checked_mul(b) }
 }

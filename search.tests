@@ -45,3 +45,70 @@ test "the search agrees with trying every position" (seed: u64) {
     combs.sort_by(each => each.start)
   }
 }
+
+test "a ban only covers positions that collide" (seed: u64) {
+  var rng = random.new(seed)
+  for _ in 0..10 {
+    unit = rng.between(1, 5)
+    my_stride = unit * rng.between(1, 7)
+    their_stride = unit * rng.between(1, 7)
+    other = comb(100, rng.between(1, min(their_stride, 3)), their_stride, rng.between(1, 12))
+    mine = comb(0, rng.between(1, min(my_stride, 3)), my_stride, rng.between(1, 12)).pattern
+    collides = List.filled_by(other.end(), start => {
+      Comb { start, pattern: mine }.collision(other) is not none
+    })
+
+    for start in 0..other.end() {
+      ban = ban_from(Comb { start, pattern: mine }, other) else continue
+      expect ban.end > start
+      for at in start..max(ban.end, ban.until) {
+        if (at - start) % ban.period < ban.end - start { expect collides.get(at) == true }
+      }
+    }
+  }
+}
+
+// Each of the next tests would take hours if the search visited every row.
+const terabyte = 1 << 40
+
+test "strides with no common divisor are ruled out at once" {
+  combs = [comb(0, 1, 100_003, terabyte / 100_003)]
+  expect lowest_fit(Pattern { run: 1, stride: 100_019, count: 200_000 }, 1, combs, 0, terabyte / 2)
+    is none
+}
+
+test "lanes that are full together are passed, up to where the shortest ends" {
+  rows = terabyte / 8
+  combs = [comb(0, 3, 8, rows), comb(3, 2, 8, rows / 2), comb(5, 3, 8, rows)]
+  expect lowest_fit(Pattern { run: 2, stride: 24, count: 5 }, 1, combs, 0, terabyte)
+    == terabyte / 2 + 3
+}
+
+test "a free lane that's never aligned is ruled out" {
+  combs = [comb(0, 1, 2, terabyte / 2)]
+  expect lowest_fit(Pattern { run: 1, stride: 6, count: 9 }, 4, combs, 0, terabyte) is none
+}
+
+test "a sparse comb doesn't hide that the gaps are too narrow" {
+  combs = [comb(0, 5, 8, terabyte / 8), comb(5, 1, 8 * 1_000_000_007, 100)]
+  expect lowest_fit(Pattern { run: 1, stride: 1, count: 1 }, 1, combs, 0, terabyte) == 6
+  expect lowest_fit(Pattern { run: 4, stride: 4, count: 1 }, 1, combs, 0, terabyte) is none
+}
+
+test "a long pattern passes a small block that's wider than its gaps" {
+  combs = [comb(terabyte / 4, 2, 2, 1), comb(terabyte / 4 + 2, 1, 1, 1)]
+  expect lowest_fit(Pattern { run: 2, stride: 4, count: terabyte / 8 }, 1, combs, 0, terabyte)
+    == terabyte / 4 + 3
+}
+
+test "a period too long for an Int is no obstacle" {
+  combs = [comb(0, 1, 1_000_003, 2)]
+  pattern = Pattern { run: 1, stride: 1, count: 1 }
+  expect lowest_fit(pattern, (1 << 47) - 1, combs, 0, 1 << 48) == (1 << 47) - 1
+  expect lowest_fit(pattern, Int.max_value(), combs, 0, 1 << 48) is none
+}
+
+test "a range that's banned as a whole doesn't repeat past its end" {
+  expect ban_from(comb(6, 2, 8, 2), comb(0, 3, 4, 2)) == Ban { end: 7, period: 4, until: 7 }
+  expect lowest_fit(Pattern { run: 2, stride: 8, count: 2 }, 1, [comb(0, 3, 4, 2)], 6, 40) == 7
+}
