@@ -1,6 +1,8 @@
 // Slow and obvious versions to test against. They list bytes one at a time, and call nothing in the
 // package.
 
+import random
+
 pub fn bytes_of(start: Int, run: Int, stride: Int, count: Int) -> List<Int> {
   var bytes = List<Int>()
   for row in 0..count {
@@ -23,4 +25,48 @@ pub fn lowest_fit(shape: Shape, is_taken: [Bool], from: Int, to: Int) -> Int? {
   }
 
   none
+}
+
+// Most strides are multiples of `unit`, so that the shapes can interleave.
+pub fn random_shape(edit rng: random.Rng, unit: Int, longest: Int) -> Shape {
+  stride = if rng.chance(0.8) { unit * rng.between(1, 6) } else { rng.between(1, 40) }
+  run = rng.between(1, if rng.chance(0.8) { min(stride, 2) } else { stride })
+  count = rng.between(1, if rng.chance(0.6) { longest / stride } else { 6 })
+  Shape { run, stride, count, alignment: if rng.chance(0.7) { 1 } else { rng.between(2, 8) } }
+}
+
+// An allocator that keeps a flag for each byte, and each stretch as a `(start, end)` pair.
+pub data Allocator { is_taken: List<Bool>, stretches: List<(Int, Int)> = [] }
+
+pub fn Allocator.new(size: Int) -> Allocator { Allocator { is_taken: List.filled(size, false) } }
+
+pub fn Allocator.allocate(edit self, shape: Shape) -> Int? {
+  fits = @stretches.filter_map(((from, to)) => lowest_fit(shape, @is_taken, from, to))
+  start = try (if fits.min() is some(lowest) { some(lowest) } else { @open(shape) })
+  for byte in shape.bytes_at(start) { @is_taken[byte] = true }
+  start
+}
+
+fn Allocator.open(edit self, shape: Shape) -> Int? {
+  size = @is_taken.size
+  in_stretch = List.filled_by(size, byte => @stretches.any(((from, to)) => from <= byte < to))
+  span = (shape.count - 1) * shape.stride + shape.run
+  solid = Shape { run: span, stride: span, count: 1, alignment: shape.alignment }
+  start = try lowest_fit(solid, in_stretch, 0, size)
+
+  var end = start
+  while end < size and end < start + shape.count * shape.stride and not in_stretch[end] { end += 1 }
+  @stretches.push((start, end))
+  @stretches.sort()
+  start
+}
+
+pub fn Allocator.free(edit self, shape: Shape, start: Int) {
+  for byte in shape.bytes_at(start) { @is_taken[byte] = false }
+  @stretches = @stretches.filter(((from, to)) => @is_taken[from..to].has(true))
+}
+
+// Each stretch's start, its end and how many of its bytes are taken.
+pub fn Allocator.summary(self) -> List<(Int, Int, Int)> {
+  @stretches.map(((from, to)) => (from, to, @is_taken[from..to].count(taken => taken)))
 }

@@ -1,5 +1,5 @@
 import random
-import ./plain { Shape }
+import ./plain
 
 fn comb(start: Int, run: Int, stride: Int, count: Int) -> Comb {
   Comb { start, pattern: Pattern { run, stride, count } }
@@ -21,19 +21,11 @@ test "a short pattern fits where an endless one would collide" {
 
 const room = 700
 
-// Most strides are multiples of `unit`, so that the patterns can interleave.
-fn random_shape(edit rng: random.Rng, unit: Int) -> Shape {
-  stride = if rng.chance(0.8) { unit * rng.between(1, 6) } else { rng.between(1, 40) }
-  run = rng.between(1, if rng.chance(0.8) { min(stride, 2) } else { stride })
-  count = rng.between(1, if rng.chance(0.6) { room / stride } else { 6 })
-  Shape { run, stride, count, alignment: if rng.chance(0.7) { 1 } else { rng.between(2, 8) } }
-}
-
 test "the search agrees with trying every position" (seed: u64) {
   var rng = random.new(seed), is_taken = List.filled(room, false), combs = List<Comb>()
   unit = rng.between(1, 8)
   for _ in 0..25 {
-    shape = random_shape(edit rng, unit)
+    shape = plain.random_shape(edit rng, unit, room)
     pattern = Pattern { run: shape.run, stride: shape.stride, count: shape.count }
     from = if rng.chance(0.5) { 0 } else { rng.below(room / 2) }
     found = lowest_fit(pattern, shape.alignment, combs, from, room)

@@ -1,0 +1,73 @@
+import random
+import ./plain { Shape }
+
+fn Layout.put(edit self, run: Int, stride: Int, count: Int, alignment: Int = 1) -> Int? {
+  @place(Pattern { run, stride, count }, alignment)?.start
+}
+
+fn Layout.summary(self) -> List<(Int, Int, Int)> {
+  @stretches.map(stretch => (Int(stretch.start), Int(stretch.end), stretch.used))
+}
+
+test "channels of one shape fill a stretch, and then open another" {
+  var layout = Layout(1000)
+  for start in [0, 2, 4, 6, 80] { expect layout.put(2, 8, 10) == start }
+  expect layout.summary() == [(0, 80, 80), (80, 160, 20)]
+}
+
+test "an existing stretch comes before a lower hole" {
+  var layout = Layout(1000)
+  block = try layout.place(Pattern { run: 100, stride: 100, count: 1 }, 1)
+  expect layout.put(2, 8, 10) == 100
+  layout.remove(block)
+  expect layout.put(2, 8, 10) == 102
+  expect layout.put(7, 8, 10) == 0
+}
+
+test "a stretch outlives the comb that opened it, and closes with its last" {
+  var layout = Layout(1000)
+  first = try layout.place(Pattern { run: 2, stride: 8, count: 10 }, 1)
+  second = try layout.place(Pattern { run: 1, stride: 8, count: 3 }, 1)
+  layout.remove(first)
+  expect layout.summary() == [(0, 80, 3)]
+  layout.remove(second)
+  expect layout.stretches.is_empty()
+}
+
+test "the gap after the last run needn't fit" {
+  var layout = Layout(75)
+  expect layout.put(4, 8, 10) is none
+  expect layout.put(2, 8, 10) == 0 and layout.summary() == [(0, 75, 20)]
+  expect layout.put(2, 8, 10) is none
+  expect layout.put(1, 8, 10) == 2
+}
+
+test "the largest region and alignment don't overflow" {
+  var layout = Layout(1 << 48)
+  expect layout.put(1, 2, 1 << 46, Int.max_value()) == 0
+  expect layout.put(1, 2, 1, Int.max_value()) is none
+  expect layout.put(1, 2, 1 << 46) == 1
+  expect layout.put(1, 1 << 48, 1) == 1 << 47
+}
+
+test "a layout agrees with an allocator that keeps a flag for each byte" (seed: u64) {
+  var rng = random.new(seed), live = List<(Shape, Comb)>()
+  (size, unit) = (rng.below(600), rng.between(1, 8))
+  var layout = Layout(size), model = plain.Allocator(size)
+  var shape = plain.random_shape(edit rng, unit, 200)
+  for _ in 0..60 {
+    if not live.is_empty() and rng.chance(0.35) {
+      (freed, comb) = live.swap_remove(rng.below(live.size))
+      layout.remove(comb)
+      model.free(freed, comb.start)
+    } else {
+      if rng.chance(0.6) { shape = plain.random_shape(edit rng, unit, 200) }
+      pattern = Pattern { run: shape.run, stride: shape.stride, count: shape.count }
+      placed = layout.place(pattern, shape.alignment)
+      expect placed?.start == model.allocate(shape)
+      if placed is some(comb) { live.push((shape, comb)) }
+    }
+
+    expect layout.summary() == model.summary()
+  }
+}
