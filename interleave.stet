@@ -10,6 +10,7 @@ pub module
 import idmap { Id, IdMap }
 import ./comb { Comb, Pattern, max_size }
 import ./layout { Layout }
+import ./strided
 
 // Asks for `count` runs of `run` bytes, each starting `stride` bytes after the one before. The
 // first starts at a multiple of `alignment`, counted from the start of the region.
@@ -28,13 +29,14 @@ AllocationError is Shown {
   }
 }
 
-pub type AccessError = unknown_view | out_of_range
+pub type AccessError = unknown_view | out_of_range | partial_run
 
 AccessError is Shown {
   fn text(self) -> Text {
     match self {
       :unknown_view => "the view has been freed, or belongs to another region"
       :out_of_range => "the view has no such run"
+      :partial_run => "the bytes aren't a whole number of the view's runs"
     }
   }
 }
@@ -92,14 +94,36 @@ pub fn Region.run(self, view: View, index: Int) -> edit [u8] fails AccessError {
   @memory[start..start + view.run()]
 }
 
+// Returns all of a view's runs, packed together.
+pub fn Region.read(self, view: View) -> List<u8> fails AccessError {
+  if not @has(view) { fail :unknown_view }
+  var packed = List.filled(view.size(), u8(0))
+  strided.gather(@memory, view.comb, 0, edit packed)
+  packed
+}
+
+// Fills `packed` with whole runs, starting from the one at index `first`.
+pub fn Region.read_into(self, view: View, edit packed: [u8], first: Int = 0) fails AccessError {
+  @check_runs(view, first, packed.size)
+  strided.gather(@memory, view.comb, first, edit packed)
+}
+
+// Spreads `packed` over whole runs, starting from the one at index `first`.
+pub fn Region.write(edit self, view: View, packed: [u8], first: Int = 0) fails AccessError {
+  @check_runs(view, first, packed.size)
+  strided.scatter(edit @memory, view.comb, first, packed)
+}
+
+fn Region.check_runs(self, view: View, first: Int, size: Size) fails AccessError {
+  if not @has(view) { fail :unknown_view }
+  if size % view.run() != 0 { fail :partial_run }
+  if not 0 <= first <= view.count() - size / view.run() { fail :out_of_range }
+}
+
 // Gives a view's bytes back, and wipes them so that the next view doesn't see them.
 pub fn Region.free(edit self, view: View) fails AccessError {
   if not @has(view) { fail :unknown_view }
-  for index in 0..view.count() {
-    start = view.start() + index * view.stride()
-    @memory[start..start + view.run()].fill(0)
-  }
-
+  strided.wipe(edit @memory, view.comb)
   @layout.remove(view.comb)
   _ = @views.remove(view.id)
 }

@@ -1,3 +1,6 @@
+import random
+import ./plain { Shape }
+
 const stereo = Request { run: 2, stride: 4, count: 3 }
 
 fn Region.fill(edit self, view: View, byte: u8) {
@@ -79,5 +82,88 @@ test "any request is either refused or met exactly" (requests: List<Request>) {
     expect (view.run(), view.stride(), view.count()) == (request.run, request.stride, request.count)
     expect view.start() % request.alignment == 0
     expect region.run(view, view.count() - 1).size == request.run
+  }
+}
+
+test "packed bytes go to the runs that were named, and come back" {
+  (run, gap) = (each(1..=9), each(0, 1, 5))
+  var region = Region(100), two_runs = List.filled(2 * run, u8(0))
+  _ = region.allocate(Request { run: 1, stride: 1, count: 3 })
+  view = region.allocate(Request { run, stride: run + gap, count: 4 })
+  packed = List.filled_by(2 * run, i => u8(i + 1))
+  region.write(view, packed, 1)
+
+  var expected = List.filled(100, u8(0))
+  for i, at in plain.bytes_of(3 + run + gap, run, run + gap, 2) { expected[at] = packed[i] }
+  expect region.bytes() == expected
+
+  region.read_into(view, edit two_runs, 1)
+  zeros = List.filled(run, u8(0))
+  expect two_runs == packed and region.read(view) == zeros + packed + zeros
+
+  region.free(view)
+  expect region.bytes().all(byte => byte == 0)
+}
+
+test "a copy that doesn't fit the view is refused, and changes nothing" {
+  var region = Region(12), buffer = [u8(1); 4]
+  view = region.allocate(stereo)
+  first = each(Int.min_value(), -1, 2, Int.max_value())
+  expect region.write(view, "abcd", first) fails :out_of_range
+  expect region.write(view, "abcdefgh") fails :out_of_range
+  expect region.write(view, "abc") fails :partial_run
+  expect region.read_into(view, edit buffer, first) fails :out_of_range
+  expect region.read_into(view, edit buffer[..3]) fails :partial_run
+  expect region.write(view, "", 3) succeeds
+
+  region.free(view)
+  expect region.write(view, "ab") fails :unknown_view
+  expect region.read(view) fails :unknown_view
+  expect region.read_into(view, edit buffer) fails :unknown_view
+  expect region.bytes().all(byte => byte == 0) and buffer == [1, 1, 1, 1]
+}
+
+data Owner { view: View, shape: Shape, contents: List<u8> }
+
+test "each view keeps what was written to it, whatever its neighbors do" (seed: u64) {
+  var rng = random.new(seed), owners = List<Owner>(), freed = List<View>()
+  (size, unit) = (rng.below(500), rng.between(1, 8))
+  var region = Region(size), model = plain.Allocator(size)
+  for _ in 0..50 {
+    if owners.is_empty() or rng.chance(0.5) {
+      shape = plain.random_shape(edit rng, unit, 200)
+      Shape { run, stride, count, alignment } = shape
+      request = Request { run, stride, count, alignment }
+      if model.allocate(shape) is some(start) {
+        view = region.allocate(request)
+        expect view.start() == start
+        owners.push(Owner { view, shape, contents: List.filled(run * count, 0) })
+      } else {
+        expect region.allocate(request) fails :no_room
+      }
+    } else if rng.chance(0.6) {
+      edit owner = owners[rng.below(owners.size)]
+      first = rng.below(owner.shape.count)
+      packed = rng.bytes(rng.between(1, owner.shape.count - first) * owner.shape.run)
+      region.write(owner.view, packed, first)
+      for i, byte in packed { owner.contents[first * owner.shape.run + i] = byte }
+    } else {
+      owner = owners.swap_remove(rng.below(owners.size))
+      region.free(owner.view)
+      model.free(owner.shape, owner.view.start())
+      freed.push(owner.view)
+    }
+
+    var expected = List.filled(size, u8(0)), seen = Set<Int>()
+    for owner in owners {
+      expect region.read(owner.view) == owner.contents
+      for i, at in owner.shape.bytes_at(owner.view.start()) {
+        expect not seen.has(at)
+        seen.add(at)
+        expected[at] = owner.contents[i]
+      }
+    }
+
+    expect region.bytes() == expected and freed.all(view => not region.has(view))
   }
 }
