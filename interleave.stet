@@ -127,3 +127,19 @@ pub fn Region.free(edit self, view: View) fails AccessError {
   @layout.remove(view.comb)
   _ = @views.remove(view.id)
 }
+
+// How full a stretch is: `views` views hold `used` of its `size` bytes.
+pub data StretchReport { start: Int, size: Int, used: Int, views: Int }
+
+// The share of the stretch's bytes that are in use, which is 1 if it has no gaps left.
+pub fn StretchReport.density(self) -> F64 { F64(@used) / F64(@size) }
+
+// Reports on each stretch, from the lowest up.
+pub fn Region.stretches(self) -> List<StretchReport> {
+  @layout.stretches.map(stretch => StretchReport {
+    start: stretch.start,
+    size: stretch.end - stretch.start,
+    used: stretch.used,
+    views: stretch.combs.size,
+  })
+}

@@ -165,5 +165,26 @@ test "each view keeps what was written to it, whatever its neighbors do" (seed: 
     }
 
     expect region.bytes() == expected and freed.all(view => not region.has(view))
+    reports = region.stretches()
+    expect reports.map(each => (each.start, each.start + each.size, each.used)) == model.summary()
+    for report in reports {
+      expect report.views
+        == owners.count(owner => 0 <= owner.view.start() - report.start < report.size)
+    }
   }
+}
+
+test "a stretch's density follows its views" {
+  var region = Region(100)
+  expect region.stretches().is_empty()
+  left = region.allocate(stereo)
+  expect region.stretches()[0].density() == 0.5
+  right = region.allocate(stereo)
+  _ = region.allocate(Request { run: 2, stride: 8, count: 5, alignment: 16 })
+  expect region.stretches().map(stretch => stretch.density()) == [1.0, 0.25]
+
+  region.free(left)
+  expect region.stretches()[0] == StretchReport { start: 0, size: 12, used: 6, views: 1 }
+  region.free(right)
+  expect region.stretches() == [StretchReport { start: 16, size: 40, used: 10, views: 1 }]
 }
