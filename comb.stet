@@ -60,6 +60,8 @@ fn first_landing(offset: Int, step: Int, modulus: Int, width: Int, reach: Int) -
   to_next_lap = modulus - offset
   spare_laps = (reach - to_next_lap) / modulus
   drift = modulus % step
+
+  // allow(deep-input): Euclid's algorithm takes at most 70 steps on numbers of 48 bits.
   laps = try first_landing((to_next_lap + width - 1) % step, drift, step, width, spare_laps * drift)
   steps = (to_next_lap + laps * modulus).ceil_div(step)
   if steps * step <= reach { steps } else { none }

@@ -1,0 +1,76 @@
+// Times allocation and copying on large regions.
+
+import interleave { Region, Request, View }
+import random
+
+fn timed<E>(label: Str, calls: Int, work: fn() fails E) fails E {
+  start = Clock.monotonic()
+  work()
+  nanos = (Clock.monotonic() - start).float_seconds() * 1e9 / F64(calls)
+  Console.print("{label.pad_end(58)} {nanos.to_fixed(1).pad_start(10)} ns each")
+}
+
+fn repeat_request(label: Str, first: Request, request: Request, times: Int) {
+  var region = Region(1 << 30)
+  _ = region.allocate(first)
+  timed(label, times, () => for _ in 0..times { _ = region.allocate(request) })
+}
+
+// Keeps `live` views of mixed shapes, and replaces one at a time.
+fn churn(live: Int, rounds: Int) {
+  var region = Region(1 << 30), rng = random.new(1), views = List<View>()
+  for _ in 0..live { views.push(region.allocate(random_request(edit rng))) }
+  timed("free and allocate among {live.with_commas()} mixed views", rounds, () => {
+    for _ in 0..rounds {
+      region.free(views.swap_remove(rng.below(live)))
+      views.push(region.allocate(random_request(edit rng)))
+    }
+  })
+}
+
+fn random_request(edit rng: random.Rng) -> Request {
+  strides = [8, 12, 16, 24, 32, 48, 64, 101]
+  run = rng.between(1, 4)
+  Request { run, stride: strides[rng.below(8)], count: rng.between(1, 1000), alignment: run }
+}
+
+fn copy_runs(run: Int) {
+  count = 1 << 14
+  var region = Region(1 << 20), packed = List.filled(run * count, u8(1))
+  view = region.allocate(Request { run, stride: 4 * run, count })
+  timed(
+    "write and read back a run of {run}",
+    1000 * count,
+    () => for _ in 0..1000 {
+      region.write(view, packed)
+      region.read_into(view, edit packed)
+    },
+  )
+
+  timed(
+    "change a run of {run} in place",
+    1000 * count,
+    () => for round in 0..1000 {
+      for index in 0..count { region.run(view, index)[0] = u8.wrap(round) }
+    },
+  )
+}
+
+fn main() {
+  for channels in [64, 4096] {
+    channel = Request { run: 2, stride: 2 * channels, count: (1 << 29) / channels }
+    repeat_request("{channels} channels that fill 1 GiB", channel, channel, channels - 1)
+  }
+
+  pair = Request { run: 3, stride: 8, count: 1000 }
+  repeat_request("100,000 channels, two to a stretch", pair, pair, 100_000)
+  block = Request { run: 4, stride: 4, count: 1 }
+  repeat_request(
+    "100,000 blocks in one channel's gaps",
+    Request { ..pair, count: 1 << 27 },
+    block,
+    100_000,
+  )
+  for live in [100, 10_000] { churn(live, 10_000) }
+  for run in [2, 6] { copy_runs(run) }
+}
