@@ -1,6 +1,7 @@
 // Decides where each pattern goes in a region. It deals only in offsets, and holds no bytes.
 
 import ./comb { Comb, Offset, Pattern }
+import ./floors { Floors }
 import ./search { Alignment }
 
 // A part of the region that combs share. They lie wholly inside it, sorted by their start, and
@@ -10,6 +11,7 @@ pub type Stretch {
   pub readonly end: Offset,
   pub readonly used: Int,
   pub readonly combs: List<Comb>,
+  floors: Floors = Floors(),
 }
 
 // The stretches are sorted and don't overlap, and none of them is empty.
@@ -30,7 +32,12 @@ fn Stretch.place(edit self, pattern: Pattern, alignment: Alignment) -> Comb? {
   size = @end - @start
   if pattern.size() > size - @used or pattern.span() > size { return none }
 
-  comb = Comb { start: try search.lowest_fit(pattern, alignment, @combs, @start, @end), pattern }
+  from = max(@start, @floors.lowest(pattern, alignment))
+  if from > @end - pattern.span() { return none }
+  found = search.lowest_fit(pattern, alignment, @combs, from, @end)
+  @floors.record(pattern, alignment, found else @end)
+
+  comb = Comb { start: try found, pattern }
   @combs.insert(@combs.partition_point(other => other.start < comb.start), comb)
   @used += pattern.size()
   comb
@@ -66,5 +73,6 @@ pub fn Layout.remove(edit self, comb: Comb) {
 
   _ = stretch.combs.remove(at)
   stretch.used -= comb.pattern.size()
+  stretch.floors.lower_for(comb)
   if stretch.combs.is_empty() { _ = @stretches.remove(index) }
 }

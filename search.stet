@@ -36,7 +36,7 @@ type Sweep { nearby: List<Comb> = [], admitted: Size = 0, cursor: Size = 0 }
 fn Sweep.find_ban(edit self, candidate: Comb, combs: [Comb]) -> Ban? {
   end = candidate.end()
   while @admitted < combs.size and combs[@admitted].start < end {
-    @nearby.push(combs[@admitted])
+    if combs[@admitted].end() > candidate.start { @nearby.push(combs[@admitted]) }
     @admitted += 1
   }
 
