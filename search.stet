@@ -3,6 +3,8 @@
 // Each collision yields a ban, which rules out a range of positions and says how that range
 // repeats. When the bans add up to one whole period, the search jumps to where they stop repeating.
 // So a full stretch is ruled out in about one step for each comb, however many rows it has.
+// Combs with unrelated strides can have a period longer than the stretch, and then the search has
+// to step through it.
 
 import ./comb { Comb, Length, Offset, Pattern }
 
@@ -40,8 +42,8 @@ fn Sweep.find_ban(edit self, candidate: Comb, combs: [Comb]) -> Ban? {
     @admitted += 1
   }
 
-  // The search goes round from where the last one stopped, because the next channel in the list is
-  // usually the next one in the way.
+  // The search goes round from the comb that gave the last ban. Keeping to one comb for as long as
+  // it's in the way keeps a streak's period short, and after it the next channel is usually next.
   for _ in 0..@nearby.size {
     if @cursor >= @nearby.size { @cursor = 0 }
     other = @nearby[@cursor]
@@ -50,8 +52,8 @@ fn Sweep.find_ban(edit self, candidate: Comb, combs: [Comb]) -> Ban? {
       continue
     }
 
-    @cursor += 1
     if ban_from(candidate, other) is some(ban) { return ban }
+    @cursor += 1
   }
 
   none
@@ -88,11 +90,11 @@ fn ban_from(candidate: Comb, other: Comb) -> Ban? {
   }
 
   // Otherwise the collision comes back for each of my earlier runs, and each of their later ones.
-  their_repeats = theirs.count - 1 - their_row
-  (period, repeats) = if my_row > their_repeats {
+  // It's near the start of the overlap, so the comb that starts first has the runs to repeat it.
+  (period, repeats) = if candidate.start < other.start {
     (mine.stride, my_row)
   } else {
-    (theirs.stride, their_repeats)
+    (theirs.stride, theirs.count - 1 - their_row)
   }
 
   Ban { end, period, until: candidate.start + (repeats + 1) * period }

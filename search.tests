@@ -104,3 +104,9 @@ test "a range that's banned as a whole doesn't repeat past its end" {
   expect ban_from(comb(6, 2, 8, 2), comb(0, 3, 4, 2)) == Ban { end: 7, period: 4, until: 7 }
   expect lowest_fit(Pattern { run: 2, stride: 8, count: 2 }, 1, [comb(0, 3, 4, 2)], 6, 40) == 7
 }
+
+test "a comb that rules everything out alone isn't slowed by others with unrelated strides" {
+  combs = [60_013, 60_017, 60_029].map(stride => comb(0, 20, stride, terabyte / stride))
+  expect lowest_fit(Pattern { run: 1, stride: 805, count: 40_000 }, 1, combs, 0, terabyte / 2)
+    is none
+}

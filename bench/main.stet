@@ -34,6 +34,28 @@ fn random_request(edit rng: random.Rng) -> Request {
   Request { run, stride: strides[rng.below(8)], count: rng.between(1, 1000), alignment: run }
 }
 
+// The hard case: long, sparse patterns whose strides have little in common.
+fn unrelated_strides(regions: Int, requests: Int) {
+  var rng = random.new(1), slowest = 0s
+  timed("{requests} views with unrelated strides in 1 GiB", regions * requests, () => {
+    for _ in 0..regions {
+      var region = Region(1 << 30)
+      for _ in 0..requests {
+        stride = 8 * rng.between(1, 1 << rng.between(1, 16))
+        count = max(1, rng.between(1, 1 << rng.between(16, 29)) / stride)
+        start = Clock.monotonic()
+        _ = region.allocate(Request { run: rng.between(1, 8), stride, count }) catch :no_room {
+          continue
+        }
+
+        slowest = max(slowest, Clock.monotonic() - start)
+      }
+    }
+  })
+
+  Console.print("  The slowest took {slowest}.")
+}
+
 fn copy_runs(run: Int) {
   count = 1 << 14
   var region = Region(1 << 20), packed = List.filled(run * count, u8(1))
@@ -72,5 +94,6 @@ fn main() {
     100_000,
   )
   for live in [100, 10_000] { churn(live, 10_000) }
+  unrelated_strides(10, 200)
   for run in [2, 6] { copy_runs(run) }
 }
