@@ -1,6 +1,8 @@
 // The geometry of evenly spaced runs of bytes: which bytes they cover, and whether two sets of them
 // share one.
 
+part comb_proofs
+
 // No list is longer than this, so neither is a region.
 pub const max_size = 1 << 48
 
@@ -28,6 +30,9 @@ pub data Collision { mine: Int, theirs: Int }
 // Finds the first of this comb's runs that meets the other comb, and the last of the other's runs
 // that it meets. The time that it takes is logarithmic in the strides, whatever the counts are.
 pub fn Comb.collision(self, other: Comb) -> Collision? {
+  claim if result is none { @is_apart_from(other) }
+  claim if result is some(hit) { hit.is_between(self, other) }
+
   mine = @pattern
   theirs = other.pattern
 
@@ -37,9 +42,18 @@ pub fn Comb.collision(self, other: Comb) -> Collision? {
   first = if lead >= 0 { 0 } else { (-lead).ceil_div(mine.stride) }
   offset = lead + first * mine.stride
   reach = min((mine.count - 1 - first) * mine.stride, theirs.span() + mine.run - 2 - offset)
-  if reach < 0 { return none }
-
   width = mine.run + theirs.run - 1
+  prove every byte: Int {
+    if @has(byte) and other.has(byte) {
+      reach >= 0
+        and landing_at(self, other, byte, first, offset)
+          .is_on(offset % theirs.stride, mine.stride, theirs.stride, width, reach)
+    }
+  } by {
+    shared_byte_lands(self, other, byte, first, offset, reach)
+  }
+
+  if reach < 0 { return none }
   steps = try first_landing(offset % theirs.stride, mine.stride, theirs.stride, width, reach)
   row = (offset + steps * mine.stride) / theirs.stride
   Collision { mine: first + steps, theirs: min(row, theirs.count - 1) }
@@ -53,6 +67,13 @@ pub fn Comb.collision(self, other: Comb) -> Collision? {
 fn first_landing(offset: Int, step: Int, modulus: Int, width: Int, reach: Int) -> Int? {
   require 0 <= offset < modulus, step >= 0, width >= 1, reach >= 0
   decreases step
+  claim if result is some(steps) { steps >= 0 and steps * step <= reach }
+  claim if result is some(steps) { (offset + steps * step) % modulus < width }
+  claim every landing: Landing {
+    if landing.is_on(offset, step, modulus, width, reach) {
+      result is some(steps) and steps <= landing.steps
+    }
+  }
 
   if offset < width { return 0 }
   if step == 0 or step == modulus or offset + reach < modulus { return none }
@@ -60,9 +81,19 @@ fn first_landing(offset: Int, step: Int, modulus: Int, width: Int, reach: Int) -
   to_next_lap = modulus - offset
   spare_laps = (reach - to_next_lap) / modulus
   drift = modulus % step
+  spec next_offset = (to_next_lap + width - 1) % step
+  prove every landing: Landing {
+    if landing.is_on(offset, step, modulus, width, reach) {
+      landing.as_laps(offset, step, modulus, width)
+        .is_on(next_offset, drift, step, width, spare_laps * drift)
+    }
+  } by {
+    laps_land_too(landing, offset, step, modulus, width, reach)
+  }
 
   // allow(deep-input): Euclid's algorithm takes at most 70 steps on numbers of 48 bits.
   laps = try first_landing((to_next_lap + width - 1) % step, drift, step, width, spare_laps * drift)
   steps = (to_next_lap + laps * modulus).ceil_div(step)
+  proof lap_lands(offset, step, modulus, width, laps, steps)
   if steps * step <= reach { steps } else { none }
 }

@@ -1,0 +1,108 @@
+// The definitions and lemmas behind the claims about combs. None of this is compiled.
+
+part of comb
+
+pub spec fn Comb.has(self, byte: Int) -> Bool {
+  @start <= byte < @start + (@pattern.count - 1) * @pattern.stride + @pattern.run
+    and (byte - @start) % @pattern.stride < @pattern.run
+}
+
+pub spec fn Comb.is_apart_from(self, other: Comb) -> Bool {
+  every byte: Int { not (@has(byte) and other.has(byte)) }
+}
+
+// Whether both runs exist, and overlap.
+pub spec fn Collision.is_between(self, a: Comb, b: Comb) -> Bool {
+  a_run = a.start + @mine * a.pattern.stride
+  b_run = b.start + @theirs * b.pattern.stride
+  0 <= @mine < a.pattern.count
+    and 0 <= @theirs < b.pattern.count
+    and a_run < b_run + b.pattern.run
+    and b_run < a_run + a.pattern.run
+}
+
+// A point in `first_landing`'s walk, after some steps and some whole laps.
+spec data Landing { steps: Int, laps: Int }
+
+spec fn Landing.is_on(self, offset: Int, step: Int, modulus: Int, width: Int, reach: Int) -> Bool {
+  @steps >= 0 and @steps * step <= reach and 0 <= offset + @steps * step - @laps * modulus < width
+}
+
+// The same landing, in the smaller problem whose steps are this one's laps.
+spec fn Landing.as_laps(self, offset: Int, step: Int, modulus: Int, width: Int) -> Landing {
+  require step > 0
+
+  Landing {
+    steps: @laps - 1,
+    laps: @steps - (modulus - offset + width - 1) / step - (@laps - 1) * (modulus / step),
+  }
+}
+
+proof fn laps_land_too(
+  landing: Landing,
+  offset: Int,
+  step: Int,
+  modulus: Int,
+  width: Int,
+  reach: Int,
+) {
+  require 1 <= width <= offset < modulus, step > 0, offset + reach >= modulus
+  require landing.is_on(offset, step, modulus, width, reach)
+  claim landing.as_laps(offset, step, modulus, width).is_on(
+    (modulus - offset + width - 1) % step,
+    modulus % step,
+    step,
+    width,
+    (reach - modulus + offset) / modulus * (modulus % step),
+  )
+}
+
+// Which run a byte is in, or comes after.
+pub spec fn Comb.row_of(self, byte: Int) -> Int { (byte - @start) / @pattern.stride }
+
+pub proof fn byte_is_in_its_row(comb: Comb, byte: Int) {
+  require comb.has(byte)
+  claim 0 <= comb.row_of(byte) < comb.pattern.count
+  claim 0 <= byte - comb.start - comb.row_of(byte) * comb.pattern.stride < comb.pattern.run
+}
+
+spec fn landing_at(a: Comb, b: Comb, byte: Int, first: Int, offset: Int) -> Landing {
+  Landing { steps: a.row_of(byte) - first, laps: b.row_of(byte) - offset / b.pattern.stride }
+}
+
+proof fn shared_byte_lands(a: Comb, b: Comb, byte: Int, first: Int, offset: Int, reach: Int) {
+  require a.has(byte), b.has(byte)
+  require offset == a.start + a.pattern.run - 1 - b.start + first * a.pattern.stride
+  require offset >= 0, first == 0 or offset < a.pattern.stride
+  require reach == min(
+    (a.pattern.count - 1 - first) * a.pattern.stride,
+    (b.pattern.count - 1) * b.pattern.stride + b.pattern.run + a.pattern.run - 2 - offset,
+  )
+  claim reach >= 0
+  claim landing_at(a, b, byte, first, offset).is_on(
+    offset % b.pattern.stride,
+    a.pattern.stride,
+    b.pattern.stride,
+    a.pattern.run + b.pattern.run - 1,
+    reach,
+  )
+
+  byte_is_in_its_row(a, byte)
+  byte_is_in_its_row(b, byte)
+  prove 0 <= b.row_of(byte) * b.pattern.stride <= (b.pattern.count - 1) * b.pattern.stride
+  prove a.row_of(byte) >= first
+  prove 0 <= (a.row_of(byte) - first) * a.pattern.stride <= reach
+}
+
+proof fn lap_lands(offset: Int, step: Int, modulus: Int, width: Int, laps: Int, steps: Int) {
+  require 1 <= width <= offset < modulus, step > 0, laps >= 0
+  require ((modulus - offset + width - 1) % step + laps * (modulus % step)) % step < width
+  require (steps - 1) * step < modulus - offset + laps * modulus <= steps * step
+  claim (offset + steps * step) % modulus < width
+
+  inner = (modulus - offset + width - 1) % step + laps * (modulus % step)
+  landed = (modulus - offset + width - 1) / step + laps * (modulus / step) + inner / step
+  prove landed * step == modulus - offset + laps * modulus + width - 1 - inner % step
+  prove steps <= landed
+  prove 0 <= offset + steps * step - (laps + 1) * modulus < width
+}
