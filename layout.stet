@@ -4,8 +4,7 @@ import ./comb { Comb, Offset, Pattern }
 import ./floors { Floors }
 import ./search { Alignment }
 
-// A part of the region that combs share. They lie wholly inside it, sorted by their start, and
-// `used` is the number of bytes that they hold.
+// A part of the region that combs share.
 pub type Stretch {
   pub readonly start: Offset,
   pub readonly end: Offset,
@@ -13,22 +12,63 @@ pub type Stretch {
   pub readonly combs: List<Comb>,
   floors: Floors = Floors(),
 }
+  claim @start < @end and search.is_in_order(@combs)
+  claim every comb in @combs { @start <= comb.start and comb.end() <= @end }
+  claim @used == @combs.sum(comb => comb.pattern.size())
 
-// The stretches are sorted and don't overlap, and none of them is empty.
 pub type Layout { pub readonly size: Offset, pub readonly stretches: List<Stretch> }
+  claim every stretch in @stretches { stretch.end <= @size }
+  claim every j in 0..@stretches.size {
+    every i in 0..j { @stretches[i].end <= @stretches[j].start }
+  }
+
+pub spec fn Layout.holds(self, comb: Comb) -> Bool {
+  any stretch in @stretches { stretch.combs.has(comb) }
+}
+
+// Whether `after` holds the new comb beside all the old ones, with which it shares no byte.
+pub spec fn is_added(before: Layout, after: Layout, comb: Comb) -> Bool {
+  after.holds(comb) and comb.end() <= after.size and every other: Comb {
+    if before.holds(other) { after.holds(other) and comb.is_apart_from(other) }
+  }
+}
 
 pub fn Layout.new(size: Offset) -> Layout { Layout { size, stretches: [] } }
 
 // Gives a pattern the lowest legal position in an existing stretch, or else opens a stretch for it.
 pub fn Layout.place(edit self, pattern: Pattern, alignment: Alignment) -> Comb? {
-  for edit stretch in @stretches {
-    if stretch.place(pattern, alignment) is some(comb) { return comb }
+  claim @size == old @size
+  claim if result is some(comb) {
+    comb.pattern == pattern and comb.start % alignment == 0 and is_added(old self, self, comb)
+  } else {
+    every other: Comb { @holds(other) == (old self).holds(other) }
+  }
+
+  for index in 0..@stretches.size {
+    invariant @stretches.size == old @stretches.size
+    invariant every i, stretch in @stretches {
+      stretch.start == (old @stretches)[i].start
+        and stretch.end == (old @stretches)[i].end
+        and stretch.combs == (old @stretches)[i].combs
+    }
+
+    if @stretches[index].place(pattern, alignment) is some(comb) { return comb }
   }
 
   @open_stretch(pattern, alignment)
 }
 
 fn Stretch.place(edit self, pattern: Pattern, alignment: Alignment) -> Comb? {
+  claim @start == old @start and @end == old @end
+  claim if result is some(comb) {
+    comb.pattern == pattern
+      and comb.start % alignment == 0
+      and @combs.has(comb)
+      and every other in old @combs { @combs.has(other) and comb.is_apart_from(other) }
+  } else {
+    @combs == old @combs
+  }
+
   size = @end - @start
   if pattern.size() > size - @used or pattern.span() > size { return none }
 
@@ -38,6 +78,10 @@ fn Stretch.place(edit self, pattern: Pattern, alignment: Alignment) -> Comb? {
   @floors.record(pattern, alignment, found else @end)
 
   comb = Comb { start: try found, pattern }
+  prove every other in @combs { other.start != comb.start } by {
+    prove comb.has(comb.start) and other.has(other.start)
+  }
+
   @combs.insert(@combs.partition_point(other => other.start < comb.start), comb)
   @used += pattern.size()
   comb
@@ -45,6 +89,12 @@ fn Stretch.place(edit self, pattern: Pattern, alignment: Alignment) -> Comb? {
 
 // Uses the lowest hole between stretches that holds the pattern's span.
 fn Layout.open_stretch(edit self, pattern: Pattern, alignment: Alignment) -> Comb? {
+  claim if result is some(comb) {
+    comb.pattern == pattern and comb.start % alignment == 0 and is_added(old self, self, comb)
+  } else {
+    identical(self, old self)
+  }
+
   span = pattern.span()
   for index in 0..=@stretches.size {
     hole_start = if index == 0 { 0 } else { @stretches[index - 1].end }
@@ -66,6 +116,10 @@ fn Layout.open_stretch(edit self, pattern: Pattern, alignment: Alignment) -> Com
 
 // Removes a comb that `place` returned. A stretch is closed when its last comb goes.
 pub fn Layout.remove(edit self, comb: Comb) {
+  claim every other: Comb {
+    if (old self).holds(other) and other != comb { @holds(other) }
+  }
+
   index = @stretches.partition_point(stretch => stretch.end <= comb.start)
   edit stretch = @stretches[index]
   at = stretch.combs.partition_point(other => other.start < comb.start)

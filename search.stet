@@ -19,9 +19,17 @@ pub fn lowest_fit(
   from: Offset,
   to: Offset,
 ) -> Offset? {
+  proved require is_in_order(combs)
+  claim if result is some(start) {
+    from <= start <= to - pattern.span()
+      and start % alignment == 0
+      and every other in combs { Comb { start, pattern }.is_apart_from(other) }
+  }
+
   last = to - pattern.span()
   var sweep = Sweep {}, streak = Streak {}, at = from.round_up(alignment)
   while at <= last {
+    invariant at >= from and at % alignment == 0 and sweep.is_current(combs, at)
     decreases last - at
 
     ban = sweep.find_ban(Comb { start: at, pattern }, combs) else return at
@@ -31,20 +39,53 @@ pub fn lowest_fit(
   none
 }
 
+pub spec fn is_in_order(combs: [Comb]) -> Bool {
+  every j in 0..combs.size {
+    every i in 0..j { combs[i].start < combs[j].start }
+  }
+}
+
 // The combs whose spans overlap a candidate's, kept up to date as the candidate moves up.
 type Sweep { nearby: List<Comb> = [], admitted: Size = 0, cursor: Size = 0 }
 
+// Every comb that's been admitted is nearby, unless it ends before `at`.
+spec fn Sweep.is_current(self, combs: [Comb], at: Int) -> Bool {
+  @admitted <= combs.size
+    and @cursor <= @nearby.size
+    and every i in 0..@admitted { combs[i].end() <= at or @nearby.has(combs[i]) }
+}
+
+spec fn Sweep.turns_until(self, index: Int) -> Int {
+  if index >= @cursor { index - @cursor } else { index + @nearby.size - @cursor }
+}
+
 // Returns a ban from one of the combs that the candidate collides with, if there is one.
 fn Sweep.find_ban(edit self, candidate: Comb, combs: [Comb]) -> Ban? {
+  proved require is_in_order(combs), @is_current(combs, candidate.start)
+  claim @is_current(combs, candidate.start)
+  claim if result is some(ban) {
+    ban.end > candidate.start
+  } else {
+    every other in combs { candidate.is_apart_from(other) }
+  }
+
   end = candidate.end()
   while @admitted < combs.size and combs[@admitted].start < end {
+    invariant @is_current(combs, candidate.start)
+
     if combs[@admitted].end() > candidate.start { @nearby.push(combs[@admitted]) }
     @admitted += 1
   }
 
   // The search goes round from the comb that gave the last ban. Keeping to one comb for as long as
   // it's in the way keeps a streak's period short, and after it the next channel is usually next.
-  for _ in 0..@nearby.size {
+  total = @nearby.size
+  for tried in 0..total {
+    invariant @is_current(combs, candidate.start) and total - tried <= @nearby.size
+    invariant every at, other in @nearby {
+      @turns_until(at) < total - tried or candidate.is_apart_from(other)
+    }
+
     if @cursor >= @nearby.size { @cursor = 0 }
     other = @nearby[@cursor]
     if other.end() <= candidate.start {
@@ -65,6 +106,8 @@ data Ban { end: Int, period: Length, until: Int }
 
 // Returns the positions that `other` rules out, if the candidate collides with it.
 fn ban_from(candidate: Comb, other: Comb) -> Ban? {
+  claim if result is some(ban) { ban.end > candidate.start } else { candidate.is_apart_from(other) }
+
   hit = try candidate.collision(other)
   mine = candidate.pattern
   theirs = other.pattern
@@ -129,6 +172,8 @@ type Streak {
 
 // Takes the ban on position `at`, and returns the lowest position that isn't ruled out yet.
 fn Streak.skip(edit self, at: Int, ban: Ban, alignment: Alignment) -> Int {
+  claim result >= ban.end
+
   // One ban with a long period would hide a short one that the rest share. So a streak that drags
   // on is given up, and the next gets twice as long.
   is_stale = @bans >= @patience
