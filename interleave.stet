@@ -58,6 +58,16 @@ pub fn View.size(self) -> Int { @comb.pattern.size() }
 
 // A fixed block of bytes, and the views that share it. A byte that's in no view is zero.
 pub type Region { memory: List<u8>, layout: Layout, views: IdMap<Comb> }
+  // No byte belongs to two views.
+  claim every a: Id<Comb> {
+    every b: Id<Comb> {
+      if a != b and @views.has(a) and @views.has(b) { @views.at(a).is_apart_from(@views.at(b)) }
+    }
+  }
+  claim every id: Id<Comb> {
+    if @views.has(id) { @layout.holds(@views.at(id)) }
+  }
+  claim @layout.size == @memory.size
 
 pub fn Region.new(size: Int) -> Region {
   require 0 <= size <= max_size
@@ -71,6 +81,22 @@ pub fn Region.bytes(self) -> [u8] { @memory }
 // Returns a view of zeros, at the lowest legal position in an existing stretch. If there's none, it
 // opens a new stretch of `count * stride` bytes.
 pub fn Region.allocate(edit self, request: Request) -> View fails AllocationError {
+  claim if succeeds {
+    @has(result)
+      and not (old self).has(result)
+      and result.comb.end() <= @memory.size
+      and result.run() == request.run
+      and result.stride() == request.stride
+      and result.count() == request.count
+      and result.start() % request.alignment == 0
+  }
+
+  claim every view: View {
+    if fails or view != result { @has(view) == (old self).has(view) }
+  }
+
+  claim @memory == old @memory
+
   pattern = request.pattern()
   comb = @layout.place(pattern, request.alignment) else fail :no_room
   View { id: @views.add(comb), comb }
@@ -110,6 +136,12 @@ pub fn Region.read_into(self, view: View, edit packed: [u8], first: Int = 0) fai
 
 // Spreads `packed` over whole runs, starting from the one at index `first`.
 pub fn Region.write(edit self, view: View, packed: [u8], first: Int = 0) fails AccessError {
+  claim succeeds
+    == ((old self).has(view)
+      and packed.size % view.run() == 0
+      and 0 <= first <= view.count() - packed.size / view.run())
+  claim if succeeds { spares_neighbors(view, old self, self) } else { identical(self, old self) }
+
   @check_runs(view, first, packed.size)
   strided.scatter(edit @memory, view.comb, first, packed)
 }
@@ -122,10 +154,29 @@ fn Region.check_runs(self, view: View, first: Int, size: Size) fails AccessError
 
 // Gives a view's bytes back, and wipes them so that the next view doesn't see them.
 pub fn Region.free(edit self, view: View) fails AccessError {
+  claim succeeds == (old self).has(view) and not @has(view)
+  claim if succeeds { spares_neighbors(view, old self, self) } else { identical(self, old self) }
+
   if not @has(view) { fail :unknown_view }
+  prove view.comb.has(view.comb.start)
+  prove every id: Id<Comb> {
+    if @views.has(id) and id != view.id { @views.at(id) != view.comb }
+  }
+
   strided.wipe(edit @memory, view.comb)
   @layout.remove(view.comb)
   _ = @views.remove(view.id)
+}
+
+// Every view but this one is still there, and each of its bytes is as it was.
+spec fn spares_neighbors(view: View, before: Region, after: Region) -> Bool {
+  after.memory.size == before.memory.size and every other: View {
+    if other != view and before.has(other) {
+      after.has(other) and every at, byte in before.memory {
+        if other.comb.has(at) { after.memory[at] == byte }
+      }
+    }
+  }
 }
 
 // How full a stretch is: `views` views hold `used` of its `size` bytes.

@@ -11,13 +11,29 @@ pub fn gather(memory: [u8], comb: Comb, first: Int, edit packed: [u8]) {
 
 // Copies `packed`, which holds a whole number of runs, to the runs that begin at `first`.
 pub fn scatter(edit memory: [u8], comb: Comb, first: Int, packed: [u8]) {
+  proved require packed.size % comb.pattern.run == 0
+  proved require 0 <= first <= comb.pattern.count - packed.size / comb.pattern.run
+  claim is_same_outside(comb, old memory, memory)
+
   each_run(comb, first, packed.size, (at, packed_at, size) => {
+    invariant is_same_outside(comb, old memory, memory)
+
     memory[at..at + size].copy_from(packed[packed_at..packed_at + size])
   })
 }
 
 pub fn wipe(edit memory: [u8], comb: Comb) {
-  each_run(comb, 0, comb.pattern.size(), (at, _, size) => memory[at..at + size].fill(0))
+  claim is_same_outside(comb, old memory, memory)
+
+  each_run(comb, 0, comb.pattern.size(), (at, _, size) => {
+    invariant is_same_outside(comb, old memory, memory)
+
+    memory[at..at + size].fill(0)
+  })
+}
+
+pub spec fn is_same_outside(comb: Comb, before: [u8], after: [u8]) -> Bool {
+  after.size == before.size and every at, byte in before { comb.has(at) or after[at] == byte }
 }
 
 // Visits `total` bytes' worth of runs, with each one's offset in the region, its offset when packed
