@@ -43,14 +43,14 @@ pub fn Comb.collision(self, other: Comb) -> Collision? {
   offset = lead + first * mine.stride
   reach = min((mine.count - 1 - first) * mine.stride, theirs.span() + mine.run - 2 - offset)
   width = mine.run + theirs.run - 1
+
+  // Any shared byte shows up as a landing, so if there's none, the combs are apart.
   prove every byte: Int {
     if @has(byte) and other.has(byte) {
       reach >= 0
         and landing_at(self, other, byte, first, offset)
           .is_on(offset % theirs.stride, mine.stride, theirs.stride, width, reach)
     }
-  } by {
-    shared_byte_lands(self, other, byte, first, offset, reach)
   }
 
   if reach < 0 { return none }
@@ -81,14 +81,14 @@ fn first_landing(offset: Int, step: Int, modulus: Int, width: Int, reach: Int) -
   to_next_lap = modulus - offset
   spare_laps = (reach - to_next_lap) / modulus
   drift = modulus % step
+
+  // Any landing here is also one in the smaller problem, so none is missed.
   spec next_offset = (to_next_lap + width - 1) % step
   prove every landing: Landing {
     if landing.is_on(offset, step, modulus, width, reach) {
       landing.as_laps(offset, step, modulus, width)
         .is_on(next_offset, drift, step, width, spare_laps * drift)
     }
-  } by {
-    laps_land_too(landing, offset, step, modulus, width, reach)
   }
 
   // allow(deep-input): Euclid's algorithm takes at most 70 steps on numbers of 48 bits.

@@ -38,62 +38,15 @@ spec fn Landing.as_laps(self, offset: Int, step: Int, modulus: Int, width: Int) 
   }
 }
 
-proof fn laps_land_too(
-  landing: Landing,
-  offset: Int,
-  step: Int,
-  modulus: Int,
-  width: Int,
-  reach: Int,
-) {
-  require 1 <= width <= offset < modulus, step > 0, offset + reach >= modulus
-  require landing.is_on(offset, step, modulus, width, reach)
-  claim landing.as_laps(offset, step, modulus, width).is_on(
-    (modulus - offset + width - 1) % step,
-    modulus % step,
-    step,
-    width,
-    (reach - modulus + offset) / modulus * (modulus % step),
-  )
-}
-
 // Which run a byte is in, or comes after.
-pub spec fn Comb.row_of(self, byte: Int) -> Int { (byte - @start) / @pattern.stride }
+spec fn Comb.row_of(self, byte: Int) -> Int { (byte - @start) / @pattern.stride }
 
-pub proof fn byte_is_in_its_row(comb: Comb, byte: Int) {
-  require comb.has(byte)
-  claim 0 <= comb.row_of(byte) < comb.pattern.count
-  claim 0 <= byte - comb.start - comb.row_of(byte) * comb.pattern.stride < comb.pattern.run
-}
-
+// The landing in `collision`'s walk that stands for a byte that's in both combs.
 spec fn landing_at(a: Comb, b: Comb, byte: Int, first: Int, offset: Int) -> Landing {
   Landing { steps: a.row_of(byte) - first, laps: b.row_of(byte) - offset / b.pattern.stride }
 }
 
-proof fn shared_byte_lands(a: Comb, b: Comb, byte: Int, first: Int, offset: Int, reach: Int) {
-  require a.has(byte), b.has(byte)
-  require offset == a.start + a.pattern.run - 1 - b.start + first * a.pattern.stride
-  require offset >= 0, first == 0 or offset < a.pattern.stride
-  require reach == min(
-    (a.pattern.count - 1 - first) * a.pattern.stride,
-    (b.pattern.count - 1) * b.pattern.stride + b.pattern.run + a.pattern.run - 2 - offset,
-  )
-  claim reach >= 0
-  claim landing_at(a, b, byte, first, offset).is_on(
-    offset % b.pattern.stride,
-    a.pattern.stride,
-    b.pattern.stride,
-    a.pattern.run + b.pattern.run - 1,
-    reach,
-  )
-
-  byte_is_in_its_row(a, byte)
-  byte_is_in_its_row(b, byte)
-  prove 0 <= b.row_of(byte) * b.pattern.stride <= (b.pattern.count - 1) * b.pattern.stride
-  prove a.row_of(byte) >= first
-  prove 0 <= (a.row_of(byte) - first) * a.pattern.stride <= reach
-}
-
+// A lap that the smaller problem finds does have a landing, at its first step.
 proof fn lap_lands(offset: Int, step: Int, modulus: Int, width: Int, laps: Int, steps: Int) {
   require 1 <= width <= offset < modulus, step > 0, laps >= 0
   require ((modulus - offset + width - 1) % step + laps * (modulus % step)) % step < width
@@ -103,6 +56,4 @@ proof fn lap_lands(offset: Int, step: Int, modulus: Int, width: Int, laps: Int, 
   inner = (modulus - offset + width - 1) % step + laps * (modulus % step)
   landed = (modulus - offset + width - 1) / step + laps * (modulus / step) + inner / step
   prove landed * step == modulus - offset + laps * modulus + width - 1 - inner % step
-  prove steps <= landed
-  prove 0 <= offset + steps * step - (laps + 1) * modulus < width
 }

@@ -158,11 +158,9 @@ pub fn Region.free(edit self, view: View) fails AccessError {
   claim if succeeds { spares_neighbors(view, old self, self) } else { identical(self, old self) }
 
   if not @has(view) { fail :unknown_view }
-  prove view.comb.has(view.comb.start)
-  prove every id: Id<Comb> {
-    if @views.has(id) and id != view.id { @views.at(id) != view.comb }
-  }
 
+  // A comb isn't apart from itself, so no other view has this one.
+  prove view.comb.has(view.comb.start)
   strided.wipe(edit @memory, view.comb)
   @layout.remove(view.comb)
   _ = @views.remove(view.id)

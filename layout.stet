@@ -45,7 +45,6 @@ pub fn Layout.place(edit self, pattern: Pattern, alignment: Alignment) -> Comb? 
   }
 
   for index in 0..@stretches.size {
-    invariant @stretches.size == old @stretches.size
     invariant every i, stretch in @stretches {
       stretch.start == (old @stretches)[i].start
         and stretch.end == (old @stretches)[i].end

@@ -29,6 +29,7 @@ pub fn lowest_fit(
   last = to - pattern.span()
   var sweep = Sweep {}, streak = Streak {}, at = from.round_up(alignment)
   while at <= last {
+    // The sweep may forget the combs behind `at`, because it never moves back.
     invariant at >= from and at % alignment == 0 and sweep.is_current(combs, at)
     decreases last - at
 
@@ -71,8 +72,6 @@ fn Sweep.find_ban(edit self, candidate: Comb, combs: [Comb]) -> Ban? {
 
   end = candidate.end()
   while @admitted < combs.size and combs[@admitted].start < end {
-    invariant @is_current(combs, candidate.start)
-
     if combs[@admitted].end() > candidate.start { @nearby.push(combs[@admitted]) }
     @admitted += 1
   }

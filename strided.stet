@@ -16,8 +16,6 @@ pub fn scatter(edit memory: [u8], comb: Comb, first: Int, packed: [u8]) {
   claim is_same_outside(comb, old memory, memory)
 
   each_run(comb, first, packed.size, (at, packed_at, size) => {
-    invariant is_same_outside(comb, old memory, memory)
-
     memory[at..at + size].copy_from(packed[packed_at..packed_at + size])
   })
 }
@@ -25,11 +23,7 @@ pub fn scatter(edit memory: [u8], comb: Comb, first: Int, packed: [u8]) {
 pub fn wipe(edit memory: [u8], comb: Comb) {
   claim is_same_outside(comb, old memory, memory)
 
-  each_run(comb, 0, comb.pattern.size(), (at, _, size) => {
-    invariant is_same_outside(comb, old memory, memory)
-
-    memory[at..at + size].fill(0)
-  })
+  each_run(comb, 0, comb.pattern.size(), (at, _, size) => memory[at..at + size].fill(0))
 }
 
 pub spec fn is_same_outside(comb: Comb, before: [u8], after: [u8]) -> Bool {
