@@ -110,3 +110,38 @@ test "a comb that rules everything out alone isn't slowed by others with unrelat
   expect lowest_fit(Pattern { run: 1, stride: 805, count: 40_000 }, 1, combs, 0, terabyte / 2)
     is none
 }
+
+// Lists the positions that each pair of runs rules out, and finds the first that none does.
+fn lowest_by_pairs(pattern: Pattern, alignment: Int, combs: [Comb], to: Int) -> Int? {
+  var ranges = List<(Int, Int)>(), at = 0
+  for other in combs {
+    for mine in 0..pattern.count {
+      for theirs in 0..other.pattern.count {
+        level = other.start + theirs * other.pattern.stride - mine * pattern.stride
+        ranges.push((level - pattern.run + 1, level + other.pattern.run))
+      }
+    }
+  }
+
+  for (low, high) in ranges.sorted() {
+    if low <= at < high { at = high.round_up(alignment) }
+  }
+
+  if at + (pattern.count - 1) * pattern.stride + pattern.run <= to { at } else { none }
+}
+
+test "the search agrees with a list of ranges, at sizes up to the limit" (seed: u64) {
+  var rng = random.new(seed), combs = List<Comb>()
+  unit = rng.between(1, 1 << rng.between(0, 40))
+  for _ in 0..12 {
+    stride = unit * rng.between(1, 8) + if rng.chance(0.3) { rng.below(unit) } else { 0 }
+    run = rng.between(1, max(stride / rng.between(1, 20), 1))
+    pattern = Pattern { run, stride, count: rng.between(1, 25) }
+    alignment = rng.between(1, 1 << rng.between(0, 40))
+    found = lowest_fit(pattern, alignment, combs, 0, 256 * unit)
+    expect found == lowest_by_pairs(pattern, alignment, combs, 256 * unit)
+
+    combs.push(Comb { start: found else continue, pattern })
+    combs.sort_by(each => each.start)
+  }
+}
