@@ -106,7 +106,9 @@ test "a range that's banned as a whole doesn't repeat past its end" {
 }
 
 test "a comb that rules everything out alone isn't slowed by others with unrelated strides" {
-  combs = [60_013, 60_017, 60_029].map(stride => comb(0, 20, stride, terabyte / stride))
+  lanes = [(0, 60_013), (20, 60_017), (40, 60_029)]
+  combs = lanes.map(((start, stride)) => comb(start, 20, stride, terabyte / stride))
+
   expect lowest_fit(Pattern { run: 1, stride: 805, count: 40_000 }, 1, combs, 0, terabyte / 2)
     is none
 }
