@@ -12,3 +12,10 @@
 5. A view has the run length, stride, count and alignment that were asked for, and lies inside the region.
 6. A call that's refused changes nothing.
 7. A stretch's report counts exactly the bytes that its views hold.
+
+## Other rules
+- A new stretch needs room only for the request's span. The gap after the last run is cut short if the next stretch or the region's end comes first.
+- An existing stretch comes before a hole at a lower offset.
+- An alignment is any positive number. It's counted from the region's start, and says nothing about the machine's addresses.
+- The stride has to be at least the run length, even for a single run. A plain array is one run, with its length as the stride.
+- A region refuses another region's view, unless one of its own has the same id, position and shape. It then can't tell them apart.

@@ -109,7 +109,8 @@ fn Request.pattern(self) -> Pattern fails AllocationError {
   Pattern { run: @run, stride: @stride, count: @count }
 }
 
-// Whether the view is one of this region's, and hasn't been freed.
+// Whether the view is still allocated. Use a view only with the region that it came from, since one
+// from another region could match one of this one's in both its id and its place.
 pub fn Region.has(self, view: View) -> Bool { @views.get(view.id) == view.comb }
 
 // Lends one of a view's runs, which can be changed in place if the region can.
