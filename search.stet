@@ -20,6 +20,7 @@ pub fn lowest_fit(
   to: Offset,
 ) -> Offset? {
   proved require is_in_order(combs)
+  claim terminates
   claim if result is some(start) {
     from <= start <= to - pattern.span()
       and start % alignment == 0
