@@ -1,8 +1,12 @@
 // Decides where each pattern goes in a region. It deals only in offsets, and holds no bytes.
 
+import ./census { Census }
 import ./comb { Comb, Offset, Pattern }
 import ./floors { Floors }
+import ./lanes { Lanes }
 import ./search { Alignment }
+import ./sieve { Sieve }
+import ./sifting
 
 // A part of the region that combs share.
 pub type Stretch {
@@ -16,7 +20,12 @@ pub type Stretch {
   claim every comb in @combs { @start <= comb.start and comb.end() <= @end }
   claim @used == @combs.sum(comb => comb.pattern.size())
 
-pub type Layout { pub readonly size: Offset, pub readonly stretches: List<Stretch> }
+pub type Layout {
+  pub readonly size: Offset,
+  pub readonly stretches: List<Stretch>,
+  sieve: Sieve = Sieve(),
+  census: Census = Census(),
+}
   claim every stretch in @stretches { stretch.end <= @size }
   claim every j in 0..@stretches.size {
     every i in 0..j { @stretches[i].end <= @stretches[j].start }
@@ -44,6 +53,8 @@ pub fn Layout.place(edit self, pattern: Pattern, alignment: Alignment) -> Comb? 
     every other: Comb { @holds(other) == (old self).holds(other) }
   }
 
+  @census.add(pattern)
+  lanes = Lanes.of(pattern, alignment, if pattern.count == 1 { @census.usual_period() } else { 1 })
   for index in 0..@stretches.size {
     invariant every i, stretch in @stretches {
       stretch.start == (old @stretches)[i].start
@@ -51,15 +62,22 @@ pub fn Layout.place(edit self, pattern: Pattern, alignment: Alignment) -> Comb? 
         and stretch.combs == (old @stretches)[i].combs
     }
 
-    if @stretches[index].place(pattern, alignment) is some(comb) { return comb }
+    if @stretches[index].place(pattern, alignment, lanes, edit @sieve) is some(comb) { return comb }
   }
 
   @open_stretch(pattern, alignment)
 }
 
-fn Stretch.place(edit self, pattern: Pattern, alignment: Alignment) -> Comb? {
+fn Stretch.place(
+  edit self,
+  pattern: Pattern,
+  alignment: Alignment,
+  lanes: Lanes?,
+  edit sieve: Sieve,
+) -> Comb? {
+  proved require if lanes is some(few) { few.pattern == pattern and few.alignment == alignment }
   claim @start == old @start and @end == old @end
-  claim if result is some(comb) {
+  tested claim if result is some(comb) {
     comb.pattern == pattern
       and comb.start % alignment == 0
       and @combs.has(comb)
@@ -73,7 +91,12 @@ fn Stretch.place(edit self, pattern: Pattern, alignment: Alignment) -> Comb? {
 
   from = max(@start, @floors.lowest(pattern, alignment))
   if from > @end - pattern.span() { return none }
-  found = search.lowest_fit(pattern, alignment, @combs, from, @end)
+  found = if lanes is some(few) {
+    sifting.lowest_fit(edit sieve, few, @combs, from, @end)
+  } else {
+    search.lowest_fit(pattern, alignment, @combs, from, @end)
+  }
+
   @floors.record(pattern, alignment, found else @end)
 
   comb = Comb { start: try found, pattern }

@@ -1,0 +1,32 @@
+// Positions that are a whole number of strides apart make up a lane. A pattern has most of its
+// bytes in common from one position in a lane to the next, so a comb that blocks one blocks many.
+
+import ./comb { Pattern }
+import ./search { Alignment }
+
+// A pattern that's beyond these limits is searched for without lanes. They keep the work for each
+// comb short, and a shadow's fractions exact enough.
+pub const max_lanes = 1024
+pub const max_period = 1 << 15
+
+pub type Period = Int where 1 <= it <= max_period
+
+// A pattern's aligned positions, as `count` lanes that repeat every `period` bytes. They're
+// compared with other combs by `stride`.
+pub data Lanes {
+  pattern: Pattern,
+  alignment: Period,
+  stride: Period,
+  period: Period,
+  count: Period,
+}
+
+// Returns none if there would be too many lanes. A single run has no stride of its own, so it takes
+// `usual_period`, which suits the combs whose strides divide that.
+pub fn Lanes.of(pattern: Pattern, alignment: Alignment, usual_period: Period) -> Lanes? {
+  stride = if pattern.count == 1 { usual_period } else { pattern.stride }
+  if stride > max_period or alignment > max_period { return none }
+  count = stride / stride.gcd(alignment)
+  if count > max_lanes or count * alignment > max_period { return none }
+  Lanes { pattern, alignment, stride, period: count * alignment, count }
+}

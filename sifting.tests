@@ -1,0 +1,51 @@
+import random
+import ./comb { Pattern }
+import ./plain
+
+const room = 700
+
+test "sifting agrees with trying every position" (seed: u64) {
+  var rng = random.new(seed), is_taken = List.filled(room, false), combs = List<Comb>()
+  var sieve = Sieve()
+  unit = rng.between(1, 8)
+  for _ in 0..25 {
+    shape = plain.random_shape(edit rng, unit, room)
+    pattern = Pattern { run: shape.run, stride: shape.stride, count: shape.count }
+    from = if rng.chance(0.5) { 0 } else { rng.below(room / 2) }
+    lanes = try Lanes.of(pattern, shape.alignment, unit * rng.between(1, 12))
+    found = lowest_fit(edit sieve, lanes, combs, from, room)
+    expect found == plain.lowest_fit(shape, is_taken, from, room)
+
+    start = found else continue
+    for byte in shape.bytes_at(start) { is_taken[byte] = true }
+    combs.push(Comb { start, pattern })
+    combs.sort_by(each => each.start)
+  }
+}
+
+test "sifting agrees with the search, among long combs and far from the start" (seed: u64) {
+  var rng = random.new(seed), combs = List<Comb>(), sieve = Sieve()
+  (unit, from) = (rng.between(1, 40), rng.below(1 << rng.between(0, 47)))
+  to = from + rng.between(1, 100_000)
+  for _ in 0..20 {
+    stride = if rng.chance(0.7) { unit * rng.between(1, 8) } else { rng.between(1, 1000) }
+    run = rng.between(1, if rng.chance(0.8) { min(stride, 8) } else { stride })
+    pattern = Pattern { run, stride, count: rng.between(1, 1 << rng.between(0, 11)) }
+    lanes = try Lanes.of(pattern, rng.between(1, 8), unit * 12)
+    found = lowest_fit(edit sieve, lanes, combs, from, to)
+    expect found == search.lowest_fit(pattern, lanes.alignment, combs, from, to)
+
+    combs.push(Comb { start: found else continue, pattern })
+    combs.sort_by(each => each.start)
+  }
+}
+
+test "what the sieve can't see or count is left to the search" {
+  size = each(1 << 29, (1 << 30) - 8, 1 << 30, 1 << 40)
+  combs =
+    [0, 4].map(start => Comb { start, pattern: Pattern { run: 3, stride: 8, count: size / 8 } })
+  var sieve = Sieve()
+  lanes = try Lanes.of(Pattern { run: 2, stride: 2, count: 1 }, 1, each(1, 8))
+  expect lowest_fit(edit sieve, lanes, combs, 0, size) is none
+  expect lowest_fit(edit sieve, lanes, combs, 0, size + 1) == size - 1
+}
