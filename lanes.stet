@@ -1,5 +1,5 @@
-// Positions that are a whole number of strides apart make up a lane. A pattern has most of its
-// bytes in common from one position in a lane to the next, so a comb that blocks one blocks many.
+// Positions that are a whole number of strides apart make up a lane. From one position in a lane to
+// the next, a pattern keeps most of its bytes, so a comb that blocks one position blocks many.
 
 import ./comb { Pattern }
 import ./search { Alignment }
@@ -7,7 +7,7 @@ import ./search { Alignment }
 // A pattern that's beyond these limits is searched for without lanes. They keep the work for each
 // comb short, and a shadow's fractions exact enough.
 pub const max_lanes = 1024
-pub const max_period = 1 << 15
+pub const max_period = 1 << 13
 
 pub type Period = Int where 1 <= it <= max_period
 

@@ -1,6 +1,7 @@
 // Decides where each pattern goes in a region. It deals only in offsets, and holds no bytes.
 
 import ./census { Census }
+import ./columns { Columns, max_range }
 import ./comb { Comb, Offset, Pattern }
 import ./floors { Floors }
 import ./lanes { Lanes }
@@ -15,6 +16,8 @@ pub type Stretch {
   pub readonly used: Int,
   pub readonly combs: List<Comb>,
   floors: Floors = Floors(),
+  // These are made when the stretch is first sifted.
+  columns: Box<Columns>? = none,
 }
   claim @start < @end and search.is_in_order(@combs)
   claim every comb in @combs { @start <= comb.start and comb.end() <= @end }
@@ -91,8 +94,12 @@ fn Stretch.place(
 
   from = max(@start, @floors.lowest(pattern, alignment))
   if from > @end - pattern.span() { return none }
-  found = if lanes is some(few) {
-    sifting.lowest_fit(edit sieve, few, @combs, from, @end)
+  if @columns is none and lanes is not none and size <= max_range {
+    @columns = Box.of(Columns(@start, @combs))
+  }
+
+  found = if lanes is some(few) and @columns is some(columns) {
+    sifting.lowest_fit(edit sieve, few, @combs, columns, from, @end)
   } else {
     search.lowest_fit(pattern, alignment, @combs, from, @end)
   }
@@ -104,7 +111,9 @@ fn Stretch.place(
     prove comb.has(comb.start) and other.has(other.start)
   }
 
-  @combs.insert(@combs.partition_point(other => other.start < comb.start), comb)
+  at = @combs.partition_point(other => other.start < comb.start)
+  @combs.insert(at, comb)
+  if edit @columns is some(columns) { columns.insert(at, comb) }
   @used += pattern.size()
   comb
 }
@@ -148,6 +157,7 @@ pub fn Layout.remove(edit self, comb: Comb) {
   if stretch.combs[at] != comb { panic("only a comb that's in place is removed") }
 
   _ = stretch.combs.remove(at)
+  if edit stretch.columns is some(columns) { columns.remove(at) }
   stretch.used -= comb.pattern.size()
   stretch.floors.lower_for(comb)
   if stretch.combs.is_empty() { _ = @stretches.remove(index) }

@@ -71,3 +71,13 @@ test "a layout agrees with an allocator that keeps a flag for each byte" (seed: 
     expect layout.summary() == model.summary()
   }
 }
+
+test "stretches on both sides of the sieve's limit give the same places" {
+  size = each(max_range - 8, max_range, max_range + 8, 1 << 40)
+  var layout = Layout(1 << 41)
+  for start in [0, 4] { expect layout.put(3, 8, size / 8, 4) == start }
+  expect layout.put(1, 8, size / 8) == 3
+  expect layout.put(1, 16, size / 16 - 1) == 7
+  expect layout.put(1, 1, 1) == 15
+  expect layout.put(2, 2, 1) == size
+}

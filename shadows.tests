@@ -1,9 +1,16 @@
 import random
-import ./comb { Pattern }
-import ./plain
-import ./relations { Relations }
+import ./columns { Columns, max_range }
+import ./comb { Comb, Pattern }
 
 fn Shadow.blocks(self, lane: Int) -> Bool { @phase +% u32(lane) *% @step <= @width }
+
+fn shadows_of(lanes: Lanes, first: Int, combs: [Comb]) -> Shadows {
+  var probe = Probe(), shadows = Shadows {}
+  probe.aim(lanes, first)
+  batch = Columns(0, combs)
+  probe.cast(batch.starts_from(0), batch.ends_from(0), batch.shapes_from(0), edit shadows)
+  shadows
+}
 
 fn random_pattern(edit rng: random.Rng, unit: Int) -> Pattern {
   stride = if rng.chance(0.6) { unit * rng.between(1, 7) } else { rng.between(1, 120) }
@@ -12,55 +19,63 @@ fn random_pattern(edit rng: random.Rng, unit: Int) -> Pattern {
 }
 
 test "a shadow only covers positions that collide" (seed: u64) {
-  var rng = random.new(seed), relations = Relations()
-  relations.prepare()
-  for _ in 0..10 {
-    unit = rng.between(1, 8)
-    mine = random_pattern(edit rng, unit)
-    origin = rng.below(1 << 40)
-    other = Comb {
-      start: origin + mine.span() + rng.below(9),
-      pattern: random_pattern(edit rng, unit),
-    }
+  var rng = random.new(seed)
+  (unit, first) = (rng.between(1, 8), rng.below(max_range - 20_000))
+  mine = random_pattern(edit rng, unit)
+  lanes = try Lanes.of(mine, rng.between(1, 6), unit * 12)
+  combs = List.filled_by(16, k => Comb {
+    start: first + mine.span() + k,
+    pattern: random_pattern(edit rng, unit),
+  })
 
-    lanes = try Lanes.of(mine, rng.between(1, 6), unit * 12)
-    relation = relations.between(lanes, other.pattern)
-    shadow = if relation.is_close(mine, other.pattern) {
-      by_divisor(lanes, other, relation, origin)
-    } else {
-      of_distant(lanes, other, relation, origin) else continue
-    }
-
-    for at in shadow.from.round_up(lanes.alignment)..shadow.until by lanes.alignment {
+  shadows = shadows_of(lanes, first, combs)
+  for k, other in combs {
+    if (shadows.close >> k) & 1 == 0 { continue }
+    shadow = shadows.at(k)
+    for at in (shadow.from - first).round_up(lanes.alignment)
+        ..shadow.until - first by lanes.alignment {
       if shadow.blocks(at / lanes.alignment % lanes.count) {
-        expect Comb { start: origin + at, pattern: mine }.collision(other) is not none
+        expect Comb { start: first + at, pattern: mine }.collision(other) is not none
       }
     }
   }
 }
 
 test "the fractions pick the same lanes as division, at the largest periods" (seed: u64) {
-  var rng = random.new(seed), relations = Relations()
-  relations.prepare()
-  alignment = rng.between(1, 32)
+  var rng = random.new(seed)
+  alignment = rng.between(1, 8)
   stride = alignment * rng.between(900, 1024)
   mine = Pattern { run: rng.between(1, 40), stride, count: 2 }
-  other = Comb { start: rng.below(1 << 48), pattern: Pattern { ..mine, run: rng.between(1, 40) } }
+  theirs = Pattern { ..mine, run: rng.between(1, 40) }
+  (first, start) = (rng.below(max_range), rng.below(max_range - theirs.span()))
   lanes = try Lanes.of(mine, alignment, 1)
-  shadow = by_divisor(lanes, other, relations.between(lanes, other.pattern), 0)
+  shadow = shadows_of(lanes, first, [Comb { start, pattern: theirs }]).at(0)
   for lane in 0..lanes.count {
-    last_byte = (lane * alignment + mine.run - 1 - other.start).floor_mod(stride)
-    expect shadow.blocks(lane) == (last_byte < mine.run + other.pattern.run - 1)
+    last_byte = (first + lane * alignment + mine.run - 1 - start).floor_mod(stride)
+    expect shadow.blocks(lane) == (last_byte < mine.run + theirs.run - 1)
   }
 }
 
-test "the runs that cover a circle leave no wider gap" {
-  for modulus in 1..=24 {
-    for step in 1..=30 {
-      for width in step.gcd(modulus)..=min(modulus, 8) {
-        covered = plain.bytes_of(0, width, step, runs_to_cover(step, modulus, width))
-        expect Set.of(covered.map(byte => byte % modulus)).size == modulus
-      }
-    }
+test "the divisors are the greatest that the strides share" (seed: u64) {
+  var rng = random.new(seed)
+  unit = rng.between(1, 1 << rng.between(0, 10))
+  patterns = List.filled_by(17, _ => Pattern {
+    run: 1,
+    stride: unit * rng.between(1, max_period / unit),
+    count: 2,
+  })
+
+  lanes = try Lanes.of(patterns[16], patterns[16].stride, 1)
+  shadows = shadows_of(lanes, 0, patterns[..16].map(pattern => Comb { start: 0, pattern }))
+  for k in 0..16 {
+    expect shadows.divisor[k] == u32(lanes.stride.gcd(patterns[k].stride))
   }
+}
+
+test "a comb whose stride divides the pattern's casts its whole shadow" {
+  mine = Pattern { run: 2, stride: 48, count: 10 }
+  other = Comb { start: 1000, pattern: Pattern { run: 3, stride: 16, count: 5 } }
+  shadows = shadows_of(try Lanes.of(mine, 1, 1), 0, [other])
+  expect shadows.close & 1 == 1
+  expect (shadows.at(0).from, shadows.at(0).until) == (1000 - mine.span() + 1, other.end())
 }

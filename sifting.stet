@@ -1,8 +1,8 @@
 // Finds the lowest position for a pattern, by checking the few that get through the sieve.
 
+import ./columns { Columns }
 import ./comb { Collision, Comb, Offset }
 import ./lanes { Lanes }
-import ./relations { Relations }
 import ./search
 import ./sieve { Sieve }
 
@@ -15,46 +15,40 @@ pub fn lowest_fit(
   edit sieve: Sieve,
   lanes: Lanes,
   combs: [Comb],
+  columns: Columns,
   from: Offset,
   to: Offset,
 ) -> Offset? {
   proved require search.is_in_order(combs)
 
   (pattern, alignment) = (lanes.pattern, lanes.alignment)
-  var at = from.round_up(alignment), suspect: Size? = none
+  var at = from.round_up(alignment), suspect: Size = 0
   if at > to - pattern.span() { return none }
-  if sieve.start(lanes, at, to - pattern.span()) {
-    for _ in 0..patience * (lanes.count + combs.size) {
-      at = try sieve.lowest(lanes, combs)
-      (index, hit) = find_collision(edit sieve.relations, lanes, at, combs, suspect) else return at
-      suspect = index
-      sieve.refuse(lanes, combs[index], hit)
-    }
+  sieve.start(lanes, columns, at, to - pattern.span())
+  for _ in 0..patience * (lanes.count + combs.size) {
+    at = try sieve.lowest(lanes, combs, columns)
+
+    // The comb that was in the way last time, or one just after it, often is again.
+    candidate = Comb { start: at, pattern }
+    (index, hit) = find_collision(candidate, combs, suspect, combs.size)
+      else find_collision(candidate, combs, 0, suspect)
+      else return at
+    suspect = index
+    sieve.refuse(lanes, combs[index], hit)
   }
 
   search.lowest_fit(pattern, alignment, combs, at, to)
 }
 
-// Returns a comb that the pattern collides with at this position, by its index. The comb that was
-// in the way last time is tried first.
-fn find_collision(
-  edit relations: Relations,
-  lanes: Lanes,
-  at: Offset,
-  combs: [Comb],
-  suspect: Size?,
-) -> (Size, Collision)? {
-  candidate = Comb { start: at, pattern: lanes.pattern }
-  if suspect is some(index) and candidate.collision(combs[index]) is some(hit) {
-    return (index, hit)
-  }
-
-  end = candidate.end()
-  for index, other in combs {
+// Returns the first comb with an index in `from..to` that the candidate collides with.
+fn find_collision(candidate: Comb, combs: [Comb], from: Size, to: Size) -> (Size, Collision)? {
+  (start, end, mine) = (candidate.start, candidate.end(), candidate.pattern)
+  for index in from..to {
+    other = combs[index]
     if other.start >= end { break }
-    if other.end() <= at { continue }
-    divisor = relations.between(lanes, other.pattern).divisor
-    if other.pattern.run <= (at - other.start).floor_mod(divisor) <= divisor - lanes.pattern.run {
+    if other.end() <= start { continue }
+    divisor = mine.stride.gcd(other.pattern.stride)
+    if other.pattern.run <= (start - other.start).floor_mod(divisor) <= divisor - mine.run {
       continue
     }
 

@@ -1,4 +1,5 @@
 import random
+import ./columns { max_range }
 import ./comb { Pattern }
 import ./plain
 
@@ -13,7 +14,7 @@ test "sifting agrees with trying every position" (seed: u64) {
     pattern = Pattern { run: shape.run, stride: shape.stride, count: shape.count }
     from = if rng.chance(0.5) { 0 } else { rng.below(room / 2) }
     lanes = try Lanes.of(pattern, shape.alignment, unit * rng.between(1, 12))
-    found = lowest_fit(edit sieve, lanes, combs, from, room)
+    found = lowest_fit(edit sieve, lanes, combs, Columns(0, combs), from, room)
     expect found == plain.lowest_fit(shape, is_taken, from, room)
 
     start = found else continue
@@ -32,7 +33,7 @@ test "sifting agrees with the search, among long combs and far from the start" (
     run = rng.between(1, if rng.chance(0.8) { min(stride, 8) } else { stride })
     pattern = Pattern { run, stride, count: rng.between(1, 1 << rng.between(0, 11)) }
     lanes = try Lanes.of(pattern, rng.between(1, 8), unit * 12)
-    found = lowest_fit(edit sieve, lanes, combs, from, to)
+    found = lowest_fit(edit sieve, lanes, combs, Columns(from, combs), from, to)
     expect found == search.lowest_fit(pattern, lanes.alignment, combs, from, to)
 
     combs.push(Comb { start: found else continue, pattern })
@@ -40,12 +41,12 @@ test "sifting agrees with the search, among long combs and far from the start" (
   }
 }
 
-test "what the sieve can't see or count is left to the search" {
-  size = each(1 << 29, (1 << 30) - 8, 1 << 30, 1 << 40)
+test "what the sieve can't see is left to the search" {
+  size = each(1 << 20, max_range - 8)
   combs =
     [0, 4].map(start => Comb { start, pattern: Pattern { run: 3, stride: 8, count: size / 8 } })
   var sieve = Sieve()
   lanes = try Lanes.of(Pattern { run: 2, stride: 2, count: 1 }, 1, each(1, 8))
-  expect lowest_fit(edit sieve, lanes, combs, 0, size) is none
-  expect lowest_fit(edit sieve, lanes, combs, 0, size + 1) == size - 1
+  expect lowest_fit(edit sieve, lanes, combs, Columns(0, combs), 0, size) is none
+  expect lowest_fit(edit sieve, lanes, combs, Columns(0, combs), 0, size + 1) == size - 1
 }
