@@ -1,11 +1,12 @@
 // Remembers how far earlier searches of a stretch got, so that later ones can start there. Without
 // it, every request would search every crowded stretch again.
 
+import masks
 import ./comb { Comb, Offset, Pattern }
 import ./search { Alignment }
 
-// Each lookup reads them all, so only the latest are kept. Forgetting one just costs a search.
-const capacity = 32
+// Only so many are kept. Forgetting one just costs a search.
+const capacity = 64
 
 // The pattern has no legal position below `lowest`.
 data Floor { pattern: Pattern, alignment: Alignment, lowest: Offset }
@@ -19,15 +20,29 @@ fn Floor.is_easier_than(self, other: Floor) -> Bool {
     and (@alignment == 1 or @alignment == other.alignment)
 }
 
-pub type Floors { floors: List<Floor> }
+// A floor is only compared with those that have its tag, which is never 0. Single runs share one,
+// and so do a stride's runs from 8 bytes up.
+fn Floor.tag(self) -> u8 {
+  if @pattern.count == 1 { return 1 }
+  kind = u64(8 * @pattern.stride + min(@pattern.run, 8))
+  max(u8((kind *% 0x9e37_79b9_7f4a_7c15) >> 56), 2)
+}
 
-pub fn Floors.new() -> Floors { Floors { floors: [] } }
+// A floor whose tag is 0 has been dropped. When none has, they're replaced in turn from `oldest`.
+pub type Floors { tags: [u8; capacity] = [0; capacity], floors: List<Floor> = [], oldest: Size = 0 }
+
+pub fn Floors.new() -> Floors { Floors {} }
+
+inline fn Floors.tagged(self, tag: u8) -> u64 { masks.bitmask_x64(k => @tags[k] == tag) }
 
 // Returns a position below which the pattern is known not to fit.
-pub fn Floors.lowest(self, pattern: Pattern, alignment: Alignment) -> Offset {
+pub inline fn Floors.lowest(self, pattern: Pattern, alignment: Alignment) -> Offset {
   var wanted = Floor { pattern, alignment, lowest: 0 }
-  for floor in @floors {
-    if floor.is_easier_than(wanted) { wanted.lowest = max(wanted.lowest, floor.lowest) }
+  var left = @tagged(wanted.tag())
+  while left != 0 {
+    floor = @floors[masks.first_set_bit(left)]
+    left = masks.clear_first_set_bit(left)
+    wanted.lowest = max(wanted.lowest, if floor.is_easier_than(wanted) { floor.lowest } else { 0 })
   }
 
   wanted.lowest
@@ -35,9 +50,19 @@ pub fn Floors.lowest(self, pattern: Pattern, alignment: Alignment) -> Offset {
 
 pub fn Floors.record(edit self, pattern: Pattern, alignment: Alignment, lowest: Offset) {
   latest = Floor { pattern, alignment, lowest }
-  @floors.retain(floor => floor.lowest > lowest or not latest.is_easier_than(floor))
-  if @floors.size == capacity { _ = @floors.remove(0) }
-  @floors.push(latest)
+  var left = @tagged(latest.tag())
+  while left != 0 {
+    index = masks.first_set_bit(left)
+    left = masks.clear_first_set_bit(left)
+    if @floors[index].lowest <= lowest and latest.is_easier_than(@floors[index]) {
+      @tags[index] = 0
+    }
+  }
+
+  var index = @tagged(0).trailing_zeros()
+  if index == capacity { (index, @oldest) = (@oldest, (@oldest + 1) % capacity) }
+  if index == @floors.size { @floors.push(latest) } else { @floors[index] = latest }
+  @tags[index] = latest.tag()
 }
 
 // A position can only have become legal if the pattern would reach the freed comb from there.
