@@ -13,6 +13,9 @@ import ./distant
 import ./lanes { Lanes, max_period }
 import ./shadows { Probe, Shadow, Shadows, solid }
 
+// Blocking the lanes of about this many runs takes as long as refusing a position.
+const runs_per_refusal = 32
+
 // One search's progress. It's only kept between searches to save allocating its lists.
 pub type Sieve {
   probe: Probe = Probe(),
@@ -28,7 +31,9 @@ pub type Sieve {
   pending: u16 = 0,
   // The shadows that have been reached, but may start after `at`.
   waiting: List<Shadow> = [],
+  // The latest refusal, and how many have come within a period of the one before.
   last_refused: Int = 0,
+  refusals: Size = 0,
 }
 
 pub fn Sieve.new() -> Sieve { Sieve {} }
@@ -140,7 +145,13 @@ pub fn Sieve.refuse(edit self, lanes: Lanes, other: Comb, hit: Collision) {
   @blocked.add_lane(lane, @at + hit.mine * mine.stride + 1)
 
   // If many lanes are open, it's quicker to go through the comb's runs than through the lanes.
-  if @at - @last_refused < lanes.period { @block_runs(lanes, other) }
+  @refusals = if @at - @last_refused < lanes.period { @refusals + 1 } else { 0 }
+  runs = min(min(theirs.count, lanes.stride), mine.span() / theirs.stride + 1)
+  if @refusals * runs_per_refusal >= runs {
+    @block_runs(lanes, other)
+    @refusals = 0
+  }
+
   @last_refused = @at
   @at += lanes.alignment
 }
