@@ -1,13 +1,11 @@
 // Decides where each pattern goes in a region. It deals only in offsets, and holds no bytes.
 
 import ./census { Census }
-import ./columns { Columns, max_range }
 import ./comb { Comb, Offset, Pattern }
-import ./floors { Floors }
+import ./finder { Finder, Wanted }
 import ./lanes { Lanes }
 import ./search { Alignment }
 import ./sieve { Sieve }
-import ./sifting
 
 // A part of the region that combs share.
 pub type Stretch {
@@ -15,9 +13,8 @@ pub type Stretch {
   pub readonly end: Offset,
   pub readonly used: Int,
   pub readonly combs: List<Comb>,
-  floors: Floors = Floors(),
-  // These are made when the stretch is first sifted.
-  columns: Box<Columns>? = none,
+  // It's boxed to keep the list of stretches quick to pass over.
+  finder: Box<Finder> = Box.of(Finder()),
 }
   claim @start < @end and search.is_in_order(@combs)
   claim every comb in @combs { @start <= comb.start and comb.end() <= @end }
@@ -57,7 +54,8 @@ pub fn Layout.place(edit self, pattern: Pattern, alignment: Alignment) -> Comb? 
   }
 
   @census.add(pattern)
-  lanes = Lanes.of(pattern, alignment, if pattern.count == 1 { @census.usual_period() } else { 1 })
+  usual_period = if pattern.count == 1 { @census.usual_period() } else { 1 }
+  wanted = Wanted { pattern, alignment, lanes: Lanes.of(pattern, alignment, usual_period) }
   for index in 0..@stretches.size {
     invariant every i, stretch in @stretches {
       stretch.start == (old @stretches)[i].start
@@ -65,47 +63,27 @@ pub fn Layout.place(edit self, pattern: Pattern, alignment: Alignment) -> Comb? 
         and stretch.combs == (old @stretches)[i].combs
     }
 
-    if @stretches[index].place(pattern, alignment, lanes, edit @sieve) is some(comb) { return comb }
+    if @stretches[index].place(wanted, edit @sieve) is some(comb) { return comb }
   }
 
   @open_stretch(pattern, alignment)
 }
 
-fn Stretch.place(
-  edit self,
-  pattern: Pattern,
-  alignment: Alignment,
-  lanes: Lanes?,
-  edit sieve: Sieve,
-) -> Comb? {
-  proved require if lanes is some(few) { few.pattern == pattern and few.alignment == alignment }
+inline fn Stretch.place(edit self, wanted: Wanted, edit sieve: Sieve) -> Comb? {
   claim @start == old @start and @end == old @end
   tested claim if result is some(comb) {
-    comb.pattern == pattern
-      and comb.start % alignment == 0
+    comb.pattern == wanted.pattern
+      and comb.start % wanted.alignment == 0
       and @combs.has(comb)
       and every other in old @combs { @combs.has(other) and comb.is_apart_from(other) }
   } else {
     @combs == old @combs
   }
 
-  size = @end - @start
+  (pattern, size) = (wanted.pattern, @end - @start)
   if pattern.size() > size - @used or pattern.span() > size { return none }
 
-  from = max(@start, @floors.lowest(pattern, alignment))
-  if from > @end - pattern.span() { return none }
-  if @columns is none and lanes is not none and size <= max_range {
-    @columns = Box.of(Columns(@start, @combs))
-  }
-
-  found = if lanes is some(few) and @columns is some(columns) {
-    sifting.lowest_fit(edit sieve, few, @combs, columns, from, @end)
-  } else {
-    search.lowest_fit(pattern, alignment, @combs, from, @end)
-  }
-
-  @floors.record(pattern, alignment, found else @end)
-
+  found = @finder.lowest_fit(edit sieve, wanted, @combs, @start, @end)
   comb = Comb { start: try found, pattern }
   prove every other in @combs { other.start != comb.start } by {
     prove comb.has(comb.start) and other.has(other.start)
@@ -113,7 +91,7 @@ fn Stretch.place(
 
   at = @combs.partition_point(other => other.start < comb.start)
   @combs.insert(at, comb)
-  if edit @columns is some(columns) { columns.insert(at, comb) }
+  @finder.insert(at, comb)
   @used += pattern.size()
   comb
 }
@@ -157,8 +135,7 @@ pub fn Layout.remove(edit self, comb: Comb) {
   if stretch.combs[at] != comb { panic("only a comb that's in place is removed") }
 
   _ = stretch.combs.remove(at)
-  if edit stretch.columns is some(columns) { columns.remove(at) }
   stretch.used -= comb.pattern.size()
-  stretch.floors.lower_for(comb)
+  stretch.finder.remove(at, comb)
   if stretch.combs.is_empty() { _ = @stretches.remove(index) }
 }

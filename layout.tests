@@ -1,4 +1,5 @@
 import random
+import ./columns { max_range }
 import ./plain { Shape }
 
 fn Layout.put(edit self, run: Int, stride: Int, count: Int, alignment: Int = 1) -> Int? {

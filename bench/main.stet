@@ -56,6 +56,17 @@ fn unrelated_strides(regions: Int, requests: Int) {
   Console.print("  The slowest took {slowest}.")
 }
 
+// What a caller pays who only wants a few views.
+fn tiny_regions(regions: Int) {
+  timed("make a region of 256 bytes with four views", regions, () => {
+    for _ in 0..regions {
+      var region = Region(256)
+      for _ in 0..3 { _ = region.allocate(Request { run: 2, stride: 8, count: 8 }) }
+      _ = region.allocate(Request { run: 4, stride: 4, count: 1 })
+    }
+  })
+}
+
 fn copy_runs(run: Int) {
   count = 1 << 14
   var region = Region(1 << 20), packed = List.filled(run * count, u8(1))
@@ -95,5 +106,6 @@ fn main() {
   )
   for live in [100, 10_000] { churn(live, 10_000) }
   unrelated_strides(10, 200)
+  tiny_regions(100_000)
   for run in [2, 6] { copy_runs(run) }
 }

@@ -1,0 +1,56 @@
+// What a stretch keeps to make its searches quick, and the choice of how to search it.
+
+import ./columns { Columns, max_range }
+import ./comb { Comb, Offset, Pattern }
+import ./floors { Floors }
+import ./lanes { Lanes }
+import ./search { Alignment }
+import ./sieve { Sieve }
+import ./sifting
+
+// A request, with its lanes unless it has too many.
+pub data Wanted { pattern: Pattern, alignment: Alignment, lanes: Lanes? }
+  where if lanes is some(few) { few.pattern == pattern and few.alignment == alignment }
+
+// The columns are made when they're first needed.
+pub type Finder { floors: Floors = Floors(), columns: Columns? = none }
+
+pub fn Finder.new() -> Finder { Finder {} }
+
+// Returns the lowest legal position in the stretch from `start` to `end`, which holds `combs`.
+pub fn Finder.lowest_fit(
+  edit self,
+  edit sieve: Sieve,
+  wanted: Wanted,
+  combs: [Comb],
+  start: Offset,
+  end: Offset,
+) -> Offset? {
+  proved require search.is_in_order(combs)
+
+  (pattern, alignment) = (wanted.pattern, wanted.alignment)
+  from = max(start, @floors.lowest(pattern, alignment))
+  if from > end - pattern.span() { return none }
+  if @columns is none and wanted.lanes is not none and end - start <= max_range {
+    @columns = Columns(start, combs)
+  }
+
+  found = if wanted.lanes is some(lanes) and @columns is some(columns) {
+    sifting.lowest_fit(edit sieve, lanes, combs, columns, from, end)
+  } else {
+    search.lowest_fit(pattern, alignment, combs, from, end)
+  }
+
+  @floors.record(pattern, alignment, found else end)
+  found
+}
+
+// Follows a comb's insertion among the stretch's combs, at this index.
+pub fn Finder.insert(edit self, index: Size, comb: Comb) {
+  if edit @columns is some(columns) { columns.insert(index, comb) }
+}
+
+pub fn Finder.remove(edit self, index: Size, comb: Comb) {
+  if edit @columns is some(columns) { columns.remove(index) }
+  @floors.lower_for(comb)
+}
