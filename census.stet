@@ -37,5 +37,6 @@ fn common_period(strides: [Period]) -> Period {
     if multiple <= max_lanes { period = multiple }
   }
 
-  period
+  // The lanes only pay for themselves if they suit most combs.
+  if 2 * strides.count(stride => period % stride == 0) >= strides.size { period } else { 1 }
 }

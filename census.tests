@@ -16,3 +16,9 @@ test "the period follows the strides that are in use now" {
   census.add_all(List.filled(300, 25))
   expect census.usual_period() == 25
 }
+
+test "strides with little in common get no lanes" {
+  var census = Census()
+  census.add_all(List.filled_by(200, index => 9 + index))
+  expect census.usual_period() == 1
+}

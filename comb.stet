@@ -24,6 +24,15 @@ pub data Comb { start: Offset, pattern: Pattern }
 
 pub fn Comb.end(self) -> Int { @start + @pattern.span() }
 
+// Whether the combs' remainders by a common divisor of their strides keep them apart. That's
+// quicker to test than `collision`, and is how most neighbors miss each other.
+pub inline fn Comb.is_out_of_step(self, other: Comb, divisor: Length) -> Bool {
+  require @pattern.stride % divisor == 0, other.pattern.stride % divisor == 0
+  tested claim if result { @is_apart_from(other) }
+
+  other.pattern.run <= (@start - other.start).floor_mod(divisor) <= divisor - @pattern.run
+}
+
 // Two runs that share a byte, each by its index in its own comb.
 pub data Collision { mine: Int, theirs: Int }
 

@@ -38,6 +38,7 @@ test "every pair of small combs collides where its runs do" {
       for start in 0..=b.end() {
         a = Comb { start, pattern: mine }
         expect a.collision(b) == plain_collision(a, b)
+        if a.is_out_of_step(b, mine.stride.gcd(theirs.stride)) { expect a.collision(b) is none }
       }
     }
   }

@@ -108,9 +108,10 @@ data Ban { end: Int, period: Length, until: Int }
 fn ban_from(candidate: Comb, other: Comb) -> Ban? {
   claim if result is some(ban) { ban.end > candidate.start } else { candidate.is_apart_from(other) }
 
-  hit = try candidate.collision(other)
   mine = candidate.pattern
   theirs = other.pattern
+  if mine.stride == theirs.stride and candidate.is_out_of_step(other, mine.stride) { return none }
+  hit = try candidate.collision(other)
 
   // Two runs collide at `width` positions in a row. If one comb's stride is no more than that, its
   // gaps are too narrow for the other's runs, so it has to be passed as a whole.

@@ -42,16 +42,12 @@ pub fn lowest_fit(
 
 // Returns the first comb with an index in `from..to` that the candidate collides with.
 fn find_collision(candidate: Comb, combs: [Comb], from: Size, to: Size) -> (Size, Collision)? {
-  (start, end, mine) = (candidate.start, candidate.end(), candidate.pattern)
+  (start, end, stride) = (candidate.start, candidate.end(), candidate.pattern.stride)
   for index in from..to {
     other = combs[index]
     if other.start >= end { break }
     if other.end() <= start { continue }
-    divisor = mine.stride.gcd(other.pattern.stride)
-    if other.pattern.run <= (start - other.start).floor_mod(divisor) <= divisor - mine.run {
-      continue
-    }
-
+    if candidate.is_out_of_step(other, stride.gcd(other.pattern.stride)) { continue }
     if candidate.collision(other) is some(hit) { return (index, hit) }
   }
 
