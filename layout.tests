@@ -82,3 +82,29 @@ test "stretches on both sides of the sieve's limit give the same places" {
   expect layout.put(1, 1, 1) == 15
   expect layout.put(2, 2, 1) == size
 }
+
+test "a crowded layout of a logger's channels agrees with a search from the start" (seed: u64) {
+  var rng = random.new(seed), layout = Layout(1 << 28), live = List<Comb>()
+  for step in 0..120 {
+    if step >= 60 { layout.remove(live.swap_remove(rng.below(live.size))) }
+    run = [1, 2, 3, 4, 8][rng.below(5)]
+    stride = if rng.chance(0.9) { [16, 24, 32, 96][rng.below(4)] } else { rng.between(9, 100) }
+    var pattern = Pattern { run, stride, count: rng.between(2, 60) }
+    if rng.chance(0.1) { pattern = Pattern { run: stride, stride, count: 1 } }
+    alignment = if run == 3 { 1 } else { run }
+
+    fits = layout.stretches.filter_map(stretch => {
+      search.lowest_fit(pattern, alignment, stretch.combs, stretch.start, stretch.end)
+    })
+
+    stretches = layout.stretches.size
+    comb = try layout.place(pattern, alignment)
+    if fits.first() is some(lowest) {
+      expect comb.start == lowest
+    } else {
+      expect layout.stretches.size == stretches + 1
+    }
+
+    live.push(comb)
+  }
+}
