@@ -27,10 +27,17 @@ pub fn Comb.end(self) -> Int { @start + @pattern.span() }
 // Whether the combs' remainders by a common divisor of their strides keep them apart. That's
 // quicker to test than `collision`, and is how most neighbors miss each other.
 pub inline fn Comb.is_out_of_step(self, other: Comb, divisor: Length) -> Bool {
-  require @pattern.stride % divisor == 0, other.pattern.stride % divisor == 0
-  tested claim if result { @is_apart_from(other) }
+  proved require @pattern.stride % divisor == 0, other.pattern.stride % divisor == 0
+  claim if result { @is_apart_from(other) }
 
-  other.pattern.run <= (@start - other.start).floor_mod(divisor) <= divisor - @pattern.run
+  gap = (@start - other.start).floor_mod(divisor)
+  prove every byte: Int {
+    if @has(byte) and other.has(byte) { gap < other.pattern.run or gap > divisor - @pattern.run }
+  } by {
+    shared_byte_is_in_step(self, other, divisor, byte)
+  }
+
+  other.pattern.run <= gap <= divisor - @pattern.run
 }
 
 // Two runs that share a byte, each by its index in its own comb.

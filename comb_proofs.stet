@@ -57,3 +57,22 @@ proof fn lap_lands(offset: Int, step: Int, modulus: Int, width: Int, laps: Int, 
   landed = (modulus - offset + width - 1) / step + laps * (modulus / step) + inner / step
   prove landed * step == modulus - offset + laps * modulus + width - 1 - inner % step
 }
+
+// Whole strides don't change a remainder by their divisor, so only a byte's place in each run does.
+proof fn shared_byte_is_in_step(a: Comb, b: Comb, divisor: Length, byte: Int) {
+  require a.pattern.stride % divisor == 0, b.pattern.stride % divisor == 0
+
+  spec gap = (a.start - b.start).floor_mod(divisor)
+  claim if a.has(byte) and b.has(byte) { gap < b.pattern.run or gap > divisor - a.pattern.run }
+
+  if a.has(byte) and b.has(byte) {
+    (in_a, in_b) = ((byte - a.start) % a.pattern.stride, (byte - b.start) % b.pattern.stride)
+    a_laps = a.row_of(byte) * (a.pattern.stride / divisor)
+    b_laps = b.row_of(byte) * (b.pattern.stride / divisor)
+    prove byte - a.start == a_laps * divisor + in_a
+    prove byte - b.start == b_laps * divisor + in_b
+    laps = b_laps - a_laps - (a.start - b.start).floor_div(divisor)
+    prove gap == laps * divisor + in_b - in_a
+    prove laps * divisor <= 0 or laps * divisor >= divisor
+  }
+}

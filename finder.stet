@@ -27,6 +27,13 @@ pub fn Finder.lowest_fit(
   end: Offset,
 ) -> Offset? {
   proved require search.is_in_order(combs)
+  claim if result is some(at) {
+    start <= at <= end - wanted.pattern.span()
+      and at % wanted.alignment == 0
+      and every other in combs {
+        Comb { start: at, pattern: wanted.pattern }.is_apart_from(other)
+      }
+  }
 
   (pattern, alignment) = (wanted.pattern, wanted.alignment)
   from = max(start, @floors.lowest(pattern, alignment))

@@ -71,7 +71,7 @@ pub fn Layout.place(edit self, pattern: Pattern, alignment: Alignment) -> Comb? 
 
 inline fn Stretch.place(edit self, wanted: Wanted, edit sieve: Sieve) -> Comb? {
   claim @start == old @start and @end == old @end
-  tested claim if result is some(comb) {
+  claim if result is some(comb) {
     comb.pattern == wanted.pattern
       and comb.start % wanted.alignment == 0
       and @combs.has(comb)

@@ -20,6 +20,11 @@ pub fn lowest_fit(
   to: Offset,
 ) -> Offset? {
   proved require search.is_in_order(combs)
+  claim if result is some(start) {
+    from <= start <= to - lanes.pattern.span()
+      and start % lanes.alignment == 0
+      and every other in combs { Comb { start, pattern: lanes.pattern }.is_apart_from(other) }
+  }
 
   (pattern, alignment) = (lanes.pattern, lanes.alignment)
   var at = from.round_up(alignment), suspect: Size = 0
@@ -27,6 +32,9 @@ pub fn lowest_fit(
   sieve.start(lanes, columns, at, to - pattern.span())
   for _ in 0..patience * (lanes.count + combs.size) {
     at = try sieve.lowest(lanes, combs, columns)
+    if not from <= at <= to - pattern.span() or at % alignment != 0 {
+      panic("the sieve only offers aligned positions in its range")
+    }
 
     // The comb that was in the way last time, or one just after it, often is again.
     candidate = Comb { start: at, pattern }
@@ -42,6 +50,13 @@ pub fn lowest_fit(
 
 // Returns the first comb with an index in `from..to` that the candidate collides with.
 fn find_collision(candidate: Comb, combs: [Comb], from: Size, to: Size) -> (Size, Collision)? {
+  proved require search.is_in_order(combs), to <= combs.size
+  claim if result is some(found) {
+    found.0 < to
+  } else {
+    every index in from..to { candidate.is_apart_from(combs[index]) }
+  }
+
   (start, end, stride) = (candidate.start, candidate.end(), candidate.pattern.stride)
   for index in from..to {
     other = combs[index]
