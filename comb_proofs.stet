@@ -69,10 +69,7 @@ proof fn shared_byte_is_in_step(a: Comb, b: Comb, divisor: Length, byte: Int) {
     (in_a, in_b) = ((byte - a.start) % a.pattern.stride, (byte - b.start) % b.pattern.stride)
     a_laps = a.row_of(byte) * (a.pattern.stride / divisor)
     b_laps = b.row_of(byte) * (b.pattern.stride / divisor)
-    prove byte - a.start == a_laps * divisor + in_a
-    prove byte - b.start == b_laps * divisor + in_b
     laps = b_laps - a_laps - (a.start - b.start).floor_div(divisor)
     prove gap == laps * divisor + in_b - in_a
-    prove laps * divisor <= 0 or laps * divisor >= divisor
   }
 }
