@@ -98,11 +98,13 @@ pub inline fn Blocked.least(self) -> Int {
 pub inline fn Blocked.next_open(self, lanes: Lanes, first: Size, at: Size) -> Int {
   (step, floor) = (i32(lanes.alignment), i32(at))
   var lap = at - (at - first) % lanes.period, index = (at - lap) / (16 * lanes.alignment)
-  loop {
+  for _ in 0..=@rows.size {
     (row, start) = (@rows[index], i32(lap + index * 16 * lanes.alignment))
     open = masks.bitmask_x16(k => start +% i32(k) *% step >= max(row[k], floor))
     if open != 0 { return start + open.trailing_zeros() * lanes.alignment }
     index += 1
     if index == @rows.size { (lap, index) = (lap + lanes.period, 0) }
   }
+
+  panic("the least blocked lane is open within a period")
 }

@@ -40,6 +40,13 @@ fn runs_to_cover(step: Length, modulus: Period, width: Int) -> Int {
   if modulus <= width { return 1 }
   var up = step % modulus, down = modulus - up, ups = 1, downs = 1
   while max(up, down) > width {
+    invariant up >= 0 and down >= 0
+    decreases up + down
+
+    if up == down {
+      panic("the gaps only get equal at the divisor, which is narrow enough")
+    }
+
     if up < down { (up, down, ups, downs) = (down, up, downs, ups) }
     times = (up - max(down, width)).ceil_div(down)
     up -= times * down

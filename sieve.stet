@@ -51,11 +51,13 @@ pub fn Sieve.start(edit self, lanes: Lanes, columns: Columns, first: Offset, las
 // Returns the lowest position that isn't ruled out.
 pub simd fn Sieve.lowest(edit self, lanes: Lanes, combs: [Comb], columns: Columns) -> Int? {
   while @at <= @last {
+    decreases @last - @at
+
     before = @at
     @admit(lanes, combs, columns)
     @admit_waiting()
     @at = max(@at, @blocked.least())
-    if @at == before { @at = @blocked.next_open(lanes, @first, @at) }
+    if @at == before { @at = max(@at, @blocked.next_open(lanes, @first, @at)) }
     if @at == before { return @base + @at }
   }
 
@@ -66,6 +68,8 @@ pub simd fn Sieve.lowest(edit self, lanes: Lanes, combs: [Comb], columns: Column
 inline fn Sieve.admit(edit self, lanes: Lanes, combs: [Comb], columns: Columns) {
   (at, reach) = (i32(@at), i32(@at + lanes.pattern.span()))
   loop {
+    decreases combs.size + 16 - @next + Int(@pending != 0)
+
     is_new = @pending == 0
     if is_new {
       if @next >= combs.size { return }

@@ -20,6 +20,7 @@ pub fn lowest_fit(
   to: Offset,
 ) -> Offset? {
   proved require search.is_in_order(combs)
+  claim terminates
   claim if result is some(start) {
     from <= start <= to - lanes.pattern.span()
       and start % lanes.alignment == 0
