@@ -50,3 +50,22 @@ test "what the sieve can't see is left to the search" {
   expect lowest_fit(edit sieve, lanes, combs, Columns(0, combs), 0, size) is none
   expect lowest_fit(edit sieve, lanes, combs, Columns(0, combs), 0, size + 1) == size - 1
 }
+
+test "sifting agrees with the search, at strides and alignments around its limits" (seed: u64) {
+  var rng = random.new(seed), combs = List<Comb>(), sieve = Sieve()
+  unit = if rng.chance(0.5) { 1 << rng.between(0, 13) } else { rng.between(1, 3000) }
+  from = max_range - 200 * unit
+  for _ in 0..30 {
+    stride = unit * rng.between(1, 6) + if rng.chance(0.2) { rng.between(0, 1) } else { 0 }
+    run = rng.between(1, max(stride / rng.between(1, 20), 1))
+    pattern = Pattern { run, stride, count: rng.between(1, 1 << rng.between(0, 5)) }
+    alignment = if rng.chance(0.5) { 1 << rng.between(0, 14) } else { max(unit / 8, 1) }
+    found = search.lowest_fit(pattern, alignment, combs, from, max_range)
+    if Lanes.of(pattern, alignment, min(unit, 1024)) is some(lanes) {
+      expect lowest_fit(edit sieve, lanes, combs, Columns(0, combs), from, max_range) == found
+    }
+
+    combs.push(Comb { start: found else continue, pattern })
+    combs.sort_by(each => each.start)
+  }
+}
