@@ -42,23 +42,28 @@ A view has `start()`, `run()`, `stride()`, `count()` and `size()`. `allocate` fa
 
 A *stretch* is a part of the region that views share. A request takes the lowest aligned position at which it lies wholly in one stretch and shares no byte with another view. If there's none, it opens a stretch of `count * stride` bytes in the lowest hole that holds it. A stretch keeps its size until its last view is freed, so **ask for the longest pattern first**.
 
-Two patterns are compared by Euclid's algorithm on their strides, without visiting their rows. A collision repeats at every multiple of the strides' greatest common divisor, so one step rules out a whole class of positions.
+Positions that are a whole number of strides apart make up a *lane*. Another view blocks the same lanes all along its length, and the greatest common divisor of the two strides says which. So one pass over a stretch's views, 16 at a time, sieves out nearly every position. Each one that's left is checked against its neighbors by Euclid's algorithm, without visiting their rows.
+
+The sieve takes strides up to 8,192 with up to 1,024 aligned positions in each, in stretches of up to 1 GiB. Other requests get the same answer from a slower search, which rules out a class of positions for each collision that it finds.
 
 ## Speed
 
-These are from bench/main.stet, on one core. With related strides, the time to allocate depends on the number of views and stretches, and not on the number of rows.
+bench/logger.stet is a busy data logger in 256 MiB. It allocates 5,000 views of mixed shapes, replaces 5,000, and writes and reads each one. That takes about 0.15 s on one core with AVX-512, and a fifth longer with AVX2. Nearly half of the time goes to the region's own bytes. They're also nearly all of its peak of 127 MiB, since a page takes no memory until it's used.
+
+These are from bench/main.stet. With related strides, the time to allocate depends on the number of views and stretches, and not on the number of rows.
 
 | Job | Time for each |
 |-|-|
-| Allocate 64 channels that fill 1 GiB | 0.5 µs |
+| Make a region of 256 bytes with four views | 0.6 µs |
+| Allocate 64 channels that fill 1 GiB | 0.6 µs |
 | Allocate 4,096 channels that fill 1 GiB | 15 µs |
-| Allocate 100,000 channels or small blocks | 30 µs |
-| Free and allocate among 100 views of mixed shapes | 13 µs |
-| The same among 10,000 | 350 µs |
-| Allocate 200 sparse views with unrelated strides in 1 GiB | 4 ms, and 0.75 s for the slowest |
-| Write a 2-byte run and read it back, in bulk | 0.5 ns |
+| Allocate 100,000 channels or small blocks | 50 to 70 µs |
+| Free and allocate among 100 views of mixed shapes | 1.5 µs |
+| The same among 10,000 | 15 µs |
+| Allocate 200 sparse views with unrelated strides in 1 GiB | 3.5 ms, and 1 s for the slowest |
+| Write a 2-byte run and read it back, in bulk | 0.6 ns |
 
-Many unrelated strides in one stretch are the hard case. Their pattern may never repeat, and then finding the lowest position takes time in proportion to the stretch's size.
+Many unrelated strides in one stretch are the hard case. Their pattern may never repeat, and then finding the lowest position takes time in proportion to the stretch's size. Small arrays among many channels with strides over 8,192 are slow too.
 
 ## What's proved, and what's tested
 
@@ -68,8 +73,10 @@ Proved, for every call that returns:
 - `free` and `write` leave every other view allocated, with each of its bytes unchanged.
 - `free` succeeds exactly when the view is allocated, and `write` exactly when it's allocated and the bytes are whole runs within it. If either is refused, nothing changes.
 
+The sieve only proposes positions, and isn't proved. The proofs rest on checking each proposal on every call: one that collides is passed over, and one that's misaligned or outside its stretch would panic.
+
 Only tested, mostly against an allocator that keeps a flag for each byte:
-- A request gets the lowest legal position, and is refused only if there's no room.
+- A request gets the lowest legal position, and is refused only if there's no room. That includes that the sieve never rules out a legal one.
 - `run`, `read` and `read_into` give the view's own bytes, `write` puts each byte in the right place, and `free` wipes them.
 - A freed view stays unusable after later allocations.
 - The reports on stretches are right.
