@@ -4,7 +4,6 @@
 // comes within reach of it. It never rules out a legal position, but it can let an illegal one
 // through, so its answers have to be checked.
 
-import hint
 import masks
 import ./blocked { Blocked }
 import ./columns { Columns }
@@ -96,7 +95,6 @@ inline fn Sieve.admit(edit self, lanes: Lanes, combs: [Comb], columns: Columns) 
 // Takes in the batch's combs that aren't close, or aren't due yet. If one moves `at`, the rest are
 // put back, since they may be behind it now. Returns whether that happened.
 fn Sieve.admit_singly(edit self, lanes: Lanes, combs: [Comb], chosen: u16) -> Bool {
-  hint.no_inline()
   var left = chosen
   while left != 0 {
     k = left.trailing_zeros()
