@@ -188,3 +188,16 @@ test "a stretch's density follows its views" {
   region.free(right)
   expect region.stretches() == [StretchReport { start: 16, size: 40, used: 10, views: 1 }]
 }
+
+test "a stride too long for the sieve doesn't hide the gaps between its runs" {
+  var region = Region(2_000_000)
+  _ = region.allocate(Request { run: 1, stride: 10_000, count: 3 })
+  expect region.allocate(Request { run: 2, stride: 3, count: 5000 }).start() == 2
+  expect region.stretches().size == 1
+}
+
+test "a run too long for the sieve's 32 bits is passed like any other" {
+  var region = Region(2_000_000)
+  _ = region.allocate(Request { run: 300_000, stride: 600_000, count: 2 })
+  expect region.allocate(Request { run: 2, stride: 8, count: 10 }).start() == 300_000
+}

@@ -108,3 +108,35 @@ test "a crowded layout of a logger's channels agrees with a search from the star
     live.push(comb)
   }
 }
+
+// A number of any size up to `most`, which is often just beside a power of two.
+fn any_scale(edit rng: random.Rng, most: Int) -> Int {
+  power = 1 << rng.between(0, 31)
+  number = if rng.chance(0.5) { power + rng.between(-1, 1) } else { rng.between(1, power) }
+  if 1 <= number <= most { number } else { any_scale(edit rng, most) }
+}
+
+test "patterns that the sieve takes find the lowest place among any that it doesn't" (seed: u64) {
+  var rng = random.new(seed), layout = Layout(1 << 48), live = List<Comb>()
+  for step in 0..40 {
+    if live.size > 6 { layout.remove(live.swap_remove(rng.below(live.size))) }
+    is_small = step % 2 == 1
+    stride = any_scale(edit rng, if is_small { 1 << 10 } else { 1 << 29 })
+    run = any_scale(edit rng, stride)
+    count = if is_small { any_scale(edit rng, 1 << 13) } else { rng.between(1, 4) }
+    (pattern, alignment) = (Pattern { run, stride, count }, any_scale(edit rng, 16))
+    fits = layout.stretches.filter_map(stretch => {
+      search.lowest_fit(pattern, alignment, stretch.combs, stretch.start, stretch.end)
+    })
+
+    stretches = layout.stretches.size
+    comb = try layout.place(pattern, alignment)
+    if fits.first() is some(lowest) {
+      expect comb.start == lowest
+    } else {
+      expect layout.stretches.size == stretches + 1
+    }
+
+    live.push(comb)
+  }
+}
