@@ -1,7 +1,7 @@
 // The geometry of evenly spaced runs of bytes: which bytes they cover, and whether two sets of them
 // share one.
 
-part comb_proofs
+part proofs/comb
 
 // No list is longer than this, so neither is a region.
 pub const max_size = 1 << 48

@@ -115,14 +115,27 @@ pub fn Region.has(self, view: View) -> Bool { @views.get(view.id) == view.comb }
 
 // Lends one of a view's runs, which can be changed in place if the region can.
 pub fn Region.run(self, view: View, index: Int) -> edit [u8] fails AccessError {
+  start = @run_start(view, index)
+  @memory[start..start + view.run()]
+}
+
+inline fn Region.run_start(self, view: View, index: Int) -> Int fails AccessError {
+  claim if succeeds {
+    view.comb.is_unbroken(result, index * view.run(), 0, view.run())
+  }
+
   if not @has(view) { fail :unknown_view }
   if not 0 <= index < view.count() { fail :out_of_range }
-  start = view.start() + index * view.stride()
-  @memory[start..start + view.run()]
+  proof view.comb.run_is_unbroken(index, 0)
+  view.start() + index * view.stride()
 }
 
 // Returns all of a view's runs, packed together.
 pub fn Region.read(self, view: View) -> List<u8> fails AccessError {
+  claim never panics
+  claim succeeds == @has(view)
+  claim if succeeds { result.size == view.size() and @has_bytes(view, result, 0) }
+
   if not @has(view) { fail :unknown_view }
   var packed = List.filled(view.size(), u8(0))
   strided.gather(@memory, view.comb, 0, edit packed)
@@ -131,16 +144,22 @@ pub fn Region.read(self, view: View) -> List<u8> fails AccessError {
 
 // Fills `packed` with whole runs, starting from the one at index `first`.
 pub fn Region.read_into(self, view: View, edit packed: [u8], first: Int = 0) fails AccessError {
+  claim never panics
+  claim succeeds == (@has(view) and view.comb.has_runs(first, packed.size))
+  claim if succeeds { @has_bytes(view, packed, first) } else { packed == old packed }
+
   @check_runs(view, first, packed.size)
   strided.gather(@memory, view.comb, first, edit packed)
 }
 
 // Spreads `packed` over whole runs, starting from the one at index `first`.
 pub fn Region.write(edit self, view: View, packed: [u8], first: Int = 0) fails AccessError {
+  claim never panics
   claim succeeds
     == ((old self).has(view)
       and packed.size % view.run() == 0
       and 0 <= first <= view.count() - packed.size / view.run())
+  claim if succeeds { @has_written(old self, view, packed, first) }
   claim if succeeds { spares_neighbors(view, old self, self) } else { identical(self, old self) }
 
   @check_runs(view, first, packed.size)
@@ -157,6 +176,11 @@ fn Region.check_runs(self, view: View, first: Int, size: Size) fails AccessError
 pub fn Region.free(edit self, view: View) fails AccessError {
   claim succeeds == (old self).has(view) and not @has(view)
   claim if succeeds { spares_neighbors(view, old self, self) } else { identical(self, old self) }
+  claim if succeeds {
+    every at, byte in @memory {
+      byte == if view.comb.has(at) { 0 } else { (old @memory)[at] }
+    }
+  }
 
   if not @has(view) { fail :unknown_view }
 
@@ -165,6 +189,19 @@ pub fn Region.free(edit self, view: View) fails AccessError {
   strided.wipe(edit @memory, view.comb)
   @layout.remove(view.comb)
   _ = @views.remove(view.id)
+}
+
+// Whether `packed` is what the view holds, from the start of the run at index `first` on.
+pub spec fn Region.has_bytes(self, view: View, packed: [u8], first: Int) -> Bool {
+  strided.is_copy(packed, @memory, view.comb, first * view.run(), packed.size)
+}
+
+// Whether the view holds `packed` from that run on, and all else is as it was `before`.
+pub spec fn Region.has_written(self, before: Region, view: View, packed: [u8], first: Int) -> Bool {
+  @has_bytes(view, packed, first)
+    and strided.is_same_outside(before.memory, @memory, view.comb, first * view.run(), packed.size)
+    and identical(@layout, before.layout)
+    and identical(@views, before.views)
 }
 
 // Every view but this one is still there, and each of its bytes is as it was.

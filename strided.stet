@@ -1,54 +1,99 @@
 // Copies bytes between a comb's runs and a packed buffer.
 
-import ./comb { Comb }
+import ./comb { Comb, owned_has_index }
 
 // Fills `packed`, which holds a whole number of runs, from the runs that begin at `first`.
 pub fn gather(memory: [u8], comb: Comb, first: Int, edit packed: [u8]) {
+  spec skipped = first * comb.pattern.run
+
+  proved require comb.end() <= memory.size, comb.has_runs(first, packed.size)
+  claim never panics
+  claim is_copy(packed, memory, comb, skipped, packed.size)
+
   each_run(comb, first, packed.size, (at, packed_at, size) => {
+    invariant is_copy(packed, memory, comb, skipped, packed_at)
+
     packed[packed_at..packed_at + size].copy_from(memory[at..at + size])
   })
 }
 
 // Copies `packed`, which holds a whole number of runs, to the runs that begin at `first`.
 pub fn scatter(edit memory: [u8], comb: Comb, first: Int, packed: [u8]) {
-  proved require packed.size % comb.pattern.run == 0
-  proved require 0 <= first <= comb.pattern.count - packed.size / comb.pattern.run
-  claim is_same_outside(comb, old memory, memory)
+  spec skipped = first * comb.pattern.run
+
+  proved require comb.end() <= memory.size, comb.has_runs(first, packed.size)
+  claim never panics
+  claim is_copy(packed, memory, comb, skipped, packed.size)
+  claim is_same_outside(old memory, memory, comb, skipped, packed.size)
 
   each_run(comb, first, packed.size, (at, packed_at, size) => {
+    invariant is_copy(packed, memory, comb, skipped, packed_at)
+    invariant is_same_outside(old memory, memory, comb, skipped, packed_at)
+
     memory[at..at + size].copy_from(packed[packed_at..packed_at + size])
   })
 }
 
 pub fn wipe(edit memory: [u8], comb: Comb) {
-  claim is_same_outside(comb, old memory, memory)
+  proved require comb.end() <= memory.size
+  claim never panics
+  claim every at, byte in memory {
+    byte == if comb.has(at) { 0 } else { (old memory)[at] }
+  } by {
+    if comb.has(at) { owned_has_index(comb, at) }
+  }
 
-  each_run(comb, 0, comb.pattern.size(), (at, _, size) => memory[at..at + size].fill(0))
+  each_run(comb, 0, comb.pattern.size(), (at, packed_at, size) => {
+    invariant every i in 0..packed_at { memory.get(comb.offset_of(i)) == 0 }
+    invariant is_same_outside(old memory, memory, comb, 0, packed_at)
+
+    memory[at..at + size].fill(0)
+  })
 }
 
-pub spec fn is_same_outside(comb: Comb, before: [u8], after: [u8]) -> Bool {
-  after.size == before.size and every at, byte in before { comb.has(at) or after[at] == byte }
+// Whether `packed` begins with `size` of the comb's bytes, from the one at index `from` on.
+pub spec fn is_copy(packed: [u8], memory: [u8], comb: Comb, from: Int, size: Int) -> Bool {
+  size <= packed.size and every i in 0..size { memory.get(comb.offset_of(from + i)) == packed[i] }
+}
+
+// Whether nothing has changed but `size` of the comb's bytes, from the one at index `from` on.
+pub spec fn is_same_outside(before: [u8], after: [u8], comb: Comb, from: Int, size: Int) -> Bool {
+  after.size == before.size and every at, byte in before {
+    after[at] == byte or (comb.has(at) and from <= comb.index_of(at) < from + size)
+  }
 }
 
 // Visits `total` bytes' worth of runs, with each one's offset in the region, its offset when packed
 // and its size. Runs with no gaps between them are visited as one.
 inline fn each_run(comb: Comb, first: Int, total: Size, visit: fn(Int, Int, Int)) {
+  proved require comb.has_runs(first, total)
+
   if total == 0 { return }
   (run, stride) = (comb.pattern.run, comb.pattern.stride)
-  start = comb.start + first * stride
-  if run == stride { return visit(start, 0, total) }
+  if run == stride {
+    start = comb.start + first * stride
+    proof comb.solid_is_unbroken(first, total)
+    return visit(start, 0, total)
+  }
 
   // The usual sample sizes get a loop each, in which a run is a plain move and not a call.
   match run {
-    1 => walk(start, 1, stride, total, visit)
-    2 => walk(start, 2, stride, total, visit)
-    3 => walk(start, 3, stride, total, visit)
-    4 => walk(start, 4, stride, total, visit)
-    8 => walk(start, 8, stride, total, visit)
-    else => walk(start, run, stride, total, visit)
+    1 => walk(comb, first, 1, total, visit)
+    2 => walk(comb, first, 2, total, visit)
+    3 => walk(comb, first, 3, total, visit)
+    4 => walk(comb, first, 4, total, visit)
+    8 => walk(comb, first, 8, total, visit)
+    else => walk(comb, first, run, total, visit)
   }
 }
 
-inline fn walk(start: Int, run: Int, stride: Int, total: Size, visit: fn(Int, Int, Int)) {
-  for index in 0..total / run { visit(start + index * stride, index * run, run) }
+inline fn walk(comb: Comb, first: Int, run: Int, total: Size, visit: fn(Int, Int, Int)) {
+  proved require run == comb.pattern.run, comb.has_runs(first, total)
+
+  stride = comb.pattern.stride
+  start = comb.start + first * stride
+  for index in 0..total / run {
+    proof comb.run_is_unbroken(first, index)
+    visit(start + index * stride, index * run, run)
+  }
 }

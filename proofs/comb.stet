@@ -11,6 +11,97 @@ pub spec fn Comb.is_apart_from(self, other: Comb) -> Bool {
   every byte: Int { not (@has(byte) and other.has(byte)) }
 }
 
+// The offset in the region of the comb's byte at this index, counting only the bytes of its runs.
+pub spec fn Comb.offset_of(self, index: Int) -> Int {
+  opaque
+
+  @start + index / @pattern.run * @pattern.stride + index % @pattern.run
+}
+
+// The index of a byte that the comb has, which undoes `offset_of`.
+pub spec fn Comb.index_of(self, byte: Int) -> Int {
+  opaque
+
+  @row_of(byte) * @pattern.run + (byte - @start) % @pattern.stride
+}
+
+// Each index stands for a different one of the comb's bytes.
+pub proof fn offset_is_owned(comb: Comb, index: Int) {
+  require 0 <= index < comb.pattern.size()
+
+  about comb.offset_of(index)
+  claim comb.has(comb.offset_of(index)) and comb.index_of(comb.offset_of(index)) == index
+  claim comb.start <= comb.offset_of(index) < comb.end()
+
+  (run, stride) = (comb.pattern.run, comb.pattern.stride)
+  unfold comb.offset_of(index)
+  unfold comb.index_of(comb.offset_of(index))
+  index_splits(index / run, index % run, stride)
+}
+
+// Each of the comb's bytes has an index.
+pub proof fn owned_has_index(comb: Comb, byte: Int) {
+  require comb.has(byte)
+  claim 0 <= comb.index_of(byte) < comb.pattern.size()
+  claim comb.offset_of(comb.index_of(byte)) == byte
+
+  unfold comb.index_of(byte)
+  unfold comb.offset_of(comb.index_of(byte))
+  index_splits(comb.row_of(byte), (byte - comb.start) % comb.pattern.stride, comb.pattern.run)
+}
+
+// Whether `size` bytes make up whole runs of the comb, from the run at index `first` on.
+pub spec fn Comb.has_runs(self, first: Int, size: Int) -> Bool {
+  size % @pattern.run == 0 and 0 <= first <= @pattern.count - size / @pattern.run
+}
+
+// Whether the `size` bytes from offset `at` on are the comb's, from the one at `skipped + done` on.
+pub spec fn Comb.is_unbroken(self, at: Int, skipped: Int, done: Int, size: Int) -> Bool {
+  @start <= at <= @end() - size
+    and (every i in done..done + size { @offset_of(skipped + i) == at + i - done })
+    and every byte in at..at + size { @has(byte) and @index_of(byte) == skipped + done + byte - at }
+}
+
+pub proof fn Comb.run_is_unbroken(self, first: Int, index: Int) {
+  spec (run, stride) = (@pattern.run, @pattern.stride)
+  spec at = @start + first * stride + index * stride
+
+  require 0 <= first, 0 <= index, first + index < @pattern.count
+
+  claim @is_unbroken(at, first * run, index * run, run)
+
+  prove every i in index * run..index * run + run {
+    @offset_of(first * run + i) == at + i - index * run
+  } by {
+    unfold @offset_of(first * run + i)
+    index_splits(first + index, i - index * run, run)
+  }
+
+  prove every byte in at..at + run {
+    @has(byte) and @index_of(byte) == first * run + index * run + byte - at
+  } by {
+    unfold @index_of(byte)
+    index_splits(first + index, byte - at, stride)
+  }
+}
+
+pub proof fn Comb.solid_is_unbroken(self, first: Int, size: Int) {
+  spec run = @pattern.run
+  spec at = @start + first * @pattern.stride
+
+  require run == @pattern.stride, size >= 0, @has_runs(first, size)
+
+  claim @is_unbroken(at, first * run, 0, size)
+
+  prove every i in 0..size { @offset_of(first * run + i) == at + i } by {
+    unfold @offset_of(first * run + i)
+  }
+
+  prove every byte in at..at + size { @has(byte) and @index_of(byte) == byte - @start } by {
+    unfold @index_of(byte)
+  }
+}
+
 // Whether both runs exist, and overlap.
 pub spec fn Collision.is_between(self, a: Comb, b: Comb) -> Bool {
   a_run = a.start + @mine * a.pattern.stride

@@ -1,0 +1,23 @@
+// Laws about several calls, or about what a caller does with bytes that it's lent. This file is
+// only here for its proofs, and the package's users can't import it.
+
+import ./interleave { AccessError, Region, View }
+
+// A run is lent exactly when the view has it, and shows that run's bytes.
+pub fn look_at_run(region: Region, view: View, index: Int) -> [u8] fails AccessError {
+  claim never panics
+  claim succeeds == (region.has(view) and 0 <= index < view.count())
+  claim if succeeds {
+    result.size == view.run() and region.has_bytes(view, result, index)
+  }
+
+  region.run(view, index)
+}
+
+// Whatever a caller stores in a lent run goes to that run of the view, and nowhere else.
+pub fn store_in_run(edit region: Region, view: View, index: Int, bytes: [u8]) fails AccessError {
+  require bytes.size == view.run()
+  claim if succeeds { region.has_written(old region, view, bytes, index) }
+
+  region.run(view, index).copy_from(bytes)
+}
