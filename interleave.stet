@@ -67,10 +67,18 @@ pub type Region { memory: List<u8>, layout: Layout, views: IdMap<Comb> }
   claim every id: Id<Comb> {
     if @views.has(id) { @layout.holds(@views.at(id)) }
   }
+  // The layout keeps no room for a view that's gone.
+  claim every comb: Comb {
+    if @layout.holds(comb) {
+      any id: Id<Comb> { @views.get(id) == comb }
+    }
+  }
+  claim every at, byte in @memory { byte == 0 or @layout.is_taken(at) }
   claim @layout.size == @memory.size
 
 pub fn Region.new(size: Int) -> Region {
   require 0 <= size <= max_size
+  claim result.memory.size == size and result.layout.stretches.is_empty()
 
   Region { memory: List.filled(size, 0), layout: Layout(size), views: IdMap.new() }
 }
@@ -96,6 +104,11 @@ pub fn Region.allocate(edit self, request: Request) -> View fails AllocationErro
   }
 
   claim @memory == old @memory
+  claim if succeeds {
+    every index in 0..result.size() { @memory.get(result.comb.offset_of(index)) == 0 }
+  } else {
+    @layout.is_same_as(old @layout) and identical(@views, old @views)
+  }
 
   pattern = request.pattern()
   comb = @layout.place(pattern, request.alignment) else fail :no_room
@@ -181,6 +194,9 @@ pub fn Region.free(edit self, view: View) fails AccessError {
       byte == if view.comb.has(at) { 0 } else { (old @memory)[at] }
     }
   }
+
+  claim every other: View { other == view or @has(other) == (old self).has(other) }
+  claim every stretch in @layout.stretches { (old @layout).has_stretch(stretch.start, stretch.end) }
 
   if not @has(view) { fail :unknown_view }
 

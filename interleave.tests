@@ -70,6 +70,14 @@ test "a bad request is refused with its reason" {
   expect region.allocate(Request { run: 1, stride: 1, count: 1 << 48 }) fails :no_room
 }
 
+test "a request that finds no room leaves the stretches as they were" {
+  var region = Region(16)
+  _ = region.allocate(stereo)
+  before = region.stretches()
+  expect region.allocate(Request { run: 3, stride: 5, count: 2 }) fails :no_room
+  expect region.stretches() == before and region.allocate(stereo).start() == 2
+}
+
 test "a region of no bytes has no room" {
   var region = Region(0)
   expect region.allocate(Request { run: 1, stride: 1, count: 1 }) fails :no_room

@@ -26,7 +26,7 @@ pub type Layout {
   sieve: Sieve = Sieve(),
   census: Census = Census(),
 }
-  claim every stretch in @stretches { stretch.end <= @size }
+  claim every stretch in @stretches { stretch.end <= @size and not stretch.combs.is_empty() }
   claim every j in 0..@stretches.size {
     every i in 0..j { @stretches[i].end <= @stretches[j].start }
   }
@@ -35,11 +35,31 @@ pub spec fn Layout.holds(self, comb: Comb) -> Bool {
   any stretch in @stretches { stretch.combs.has(comb) }
 }
 
+pub spec fn Layout.is_taken(self, byte: Int) -> Bool {
+  any comb: Comb { @holds(comb) and comb.has(byte) }
+}
+
 // Whether `after` holds the new comb beside all the old ones, with which it shares no byte.
 pub spec fn is_added(before: Layout, after: Layout, comb: Comb) -> Bool {
   after.holds(comb) and comb.end() <= after.size and every other: Comb {
-    if before.holds(other) { after.holds(other) and comb.is_apart_from(other) }
+    after.holds(other) == (other == comb or before.holds(other))
+      and if before.holds(other) { comb.is_apart_from(other) }
   }
+}
+
+// Whether all is as it was `before`, apart from what's only kept to make searches quick.
+pub spec fn Layout.is_same_as(self, before: Layout) -> Bool {
+  @size == before.size and @stretches.size == before.stretches.size and every i, now in @stretches {
+    was = before.stretches[i]
+    now.start == was.start
+      and now.end == was.end
+      and now.used == was.used
+      and now.combs == was.combs
+  }
+}
+
+pub spec fn Layout.has_stretch(self, start: Int, end: Int) -> Bool {
+  any stretch in @stretches { stretch.start == start and stretch.end == end }
 }
 
 pub fn Layout.new(size: Offset) -> Layout { Layout { size, stretches: [] } }
@@ -50,18 +70,14 @@ pub fn Layout.place(edit self, pattern: Pattern, alignment: Alignment) -> Comb? 
   claim if result is some(comb) {
     comb.pattern == pattern and comb.start % alignment == 0 and is_added(old self, self, comb)
   } else {
-    every other: Comb { @holds(other) == (old self).holds(other) }
+    @is_same_as(old self) and every other: Comb { @holds(other) == (old self).holds(other) }
   }
 
   @census.add(pattern)
   usual_period = if pattern.count == 1 { @census.usual_period() } else { 1 }
   wanted = Wanted { pattern, alignment, lanes: Lanes.of(pattern, alignment, usual_period) }
   for index in 0..@stretches.size {
-    invariant every i, stretch in @stretches {
-      stretch.start == (old @stretches)[i].start
-        and stretch.end == (old @stretches)[i].end
-        and stretch.combs == (old @stretches)[i].combs
-    }
+    invariant @is_same_as(old self)
 
     if @stretches[index].place(wanted, edit @sieve) is some(comb) { return comb }
   }
@@ -75,6 +91,7 @@ inline fn Stretch.place(edit self, wanted: Wanted, edit sieve: Sieve) -> Comb? {
     comb.pattern == wanted.pattern
       and comb.start % wanted.alignment == 0
       and @combs.has(comb)
+      and (every other in @combs { other == comb or (old @combs).has(other) })
       and every other in old @combs { @combs.has(other) and comb.is_apart_from(other) }
   } else {
     @combs == old @combs
@@ -125,9 +142,9 @@ fn Layout.open_stretch(edit self, pattern: Pattern, alignment: Alignment) -> Com
 
 // Removes a comb that `place` returned. A stretch is closed when its last comb goes.
 pub fn Layout.remove(edit self, comb: Comb) {
-  claim every other: Comb {
-    if (old self).holds(other) and other != comb { @holds(other) }
-  }
+  proved require @holds(comb)
+  claim every other: Comb { @holds(other) == ((old self).holds(other) and other != comb) }
+  claim every stretch in @stretches { (old self).has_stretch(stretch.start, stretch.end) }
 
   index = @stretches.partition_point(stretch => stretch.end <= comb.start)
   edit stretch = @stretches[index]
