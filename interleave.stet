@@ -239,10 +239,67 @@ pub fn StretchReport.density(self) -> F64 { F64(@used) / F64(@size) }
 
 // Reports on each stretch, from the lowest up.
 pub fn Region.stretches(self) -> List<StretchReport> {
+  claim never panics
+  claim result.size == @layout.stretches.size
+  claim every index, report in result {
+    stretch = @layout.stretches[index]
+    report.start == stretch.start and report.size == stretch.end - stretch.start
+  }
+
+  // The counts are those of the views that are allocated, each of which starts on its own byte.
+  claim every index, report in result {
+    bytes = range_list(report.start, report.start + report.size)
+    report.used == bytes.count(byte => @has_view_over(byte))
+      and report.views == bytes.count(byte => @has_view_at(byte))
+  } by {
+    @layout.totals_are_counts(index)
+    @layout_has_the_views()
+  }
+
+  // No view is left out, or shared between two reports, and no report is empty.
+  claim every view: View {
+    if @has(view) {
+      any report in result {
+        report.start <= view.start() and view.comb.end() <= report.start + report.size
+      }
+    }
+  }
+
+  claim every j, report in result {
+    report.views > 0 and every i in 0..j { result[i].start + result[i].size <= report.start }
+  }
+
   @layout.stretches.map(stretch => StretchReport {
     start: stretch.start,
     size: stretch.end - stretch.start,
     used: stretch.used,
     views: stretch.combs.size,
   })
+}
+
+spec fn Region.has_view_over(self, byte: Int) -> Bool {
+  any view: View { @has(view) and view.comb.has(byte) }
+}
+
+spec fn Region.has_view_at(self, start: Int) -> Bool {
+  any view: View { @has(view) and view.start() == start }
+}
+
+proof fn Region.layout_has_the_views(self) {
+  claim every comb: Comb {
+    if @layout.holds(comb) {
+      any view: View { @has(view) and view.comb == comb }
+    }
+  } by {
+    prove every id: Id<Comb> {
+      if @views.get(id) == comb {
+        any view: View { @has(view) and view.comb == comb }
+      }
+    } by {
+      prove @has(View { id, comb })
+    }
+  }
+
+  claim every byte: Int { @layout.is_taken(byte) == @has_view_over(byte) }
+  claim every byte: Int { @layout.has_comb_at(byte) == @has_view_at(byte) }
 }

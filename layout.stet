@@ -1,5 +1,7 @@
 // Decides where each pattern goes in a region. It deals only in offsets, and holds no bytes.
 
+part proofs/layout
+
 import ./census { Census }
 import ./comb { Comb, Offset, Pattern }
 import ./finder { Finder, Wanted }
@@ -16,7 +18,7 @@ pub type Stretch {
   // It's boxed to keep the list of stretches quick to pass over.
   finder: Box<Finder> = Box.of(Finder()),
 }
-  claim @start < @end and search.is_in_order(@combs)
+  claim @start < @end and search.is_in_order(@combs) and are_apart(@combs)
   claim every comb in @combs { @start <= comb.start and comb.end() <= @end }
   claim @used == @combs.sum(comb => comb.pattern.size())
 
@@ -37,6 +39,10 @@ pub spec fn Layout.holds(self, comb: Comb) -> Bool {
 
 pub spec fn Layout.is_taken(self, byte: Int) -> Bool {
   any comb: Comb { @holds(comb) and comb.has(byte) }
+}
+
+pub spec fn Layout.has_comb_at(self, start: Int) -> Bool {
+  any comb: Comb { @holds(comb) and comb.start == start }
 }
 
 // Whether `after` holds the new comb beside all the old ones, with which it shares no byte.

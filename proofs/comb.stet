@@ -50,6 +50,22 @@ pub proof fn owned_has_index(comb: Comb, byte: Int) {
   index_splits(comb.row_of(byte), (byte - comb.start) % comb.pattern.stride, comb.pattern.run)
 }
 
+// How many of the comb's bytes come before this one, which is at or after its start.
+spec fn Comb.count_below(self, byte: Int) -> Int {
+  @row_of(byte) * @pattern.run + min((byte - @start) % @pattern.stride, @pattern.run)
+}
+
+pub proof fn Comb.has_its_size(self, from: Int, to: Int) {
+  require from <= @start, @end() <= to
+  claim range_list(from, to).count(byte => @has(byte)) == @pattern.size()
+
+  prove every end in @start..=@end() {
+    range_list(@start, end).count(byte => @has(byte)) == @count_below(end)
+  }
+
+  prove @count_below(@end()) == @pattern.size()
+}
+
 // Whether `size` bytes make up whole runs of the comb, from the run at index `first` on.
 pub spec fn Comb.has_runs(self, first: Int, size: Int) -> Bool {
   size % @pattern.run == 0 and 0 <= first <= @pattern.count - size / @pattern.run
