@@ -18,4 +18,4 @@
 - An existing stretch comes before a hole at a lower offset.
 - An alignment is any positive number. It's counted from the region's start, and says nothing about the machine's addresses.
 - The stride has to be at least the run length, even for a single run. A plain array is one run, with its length as the stride.
-- A region refuses another region's view, unless one of its own has the same id, position and shape. It then can't tell them apart.
+- A region refuses another region's view, unless one of its own has the same id, position and shape, and came after as many allocations. It then can't tell them apart.

@@ -43,9 +43,13 @@ AccessError is Shown {
 
 // Refers to the bytes of one allocation. It can be copied and stored freely, since the region
 // checks it on every use.
-pub type View { id: Id<Comb>, comb: Comb }
+pub type View { id: Id<Entry>, serial: Size, comb: Comb }
 
 View is Equal
+
+// A region's record of a view. The serial says how many allocations came before it. An IdMap never
+// reuses an id either, but has no claim that says so, and the proof about freed views needs one.
+data Entry { serial: Size, comb: Comb }
 
 // The offset of the view's first byte in the region.
 pub fn View.start(self) -> Int { @comb.start }
@@ -57,24 +61,34 @@ pub fn View.count(self) -> Int { @comb.pattern.count }
 pub fn View.size(self) -> Int { @comb.pattern.size() }
 
 // A fixed block of bytes, and the views that share it. A byte that's in no view is zero.
-pub type Region { memory: List<u8>, layout: Layout, views: IdMap<Comb> }
+pub type Region { memory: List<u8>, layout: Layout, views: IdMap<Entry>, allocations: Size = 0 }
   // No byte belongs to two views.
-  claim every a: Id<Comb> {
-    every b: Id<Comb> {
-      if a != b and @views.has(a) and @views.has(b) { @views.at(a).is_apart_from(@views.at(b)) }
+  claim every a: Id<Entry> {
+    every b: Id<Entry> {
+      if a != b and @views.has(a) and @views.has(b) {
+        @views.at(a).comb.is_apart_from(@views.at(b).comb)
+      }
     }
   }
-  claim every id: Id<Comb> {
-    if @views.has(id) { @layout.holds(@views.at(id)) }
+  claim every id: Id<Entry> {
+    if @views.has(id) {
+      @layout.holds(@views.at(id).comb) and @views.at(id).serial < @allocations
+    }
   }
   // The layout keeps no room for a view that's gone.
   claim every comb: Comb {
     if @layout.holds(comb) {
-      any id: Id<Comb> { @views.get(id) == comb }
+      any id: Id<Entry> { @views.has(id) and @views.at(id).comb == comb }
     }
   }
   claim every at, byte in @memory { byte == 0 or @layout.is_taken(at) }
   claim @layout.size == @memory.size
+  // A freed view never comes back.
+  claim every method except [run] {
+    every view: View {
+      if (old self).has_freed(view) { @has_freed(view) }
+    }
+  }
 
 pub fn Region.new(size: Int) -> Region {
   require 0 <= size <= max_size
@@ -112,7 +126,9 @@ pub fn Region.allocate(edit self, request: Request) -> View fails AllocationErro
 
   pattern = request.pattern()
   comb = @layout.place(pattern, request.alignment) else fail :no_room
-  View { id: @views.add(comb), comb }
+  serial = @allocations
+  @allocations += 1
+  View { id: @views.add(Entry { serial, comb }), serial, comb }
 }
 
 fn Request.pattern(self) -> Pattern fails AllocationError {
@@ -123,8 +139,15 @@ fn Request.pattern(self) -> Pattern fails AllocationError {
 }
 
 // Whether the view is still allocated. Use a view only with the region that it came from, since one
-// from another region could match one of this one's in both its id and its place.
-pub fn Region.has(self, view: View) -> Bool { @views.get(view.id) == view.comb }
+// from another region could match one of this one's in its id, its serial and its place.
+pub fn Region.has(self, view: View) -> Bool {
+  @views.get(view.id) == Entry { serial: view.serial, comb: view.comb }
+}
+
+// Whether the view is from an allocation that's over. No later one can make that untrue.
+pub spec fn Region.has_freed(self, view: View) -> Bool {
+  view.serial < @allocations and not @has(view)
+}
 
 // Lends one of a view's runs, which can be changed in place if the region can.
 pub fn Region.run(self, view: View, index: Int) -> edit [u8] fails AccessError {
@@ -188,6 +211,7 @@ fn Region.check_runs(self, view: View, first: Int, size: Size) fails AccessError
 // Gives a view's bytes back, and wipes them so that the next view doesn't see them.
 pub fn Region.free(edit self, view: View) fails AccessError {
   claim succeeds == (old self).has(view) and not @has(view)
+  claim if succeeds { @has_freed(view) }
   claim if succeeds { spares_neighbors(view, old self, self) } else { identical(self, old self) }
   claim if succeeds {
     every at, byte in @memory {
@@ -218,6 +242,7 @@ pub spec fn Region.has_written(self, before: Region, view: View, packed: [u8], f
     and strided.is_same_outside(before.memory, @memory, view.comb, first * view.run(), packed.size)
     and identical(@layout, before.layout)
     and identical(@views, before.views)
+    and @allocations == before.allocations
 }
 
 // Every view but this one is still there, and each of its bytes is as it was.
@@ -291,12 +316,12 @@ proof fn Region.layout_has_the_views(self) {
       any view: View { @has(view) and view.comb == comb }
     }
   } by {
-    prove every id: Id<Comb> {
-      if @views.get(id) == comb {
+    prove every id: Id<Entry> {
+      if @views.has(id) and @views.at(id).comb == comb {
         any view: View { @has(view) and view.comb == comb }
       }
     } by {
-      prove @has(View { id, comb })
+      prove @has(View { id, serial: @views.at(id).serial, comb })
     }
   }
 

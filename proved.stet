@@ -1,7 +1,7 @@
 // Laws about several calls, or about what a caller does with bytes that it's lent. This file is
 // only here for its proofs, and the package's users can't import it.
 
-import ./interleave { AccessError, Region, View }
+import ./interleave { AccessError, Region, Request, View }
 
 // A run is lent exactly when the view has it, and shows that run's bytes.
 pub fn look_at_run(region: Region, view: View, index: Int) -> [u8] fails AccessError {
@@ -20,4 +20,22 @@ pub fn store_in_run(edit region: Region, view: View, index: Int, bytes: [u8]) fa
   claim if succeeds { region.has_written(old region, view, bytes, index) }
 
   region.run(view, index).copy_from(bytes)
+}
+
+pub type Change = allocate(Request) | write(View, List<u8>, Int) | free(View)
+
+// A freed view stays unusable, whatever happens in the region afterward.
+pub fn free_then_change(edit region: Region, view: View, changes: [Change]) {
+  claim if (old region).has(view) { not region.has(view) }
+
+  region.free(view) catch _ { return }
+  for change in changes {
+    invariant region.has_freed(view)
+
+    match change {
+      :allocate(request) => _ = region.allocate(request) catch _ { continue }
+      :write(other, packed, first) => region.write(other, packed, first) catch _ { continue }
+      :free(other) => region.free(other) catch _ { continue }
+    }
+  }
 }
