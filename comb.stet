@@ -1,7 +1,7 @@
 // The geometry of evenly spaced runs of bytes: which bytes they cover, and whether two sets of them
 // share one.
 
-part proofs/comb
+part proofs/comb, proofs/meeting
 
 // No list is longer than this, so neither is a region.
 pub const max_size = 1 << 48
@@ -82,7 +82,9 @@ pub fn Comb.collision(self, other: Comb) -> Collision? {
 // finding the first lap that lands there is the same problem on a circle of `step` points.
 fn first_landing(offset: Int, step: Int, modulus: Int, width: Int, reach: Int) -> Int? {
   require 0 <= offset < modulus, step >= 0, width >= 1, reach >= 0
+  proved require modulus <= max_size, step <= max_size, width <= 2 * max_size, reach <= max_size
   decreases step
+  claim never panics except ["deep recursion"]
   claim if result is some(steps) { steps >= 0 and steps * step <= reach }
   claim if result is some(steps) { (offset + steps * step) % modulus < width }
   claim every landing: Landing {

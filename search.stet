@@ -6,7 +6,9 @@
 // Combs with unrelated strides can have a period longer than the stretch, and then the search has
 // to step through it.
 
-import ./comb { Comb, Length, Offset, Pattern }
+part proofs/search
+
+import ./comb { Collision, Comb, Length, Offset, Pattern, Strides, max_size, sum_is_multiple }
 
 pub type Alignment = Int where it >= 1
 
@@ -21,6 +23,8 @@ pub fn lowest_fit(
 ) -> Offset? {
   proved require is_in_order(combs)
   claim terminates
+  claim never panics except ["deep recursion"]
+  claim pattern.is_shut_out(alignment, combs, from, result else to - pattern.span() + 1)
   claim if result is some(start) {
     from <= start <= to - pattern.span()
       and start % alignment == 0
@@ -32,6 +36,11 @@ pub fn lowest_fit(
   while at <= last {
     // The sweep may forget the combs behind `at`, because it never moves back.
     invariant at >= from and at % alignment == 0 and sweep.is_current(combs, at)
+    invariant pattern.is_shut_out(alignment, combs, from, at) and streak.is_valid(at, alignment)
+    invariant every later: Int {
+      if later % alignment == 0 and streak.covers(at, later) { pattern.is_blocked(later, combs) }
+    }
+
     decreases last - at
 
     ban = sweep.find_ban(Comb { start: at, pattern }, combs) else return at
@@ -53,7 +62,8 @@ type Sweep { nearby: List<Comb> = [], admitted: Size = 0, cursor: Size = 0 }
 // Every comb that's been admitted is nearby, unless it ends before `at`.
 spec fn Sweep.is_current(self, combs: [Comb], at: Int) -> Bool {
   @admitted <= combs.size
-    and @cursor <= @nearby.size
+    and @cursor <= @nearby.size <= @admitted
+    and (every comb in @nearby { combs.has(comb) })
     and every i in 0..@admitted { combs[i].end() <= at or @nearby.has(combs[i]) }
 }
 
@@ -66,7 +76,9 @@ fn Sweep.find_ban(edit self, candidate: Comb, combs: [Comb]) -> Ban? {
   proved require is_in_order(combs), @is_current(combs, candidate.start)
   claim @is_current(combs, candidate.start)
   claim if result is some(ban) {
-    ban.end > candidate.start
+    candidate.start < ban.end <= 4 * max_size and ban.until <= 4 * max_size and every at: Int {
+      if ban.covers(candidate.start, at) { candidate.pattern.is_blocked(at, combs) }
+    }
   } else {
     every other in combs { candidate.is_apart_from(other) }
   }
@@ -106,7 +118,18 @@ data Ban { end: Int, period: Length, until: Int }
 
 // Returns the positions that `other` rules out, if the candidate collides with it.
 fn ban_from(candidate: Comb, other: Comb) -> Ban? {
-  claim if result is some(ban) { ban.end > candidate.start } else { candidate.is_apart_from(other) }
+  claim if result is some(ban) {
+    candidate.start < ban.end <= 4 * max_size
+  } else {
+    candidate.is_apart_from(other)
+  }
+
+  claim if result is some(ban) { ban.until <= 4 * max_size }
+  claim if result is some(ban) {
+    every at: Int {
+      if ban.covers(candidate.start, at) { candidate.pattern.meets(at, other) }
+    }
+  }
 
   mine = candidate.pattern
   theirs = other.pattern
@@ -121,13 +144,37 @@ fn ban_from(candidate: Comb, other: Comb) -> Ban? {
   shift = their_row * theirs.stride - my_row * mine.stride
   end = other.start + shift + theirs.run
 
+  prove slid(candidate, other, hit, my_row, their_row)
+  prove every at in candidate.start..end { mine.meets(at, other) } by {
+    collision_repeats(candidate, other, hit, my_row, their_row, 0, 0, at)
+  }
+
   divisor: Length = mine.stride.gcd(theirs.stride)
+  spec strides = Strides { mine: mine.stride, theirs: theirs.stride, divisor }
+  proof sum_is_multiple(theirs.stride, their_row, mine.stride, -my_row, divisor)
   if last_shift_in_step(mine, theirs, divisor, shift) is some(last) {
     // The collision comes back at every multiple of the divisor. If that leaves no room between
     // them, the whole range is out.
     further = last - shift
     if divisor <= width {
+      prove every at in end..end + further { mine.meets(at, other) } by {
+        laps = (mine.lead(at, other) - shift) / divisor
+        sum_is_multiple(shift, 1, divisor, laps, divisor)
+        mine.meets_by_shift(at, other, strides, min(shift + laps * divisor, last))
+      }
+
       return Ban { end: end + further, period: divisor, until: end + further }
+    }
+
+    prove my_row == hit.mine and their_row == hit.theirs
+    prove every at in candidate.start..candidate.start + further + divisor {
+      if (at - candidate.start) % divisor < end - candidate.start { mine.meets(at, other) }
+    } by {
+      laps = (at - candidate.start) / divisor
+      sum_is_multiple(shift, 1, divisor, laps, divisor)
+      sum_is_multiple(last, 1, shift, -1, divisor)
+      prove laps <= further / divisor
+      mine.meets_by_shift(at, other, strides, shift + laps * divisor)
     }
 
     return Ban { end, period: divisor, until: candidate.start + further + divisor }
@@ -141,6 +188,18 @@ fn ban_from(candidate: Comb, other: Comb) -> Ban? {
     (theirs.stride, theirs.count - 1 - their_row)
   }
 
+  prove every at in candidate.start..candidate.start + (repeats + 1) * period {
+    if (at - candidate.start) % period < end - candidate.start { mine.meets(at, other) }
+  } by {
+    laps = (at - candidate.start) / period
+    prove 0 <= laps <= repeats
+    if candidate.start < other.start {
+      collision_repeats(candidate, other, hit, my_row, their_row, laps, 0, at)
+    } else {
+      collision_repeats(candidate, other, hit, my_row, their_row, 0, laps, at)
+    }
+  }
+
   Ban { end, period, until: candidate.start + (repeats + 1) * period }
 }
 
@@ -149,12 +208,24 @@ fn ban_from(candidate: Comb, other: Comb) -> Ban? {
 // common multiple of their strides, every multiple of that divisor is a shift. If `shift` is in
 // that range, this returns the range's last one.
 fn last_shift_in_step(mine: Pattern, theirs: Pattern, divisor: Length, shift: Int) -> Int? {
+  spec strides = Strides { mine: mine.stride, theirs: theirs.stride, divisor }
+
+  proved require strides.is_valid()
+  claim if result is some(last) {
+    strides.suit(mine, theirs)
+      and last % divisor == 0
+      and strides.slack() - (mine.count - 1) * mine.stride <= shift <= last
+      and last <= (theirs.count - 1) * theirs.stride - strides.slack()
+      and last <= max_size
+  }
+
   my_rows = theirs.stride / divisor
   their_rows = mine.stride / divisor
   if mine.count < my_rows or theirs.count < their_rows { return none }
 
   first = (my_rows - mine.count) * mine.stride
   last = (theirs.count - 1) * theirs.stride - (my_rows - 1) * mine.stride
+  proof sum_is_multiple(theirs.stride, theirs.count - 1, mine.stride, 1 - my_rows, divisor)
   if first <= shift <= last { last } else { none }
 }
 
@@ -173,7 +244,17 @@ type Streak {
 
 // Takes the ban on position `at`, and returns the lowest position that isn't ruled out yet.
 fn Streak.skip(edit self, at: Int, ban: Ban, alignment: Alignment) -> Int {
-  claim result >= ban.end
+  proved require @is_valid(at, alignment), at % alignment == 0, at <= max_size
+  proved require at < ban.end <= 4 * max_size, ban.until <= 4 * max_size
+  claim ban.end <= result <= 4 * max_size and @is_valid(result.round_up(alignment), alignment)
+
+  // What it skips now, or may skip later, is ruled out by this ban or by the earlier ones.
+  claim every later: Int {
+    if later % alignment == 0
+        and (at <= later < result or @covers(result.round_up(alignment), later)) {
+      (old self).covers(at, later) or ban.covers(at, later)
+    }
+  }
 
   // One ban with a long period would hide a short one that the rest share. So a streak that drags
   // on is given up, and the next gets twice as long.
@@ -183,6 +264,7 @@ fn Streak.skip(edit self, at: Int, ban: Ban, alignment: Alignment) -> Int {
     self = Streak { start: at, period: alignment, until: ban.until, patience }
   }
 
+  spec before = self
   @bans += 1
   @until = min(@until, ban.until)
   @period = least_common_multiple(@period, ban.period) else {
@@ -190,10 +272,36 @@ fn Streak.skip(edit self, at: Int, ban: Ban, alignment: Alignment) -> Int {
     return ban.end
   }
 
+  proof if before.until > at {
+    sum_is_multiple(before.period, @period / before.period, 0, 0, alignment)
+  }
+
+  prove every later in at..@until {
+    if (later - @start) % @period < ban.end - @start {
+      before.covers(at, later) or ban.covers(at, later)
+    }
+  } by {
+    remainder_by_divisor(later - @start, @period, before.period, 0)
+    if (later - @start) % @period >= at - @start {
+      remainder_by_divisor(later - @start, @period, ban.period, at - @start)
+    }
+  }
+
+  prove every later in at..@until {
+    if later % alignment == 0 { (@start + (later - @start) % @period) % alignment == 0 }
+  } by {
+    sum_is_multiple(later, 1, @period, -((later - @start) / @period), alignment)
+  }
+
   if ban.end - @start >= @period { max(ban.end, @until) } else { ban.end }
 }
 
 // Returns none if it's too large for an Int.
 fn least_common_multiple(a: Int, b: Length) -> Int? {
+  proved require a >= 1
+  claim if result is some(multiple) { multiple >= 1 and multiple % a == 0 and multiple % b == 0 }
+
+  spec divisor = a.gcd(b)
+  prove a / divisor * b == b / divisor * a
   if a % b == 0 { a } else { (a / a.gcd(b)).checked_mul(b) }
 }

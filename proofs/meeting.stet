@@ -1,0 +1,196 @@
+// Says when a pattern would meet a comb, which is what a search has to show of each position that
+// it passes over. None of this is compiled.
+//
+// Take the pattern's run `i` and the comb's run `j`. Their *shift* is `j` of the comb's strides
+// less `i` of the pattern's. They overlap if the pattern's `lead` is from that shift up to the
+// shift plus the `width`.
+
+part of comb
+
+// How far the last byte of the pattern's first run is past the comb's start.
+pub spec fn Pattern.lead(self, at: Int, other: Comb) -> Int { at + @run - 1 - other.start }
+
+// At how many positions in a row two runs overlap.
+pub spec fn Pattern.width(self, other: Comb) -> Int { @run + other.pattern.run - 1 }
+
+spec fn Pattern.runs_meet(self, at: Int, other: Comb, i: Int, j: Int) -> Bool {
+  0 <= @lead(at, other) + i * @stride - j * other.pattern.stride < @width(other)
+}
+
+// Whether the pattern, if it started at `at`, would share a byte with the comb.
+pub spec fn Pattern.meets(self, at: Int, other: Comb) -> Bool {
+  opaque
+
+  any i in 0..@count {
+    any j in 0..other.pattern.count { @runs_meet(at, other, i, j) }
+  }
+}
+
+pub spec fn Pattern.is_blocked(self, at: Int, combs: [Comb]) -> Bool {
+  any other in combs { @meets(at, other) }
+}
+
+// Whether each aligned position from `from` up to `until` is blocked.
+pub spec fn Pattern.is_shut_out(
+  self,
+  alignment: Int,
+  combs: [Comb],
+  from: Int,
+  until: Int,
+) -> Bool {
+  require alignment >= 1
+
+  every at in from..until { at % alignment != 0 or @is_blocked(at, combs) }
+}
+
+pub proof fn Pattern.meets_by_runs(self, at: Int, other: Comb, i: Int, j: Int) {
+  require 0 <= i < @count, 0 <= j < other.pattern.count, @runs_meet(at, other, i, j)
+  claim @meets(at, other)
+
+  unfold @meets(at, other)
+}
+
+// This ties `meets` to the bytes themselves.
+pub proof fn Comb.meeting_shares_a_byte(self, other: Comb) {
+  require @pattern.meets(@start, other)
+  claim not @is_apart_from(other)
+
+  unfold @pattern.meets(@start, other)
+  prove every i in 0..@pattern.count {
+    every j in 0..other.pattern.count {
+      if @pattern.runs_meet(@start, other, i, j) { not @is_apart_from(other) }
+    }
+  } by {
+    byte = max(@start + i * @pattern.stride, other.start + j * other.pattern.stride)
+    @run_is_unbroken(i, 0)
+    other.run_is_unbroken(j, 0)
+    prove @has(byte) and other.has(byte)
+  }
+}
+
+// Where a stride is no more than the width, a range of runs acts as one long run.
+pub proof fn Pattern.meets_by_ranges(
+  self,
+  at: Int,
+  other: Comb,
+  mine: (Int, Int),
+  theirs: (Int, Int),
+) {
+  spec (step, their_step) = (@stride, other.pattern.stride)
+  spec (lead, width) = (@lead(at, other), @width(other))
+
+  require 0 <= mine.0 <= mine.1 < @count, 0 <= theirs.0 <= theirs.1 < other.pattern.count
+  require mine.0 == mine.1 or step <= width, theirs.0 == theirs.1 or their_step <= width
+  require theirs.0 * their_step - mine.1 * step
+    <= lead
+    < theirs.1 * their_step - mine.0 * step + width
+
+  claim @meets(at, other)
+
+  i = min(mine.1, (theirs.1 * their_step + width - 1 - lead) / step)
+  prove mine.0 <= i
+  prove theirs.0 * their_step <= lead + i * step < theirs.1 * their_step + width
+  j = min(theirs.1, (lead + i * step) / their_step)
+  prove theirs.0 <= j
+  @meets_by_runs(at, other, i, j)
+}
+
+// A number of each side's strides.
+spec data Rows { mine: Int, theirs: Int }
+
+spec fn Rows.shift(self, mine: Int, theirs: Int) -> Int { @theirs * theirs - @mine * mine }
+
+// Euclid's algorithm, extended to find a shift that divides both strides.
+spec fn bezout(mine: Int, theirs: Int) -> Rows {
+  opaque
+
+  require mine >= 1, theirs >= 0
+  decreases theirs
+  claim result.shift(mine, theirs) >= 1
+  claim mine % result.shift(mine, theirs) == 0 and theirs % result.shift(mine, theirs) == 0
+
+  if theirs == 0 { return Rows { mine: -1, theirs: 0 } }
+  inner = bezout(theirs, mine % theirs)
+  rows = Rows { mine: -inner.theirs, theirs: -inner.mine - inner.theirs * (mine / theirs) }
+  spec divisor = inner.shift(theirs, mine % theirs)
+  prove rows.shift(mine, theirs) == divisor
+  proof sum_is_multiple(theirs, mine / theirs, mine % theirs, 1, divisor)
+  rows
+}
+
+pub proof fn sum_is_multiple(a: Int, times_a: Int, b: Int, times_b: Int, divisor: Int) {
+  require divisor >= 1, a % divisor == 0, b % divisor == 0
+  claim (a * times_a + b * times_b) % divisor == 0
+
+  multiple_is_exact(a / divisor * times_a + b / divisor * times_b, divisor)
+}
+
+pub proof fn multiple_is_exact(times: Int, divisor: Int) {
+  require divisor >= 1
+  claim (times * divisor) % divisor == 0 and times * divisor / divisor == times
+}
+
+// Two strides and their greatest common divisor.
+pub spec data Strides { mine: Length, theirs: Length, divisor: Length }
+
+pub spec fn Strides.is_valid(self) -> Bool { @divisor == @mine.gcd(@theirs) }
+
+// Every multiple of the divisor from this one up is a sum of multiples of the strides.
+pub spec fn Strides.slack(self) -> Int { @theirs / @divisor * @mine + @divisor - @mine - @theirs }
+
+// Whether the strides are those of the two patterns, which each last for their common multiple. A
+// single run can be given any stride.
+pub spec fn Strides.suit(self, mine: Pattern, theirs: Pattern) -> Bool {
+  @is_valid()
+    and (mine.count == 1 or mine.stride == @mine)
+    and (theirs.count == 1 or theirs.stride == @theirs)
+    and @theirs / @divisor <= mine.count
+    and @mine / @divisor <= theirs.count
+}
+
+// Finds runs that have this shift, with the first of mine that can.
+spec fn Strides.rows_for(self, shift: Int) -> Rows {
+  opaque
+
+  require @is_valid(), shift % @divisor == 0
+  claim result.shift(@mine, @theirs) == shift and 0 <= result.mine < @theirs / @divisor
+
+  unit = bezout(@mine, @theirs)
+  least = unit.shift(@mine, @theirs)
+  prove least <= @mine and @divisor % least == 0
+  proof sum_is_multiple(@divisor, shift / @divisor, 0, 0, least)
+  times = shift / least
+  prove times * least == shift
+  (my_runs, their_runs) = (@theirs / @divisor, @mine / @divisor)
+  prove my_runs >= 1 and my_runs * @mine == their_runs * @theirs
+  laps = (times * unit.mine).floor_div(my_runs)
+  Rows { mine: times * unit.mine - laps * my_runs, theirs: times * unit.theirs - laps * their_runs }
+}
+
+// Away from the two ends, every multiple of the divisor is the shift of two runs that exist.
+pub proof fn Pattern.meets_by_shift(self, at: Int, other: Comb, strides: Strides, shift: Int) {
+  spec (mine, theirs, slack) = (strides.mine, strides.theirs, strides.slack())
+
+  require strides.suit(self, other.pattern), shift % strides.divisor == 0
+  require slack - (@count - 1) * mine <= shift <= (other.pattern.count - 1) * theirs - slack
+  require 0 <= @lead(at, other) - shift < @width(other)
+
+  claim @meets(at, other)
+
+  rows = strides.rows_for(shift)
+  (my_runs, their_runs) = (theirs / strides.divisor, mine / strides.divisor)
+  prove their_runs >= 1 and my_runs * mine == their_runs * theirs
+  if rows.theirs >= 0 {
+    mul_monotonic(rows.mine, my_runs - 1, mine)
+    prove rows.theirs * theirs < other.pattern.count * theirs
+    @meets_by_runs(at, other, rows.mine, rows.theirs)
+  } else {
+    laps = -rows.theirs.floor_div(their_runs)
+    (i, j) = (rows.mine + laps * my_runs, rows.theirs + laps * their_runs)
+    prove 0 <= j < their_runs and laps >= 0 and i >= 0
+    prove j * theirs - i * mine == shift
+    mul_monotonic(j, their_runs - 1, theirs)
+    prove i * mine < @count * mine
+    @meets_by_runs(at, other, i, j)
+  }
+}
