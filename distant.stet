@@ -1,16 +1,39 @@
 // Works out where a comb blocks its lanes, when its stride has little in common with the pattern's.
 
-import ./comb { Comb, Length }
-import ./lanes { Lanes, Period }
+part proofs/distant
+
+import ./comb { Comb, Length, Pattern, Strides, max_size, sum_is_multiple }
+import ./lanes { Lanes, Period, max_period }
 
 // Returns a range of positions in which the comb blocks every lane that it ever meets, if that's
 // simple to say. For a single run, those are all the lanes. `divisor` is the two strides' greatest.
 pub fn blocked_range(lanes: Lanes, other: Comb, divisor: Period) -> (Int, Int)? {
+  proved require other.pattern.stride <= max_period
+  proved require lanes.pattern.count == 1 or divisor == lanes.stride.gcd(other.pattern.stride)
+  claim never panics
+  claim if result is some((from, until)) {
+    -4 * max_size <= from <= 4 * max_size and -4 * max_size <= until <= other.end() + max_period
+  }
+
+  claim if result is some((from, until)) {
+    every at in from..until {
+      if lanes.pattern.count == 1 or lanes.pattern.is_in_step(at, other, divisor) {
+        lanes.pattern.meets(at, other)
+      }
+    }
+  }
+
   (mine, theirs) = (lanes.pattern, other.pattern)
 
   // Two runs collide at `width` positions in a row.
   width = mine.run + theirs.run - 1
   if mine.count == 1 {
+    prove every at in other.start - mine.run + 1..other.end() {
+      if width >= theirs.stride { mine.meets(at, other) }
+    } by {
+      mine.meets_by_ranges(at, other, (0, 0), (0, theirs.count - 1))
+    }
+
     return if width >= theirs.stride { (other.start - mine.run + 1, other.end()) } else { none }
   }
 
@@ -19,6 +42,15 @@ pub fn blocked_range(lanes: Lanes, other: Comb, divisor: Period) -> (Int, Int)? 
     (my_runs, their_runs) = (theirs.stride / divisor, lanes.stride / divisor)
     if mine.count < my_runs or theirs.count < their_runs { return none }
     slack = (theirs.stride - divisor) * (their_runs - 1)
+    spec strides = Strides { mine: mine.stride, theirs: theirs.stride, divisor }
+    prove my_runs * mine.stride == their_runs * theirs.stride
+    prove slack == strides.slack() and 0 <= slack <= max_period * max_period
+    prove every at in other.start - mine.span() + 1 + slack..other.end() - slack {
+      if mine.is_in_step(at, other, divisor) { mine.meets(at, other) }
+    } by {
+      mine.meets_in_step(at, other, strides)
+    }
+
     return (other.start - mine.span() + 1 + slack, other.end() - slack)
   }
 
@@ -29,7 +61,14 @@ pub fn blocked_range(lanes: Lanes, other: Comb, divisor: Period) -> (Int, Int)? 
   if runs > theirs.count { return none }
   slack = (runs - 1) * theirs.stride
   if slack + theirs.stride > reach + mine.stride - width { return none }
-  (other.start + slack + theirs.run - reach, other.end() - slack + mine.stride - width)
+  (from, until) =
+    (other.start + slack + theirs.run - reach, other.end() - slack + mine.stride - width)
+  prove 0 <= slack <= max_period * max_period
+  prove every at in from..until { mine.meets(at, other) } by {
+    meets_when_covered(mine, at, other, runs)
+  }
+
+  (from, until)
 }
 
 // Returns a number of points, `step` apart on a circle of `modulus`, that leaves no gap wider than
@@ -37,20 +76,81 @@ pub fn blocked_range(lanes: Lanes, other: Comb, divisor: Period) -> (Int, Int)? 
 //
 // This is Euclid's algorithm. With `ups + downs` points, every gap is either `up` or `down` wide.
 fn runs_to_cover(step: Length, modulus: Period, width: Int) -> Int {
-  if modulus <= width { return 1 }
+  proved require step.gcd(modulus) <= width
+  claim never panics
+  claim 1 <= result <= modulus
+  claim every place: Int { is_covered(step, modulus, width, result, place) }
+
+  if modulus <= width {
+    prove every place: Int { is_covered(step, modulus, width, 1, place) } by {
+      first_point_covers(step, modulus, width, place)
+    }
+
+    return 1
+  }
+
   var up = step % modulus, down = modulus - up, ups = 1, downs = 1
+
+  // These are the moves that go up by `up` and by `down`. One goes some steps on, and one goes
+  // back.
+  spec var by_up = Point { steps: 1, laps: step / modulus }
+  spec var by_down = Point { steps: -1, laps: -1 - step / modulus }
+  prove if up == 0 { step.gcd(modulus) % modulus == 0 }
   while max(up, down) > width {
-    invariant up >= 0 and down >= 0
+    invariant up >= 1
+      and down >= 1
+      and ups >= 1
+      and downs >= 1
+      and ups * down + downs * up == modulus
+    invariant by_up.place(step, modulus) == up and by_down.place(step, modulus) == down
+    invariant (by_up.steps == ups and by_down.steps == -downs)
+      or (by_up.steps == -ups and by_down.steps == downs)
+    invariant every d: Period {
+      if up % d == 0 and down % d == 0 { step % d == 0 and modulus % d == 0 }
+    }
+
     decreases up + down
 
     if up == down {
+      prove up <= modulus
+      prove step % up == 0 and modulus % up == 0
+      prove step.gcd(modulus) % up == 0
       panic("the gaps only get equal at the divisor, which is narrow enough")
     }
 
-    if up < down { (up, down, ups, downs) = (down, up, downs, ups) }
+    if up < down {
+      (up, down, ups, downs) = (down, up, downs, ups)
+      spec was_up = by_up
+      spec by_up = by_down
+      spec by_down = was_up
+    }
+
     times = (up - max(down, width)).ceil_div(down)
     up -= times * down
     ups += times * downs
+    spec by_up = Point {
+      steps: by_up.steps - times * by_down.steps,
+      laps: by_up.laps - times * by_down.laps,
+    }
+
+    prove every d: Period {
+      if up % d == 0 and down % d == 0 { (up + times * down) % d == 0 }
+    } by {
+      sum_is_multiple(up, 1, down, times, d)
+    }
+  }
+
+  spec (on, back) = if by_up.steps > 0 { (by_up, by_down) } else { (by_down, by_up) }
+  prove every place: Int { is_covered(step, modulus, width, ups + downs, place) } by {
+    moves_cover(
+      step,
+      modulus,
+      width,
+      on,
+      back,
+      Point { steps: 0, laps: -place.floor_div(modulus) },
+      place,
+    )
   }
 
   ups + downs

@@ -13,7 +13,7 @@ pub spec fn Pattern.lead(self, at: Int, other: Comb) -> Int { at + @run - 1 - ot
 // At how many positions in a row two runs overlap.
 pub spec fn Pattern.width(self, other: Comb) -> Int { @run + other.pattern.run - 1 }
 
-spec fn Pattern.runs_meet(self, at: Int, other: Comb, i: Int, j: Int) -> Bool {
+pub spec fn Pattern.runs_meet(self, at: Int, other: Comb, i: Int, j: Int) -> Bool {
   0 <= @lead(at, other) + i * @stride - j * other.pattern.stride < @width(other)
 }
 
@@ -193,4 +193,33 @@ pub proof fn Pattern.meets_by_shift(self, at: Int, other: Comb, strides: Strides
     prove i * mine < @count * mine
     @meets_by_runs(at, other, i, j)
   }
+}
+
+// Whether the pattern's runs and the comb's have close enough remainders by this divisor to meet.
+pub spec fn Pattern.is_in_step(self, at: Int, other: Comb, divisor: Length) -> Bool {
+  @lead(at, other).floor_mod(divisor) < @width(other)
+}
+
+// Combs that are in step do meet, if they overlap by more than the slack.
+pub proof fn Pattern.meets_in_step(self, at: Int, other: Comb, strides: Strides) {
+  require strides.suit(self, other.pattern), @is_in_step(at, other, strides.divisor)
+  require other.start + strides.slack() - @span() < at < other.end() - strides.slack()
+  claim @meets(at, other)
+
+  (mine, theirs, divisor) = (strides.mine, strides.theirs, strides.divisor)
+  (my_runs, their_runs, slack) = (theirs / divisor, mine / divisor, strides.slack())
+  (low, high) = (slack - (@count - 1) * mine, (other.pattern.count - 1) * theirs - slack)
+  prove my_runs * mine == their_runs * theirs and divisor <= mine and divisor <= theirs
+  mul_monotonic(my_runs, @count, mine)
+  mul_monotonic(their_runs, other.pattern.count, theirs)
+  prove low <= high and low <= @lead(at, other) < high + @width(other)
+
+  sum_is_multiple(mine, my_runs - 1, theirs, -1, divisor)
+  sum_is_multiple(slack - divisor, 1, divisor, 1, divisor)
+  sum_is_multiple(slack, 1, mine, 1 - @count, divisor)
+  sum_is_multiple(slack, -1, theirs, other.pattern.count - 1, divisor)
+  laps = @lead(at, other).floor_div(divisor)
+  multiple_is_exact(laps, divisor)
+  prove low / divisor <= laps
+  @meets_by_shift(at, other, strides, min(laps * divisor, high))
 }
