@@ -1,7 +1,9 @@
 // A stretch's combs again, in the same order, with a list of 32-bit numbers for each field. That
 // lets the sieve read a batch of them at a time.
 
-import ./comb { Comb, Offset }
+part proofs/columns
+
+import ./comb { Comb, Offset, Pattern }
 import ./lanes { max_period }
 
 // A longer stretch has no columns.
@@ -14,35 +16,88 @@ pub type Columns {
   starts: List<i32>,
   ends: List<i32>,
   shapes: List<u32>,
+  pub readonly combs: ProofOnly<List<Comb>> = proof_only([]),
 }
+  claim @starts.size == @combs.size + 15
+    and @ends.size == @starts.size
+    and @shapes.size == @starts.size
+  claim every i, comb in @combs { stands_for(@starts[i], @ends[i], @shapes[i], @base, comb) }
+  claim every i in @combs.size..@ends.size { @ends[i] == 0 }
 
 pub fn Columns.new(base: Offset, combs: [Comb]) -> Columns {
+  proved require every comb in combs { is_in_range(comb, base) }
+  claim never panics
+  claim result.base == base and result.combs == combs
+
   zeros = List.filled(15, i32(0))
   var columns = Columns { base, starts: zeros, ends: zeros, shapes: List.filled(15, 0) }
-  for index, comb in combs { columns.insert(index, comb) }
+  for index, comb in combs {
+    invariant columns.base == base and columns.combs == combs[..index]
+
+    columns.insert(index, comb)
+  }
+
   columns
 }
 
 pub fn Columns.insert(edit self, index: Size, comb: Comb) {
+  proved require index <= @combs.size, is_in_range(comb, @base)
+  claim never panics
+  claim @base == old @base and @combs == (old @combs)[..index] + [comb] + (old @combs)[index..]
+
   @starts.insert(index, i32(comb.start - @base))
   @ends.insert(index, i32(comb.end() - @base))
+  @shapes.insert(index, shape_of(comb.pattern))
+  @combs = proof_only(@combs[..index] + [comb] + @combs[index..])
+  proof unfold stands_for(@starts[index], @ends[index], @shapes[index], @base, comb)
+}
 
-  stride = if comb.pattern.count == 1 { 0 } else { min(comb.pattern.stride, max_period + 1) }
+inline fn shape_of(pattern: Pattern) -> u32 {
+  claim never panics
+  claim is_shape_of(result, pattern)
+
+  stride = if pattern.count == 1 { 0 } else { min(pattern.stride, max_period + 1) }
   twos = min(stride.trailing_zeros(), 15)
-  @shapes.insert(index, u32((twos << 28) | (min(comb.pattern.run, max_period) << 14) | stride))
+  run = min(pattern.run, max_period)
+  proof if stride > 0 { trailing_zeros_are_twos(u32(stride)) }
+  shape = u32((twos << 28) | (run << 14) | stride)
+  prove stride_of(shape) == stride and run_of(shape) == run and twos_of(shape) == twos by bits
+  shape
 }
 
 pub fn Columns.remove(edit self, index: Size) {
+  proved require index < @combs.size
+  claim never panics
+  claim @base == old @base and @combs == (old @combs).without(index)
+
+  @combs = proof_only(@combs.without(index))
   _ = @starts.remove(index)
   _ = @ends.remove(index)
   _ = @shapes.remove(index)
 }
 
-pub inline fn Columns.starts_from(self, index: Size) -> [i32; 16] { batch_of(@starts, index) }
-pub inline fn Columns.ends_from(self, index: Size) -> [i32; 16] { batch_of(@ends, index) }
-pub inline fn Columns.shapes_from(self, index: Size) -> [u32; 16] { batch_of(@shapes, index) }
+pub inline fn Columns.starts_from(self, index: Size) -> [i32; 16] {
+  proved require index < @combs.size
+
+  batch_of(@starts, index)
+}
+
+pub inline fn Columns.ends_from(self, index: Size) -> [i32; 16] {
+  proved require index < @combs.size
+
+  batch_of(@ends, index)
+}
+
+pub inline fn Columns.shapes_from(self, index: Size) -> [u32; 16] {
+  proved require index < @combs.size
+
+  batch_of(@shapes, index)
+}
 
 inline fn batch_of<T: Plain>(column: [T], index: Size) -> [T; 16] {
+  proved require index + 16 <= column.size
+  claim every k in 0..16 { identical(result[k], column[index + k]) }
+
   items = column[index..index + 16]
   var batch = [items[0]; 16]
   for k in 0..16 { batch[k] = items[k] }

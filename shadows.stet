@@ -8,8 +8,11 @@
 // Fractions and inverses are meant to wrap. The other wrapping operators never do, since a position
 // is within 2^30 of 0 and a common multiple is under 2^27, and they keep guards out of the vectors.
 
+part proofs/factors
+
 import masks
-import ./columns { run_of, stride_of, twos_of }
+import ./columns { has_twos, max_range, run_of, stride_of, trailing_zeros_are_twos, twos_of }
+import ./comb { multiple_is_exact, sum_is_multiple }
 import ./lanes { Lanes, max_period }
 
 // A comb blocks some lanes from position `from` up to `until`. To find which without dividing, a
@@ -39,12 +42,26 @@ pub inline fn Shadows.at(self, k: Size) -> Shadow {
 const short_slack = 2048
 
 // An odd number divides x just if `x * inverse` wraps to at most `most`, and that's the quotient.
-data Factor { odd: u32, inverse: u32, most: u32 }
+type Factor { odd: u32, inverse: u32, most: u32 }
+  claim @odd % 2 == 1 and @odd * @inverse % word == 1 and @most == u32.max_value() / @odd
 
 fn Factor.new(odd: u32) -> Factor {
+  proved require odd % 2 == 1
+  claim never panics
+  claim result.odd == odd
+
   // Each of Newton's steps doubles the number of bits that are right, from 3.
   var inverse = odd
-  for _ in 0..4 { inverse = inverse *% (2 -% odd *% inverse) }
+  prove (odd * odd - 1) % 8 == 0 by { cases odd % 8 }
+  for step in 0..4 {
+    spec unit = [8, 64, 4096, 1 << 24, word][step]
+
+    invariant (odd * inverse - 1) % unit == 0
+
+    proof newton_step(odd, inverse, unit)
+    inverse = inverse *% (2 -% odd *% inverse)
+  }
+
   Factor { odd, inverse, most: u32.max_value() / odd }
 }
 
@@ -62,11 +79,17 @@ pub type Probe {
   // The remainder by the stride of the first run's last byte, in lane 0.
   lead: u32 = 0,
 }
+  claim @stride == 0 or (@stride <= max_period and @reciprocal == u32.max_value() / @stride)
+  claim @stride == 0 or (has_twos(@stride, @twos) and are_factors_of(@factors, @stride))
 
 pub fn Probe.new() -> Probe { Probe {} }
 
 // Gets ready for a pattern whose lane 0 is at `first`.
 pub fn Probe.aim(edit self, lanes: Lanes, first: Size) {
+  proved require lanes.pattern.span() <= max_range, first <= max_range
+  claim never panics
+  claim @is_aimed(lanes, first)
+
   if @stride != u32(lanes.stride) { @factorize(u32(lanes.stride)) }
   @alignment = u32(lanes.alignment)
   @span = i32(lanes.pattern.span())
@@ -77,16 +100,77 @@ pub fn Probe.aim(edit self, lanes: Lanes, first: Size) {
   @count = u32(min(lanes.pattern.count, max_period))
 }
 
+pub spec fn Probe.is_aimed(self, lanes: Lanes, first: Int) -> Bool {
+  @stride == lanes.stride
+    and @alignment == lanes.alignment
+    and @span == lanes.pattern.span()
+    and @span <= max_range
+    and @lead == (first + lanes.pattern.run - 1) % lanes.stride
+    and @run == min(lanes.pattern.run, max_period)
+    and @count == min(lanes.pattern.count, max_period)
+}
+
 fn Probe.factorize(edit self, stride: u32) {
+  proved require 1 <= stride <= max_period
+  claim never panics
+  claim @stride == stride
+
   (@stride, @twos, @reciprocal) = (stride, u32(stride.trailing_zeros()), u32.max_value() / stride)
   odd_part = stride >> @twos
-  @factors.clear()
-  for odd in 3..=Int(odd_part.isqrt()) by 2 {
-    if odd_part % u32(odd) == 0 { @factors.push(Factor(u32(odd))) }
+  proof trailing_zeros_are_twos(stride)
+  prove odd_part == stride / (1 << @twos) and odd_part * (1 << @twos) == stride
+  list_factors(odd_part, edit @factors)
+  prove every factor in @factors { stride % factor.odd == 0 } by {
+    sum_is_multiple(odd_part, 1 << @twos, 0, 0, factor.odd)
   }
 
-  for index in reverse 0..@factors.size { @factors.push(Factor(odd_part / @factors[index].odd)) }
-  if odd_part > 1 { @factors.push(Factor(odd_part)) }
+  prove every odd in 3..=Int(stride) {
+    if odd % 2 == 1 and stride % odd == 0 { is_listed(@factors, odd) }
+  } by {
+    odd_ignores_twos(odd, odd_part, @twos)
+    prove odd <= odd_part
+  }
+}
+
+// Finds the divisors up to the square root, and then the rest by dividing by those.
+fn list_factors(whole: u32, edit factors: List<Factor>) {
+  proved require whole % 2 == 1, whole <= max_period
+  claim never panics
+  claim are_factors_of(factors, whole)
+
+  factors.clear()
+  root = Int(whole.isqrt())
+  for odd in 3..=root by 2 {
+    invariant factors.size <= odd and is_rising(factors)
+    invariant every factor in factors {
+      3 <= factor.odd < odd and factor.odd <= root and whole % factor.odd == 0
+    }
+
+    invariant every less in 3..odd {
+      if less % 2 == 1 and whole % less == 0 { is_listed(factors, less) }
+    }
+
+    if whole % u32(odd) == 0 { factors.push(Factor(u32(odd))) }
+  }
+
+  spec small = factors
+  prove every factor in small { 3 <= factor.odd <= root and whole % factor.odd == 0 }
+  prove every odd in 3..=root {
+    if odd % 2 == 1 and whole % odd == 0 { is_listed(small, odd) }
+  }
+
+  for index in reverse 0..factors.size {
+    invariant factors.size == 2 * small.size - index and factors[..small.size] == small
+    invariant every at in small.size..factors.size {
+      factors[at].odd == whole / small[2 * small.size - 1 - at].odd
+    }
+
+    proof cofactor(whole, factors[index].odd)
+    factors.push(Factor(whole / factors[index].odd))
+  }
+
+  proof mirrored_factors(whole, root, small, factors)
+  if whole > 1 { factors.push(Factor(whole)) }
 }
 
 pub inline fn Probe.cast(
@@ -103,23 +187,7 @@ pub inline fn Probe.cast(
     theirs[k] = if stride_of(shapes[k]) == 0 { mine } else { stride_of(shapes[k]) }
   }
 
-  // The divisor is the largest odd factor that they share, times the twos that they share.
-  // `my_runs` is their stride over it, and `unit` is 2^32 over it.
-  var divisor = [u32(1); 16], my_runs = copy theirs, unit = [u32.max_value(); 16]
-  for factor in @factors {
-    (odd, inverse, most) = (factor.odd, factor.inverse, factor.most)
-    for k in 0..16 {
-      quotient = theirs[k] *% inverse
-      divisor[k] = if quotient <= most { odd } else { divisor[k] }
-      my_runs[k] = if quotient <= most { quotient } else { my_runs[k] }
-      unit[k] = if quotient <= most { most } else { unit[k] }
-    }
-  }
-
-  for k in 0..16 {
-    twos = Int(min(twos_of(shapes[k]), @twos) & 31)
-    (divisor[k], my_runs[k], unit[k]) = (divisor[k] <<% twos, my_runs[k] >> twos, unit[k] >> twos)
-  }
+  (divisor, my_runs, unit) = @divisors(theirs, shapes)
 
   // If the pattern is a single run, it meets one of theirs however few they have.
   var slack = [i32(0); 16], too_short = [i32(0); 16]
@@ -153,4 +221,69 @@ pub inline fn Probe.cast(
 
   (shadows.from, shadows.until, shadows.divisor) = (from, until, divisor)
   (shadows.phase, shadows.step, shadows.width) = (phase, step, width)
+}
+
+// Returns the greatest divisor that each of their strides shares with the pattern's, their stride
+// over it, and 2^32 over it. It's the largest odd factor that they share, times the shared twos.
+inline fn Probe.divisors(
+  self,
+  theirs: [u32; 16],
+  shapes: [u32; 16],
+) -> ([u32; 16], [u32; 16], [u32; 16]) {
+  proved require @stride > 0, every k in 0..16 { 1 <= theirs[k] < 1 << 14 }
+  claim never panics
+  claim every k in 0..16 {
+    if @knows_twos(theirs[k], twos_of(shapes[k])) {
+      result.0[k] == Int(@stride).gcd(theirs[k])
+        and is_split(theirs[k], result.0[k], result.1[k], result.2[k])
+    }
+  }
+
+  var divisor = [u32(1); 16], my_runs = copy theirs, unit = [u32.max_value(); 16]
+  for done, factor in @factors {
+    invariant every k in 0..16 {
+      @is_best_odd(done, theirs[k], divisor[k], my_runs[k], unit[k])
+    }
+
+    (odd, inverse, most) = (factor.odd, factor.inverse, factor.most)
+    for k in 0..16 {
+      invariant every j in 0..16 {
+        @is_best_odd(
+          if j < k { done + 1 } else { done },
+          theirs[j],
+          divisor[j],
+          my_runs[j],
+          unit[j],
+        )
+      }
+
+      proof @try_factor(done, theirs[k], divisor[k], my_runs[k], unit[k])
+      quotient = theirs[k] *% inverse
+      divisor[k] = if quotient <= most { odd } else { divisor[k] }
+      my_runs[k] = if quotient <= most { quotient } else { my_runs[k] }
+      unit[k] = if quotient <= most { most } else { unit[k] }
+    }
+  }
+
+  for k in 0..16 {
+    invariant every j in k..16 {
+      @is_best_odd(@factors.size, theirs[j], divisor[j], my_runs[j], unit[j])
+    }
+
+    invariant every j in 0..k {
+      if @knows_twos(theirs[j], twos_of(shapes[j])) {
+        divisor[j] == Int(@stride).gcd(theirs[j])
+          and is_split(theirs[j], divisor[j], my_runs[j], unit[j])
+      }
+    }
+
+    twos = Int(min(twos_of(shapes[k]), @twos) & 31)
+    proof if @knows_twos(theirs[k], twos_of(shapes[k])) {
+      @add_twos(theirs[k], twos_of(shapes[k]), twos, divisor[k], my_runs[k], unit[k])
+    }
+
+    (divisor[k], my_runs[k], unit[k]) = (divisor[k] <<% twos, my_runs[k] >> twos, unit[k] >> twos)
+  }
+
+  (divisor, my_runs, unit)
 }
