@@ -1,7 +1,9 @@
 // Positions that are a whole number of strides apart make up a lane. From one position in a lane to
 // the next, a pattern keeps most of its bytes, so a comb that blocks one position blocks many.
 
-import ./comb { Pattern }
+part proofs/lanes
+
+import ./comb { Comb, Offset, Pattern, multiple_is_exact }
 import ./search { Alignment }
 
 // A pattern that's beyond these limits is searched for without lanes. They keep the work for each

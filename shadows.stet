@@ -8,12 +8,14 @@
 // Fractions and inverses are meant to wrap. The other wrapping operators never do, since a position
 // is within 2^30 of 0 and a common multiple is under 2^27, and they keep guards out of the vectors.
 
-part proofs/factors
+part proofs/factors, proofs/shadows
 
 import masks
-import ./columns { has_twos, max_range, run_of, stride_of, trailing_zeros_are_twos, twos_of }
-import ./comb { multiple_is_exact, sum_is_multiple }
-import ./lanes { Lanes, max_period }
+import ./columns {
+  has_twos, max_range, run_of, stands_for, stride_of, trailing_zeros_are_twos, twos_of,
+}
+import ./comb { Comb, Length, Strides, multiple_is_exact, sum_is_multiple }
+import ./lanes { Lanes, Scene, max_period }
 
 // A comb blocks some lanes from position `from` up to `until`. To find which without dividing, a
 // remainder by the divisor is kept as a fraction of 2^32. A lane is blocked if
@@ -180,10 +182,16 @@ pub inline fn Probe.cast(
   shapes: [u32; 16],
   edit shadows: Shadows,
 ) {
+  proved require @stride > 0, 1 <= @span <= max_range, 1 <= @run <= max_period
+  claim never panics
+  claim every k in 0..16 { @gives(starts[k], ends[k], shapes[k], shadows, k) }
+
   // A single run has no stride of its own, so it takes the pattern's.
   mine = @stride
   var theirs = [u32(0); 16]
   for k in 0..16 {
+    invariant every j in 0..k { theirs[j] == @stride_for(shapes[j]) }
+
     theirs[k] = if stride_of(shapes[k]) == 0 { mine } else { stride_of(shapes[k]) }
   }
 
@@ -192,6 +200,19 @@ pub inline fn Probe.cast(
   // If the pattern is a single run, it meets one of theirs however few they have.
   var slack = [i32(0); 16], too_short = [i32(0); 16]
   for k in 0..16 {
+    invariant every j in 0..k {
+      if is_split(theirs[j], divisor[j], my_runs[j], unit[j]) {
+        slack[j] == my_runs[j] * @stride + divisor[j] - @stride - theirs[j]
+          and too_short[j] == if @count == 1 { 0 } else { my_runs[j] * @stride - theirs[j] }
+          and -(1 << 28) <= slack[j] <= 1 << 28
+      }
+    }
+
+    proof if is_split(theirs[k], divisor[k], my_runs[k], unit[k]) {
+      prove 1 <= my_runs[k] <= theirs[k] and divisor[k] <= theirs[k]
+      prove my_runs[k] * @stride < 1 << 27
+    }
+
     beyond = my_runs[k] *% mine -% theirs[k]
     slack[k] = i32.wrap(beyond +% divisor[k] -% mine)
     too_short[k] = if @count == 1 { 0 } else { i32.wrap(beyond) }
@@ -209,6 +230,14 @@ pub inline fn Probe.cast(
   var from = [i32(0); 16], until = [i32(0); 16]
   var phase = [u32(0); 16], step = [u32(0); 16], width = [u32(0); 16]
   for k in 0..16 {
+    invariant every j in 0..k {
+      if @can_read(starts[j], ends[j], shapes[j]) {
+        from[j] == starts[j] + slack[j] + 1 - @span
+          and until[j] == ends[j] - slack[j]
+          and @gives_lanes(starts[j], run_of(shapes[j]), divisor[j], phase[j], step[j], width[j])
+      }
+    }
+
     from[k] = starts[k] +% slack[k] +% (1 -% @span)
     until[k] = ends[k] -% slack[k]
     start = u32.wrap(starts[k])
@@ -217,10 +246,26 @@ pub inline fn Probe.cast(
     step[k] = @alignment *% unit[k]
     meeting = run_of(shapes[k]) +% (@run -% 1)
     width[k] = if meeting >= divisor[k] { solid } else { meeting *% unit[k] }
+    proof if @can_read(starts[k], ends[k], shapes[k]) {
+      @wrapping_is_harmless(starts[k], remainder, run_of(shapes[k]), divisor[k], unit[k])
+    }
   }
 
   (shadows.from, shadows.until, shadows.divisor) = (from, until, divisor)
   (shadows.phase, shadows.step, shadows.width) = (phase, step, width)
+  prove every k in 0..16 { @gives(starts[k], ends[k], shapes[k], shadows, k) } by {
+    if @can_read(starts[k], ends[k], shapes[k]) {
+      multiple_is_exact(my_runs[k], divisor[k])
+      unfold @gives_range(
+        starts[k],
+        ends[k],
+        theirs[k],
+        divisor[k],
+        shadows.at(k),
+        has_bit(shadows.close, k),
+      )
+    }
+  }
 }
 
 // Returns the greatest divisor that each of their strides shares with the pattern's, their stride
