@@ -2,7 +2,24 @@
 
 part of shadows
 
-pub spec fn Shadow.has_lane(self, lane: Int) -> Bool { (@phase + lane * @step) % word <= @width }
+pub spec fn Shadow.fraction(self, lane: Int) -> Int {
+  opaque
+
+  claim result < word
+
+  (@phase + lane * @step) % word
+}
+
+pub spec fn Shadow.has_lane(self, lane: Int) -> Bool { @fraction(lane) <= @width }
+
+// A lane's fraction can be worked out in 32 bits, and so can that of the lane 16 further on.
+pub proof fn Shadow.fractions_wrap(self, lane: u32) {
+  claim @fraction(lane) == @phase +% lane *% @step
+  claim @fraction(Int(lane) + 16) == (@phase +% lane *% @step) +% 16 *% @step
+
+  unfold @fraction(lane)
+  unfold @fraction(Int(lane) + 16)
+}
 
 // Whether each position that the shadow covers is blocked.
 pub spec fn Shadow.is_true_of(self, scene: Scene) -> Bool {
@@ -228,6 +245,7 @@ proof fn Probe.lane_is_in_step(
   prove divisor <= @stride
   if meeting < divisor {
     lanes.split(scene.first, at)
+    unfold shadow.fraction(lane)
     @reduced_is_small(start)
     number = Int(@lead) - @reduced(start) + lane * @alignment
     (phase, step) = ((Int(@lead) - @reduced(start)) * unit + unit / 2, Int(@alignment) * unit)
