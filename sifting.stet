@@ -1,6 +1,6 @@
 // Finds the lowest position for a pattern, by checking the few that get through the sieve.
 
-import ./columns { Columns }
+import ./columns { Columns, max_range }
 import ./comb { Collision, Comb, Offset }
 import ./lanes { Lanes }
 import ./search
@@ -20,7 +20,15 @@ pub fn lowest_fit(
   to: Offset,
 ) -> Offset? {
   proved require search.is_in_order(combs)
+  proved require columns.combs == combs, columns.base <= from, to - columns.base <= max_range
   claim terminates
+  claim never panics except ["deep recursion"]
+  claim lanes.pattern.is_shut_out(
+    lanes.alignment,
+    combs,
+    from,
+    result else to - lanes.pattern.span() + 1,
+  )
   claim if result is some(start) {
     from <= start <= to - lanes.pattern.span()
       and start % lanes.alignment == 0
@@ -31,7 +39,13 @@ pub fn lowest_fit(
   var at = from.round_up(alignment), suspect: Size = 0
   if at > to - pattern.span() { return none }
   sieve.start(lanes, columns, at, to - pattern.span())
+  spec first = at
+  prove pattern.is_shut_out(alignment, combs, from, first)
   for _ in 0..patience * (lanes.count + combs.size) {
+    invariant sieve.is_searching(lanes, columns, first, to - pattern.span())
+      and suspect <= combs.size
+    invariant first <= at <= to and pattern.is_shut_out(alignment, combs, first, at)
+
     at = try sieve.lowest(lanes, combs, columns)
     if not from <= at <= to - pattern.span() or at % alignment != 0 {
       panic("the sieve only offers aligned positions in its range")
@@ -53,7 +67,7 @@ pub fn lowest_fit(
 fn find_collision(candidate: Comb, combs: [Comb], from: Size, to: Size) -> (Size, Collision)? {
   proved require search.is_in_order(combs), to <= combs.size
   claim if result is some(found) {
-    found.0 < to
+    found.0 < to and found.1.is_between(candidate, combs[found.0])
   } else {
     every index in from..to { candidate.is_apart_from(combs[index]) }
   }
