@@ -1,6 +1,8 @@
 // Remembers how far earlier searches of a stretch got, so that later ones can start there. Without
 // it, every request would search every crowded stretch again.
 
+part proofs/floors
+
 import masks
 import ./comb { Comb, Offset, Pattern }
 import ./search { Alignment }
@@ -30,17 +32,45 @@ fn Floor.tag(self) -> u8 {
 
 // A floor whose tag is 0 has been dropped. When none has, they're replaced in turn from `oldest`.
 pub type Floors { tags: [u8; capacity] = [0; capacity], floors: List<Floor> = [], oldest: Size = 0 }
+  claim @oldest < capacity and @floors.size <= capacity
+  claim every index in @floors.size..capacity { @tags[index] == 0 }
 
-pub fn Floors.new() -> Floors { Floors {} }
+pub fn Floors.new() -> Floors {
+  claim every site: Site { result.are_true_of(site) }
+
+  Floors {}
+}
 
 inline fn Floors.tagged(self, tag: u8) -> u64 { masks.bitmask_x64(k => @tags[k] == tag) }
 
 // Returns a position below which the pattern is known not to fit.
 pub inline fn Floors.lowest(self, pattern: Pattern, alignment: Alignment) -> Offset {
+  claim never panics
+  claim every site: Site {
+    if @are_true_of(site) { site.has_floor(pattern, alignment, result) }
+  }
+
   var wanted = Floor { pattern, alignment, lowest: 0 }
   var left = @tagged(wanted.tag())
   while left != 0 {
+    invariant wanted.pattern == pattern and wanted.alignment == alignment
+    invariant every k in 0..capacity {
+      if has_bit(left, k) { k < @floors.size }
+    }
+
+    invariant every site: Site {
+      if @are_true_of(site) { site.has_floor(pattern, alignment, wanted.lowest) }
+    }
+
     floor = @floors[masks.first_set_bit(left)]
+    prove every site: Site {
+      if @are_true_of(site) and floor.is_easier_than(wanted) {
+        site.has_floor(pattern, alignment, floor.lowest)
+      }
+    } by {
+      floor.carries_over(wanted, site)
+    }
+
     left = masks.clear_first_set_bit(left)
     wanted.lowest = max(wanted.lowest, if floor.is_easier_than(wanted) { floor.lowest } else { 0 })
   }
@@ -49,9 +79,26 @@ pub inline fn Floors.lowest(self, pattern: Pattern, alignment: Alignment) -> Off
 }
 
 pub fn Floors.record(edit self, pattern: Pattern, alignment: Alignment, lowest: Offset) {
+  claim never panics
+  claim every site: Site {
+    if (old self).are_true_of(site) and site.has_floor(pattern, alignment, lowest) {
+      @are_true_of(site)
+    }
+  }
+
   latest = Floor { pattern, alignment, lowest }
+  prove every site: Site {
+    latest.is_true_of(site) == site.has_floor(pattern, alignment, lowest)
+  } by {
+    unfold latest.is_true_of(site)
+  }
+
   var left = @tagged(latest.tag())
   while left != 0 {
+    invariant every k in 0..capacity {
+      if has_bit(left, k) { k < @floors.size }
+    }
+
     index = masks.first_set_bit(left)
     left = masks.clear_first_set_bit(left)
     if @floors[index].lowest <= lowest and latest.is_easier_than(@floors[index]) {
@@ -59,7 +106,9 @@ pub fn Floors.record(edit self, pattern: Pattern, alignment: Alignment, lowest: 
     }
   }
 
-  var index = @tagged(0).trailing_zeros()
+  spec spare = @tagged(0)
+  prove @floors.size == capacity or has_bit(spare, @floors.size)
+  var index = masks.first_set_bit(@tagged(0))
   if index == capacity { (index, @oldest) = (@oldest, (@oldest + 1) % capacity) }
   if index == @floors.size { @floors.push(latest) } else { @floors[index] = latest }
   @tags[index] = latest.tag()
@@ -67,6 +116,17 @@ pub fn Floors.record(edit self, pattern: Pattern, alignment: Alignment, lowest: 
 
 // A position can only have become legal if the pattern would reach the freed comb from there.
 pub fn Floors.lower_for(edit self, freed: Comb) {
+  claim never panics
+  claim every before: Site {
+    every after: Site {
+      if (old self).are_true_of(before) and after.lacks_only(before, freed) { @are_true_of(after) }
+    }
+  } by {
+    prove every index, floor in @floors { floor.is_true_of(after) } by {
+      (old @floors)[index].outlasts_free(floor, freed, before, after)
+    }
+  }
+
   for edit floor in @floors {
     floor.lowest = min(floor.lowest, max(freed.start - floor.pattern.span() + 1, 0))
   }

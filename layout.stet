@@ -5,6 +5,7 @@ part proofs/layout
 import ./census { Census }
 import ./comb { Comb, Offset, Pattern }
 import ./finder { Finder, Wanted }
+import ./floors { Site }
 import ./lanes { Lanes }
 import ./search { Alignment }
 import ./sieve { Sieve }
@@ -16,10 +17,11 @@ pub type Stretch {
   pub readonly used: Int,
   pub readonly combs: List<Comb>,
   // It's boxed to keep the list of stretches quick to pass over.
-  finder: Box<Finder> = Box.of(Finder()),
+  finder: Box<Finder>,
 }
   claim @start < @end and search.is_in_order(@combs) and are_apart(@combs)
   claim every comb in @combs { @start <= comb.start and comb.end() <= @end }
+  claim @finder.site == Site { combs: @combs, start: @start, end: @end }
   claim @used == @combs.sum(comb => comb.pattern.size())
 
 pub type Layout {
@@ -139,7 +141,8 @@ fn Layout.open_stretch(edit self, pattern: Pattern, alignment: Alignment) -> Com
     // second channel of the same shape could never join the first.
     end = min(start + span + pattern.stride - pattern.run, hole_end)
     comb = Comb { start, pattern }
-    @stretches.insert(index, Stretch { start, end, used: pattern.size(), combs: [comb] })
+    finder = Box.of(Finder(proof_only(Site { combs: [comb], start, end })))
+    @stretches.insert(index, Stretch { start, end, used: pattern.size(), combs: [comb], finder })
     return comb
   }
 

@@ -68,6 +68,27 @@ pub proof fn Comb.meeting_shares_a_byte(self, other: Comb) {
   }
 }
 
+pub proof fn Pattern.meets_within_reach(self, at: Int, other: Comb) {
+  claim if @meets(at, other) { at + @span() > other.start }
+
+  unfold @meets(at, other)
+}
+
+// A pattern meets whatever a part of it does.
+pub proof fn Pattern.meets_as_part(self, whole: Pattern, at: Int, other: Comb) {
+  require @count == 1 or @stride == whole.stride, @run <= whole.run, @count <= whole.count
+  claim if @meets(at, other) { whole.meets(at, other) }
+
+  unfold @meets(at, other)
+  prove every i in 0..@count {
+    every j in 0..other.pattern.count {
+      if @runs_meet(at, other, i, j) { whole.meets(at, other) }
+    }
+  } by {
+    whole.meets_by_runs(at, other, i, j)
+  }
+}
+
 // Where a stride is no more than the width, a range of runs acts as one long run.
 pub proof fn Pattern.meets_by_ranges(
   self,

@@ -1,0 +1,69 @@
+// When a floor is true of a stretch. None of this is compiled.
+
+part of floors
+
+// A stretch, as a search sees it.
+pub spec data Site { combs: List<Comb>, start: Offset, end: Offset }
+
+// Whether the pattern has no legal position below `lowest`.
+pub spec fn Site.has_floor(self, pattern: Pattern, alignment: Alignment, lowest: Int) -> Bool {
+  pattern.is_shut_out(alignment, @combs, @start, min(lowest, @end - pattern.span() + 1))
+}
+
+spec fn Floor.is_true_of(self, site: Site) -> Bool {
+  opaque
+
+  site.has_floor(@pattern, @alignment, @lowest)
+}
+
+pub spec fn Floors.are_true_of(self, site: Site) -> Bool {
+  every floor in @floors { floor.is_true_of(site) }
+}
+
+// An easier pattern's runs are all within the harder one's, so what blocks it blocks that too.
+proof fn Floor.carries_over(self, harder: Floor, site: Site) {
+  require @is_true_of(site), @is_easier_than(harder)
+  claim site.has_floor(harder.pattern, harder.alignment, @lowest)
+
+  unfold @is_true_of(site)
+  mul_monotonic(@pattern.count - 1, harder.pattern.count - 1, harder.pattern.stride)
+  prove @pattern.span() <= harder.pattern.span()
+  prove every at in site.start..@lowest {
+    every other in site.combs {
+      if @pattern.meets(at, other) { harder.pattern.meets(at, other) }
+    }
+  } by {
+    @pattern.meets_as_part(harder.pattern, at, other)
+  }
+}
+
+// A new comb frees no position.
+pub proof fn Floors.outlast_insert(self, before: Site, after: Site) {
+  require @are_true_of(before), after.start == before.start, after.end == before.end
+  require every comb in before.combs { after.combs.has(comb) }
+  claim every floor in @floors { floor.is_true_of(after) } by {
+    unfold floor.is_true_of(before)
+    unfold floor.is_true_of(after)
+  }
+}
+
+// Whether the site is as it was `before`, except that it may lack this comb.
+pub spec fn Site.lacks_only(self, before: Site, freed: Comb) -> Bool {
+  @start == before.start
+    and @end == before.end
+    and every comb in before.combs { comb == freed or @combs.has(comb) }
+}
+
+// A floor stays true as far up as the pattern can't reach the freed comb.
+proof fn Floor.outlasts_free(self, lowered: Floor, freed: Comb, before: Site, after: Site) {
+  require @is_true_of(before), after.lacks_only(before, freed)
+  require lowered.pattern == @pattern, lowered.alignment == @alignment
+  require lowered.lowest <= min(@lowest, max(freed.start - @pattern.span() + 1, 0))
+  claim lowered.is_true_of(after)
+
+  unfold @is_true_of(before)
+  unfold lowered.is_true_of(after)
+  prove every at in 0..lowered.lowest { not @pattern.meets(at, freed) } by {
+    @pattern.meets_within_reach(at, freed)
+  }
+}
