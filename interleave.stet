@@ -117,6 +117,19 @@ pub fn Region.allocate(edit self, request: Request) -> View fails AllocationErro
     if fails or view != result { @has(view) == (old self).has(view) }
   }
 
+  claim if succeeds {
+    layout.is_placed_lowest(old @layout, @layout, result.comb, request.alignment)
+  }
+
+  claim (fails :not_positive) == not request.is_positive()
+  claim (fails :runs_overlap) == (request.is_positive() and request.stride < request.run)
+  claim if request.is_valid() {
+    pattern = Pattern { run: request.run, stride: request.stride, count: request.count }
+    if (old @layout).has_room(pattern, request.alignment) { succeeds } else { fails :no_room }
+  } else {
+    fails and not fails :no_room
+  }
+
   claim @memory == old @memory
   claim if succeeds {
     every index in 0..result.size() { @memory.get(result.comb.offset_of(index)) == 0 }
@@ -129,6 +142,12 @@ pub fn Region.allocate(edit self, request: Request) -> View fails AllocationErro
   serial = @allocations
   @allocations += 1
   View { id: @views.add(Entry { serial, comb }), serial, comb }
+}
+
+spec fn Request.is_positive(self) -> Bool { min(min(@run, @stride), min(@count, @alignment)) >= 1 }
+
+spec fn Request.is_valid(self) -> Bool {
+  @is_positive() and @run <= @stride <= max_size and (@count - 1) * @stride + @run <= max_size
 }
 
 fn Request.pattern(self) -> Pattern fails AllocationError {

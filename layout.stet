@@ -3,7 +3,7 @@
 part proofs/layout
 
 import ./census { Census }
-import ./comb { Comb, Offset, Pattern }
+import ./comb { Comb, Offset, Pattern, max_size }
 import ./finder { Finder, Wanted }
 import ./floors { Site }
 import ./lanes { Lanes }
@@ -70,34 +70,104 @@ pub spec fn Layout.has_stretch(self, start: Int, end: Int) -> Bool {
   any stretch in @stretches { stretch.start == start and stretch.end == end }
 }
 
+// Whether the comb is aligned, lies wholly in one stretch, and shares no byte with any that's
+// there.
+pub spec fn Layout.can_join(self, comb: Comb, alignment: Alignment) -> Bool {
+  comb.start % alignment == 0
+    and (any stretch in @stretches { stretch.start <= comb.start and comb.end() <= stretch.end })
+    and every other: Comb {
+      if @holds(other) { comb.is_apart_from(other) }
+    }
+}
+
+// Whether the comb is aligned, and lies in the region but wholly outside its stretches.
+pub spec fn Layout.can_open(self, comb: Comb, alignment: Alignment) -> Bool {
+  comb.start % alignment == 0
+    and comb.end() <= @size
+    and every stretch in @stretches { comb.end() <= stretch.start or stretch.end <= comb.start }
+}
+
+// Each stretch's start and end.
+pub spec fn Layout.bounds(self) -> [(Int, Int)] {
+  @stretches.map(stretch => (Int(stretch.start), Int(stretch.end)))
+}
+
+// Whether there's one more stretch than `before`, which starts at the comb. It's `count * stride`
+// bytes long, unless the next stretch or the region's end comes first.
+pub spec fn Layout.has_opened(self, before: Layout, comb: Comb) -> Bool {
+  any index, stretch in @stretches {
+    limit = if index + 1 < @stretches.size { @stretches[index + 1].start } else { @size }
+    stretch.start == comb.start
+      and stretch.end == min(comb.start + comb.pattern.count * comb.pattern.stride, limit)
+      and @bounds().without(index) == before.bounds()
+  }
+}
+
+// Whether the comb took the lowest place in an existing stretch. If there was none, it has to have
+// opened a stretch in the lowest place outside them.
+pub spec fn is_placed_lowest(
+  before: Layout,
+  after: Layout,
+  comb: Comb,
+  alignment: Alignment,
+) -> Bool {
+  if before.can_join(comb, alignment) {
+    after.bounds() == before.bounds()
+      and every start in 0..comb.start { not before.can_join(Comb { ..comb, start }, alignment) }
+  } else {
+    before.can_open(comb, alignment)
+      and after.has_opened(before, comb)
+      and (every start: Offset { not before.can_join(Comb { ..comb, start }, alignment) })
+      and every start in 0..comb.start { not before.can_open(Comb { ..comb, start }, alignment) }
+  }
+}
+
+pub spec fn Layout.has_room(self, pattern: Pattern, alignment: Alignment) -> Bool {
+  any start: Offset {
+    @can_join(Comb { start, pattern }, alignment) or @can_open(Comb { start, pattern }, alignment)
+  }
+}
+
 pub fn Layout.new(size: Offset) -> Layout { Layout { size, stretches: [] } }
 
 // Gives a pattern the lowest legal position in an existing stretch, or else opens a stretch for it.
 pub fn Layout.place(edit self, pattern: Pattern, alignment: Alignment) -> Comb? {
   claim @size == old @size
+  claim (result is not none) == (old self).has_room(pattern, alignment)
+  claim if result is some(comb) { is_placed_lowest(old self, self, comb, alignment) }
   claim if result is some(comb) {
     comb.pattern == pattern and comb.start % alignment == 0 and is_added(old self, self, comb)
   } else {
     @is_same_as(old self) and every other: Comb { @holds(other) == (old self).holds(other) }
   }
 
+  spec before = self
   @census.add(pattern)
   usual_period = if pattern.count == 1 { @census.usual_period() } else { 1 }
   wanted = Wanted { pattern, alignment, lanes: Lanes.of(pattern, alignment, usual_period) }
   for index in 0..@stretches.size {
     invariant @is_same_as(old self)
+    invariant every i in 0..index { (old @stretches)[i].has_floor(wanted, max_size + 1) }
 
-    if @stretches[index].place(wanted, edit @sieve) is some(comb) { return comb }
+    if @stretches[index].place(wanted, edit @sieve) is some(comb) {
+      proof before.joins_lowest(wanted, index, comb)
+      return comb
+    }
   }
 
+  proof before.joins_none(wanted, max_size + 1)
   @open_stretch(pattern, alignment)
 }
 
 inline fn Stretch.place(edit self, wanted: Wanted, edit sieve: Sieve) -> Comb? {
+  claim never panics except ["deep recursion"]
   claim @start == old @start and @end == old @end
+  claim (old self).has_floor(wanted, result?.start else max_size + 1)
   claim if result is some(comb) {
     comb.pattern == wanted.pattern
       and comb.start % wanted.alignment == 0
+      and @start <= comb.start
+      and comb.end() <= @end
       and @combs.has(comb)
       and (every other in @combs { other == comb or (old @combs).has(other) })
       and every other in old @combs { @combs.has(other) and comb.is_apart_from(other) }
@@ -106,9 +176,13 @@ inline fn Stretch.place(edit self, wanted: Wanted, edit sieve: Sieve) -> Comb? {
   }
 
   (pattern, size) = (wanted.pattern, @end - @start)
-  if pattern.size() > size - @used or pattern.span() > size { return none }
+  if pattern.size() > size - @used or pattern.span() > size {
+    proof @is_too_full(wanted)
+    return none
+  }
 
   found = @finder.lowest_fit(edit sieve, wanted, @combs, @start, @end)
+  proof @floor_holds(wanted, found else @end)
   comb = Comb { start: try found, pattern }
   prove every other in @combs { other.start != comb.start } by {
     prove comb.has(comb.start) and other.has(other.start)
@@ -129,8 +203,27 @@ fn Layout.open_stretch(edit self, pattern: Pattern, alignment: Alignment) -> Com
     identical(self, old self)
   }
 
+  claim never panics
+  claim if result is some(comb) {
+    (old self).can_open(comb, alignment) and @has_opened(old self, comb)
+  }
+
+  claim every start in 0..(result?.start else max_size + 1) {
+    not (old self).can_open(Comb { start, pattern }, alignment)
+  }
+
   span = pattern.span()
-  for index in 0..=@stretches.size {
+  for index in 0..@stretches.size + 1 {
+    spec passed = if index == 0 {
+      0
+    } else if index > @stretches.size {
+      max_size + 1
+    } else {
+      @stretches[index - 1].end
+    }
+
+    invariant every lower in 0..passed { not @can_open(Comb { start: lower, pattern }, alignment) }
+
     hole_start = if index == 0 { 0 } else { @stretches[index - 1].end }
     hole_end = if index == @stretches.size { @size } else { @stretches[index].start }
     if hole_end - hole_start < span { continue }
@@ -152,6 +245,7 @@ fn Layout.open_stretch(edit self, pattern: Pattern, alignment: Alignment) -> Com
 // Removes a comb that `place` returned. A stretch is closed when its last comb goes.
 pub fn Layout.remove(edit self, comb: Comb) {
   proved require @holds(comb)
+  claim never panics
   claim every other: Comb { @holds(other) == ((old self).holds(other) and other != comb) }
   claim every stretch in @stretches { (old self).has_stretch(stretch.start, stretch.end) }
 

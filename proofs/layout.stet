@@ -59,3 +59,75 @@ proof fn count_starts(combs: [Comb], from: Int, to: Int) {
     prove range_list(from, last.start + 1).count(byte => starts_any(combs, byte)) == combs.size
   }
 }
+
+// Whether the comb lies in the stretch, and shares no byte with any that's there.
+spec fn Stretch.fits(self, comb: Comb) -> Bool {
+  @start <= comb.start
+    and comb.end() <= @end
+    and every other in @combs { comb.is_apart_from(other) }
+}
+
+// Whether the request fits at no aligned position of the stretch that's below `lowest`.
+spec fn Stretch.has_floor(self, wanted: Wanted, lowest: Int) -> Bool {
+  every start in 0..min(lowest, max_size + 1) {
+    start % wanted.alignment != 0 or not @fits(Comb { start, pattern: wanted.pattern })
+  }
+}
+
+proof fn Stretch.floor_holds(self, wanted: Wanted, lowest: Int) {
+  require @finder.site.has_floor(wanted.pattern, wanted.alignment, lowest)
+  claim @has_floor(wanted, lowest) and if lowest >= @end { @has_floor(wanted, max_size + 1) }
+
+  prove every start in @start..@end {
+    every other in @combs {
+      if wanted.pattern.meets(start, other) {
+        not Comb { start, pattern: wanted.pattern }.is_apart_from(other)
+      }
+    }
+  } by {
+    Comb { start, pattern: wanted.pattern }.meeting_shares_a_byte(other)
+  }
+}
+
+// A pattern can't fit among combs that leave too few bytes for it.
+proof fn Stretch.is_too_full(self, wanted: Wanted) {
+  spec pattern = wanted.pattern
+
+  require pattern.size() > @end - @start - @used or pattern.span() > @end - @start
+
+  claim @has_floor(wanted, max_size + 1)
+
+  prove every start in 0..=max_size { not @fits(Comb { start, pattern }) } by {
+    all = [Comb { start, pattern }] + @combs
+    count_bytes(all, @start, @end)
+    prove all.sum(comb => comb.pattern.size()) == pattern.size() + @used
+  }
+}
+
+// No position below `lowest` is legal, if each stretch either has none or starts above it.
+proof fn Layout.joins_none(self, wanted: Wanted, lowest: Int) {
+  require lowest <= max_size + 1
+  require every stretch in @stretches {
+    stretch.start >= lowest or stretch.has_floor(wanted, lowest)
+  }
+
+  claim every start in 0..lowest {
+    not @can_join(Comb { start, pattern: wanted.pattern }, wanted.alignment)
+  } by {
+    prove every stretch in @stretches {
+      every other in stretch.combs { @holds(other) }
+    }
+  }
+}
+
+proof fn Layout.joins_lowest(self, wanted: Wanted, index: Int, comb: Comb) {
+  require 0 <= index < @stretches.size,
+    comb.pattern == wanted.pattern,
+    comb.start % wanted.alignment == 0
+  require @stretches[index].fits(comb), @stretches[index].has_floor(wanted, comb.start)
+  require every i in 0..index { @stretches[i].has_floor(wanted, max_size + 1) }
+  claim @can_join(comb, wanted.alignment)
+  claim every start in 0..comb.start { not @can_join(Comb { ..comb, start }, wanted.alignment) }
+
+  @joins_none(wanted, comb.start)
+}
