@@ -1,6 +1,7 @@
 // Finds a period that most strides in use divide. A single run's lanes are that far apart.
 
 import ./comb { Pattern }
+import ./counter { next_count }
 import ./lanes { Period, max_lanes }
 
 const sample_size = 256
@@ -8,6 +9,7 @@ const sample_size = 256
 // The latest strides are in `recent`, a ring. `period` was worked out after the first `counted` of
 // the `seen` strides.
 pub type Census { recent: List<Period> = [], seen: Size = 0, counted: Size = 0, period: Period = 1 }
+  claim @recent.size == min(@seen, sample_size)
 
 pub fn Census.new() -> Census { Census {} }
 
@@ -19,7 +21,7 @@ pub fn Census.add(edit self, pattern: Pattern) {
     @recent[@seen % sample_size] = pattern.stride
   }
 
-  @seen += 1
+  @seen = next_count(@seen)
 }
 
 // Counts again only once most of the sample is new.
@@ -31,7 +33,12 @@ pub fn Census.usual_period(edit self) -> Period {
 // Takes in the commonest strides first, and leaves out those that would make too many lanes.
 fn common_period(strides: [Period]) -> Period {
   var tally = Map<Period, Int>(), period: Period = 1
-  for stride in strides { tally.increment(stride) }
+  for done, stride in strides {
+    invariant every _, times in tally { 0 <= times <= done }
+
+    tally.increment(stride)
+  }
+
   for entry in tally.entry_list().sorted_by(entry => -entry.value) {
     multiple = period / period.gcd(entry.key) * entry.key
     if multiple <= max_lanes { period = multiple }

@@ -83,7 +83,7 @@ pub fn Comb.collision(self, other: Comb) -> Collision? {
 fn first_landing(offset: Int, step: Int, modulus: Int, width: Int, reach: Int) -> Int? {
   require 0 <= offset < modulus, step >= 0, width >= 1, reach >= 0
   proved require modulus <= max_size, step <= max_size, width <= 2 * max_size, reach <= max_size
-  decreases step
+  decreases step.bit_width() + modulus.bit_width() + Int(step > modulus)
   claim never panics except ["deep recursion"]
   claim if result is some(steps) { steps >= 0 and steps * step <= reach }
   claim if result is some(steps) { (offset + steps * step) % modulus < width }
@@ -109,7 +109,7 @@ fn first_landing(offset: Int, step: Int, modulus: Int, width: Int, reach: Int) -
     }
   }
 
-  // allow(deep-input): Euclid's algorithm takes at most 70 steps on numbers of 48 bits.
+  prove step > modulus or 2 * drift < modulus
   laps = try first_landing((to_next_lap + width - 1) % step, drift, step, width, spare_laps * drift)
   steps = (to_next_lap + laps * modulus).ceil_div(step)
   proof lap_lands(offset, step, modulus, width, laps, steps)

@@ -7,8 +7,11 @@
 
 pub module
 
+must only panic explicitly
+
 import idmap { Id, IdMap }
 import ./comb { Comb, Pattern, max_size }
+import ./counter { next_count }
 import ./layout { Layout }
 import ./strided
 
@@ -92,6 +95,7 @@ pub type Region { memory: List<u8>, layout: Layout, views: IdMap<Entry>, allocat
 
 pub fn Region.new(size: Int) -> Region {
   require 0 <= size <= max_size
+  claim never panics
   claim result.memory.size == size and result.layout.stretches.is_empty()
 
   Region { memory: List.filled(size, 0), layout: Layout(size), views: IdMap.new() }
@@ -103,6 +107,8 @@ pub fn Region.bytes(self) -> [u8] { @memory }
 // Returns a view of zeros, at the lowest legal position in an existing stretch. If there's none, it
 // opens a new stretch of `count * stride` bytes.
 pub fn Region.allocate(edit self, request: Request) -> View fails AllocationError {
+  claim terminates
+  claim never panics except [next_count, "deep recursion"]
   claim if succeeds {
     @has(result)
       and not (old self).has(result)
@@ -140,7 +146,7 @@ pub fn Region.allocate(edit self, request: Request) -> View fails AllocationErro
   pattern = request.pattern()
   comb = @layout.place(pattern, request.alignment) else fail :no_room
   serial = @allocations
-  @allocations += 1
+  @allocations = next_count(serial)
   View { id: @views.add(Entry { serial, comb }), serial, comb }
 }
 
@@ -182,7 +188,11 @@ inline fn Region.run_start(self, view: View, index: Int) -> Int fails AccessErro
   if not @has(view) { fail :unknown_view }
   if not 0 <= index < view.count() { fail :out_of_range }
   proof view.comb.run_is_unbroken(index, 0)
-  view.start() + index * view.stride()
+  start = view.start() + index * view.stride()
+
+  // This is proved from the claims on Region, which the guards in `run` itself can't use.
+  if not 0 <= start <= @memory.size - view.run() { never }
+  start
 }
 
 // Returns all of a view's runs, packed together.
@@ -229,6 +239,7 @@ fn Region.check_runs(self, view: View, first: Int, size: Size) fails AccessError
 
 // Gives a view's bytes back, and wipes them so that the next view doesn't see them.
 pub fn Region.free(edit self, view: View) fails AccessError {
+  claim never panics
   claim succeeds == (old self).has(view) and not @has(view)
   claim if succeeds { @has_freed(view) }
   claim if succeeds { spares_neighbors(view, old self, self) } else { identical(self, old self) }

@@ -39,3 +39,13 @@ pub fn free_then_change(edit region: Region, view: View, changes: [Change]) {
     }
   }
 }
+
+// A freed view's bytes can be had again, so a request of the same shape is never refused.
+pub fn free_then_allocate(edit region: Region, view: View) -> Bool {
+  claim result == (old region).has(view)
+
+  region.free(view) catch _ { return false }
+  request = Request { run: view.run(), stride: view.stride(), count: view.count() }
+  _ = region.allocate(request) catch _ { return false }
+  true
+}

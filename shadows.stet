@@ -36,7 +36,7 @@ pub data Shadows {
   close: u16 = 0,
 }
 
-pub inline fn Shadows.at(self, k: Size) -> Shadow {
+pub inline fn Shadows.at(self, k: masks.Lane16) -> Shadow {
   Shadow { from: @from[k], until: @until[k], phase: @phase[k], step: @step[k], width: @width[k] }
 }
 

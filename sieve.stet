@@ -64,6 +64,7 @@ pub simd fn Sieve.lowest(edit self, lanes: Lanes, combs: [Comb], columns: Column
   spec last = old @base + old @last
 
   proved require @is_searching(lanes, columns, first, last), combs == columns.combs
+  claim terminates
   claim never panics
   claim @is_searching(lanes, columns, first, last)
   claim lanes.pattern.is_shut_out(lanes.alignment, combs, first, result else last + 1)
