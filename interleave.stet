@@ -190,8 +190,9 @@ inline fn Region.run_start(self, view: View, index: Int) -> Int fails AccessErro
   proof view.comb.run_is_unbroken(index, 0)
   start = view.start() + index * view.stride()
 
-  // This is proved from the claims on Region, which the guards in `run` itself can't use.
-  if not 0 <= start <= @memory.size - view.run() { never }
+  // It's proved that this can't happen, from claims that the range check in `run` can't use. That's
+  // compiled into each program that calls it, which would be warned that the range isn't proved.
+  if not 0 <= start <= @memory.size - view.run() { panic("a view lies inside its region") }
   start
 }
 

@@ -1,0 +1,32 @@
+#!/bin/sh
+# Adds the package to a new program that makes each of its calls. Some guards are proved again in
+# each such program, where the package's own proofs don't cover them, so this checks that it gets no
+# warning about the package and is fit to release.
+set -e
+package=$PWD
+work=$(mktemp -d)
+trap 'rm -rf "$work"' EXIT
+stet new "$work/user" tool empty > /dev/null
+cd "$work/user"
+stet add "$package" local/interleave > /dev/null
+rm -f src/main.tests
+cat > src/main.stet <<'END'
+import local/interleave { Region, Request }
+
+fn main() {
+  var region = Region(4096), buffer = [u8(0); 2]
+  view = region.allocate(Request { run: 2, stride: 8, count: 3 })
+  region.write(view, "L1L2L3")
+  region.run(view, 2).fill('!')
+  region.read_into(view, edit buffer, 1)
+  Console.print(region.read(view).utf8_lossy() + buffer.utf8_lossy())
+  region.free(view)
+  Console.print("{region.has(view)} {region.stretches().size} {region.bytes().size}")
+}
+END
+
+stet check -v > "$work/report" 2>&1
+if grep 'warning:' "$work/report"; then exit 1; fi
+stet prove
+test "$(stet run src/main.stet)" = "L1L2!!L2
+false 0 4096"
