@@ -61,7 +61,11 @@ pub fn View.stride(self) -> Int { @comb.pattern.stride }
 pub fn View.count(self) -> Int { @comb.pattern.count }
 
 // How many bytes the view holds, not counting its gaps.
-pub fn View.size(self) -> Int { @comb.pattern.size() }
+pub fn View.size(self) -> Int {
+  claim result == @run() * @count()
+
+  @comb.pattern.size()
+}
 
 // A fixed block of bytes, and the views that share it. A byte that's in no view is zero.
 pub type Region { memory: List<u8>, layout: Layout, views: IdMap<Entry>, allocations: Size = 0 }

@@ -101,6 +101,15 @@ pub proof fn Comb.run_is_unbroken(self, first: Int, index: Int) {
   }
 }
 
+// The claims say where a comb ends as the code does, so this checks that against its bytes.
+pub proof fn Comb.ends_after_its_last_byte(self) {
+  claim @has(@end() - 1) and every byte: Int {
+    if @has(byte) { byte < @end() }
+  }
+
+  @run_is_unbroken(@pattern.count - 1, 0)
+}
+
 pub proof fn Comb.solid_is_unbroken(self, first: Int, size: Int) {
   spec run = @pattern.run
   spec at = @start + first * @pattern.stride
