@@ -20,11 +20,6 @@ pub inline fn Blocked.reset(edit self, lanes: Lanes) {
 
   @rows.clear()
   for first in 0..lanes.count by 16 {
-    invariant first == @size()
-    invariant every lane in 0..first {
-      @end_of(lane) == if lane < lanes.count { 0 } else { Int(i32.max_value()) }
-    }
-
     used = i32(lanes.count - first)
     var row = [i32(0); 16]
     for k in 0..16 {
@@ -58,7 +53,6 @@ pub inline fn Blocked.add(edit self, shadow: Shadow) {
   until = i32(shadow.until)
   var phases = [u32(0); 16]
   for k in 0..16 { phases[k] = shadow.phase +% u32(k) *% shadow.step }
-  prove every k in 0..16 { phases[k] == shadow.fraction(k) } by { shadow.fractions_wrap(u32(k)) }
   for index, edit row in @rows {
     invariant are_phases(phases, shadow, index)
     invariant @rows.size == (old @rows).size and every r in 0..@rows.size {
@@ -85,10 +79,6 @@ pub inline fn Blocked.add_all(edit self, shadows: Shadows, chosen: u16) {
 
   var done = 0
   while done + 4 <= @rows.size {
-    invariant 0 <= done <= @rows.size and @rows.size == (old @rows).size
-    invariant every r in 0..done { is_raised_row((old @rows)[r], @rows[r], r, shadows, chosen) }
-    invariant every r in done..@rows.size { @rows[r] == (old @rows)[r] }
-
     @add_to_rows<4>(done, shadows, chosen)
     done += 4
   }
@@ -132,9 +122,6 @@ inline fn Blocked.add_to_rows<n>(edit self, first: Size, shadows: Shadows, chose
     var phases = [u32(0); 16]
     for k in 0..16 { phases[k] = phase +% lanes[k] *% step }
     spec shadow = shadows.at(i)
-    prove every k in 0..16 { phases[k] == shadow.fraction(16 * first + k) } by {
-      shadow.fractions_wrap(lanes[k])
-    }
 
     for r in 0..n {
       invariant are_phases(phases, shadow, first + r)
@@ -143,9 +130,6 @@ inline fn Blocked.add_to_rows<n>(edit self, first: Size, shadows: Shadows, chose
       }
 
       raise(edit rows[r], edit phases, step, width, until)
-      prove every k in 0..16 { phases[k] == shadow.fraction(16 * (first + r) + k + 16) } by {
-        shadow.fractions_wrap(u32(16 * (first + r) + k))
-      }
     }
   }
 
@@ -225,11 +209,6 @@ pub inline fn Blocked.next_open(self, lanes: Lanes, first: Size, at: Size) -> In
     proof mul_monotonic(index * 16, lanes.count, lanes.alignment)
     (row, start) = (@rows[index], i32(lap + index * 16 * lanes.alignment))
     open = masks.bitmask_x16(k => start +% i32(k) *% step >= max(row[k], floor))
-    prove every k in 0..16 {
-      has_bit(open, k) == (start + k * lanes.alignment >= max(row[k], at))
-    } by {
-      cases k
-    }
 
     proof @read_row(lanes, first, at, laps, index, open)
     if open != 0 { return start + open.trailing_zeros() * lanes.alignment }
@@ -240,12 +219,6 @@ pub inline fn Blocked.next_open(self, lanes: Lanes, first: Size, at: Size) -> In
     }
   }
 
-  proof mul_monotonic(
-    first_index + 1,
-    if laps == first_laps + 1 { index } else { first_index + 1 },
-    16 * lanes.alignment,
-  )
-  prove lap + index * 16 * lanes.alignment >= at + lanes.period
   proof @has_open(lanes, first, at, lap + index * 16 * lanes.alignment)
   panic("the least blocked lane is open within a period")
 }

@@ -31,12 +31,7 @@ pub fn Columns.new(base: Offset, combs: [Comb]) -> Columns {
 
   zeros = List.filled(15, i32(0))
   var columns = Columns { base, starts: zeros, ends: zeros, shapes: List.filled(15, 0) }
-  for index, comb in combs {
-    invariant columns.base == base and columns.combs == combs[..index]
-
-    columns.insert(index, comb)
-  }
-
+  for index, comb in combs { columns.insert(index, comb) }
   columns
 }
 
@@ -49,7 +44,6 @@ pub fn Columns.insert(edit self, index: Size, comb: Comb) {
   @ends.insert(index, i32(comb.end() - @base))
   @shapes.insert(index, shape_of(comb.pattern))
   @combs = proof_only(@combs[..index] + [comb] + @combs[index..])
-  proof unfold stands_for(@starts[index], @ends[index], @shapes[index], @base, comb)
 }
 
 inline fn shape_of(pattern: Pattern) -> u32 {
@@ -60,9 +54,7 @@ inline fn shape_of(pattern: Pattern) -> u32 {
   twos = min(stride.trailing_zeros(), 15)
   run = min(pattern.run, max_period)
   proof if stride > 0 { trailing_zeros_are_twos(u32(stride)) }
-  shape = u32((twos << 28) | (run << 14) | stride)
-  prove stride_of(shape) == stride and run_of(shape) == run and twos_of(shape) == twos by bits
-  shape
+  u32((twos << 28) | (run << 14) | stride)
 }
 
 pub fn Columns.remove(edit self, index: Size) {

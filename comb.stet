@@ -109,6 +109,7 @@ fn first_landing(offset: Int, step: Int, modulus: Int, width: Int, reach: Int) -
     }
   }
 
+  // Two levels down, the modulus is less than half of this one, so the recursion is shallow.
   prove step > modulus or 2 * drift < modulus
   laps = try first_landing((to_next_lap + width - 1) % step, drift, step, width, spare_laps * drift)
   steps = (to_next_lap + laps * modulus).ceil_div(step)

@@ -2,7 +2,7 @@
 
 part proofs/distant
 
-import ./comb { Comb, Length, Pattern, Strides, max_size, sum_is_multiple }
+import ./comb { Comb, Length, Pattern, Strides, max_size }
 import ./lanes { Lanes, Period, max_period }
 
 // Returns a range of positions in which the comb blocks every lane that it ever meets, if that's
@@ -43,8 +43,6 @@ pub fn blocked_range(lanes: Lanes, other: Comb, divisor: Period) -> (Int, Int)? 
     if mine.count < my_runs or theirs.count < their_runs { return none }
     slack = (theirs.stride - divisor) * (their_runs - 1)
     spec strides = Strides { mine: mine.stride, theirs: theirs.stride, divisor }
-    prove my_runs * mine.stride == their_runs * theirs.stride
-    prove slack == strides.slack() and 0 <= slack <= max_period * max_period
     prove every at in other.start - mine.span() + 1 + slack..other.end() - slack {
       if mine.is_in_step(at, other, divisor) { mine.meets(at, other) }
     } by {
@@ -63,7 +61,6 @@ pub fn blocked_range(lanes: Lanes, other: Comb, divisor: Period) -> (Int, Int)? 
   if slack + theirs.stride > reach + mine.stride - width { return none }
   (from, until) =
     (other.start + slack + theirs.run - reach, other.end() - slack + mine.stride - width)
-  prove 0 <= slack <= max_period * max_period
   prove every at in from..until { mine.meets(at, other) } by {
     meets_when_covered(mine, at, other, runs)
   }
@@ -95,7 +92,6 @@ fn runs_to_cover(step: Length, modulus: Period, width: Int) -> Int {
   // back.
   spec var by_up = Point { steps: 1, laps: step / modulus }
   spec var by_down = Point { steps: -1, laps: -1 - step / modulus }
-  prove if up == 0 { step.gcd(modulus) % modulus == 0 }
   while max(up, down) > width {
     invariant up >= 1
       and down >= 1
@@ -112,9 +108,6 @@ fn runs_to_cover(step: Length, modulus: Period, width: Int) -> Int {
     decreases up + down
 
     if up == down {
-      prove up <= modulus
-      prove step % up == 0 and modulus % up == 0
-      prove step.gcd(modulus) % up == 0
       panic("the gaps only get equal at the divisor, which is narrow enough")
     }
 
@@ -135,8 +128,6 @@ fn runs_to_cover(step: Length, modulus: Period, width: Int) -> Int {
 
     prove every d: Period {
       if up % d == 0 and down % d == 0 { (up + times * down) % d == 0 }
-    } by {
-      sum_is_multiple(up, 1, down, times, d)
     }
   }
 

@@ -76,7 +76,6 @@ pub fn Finder.insert(edit self, index: Size, comb: Comb) {
   if edit @columns is some(columns) { columns.insert(index, comb) }
   @site =
     proof_only(Site { ..before, combs: before.combs[..index] + [comb] + before.combs[index..] })
-  proof @floors.outlast_insert(before, @site)
 }
 
 pub fn Finder.remove(edit self, index: Size, comb: Comb) {
@@ -88,6 +87,5 @@ pub fn Finder.remove(edit self, index: Size, comb: Comb) {
 
   if edit @columns is some(columns) { columns.remove(index) }
   @site = proof_only(Site { ..before, combs: before.combs.without(index) })
-  prove @site.lacks_only(before, comb)
   @floors.lower_for(comb)
 }

@@ -53,13 +53,8 @@ pub inline fn Floors.lowest(self, pattern: Pattern, alignment: Alignment) -> Off
   var wanted = Floor { pattern, alignment, lowest: 0 }
   var left = @tagged(wanted.tag())
   while left != 0 {
-    invariant wanted.pattern == pattern and wanted.alignment == alignment
     invariant every k in 0..capacity {
       if has_bit(left, k) { k < @floors.size }
-    }
-
-    invariant every site: Site {
-      if @are_true_of(site) { site.has_floor(pattern, alignment, wanted.lowest) }
     }
 
     floor = @floors[masks.first_set_bit(left)]
@@ -87,11 +82,6 @@ pub fn Floors.record(edit self, pattern: Pattern, alignment: Alignment, lowest: 
   }
 
   latest = Floor { pattern, alignment, lowest }
-  prove every site: Site {
-    latest.is_true_of(site) == site.has_floor(pattern, alignment, lowest)
-  } by {
-    unfold latest.is_true_of(site)
-  }
 
   var left = @tagged(latest.tag())
   while left != 0 {

@@ -194,8 +194,9 @@ inline fn Region.run_start(self, view: View, index: Int) -> Int fails AccessErro
   proof view.comb.run_is_unbroken(index, 0)
   start = view.start() + index * view.stride()
 
-  // It's proved that this can't happen, from claims that the range check in `run` can't use. That's
-  // compiled into each program that calls it, which would be warned that the range isn't proved.
+  // This is proved never to panic. The range in `run` is checked again in each program that calls
+  // it, without Region's claims, and this test is what proves it there. `never` wouldn't do, since
+  // those programs would have to prove that instead.
   if not 0 <= start <= @memory.size - view.run() { panic("a view lies inside its region") }
   start
 }

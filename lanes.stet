@@ -3,7 +3,7 @@
 
 part proofs/lanes
 
-import ./comb { Comb, Offset, Pattern, multiple_is_exact }
+import ./comb { Comb, Offset, Pattern }
 import ./search { Alignment }
 
 // A pattern that's beyond these limits is searched for without lanes. They keep the work for each
@@ -34,7 +34,6 @@ pub fn Lanes.of(pattern: Pattern, alignment: Alignment, usual_period: Period) ->
   stride = if pattern.count == 1 { usual_period } else { pattern.stride }
   if stride > max_period or alignment > max_period { return none }
   count = stride / stride.gcd(alignment)
-  prove count >= 1 and count * alignment == alignment / stride.gcd(alignment) * stride
   if count > max_lanes or count * alignment > max_period { return none }
   Lanes { pattern, alignment, stride, period: count * alignment, count }
 }

@@ -147,6 +147,8 @@ pub fn Layout.place(edit self, pattern: Pattern, alignment: Alignment) -> Comb? 
   wanted = Wanted { pattern, alignment, lanes: Lanes.of(pattern, alignment, usual_period) }
   for index in 0..@stretches.size {
     invariant @is_same_as(old self)
+
+    // The stretches are in order, so the first that has a place has the lowest.
     invariant every i in 0..index { (old @stretches)[i].has_floor(wanted, max_size + 1) }
 
     if @stretches[index].place(wanted, edit @sieve) is some(comb) {

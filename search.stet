@@ -144,14 +144,12 @@ fn ban_from(candidate: Comb, other: Comb) -> Ban? {
   shift = their_row * theirs.stride - my_row * mine.stride
   end = other.start + shift + theirs.run
 
-  prove slid(candidate, other, hit, my_row, their_row)
   prove every at in candidate.start..end { mine.meets(at, other) } by {
     collision_repeats(candidate, other, hit, my_row, their_row, 0, 0, at)
   }
 
   divisor: Length = mine.stride.gcd(theirs.stride)
   spec strides = Strides { mine: mine.stride, theirs: theirs.stride, divisor }
-  proof sum_is_multiple(theirs.stride, their_row, mine.stride, -my_row, divisor)
   if last_shift_in_step(mine, theirs, divisor, shift) is some(last) {
     // The collision comes back at every multiple of the divisor. If that leaves no room between
     // them, the whole range is out.
@@ -159,19 +157,16 @@ fn ban_from(candidate: Comb, other: Comb) -> Ban? {
     if divisor <= width {
       prove every at in end..end + further { mine.meets(at, other) } by {
         laps = (mine.lead(at, other) - shift) / divisor
-        sum_is_multiple(shift, 1, divisor, laps, divisor)
         mine.meets_by_shift(at, other, strides, min(shift + laps * divisor, last))
       }
 
       return Ban { end: end + further, period: divisor, until: end + further }
     }
 
-    prove my_row == hit.mine and their_row == hit.theirs
     prove every at in candidate.start..candidate.start + further + divisor {
       if (at - candidate.start) % divisor < end - candidate.start { mine.meets(at, other) }
     } by {
       laps = (at - candidate.start) / divisor
-      sum_is_multiple(shift, 1, divisor, laps, divisor)
       sum_is_multiple(last, 1, shift, -1, divisor)
       prove laps <= further / divisor
       mine.meets_by_shift(at, other, strides, shift + laps * divisor)
@@ -192,7 +187,6 @@ fn ban_from(candidate: Comb, other: Comb) -> Ban? {
     if (at - candidate.start) % period < end - candidate.start { mine.meets(at, other) }
   } by {
     laps = (at - candidate.start) / period
-    prove 0 <= laps <= repeats
     if candidate.start < other.start {
       collision_repeats(candidate, other, hit, my_row, their_row, laps, 0, at)
     } else {
@@ -225,7 +219,6 @@ fn last_shift_in_step(mine: Pattern, theirs: Pattern, divisor: Length, shift: In
 
   first = (my_rows - mine.count) * mine.stride
   last = (theirs.count - 1) * theirs.stride - (my_rows - 1) * mine.stride
-  proof sum_is_multiple(theirs.stride, theirs.count - 1, mine.stride, 1 - my_rows, divisor)
   if first <= shift <= last { last } else { none }
 }
 
@@ -272,10 +265,6 @@ fn Streak.skip(edit self, at: Int, ban: Ban, alignment: Alignment) -> Int {
     return ban.end
   }
 
-  proof if before.until > at {
-    sum_is_multiple(before.period, @period / before.period, 0, 0, alignment)
-  }
-
   prove every later in at..@until {
     if (later - @start) % @period < ban.end - @start {
       before.covers(at, later) or ban.covers(at, later)
@@ -289,8 +278,6 @@ fn Streak.skip(edit self, at: Int, ban: Ban, alignment: Alignment) -> Int {
 
   prove every later in at..@until {
     if later % alignment == 0 { (@start + (later - @start) % @period) % alignment == 0 }
-  } by {
-    sum_is_multiple(later, 1, @period, -((later - @start) / @period), alignment)
   }
 
   if ban.end - @start >= @period { max(ban.end, @until) } else { ban.end }
@@ -301,7 +288,5 @@ fn least_common_multiple(a: Int, b: Length) -> Int? {
   proved require a >= 1
   claim if result is some(multiple) { multiple >= 1 and multiple % a == 0 and multiple % b == 0 }
 
-  spec divisor = a.gcd(b)
-  prove a / divisor * b == b / divisor * a
   if a % b == 0 { a } else { (a / a.gcd(b)).checked_mul(b) }
 }

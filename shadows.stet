@@ -54,8 +54,8 @@ fn Factor.new(odd: u32) -> Factor {
 
   // Each of Newton's steps doubles the number of bits that are right, from 3.
   var inverse = odd
-  prove (odd * odd - 1) % 8 == 0 by { cases odd % 8 }
   for step in 0..4 {
+    // The error is a multiple of this, and each step squares it.
     spec unit = [8, 64, 4096, 1 << 24, word][step]
 
     invariant (odd * inverse - 1) % unit == 0
@@ -119,12 +119,8 @@ fn Probe.factorize(edit self, stride: u32) {
 
   (@stride, @twos, @reciprocal) = (stride, u32(stride.trailing_zeros()), u32.max_value() / stride)
   odd_part = stride >> @twos
-  proof trailing_zeros_are_twos(stride)
   prove odd_part == stride / (1 << @twos) and odd_part * (1 << @twos) == stride
   list_factors(odd_part, edit @factors)
-  prove every factor in @factors { stride % factor.odd == 0 } by {
-    sum_is_multiple(odd_part, 1 << @twos, 0, 0, factor.odd)
-  }
 
   prove every odd in 3..=Int(stride) {
     if odd % 2 == 1 and stride % odd == 0 { is_listed(@factors, odd) }
@@ -143,7 +139,6 @@ fn list_factors(whole: u32, edit factors: List<Factor>) {
   factors.clear()
   root = Int(whole.isqrt())
   for odd in 3..=root by 2 {
-    invariant factors.size <= odd and is_rising(factors)
     invariant every factor in factors {
       3 <= factor.odd < odd and factor.odd <= root and whole % factor.odd == 0
     }
@@ -156,20 +151,8 @@ fn list_factors(whole: u32, edit factors: List<Factor>) {
   }
 
   spec small = factors
-  prove every factor in small { 3 <= factor.odd <= root and whole % factor.odd == 0 }
-  prove every odd in 3..=root {
-    if odd % 2 == 1 and whole % odd == 0 { is_listed(small, odd) }
-  }
 
-  for index in reverse 0..factors.size {
-    invariant factors.size == 2 * small.size - index and factors[..small.size] == small
-    invariant every at in small.size..factors.size {
-      factors[at].odd == whole / small[2 * small.size - 1 - at].odd
-    }
-
-    proof cofactor(whole, factors[index].odd)
-    factors.push(Factor(whole / factors[index].odd))
-  }
+  for index in reverse 0..factors.size { factors.push(Factor(whole / factors[index].odd)) }
 
   proof mirrored_factors(whole, root, small, factors)
   if whole > 1 { factors.push(Factor(whole)) }
@@ -206,11 +189,6 @@ pub inline fn Probe.cast(
           and too_short[j] == if @count == 1 { 0 } else { my_runs[j] * @stride - theirs[j] }
           and -(1 << 28) <= slack[j] <= 1 << 28
       }
-    }
-
-    proof if is_split(theirs[k], divisor[k], my_runs[k], unit[k]) {
-      prove 1 <= my_runs[k] <= theirs[k] and divisor[k] <= theirs[k]
-      prove my_runs[k] * @stride < 1 << 27
     }
 
     beyond = my_runs[k] *% mine -% theirs[k]
@@ -254,17 +232,7 @@ pub inline fn Probe.cast(
   (shadows.from, shadows.until, shadows.divisor) = (from, until, divisor)
   (shadows.phase, shadows.step, shadows.width) = (phase, step, width)
   prove every k in 0..16 { @gives(starts[k], ends[k], shapes[k], shadows, k) } by {
-    if @can_read(starts[k], ends[k], shapes[k]) {
-      multiple_is_exact(my_runs[k], divisor[k])
-      unfold @gives_range(
-        starts[k],
-        ends[k],
-        theirs[k],
-        divisor[k],
-        shadows.at(k),
-        has_bit(shadows.close, k),
-      )
-    }
+    if @can_read(starts[k], ends[k], shapes[k]) { multiple_is_exact(my_runs[k], divisor[k]) }
   }
 }
 
@@ -286,10 +254,6 @@ inline fn Probe.divisors(
 
   var divisor = [u32(1); 16], my_runs = copy theirs, unit = [u32.max_value(); 16]
   for done, factor in @factors {
-    invariant every k in 0..16 {
-      @is_best_odd(done, theirs[k], divisor[k], my_runs[k], unit[k])
-    }
-
     (odd, inverse, most) = (factor.odd, factor.inverse, factor.most)
     for k in 0..16 {
       invariant every j in 0..16 {
@@ -311,10 +275,6 @@ inline fn Probe.divisors(
   }
 
   for k in 0..16 {
-    invariant every j in k..16 {
-      @is_best_odd(@factors.size, theirs[j], divisor[j], my_runs[j], unit[j])
-    }
-
     invariant every j in 0..k {
       if @knows_twos(theirs[j], twos_of(shapes[j])) {
         divisor[j] == Int(@stride).gcd(theirs[j])

@@ -7,9 +7,9 @@
 part proofs/sieve
 
 import masks
-import ./blocked { Blocked, lowest_bit }
-import ./columns { Columns, is_in_range, max_range, stands_for }
-import ./comb { Collision, Comb, Offset, max_size, multiple_is_exact, sum_is_multiple }
+import ./blocked { Blocked }
+import ./columns { Columns, is_in_range, max_range }
+import ./comb { Collision, Comb, Offset, max_size, multiple_is_exact }
 import ./distant
 import ./lanes { Lanes, Period, Scene, max_period }
 import ./shadows { Probe, Shadow, Shadows, solid }
@@ -55,7 +55,6 @@ pub fn Sieve.start(edit self, lanes: Lanes, columns: Columns, first: Offset, las
   @probe.aim(lanes, @first)
   @blocked.reset(lanes)
   @waiting.clear()
-  proof nothing_is_passed(@scene(lanes))
 }
 
 // Returns the lowest position that isn't ruled out.
@@ -88,11 +87,9 @@ pub simd fn Sieve.lowest(edit self, lanes: Lanes, combs: [Comb], columns: Column
       proof pass_covered(scene, @blocked, before, @at)
     }
 
-    proof passed_is_shut_out(scene, @at, @at)
     if @at == before { return @base + @at }
   }
 
-  proof passed_is_shut_out(scene, @at, @last + 1)
   none
 }
 
@@ -115,7 +112,6 @@ inline fn Sieve.admit(edit self, lanes: Lanes, combs: [Comb], columns: Columns) 
       (@next, @pending) = (@next + 16, 0xffff)
     }
 
-    proof lowest_bit(@pending)
     ends = columns.ends_from(@next - 16)
     @pending &= masks.bitmask_x16(k => ends[k] > at)
     if @pending == 0 { continue }
@@ -158,7 +154,6 @@ fn Sieve.admit_singly(edit self, lanes: Lanes, combs: [Comb], chosen: u16) -> Bo
     invariant @is_sound(lanes) and @follows(old self) and tells_of(@batch, left, scene, @next)
     decreases left
 
-    proof lowest_bit(left)
     k = left.trailing_zeros()
     left &= left - 1
     shadow = @shadow_of(lanes, combs[@next - 16 + k], k) else continue
@@ -185,7 +180,6 @@ inline fn Sieve.shadow_of(self, lanes: Lanes, other: Comb, k: Size) -> Shadow? {
   claim never panics
   claim if result is some(found) { found.is_true_of(scene) }
 
-  proof unfold @batch.tell_of(k, scene, other)
   shadow = @batch.at(k)
   if (@batch.close >> k) & 1 == 1 { return shadow }
   if other.pattern.stride > max_period { return none }
@@ -237,7 +231,6 @@ pub fn Sieve.refuse(edit self, lanes: Lanes, other: Comb, hit: Collision) {
   lane = (@at - @first) / lanes.alignment % lanes.count
   proof {
     lanes.split(@first, @at)
-    mul_monotonic(hit.mine, mine.count - 1, mine.stride)
     run_closes(scene, other, @at, @at, hit.mine, hit.theirs)
     pass_position(scene, @at, @at + hit.mine * mine.stride + 1)
   }

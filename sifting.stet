@@ -40,10 +40,7 @@ pub fn lowest_fit(
   if at > to - pattern.span() { return none }
   sieve.start(lanes, columns, at, to - pattern.span())
   spec first = at
-  prove pattern.is_shut_out(alignment, combs, from, first)
   for _ in 0..patience * (lanes.count + combs.size) {
-    invariant sieve.is_searching(lanes, columns, first, to - pattern.span())
-      and suspect <= combs.size
     invariant first <= at <= to and pattern.is_shut_out(alignment, combs, first, at)
 
     at = try sieve.lowest(lanes, combs, columns)

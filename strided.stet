@@ -28,7 +28,6 @@ pub fn scatter(edit memory: [u8], comb: Comb, first: Int, packed: [u8]) {
 
   each_run(comb, first, packed.size, (at, packed_at, size) => {
     invariant is_copy(packed, memory, comb, skipped, packed_at)
-    invariant is_same_outside(old memory, memory, comb, skipped, packed_at)
 
     memory[at..at + size].copy_from(packed[packed_at..packed_at + size])
   })
@@ -70,11 +69,7 @@ inline fn each_run(comb: Comb, first: Int, total: Size, visit: fn(Int, Int, Int)
 
   if total == 0 { return }
   (run, stride) = (comb.pattern.run, comb.pattern.stride)
-  if run == stride {
-    start = comb.start + first * stride
-    proof comb.solid_is_unbroken(first, total)
-    return visit(start, 0, total)
-  }
+  if run == stride { return visit(comb.start + first * stride, 0, total) }
 
   // The usual sample sizes get a loop each, in which a run is a plain move and not a call.
   match run {

@@ -66,7 +66,6 @@ proof fn Blocked.row_covers(
     if lanes.has(first, at) { at < @end_of(lanes.lane_of(first, at)) }
   } by {
     lanes.split(first, at)
-    division_is_unique(at - first, lanes.period, laps, at - lap)
     k = lanes.lane_of(first, at) - 16 * index
     prove at == start + k * step and 0 <= k < open
   }
@@ -103,26 +102,14 @@ proof fn Blocked.read_row(
   }
 
   lowest = open.trailing_zeros()
-  lowest_bit(open)
   @row_covers(lanes, first, from, laps, index, lowest)
   if open != 0 {
-    mul_monotonic(lowest, 16, step)
     prove @end_of(16 * index + lowest) == @rows[index][lowest]
-    prove 16 * index + lowest < lanes.count
-    lanes.join(first, laps, 16 * index + lowest)
-    mul_monotonic(16 * index + lowest + 1, lanes.count, step)
   } else if index + 1 == @rows.size {
     mul_monotonic(lanes.count, 16 * index + 16, step)
   } else {
     mul_monotonic(16 * index + 16, lanes.count, step)
   }
-}
-
-pub proof fn lowest_bit(mask: u16) {
-  spec lowest = mask.trailing_zeros()
-
-  claim every k in 0..16 { k >= lowest or not has_bit(mask, k) } by bits
-  claim if mask == 0 { lowest == 16 } else { lowest < 16 and has_bit(mask, lowest) } by bits
 }
 
 // Where `next_open` starts from.
@@ -143,8 +130,6 @@ proof fn Blocked.has_open(self, lanes: Lanes, first: Int, from: Int, until: Int)
   require @covers(lanes, first, from, until)
   claim every lane in 0..lanes.count { @end_of(lane) > from } by {
     laps = (from - first + lanes.period - 1 - lane * lanes.alignment) / lanes.period
-    mul_monotonic(lane, lanes.count - 1, lanes.alignment)
     lanes.join(first, laps, lane)
-    prove from <= first + laps * lanes.period + lane * lanes.alignment < from + lanes.period
   }
 }

@@ -11,8 +11,6 @@ pub proof fn trailing_zeros_are_twos(number: u32) {
   require 1 <= number < 1 << 14
   claim has_twos(number, number.trailing_zeros())
   claim Int(number).trailing_zeros() == number.trailing_zeros()
-
-  cases number.trailing_zeros()
 }
 
 pub spec fn is_shape_of(shape: u32, pattern: Pattern) -> Bool {

@@ -32,11 +32,6 @@ pub proof fn offset_is_owned(comb: Comb, index: Int) {
   about comb.offset_of(index)
   claim comb.has(comb.offset_of(index)) and comb.index_of(comb.offset_of(index)) == index
   claim comb.start <= comb.offset_of(index) < comb.end()
-
-  (run, stride) = (comb.pattern.run, comb.pattern.stride)
-  unfold comb.offset_of(index)
-  unfold comb.index_of(comb.offset_of(index))
-  index_splits(index / run, index % run, stride)
 }
 
 // Each of the comb's bytes has an index.
@@ -44,10 +39,6 @@ pub proof fn owned_has_index(comb: Comb, byte: Int) {
   require comb.has(byte)
   claim 0 <= comb.index_of(byte) < comb.pattern.size()
   claim comb.offset_of(comb.index_of(byte)) == byte
-
-  unfold comb.index_of(byte)
-  unfold comb.offset_of(comb.index_of(byte))
-  index_splits(comb.row_of(byte), (byte - comb.start) % comb.pattern.stride, comb.pattern.run)
 }
 
 // How many of the comb's bytes come before this one, which is at or after its start.
@@ -85,45 +76,12 @@ pub proof fn Comb.run_is_unbroken(self, first: Int, index: Int) {
   require 0 <= first, 0 <= index, first + index < @pattern.count
 
   claim @is_unbroken(at, first * run, index * run, run)
-
-  prove every i in index * run..index * run + run {
-    @offset_of(first * run + i) == at + i - index * run
-  } by {
-    unfold @offset_of(first * run + i)
-    index_splits(first + index, i - index * run, run)
-  }
-
-  prove every byte in at..at + run {
-    @has(byte) and @index_of(byte) == first * run + index * run + byte - at
-  } by {
-    unfold @index_of(byte)
-    index_splits(first + index, byte - at, stride)
-  }
 }
 
 // The claims say where a comb ends as the code does, so this checks that against its bytes.
 pub proof fn Comb.ends_after_its_last_byte(self) {
   claim @has(@end() - 1) and every byte: Int {
     if @has(byte) { byte < @end() }
-  }
-
-  @run_is_unbroken(@pattern.count - 1, 0)
-}
-
-pub proof fn Comb.solid_is_unbroken(self, first: Int, size: Int) {
-  spec run = @pattern.run
-  spec at = @start + first * @pattern.stride
-
-  require run == @pattern.stride, size >= 0, @has_runs(first, size)
-
-  claim @is_unbroken(at, first * run, 0, size)
-
-  prove every i in 0..size { @offset_of(first * run + i) == at + i } by {
-    unfold @offset_of(first * run + i)
-  }
-
-  prove every byte in at..at + size { @has(byte) and @index_of(byte) == byte - @start } by {
-    unfold @index_of(byte)
   }
 }
 

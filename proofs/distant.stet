@@ -39,9 +39,7 @@ proof fn moves_cover(
   decreases place - from.place(step, modulus)
   claim is_covered(step, modulus, width, on.steps - back.steps, place)
 
-  if place - from.place(step, modulus) < width {
-    unfold is_covered(step, modulus, width, on.steps - back.steps, place)
-  } else {
+  if place - from.place(step, modulus) >= width {
     move = if from.steps + back.steps >= 0 { back } else { on }
     next = Point { steps: from.steps + move.steps, laps: from.laps + move.laps }
     moves_cover(step, modulus, width, on, back, next, place)
@@ -73,17 +71,12 @@ proof fn meets_when_covered(mine: Pattern, at: Int, other: Comb, runs: Int) {
 
   first = if lead < mine.stride { 0 } else { (lead - mine.stride) / step + 1 }
   place = lead - first * step
-  prove 0 <= first <= other.pattern.count - runs
-  prove (runs - 1) * step + width - reach <= place < mine.stride
   prove is_covered(step, mine.stride, width, runs, place)
-  unfold is_covered(step, mine.stride, width, runs, place)
   prove every point: Point {
     if 0 <= point.steps < runs and 0 <= place - point.place(step, mine.stride) < width {
       mine.meets(at, other)
     }
   } by {
-    mul_monotonic(point.steps, runs - 1, step)
-    prove -mine.stride < point.laps * mine.stride < reach
     mine.meets_by_runs(at, other, point.laps, first + point.steps)
   }
 }

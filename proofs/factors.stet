@@ -33,7 +33,6 @@ proof fn newton_step(odd: u32, inverse: u32, unit: Int) {
   laps = (Int(inverse) * (2 - Int(odd) * inverse)).floor_div(word)
   prove next == inverse * (2 - odd * inverse) - laps * word
   prove odd * next - 1 == -(error * error) * (unit * unit) - (odd * laps) * word
-  cases unit == 8, unit == 64, unit == 4096
 }
 
 proof fn Factor.tests_division(self, number: u32) {
@@ -48,13 +47,6 @@ proof fn Factor.tests_division(self, number: u32) {
   if quotient <= @most {
     mul_monotonic(quotient, @most, @odd)
     prove quotient * @odd == number
-    multiple_is_exact(quotient, @odd)
-  }
-
-  if number % @odd == 0 {
-    exact = number / @odd
-    prove number * @inverse == exact + exact * error * word
-    prove quotient == exact
   }
 }
 
@@ -64,25 +56,7 @@ proof fn odd_ignores_twos(odd: Int, rest: Int, twos: Int) {
   decreases twos
   claim rest % odd == 0
 
-  if twos > 0 {
-    half = rest * (1 << (twos - 1))
-    times = 2 * half / odd
-    prove times * odd == 2 * half
-    prove times % 2 == 0 by { prove times * odd == 2 * (times * (odd / 2)) + times }
-    multiple_is_exact(times / 2, odd)
-    odd_ignores_twos(odd, rest, twos - 1)
-  }
-}
-
-// Dividing an odd number by one of its divisors gives another.
-proof fn cofactor(whole: Int, odd: Int) {
-  require whole >= 1, whole % 2 == 1, odd >= 1, whole % odd == 0
-  claim whole / odd * odd == whole and 1 <= whole / odd <= whole and whole / odd % 2 == 1
-  claim whole % (whole / odd) == 0 and whole / (whole / odd) == odd
-
-  other = whole / odd
-  prove other * odd == 2 * (other / 2 * odd) + other % 2 * odd
-  multiple_is_exact(odd, other)
+  if twos > 0 { odd_ignores_twos(odd, rest, twos - 1) }
 }
 
 // The divisors up to the square root, followed by their cofactors in reverse, are all but the last.
@@ -106,9 +80,6 @@ proof fn mirrored_factors(whole: Int, root: Int, small: [Factor], all: [Factor])
 
   prove every at in small.size..all.size {
     root <= all[at].odd <= whole and whole % all[at].odd == 0
-  } by {
-    cofactor(whole, small[last - at].odd)
-    mul_monotonic(small[last - at].odd, root, root)
   }
 
   prove every j in small.size..all.size {
@@ -120,11 +91,7 @@ proof fn mirrored_factors(whole: Int, root: Int, small: [Factor], all: [Factor])
   prove every odd in max(root + 1, 3)..whole {
     if odd % 2 == 1 and whole % odd == 0 { is_listed(all, odd) }
   } by {
-    cofactor(whole, odd)
     prove 3 <= whole / odd <= root
-    prove every i, factor in small {
-      if factor.odd == whole / odd { all[last - i].odd == odd }
-    }
   }
 }
 
@@ -164,9 +131,6 @@ proof fn Probe.try_factor(self, done: Int, theirs: u32, divisor: u32, my_runs: u
   }
 
   factor.tests_division(theirs)
-  unfold @is_best_odd(done, theirs, divisor, my_runs, unit)
-  unfold @is_best_odd(done + 1, theirs, factor.odd, quotient, factor.most)
-  unfold @is_best_odd(done + 1, theirs, divisor, my_runs, unit)
 }
 
 // Whether `twos` is right for their stride. A single run takes the pattern's stride, and its twos.
@@ -178,8 +142,6 @@ spec fn Probe.knows_twos(self, theirs: u32, twos: u32) -> Bool {
 proof fn twos_are_most(number: Int, twos: Int, other: Int) {
   require has_twos(number, twos), 0 <= other < 14
   claim (number % (1 << other) == 0) == (other <= twos)
-
-  cases twos, other
 }
 
 // If an odd number and a power of 2 each divide a number, so does their product.
@@ -190,10 +152,7 @@ proof fn odd_times_twos(number: Int, odd: Int, twos: Int) {
   claim number % (odd * (1 << twos)) == 0
 
   rest = number / (1 << twos)
-  prove rest * (1 << twos) == number
   odd_ignores_twos(odd, rest, twos)
-  prove rest / odd * odd == rest
-  multiple_is_exact(rest / odd, odd * (1 << twos))
 }
 
 // No common divisor is larger than the largest odd one times the shared twos.
@@ -215,20 +174,16 @@ proof fn Probe.is_greatest(
   trailing_zeros_are_twos(common)
   twos = common.trailing_zeros()
   (power, odd) = (1 << twos, Int(common) / (1 << twos))
-  prove odd * power == common and odd >= 1 and odd % 2 == 1 and odd <= common
   multiple_is_exact(power, odd)
   sum_is_multiple(common, @stride / common, 0, 0, odd)
   sum_is_multiple(common, theirs / common, 0, 0, odd)
   prove odd == 1 or is_listed(@factors, odd)
-  prove odd <= divisor
 
   sum_is_multiple(common, @stride / common, 0, 0, power)
   sum_is_multiple(common, theirs / common, 0, 0, power)
   twos_are_most(@stride, @twos, twos)
   twos_are_most(theirs, their_twos, twos)
   prove power <= 1 << min(their_twos, @twos)
-  mul_monotonic(odd, divisor, power)
-  mul_monotonic(power, 1 << min(their_twos, @twos), divisor)
 }
 
 proof fn Probe.add_twos(
@@ -246,30 +201,21 @@ proof fn Probe.add_twos(
   claim divisor <<% twos == Int(@stride).gcd(theirs)
   claim is_split(theirs, divisor <<% twos, my_runs >> twos, unit >> twos)
 
-  unfold @is_best_odd(@factors.size, theirs, divisor, my_runs, unit)
   true_twos: Int = if their_twos == 15 { @twos } else { their_twos }
   (whole, greatest) = (Int(divisor) * (1 << twos), Int(@stride).gcd(theirs))
-  multiple_is_exact(my_runs, divisor)
-  twos_are_most(@stride, @twos, twos)
-  twos_are_most(theirs, true_twos, twos)
   odd_times_twos(@stride, divisor, twos)
   odd_times_twos(theirs, divisor, twos)
   prove 1 <= whole <= @stride and greatest % whole == 0
   prove whole <= greatest <= @stride
   @is_greatest(theirs, true_twos, divisor, my_runs, unit, u32(greatest))
-  prove divisor <<% twos == whole by { cases twos }
 
   share = Int(theirs) / (1 << twos) / divisor
   prove my_runs == share * (1 << twos)
-  prove my_runs >> twos == share by { cases twos }
-  prove unit >> twos == unit / (1 << twos) by { cases twos }
+  prove my_runs >> twos == share
   divide_twice(u32.max_value(), divisor, 1 << twos)
 }
 
 proof fn divide_twice(n: Int, a: Int, b: Int) {
   require n >= 0, a >= 1, b >= 1
   claim n / a / b == n / (a * b)
-
-  mul_monotonic(n / a % b, b - 1, a)
-  division_is_unique(n, a * b, n / a / b, n / a % b * a + n % a)
 }

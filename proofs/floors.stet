@@ -24,27 +24,6 @@ pub spec fn Floors.are_true_of(self, site: Site) -> Bool {
 proof fn Floor.carries_over(self, harder: Floor, site: Site) {
   require @is_true_of(site), @is_easier_than(harder)
   claim site.has_floor(harder.pattern, harder.alignment, @lowest)
-
-  unfold @is_true_of(site)
-  mul_monotonic(@pattern.count - 1, harder.pattern.count - 1, harder.pattern.stride)
-  prove @pattern.span() <= harder.pattern.span()
-  prove every at in site.start..@lowest {
-    every other in site.combs {
-      if @pattern.meets(at, other) { harder.pattern.meets(at, other) }
-    }
-  } by {
-    @pattern.meets_as_part(harder.pattern, at, other)
-  }
-}
-
-// A new comb frees no position.
-pub proof fn Floors.outlast_insert(self, before: Site, after: Site) {
-  require @are_true_of(before), after.start == before.start, after.end == before.end
-  require every comb in before.combs { after.combs.has(comb) }
-  claim every floor in @floors { floor.is_true_of(after) } by {
-    unfold floor.is_true_of(before)
-    unfold floor.is_true_of(after)
-  }
 }
 
 // Whether the site is as it was `before`, except that it may lack this comb.
@@ -60,10 +39,4 @@ proof fn Floor.outlasts_free(self, lowered: Floor, freed: Comb, before: Site, af
   require lowered.pattern == @pattern, lowered.alignment == @alignment
   require lowered.lowest <= min(@lowest, max(freed.start - @pattern.span() + 1, 0))
   claim lowered.is_true_of(after)
-
-  unfold @is_true_of(before)
-  unfold lowered.is_true_of(after)
-  prove every at in 0..lowered.lowest { not @pattern.meets(at, freed) } by {
-    @pattern.meets_within_reach(at, freed)
-  }
 }

@@ -22,9 +22,7 @@ pub proof fn Lanes.split(self, first: Int, at: Int) {
   claim @lane_of(first, at) == (at - first) / @alignment % @count
   claim 0 <= @lane_of(first, at) * @alignment < @period
 
-  unfold @lane_of(first, at)
   steps = (at - first) / @alignment
-  mul_monotonic(steps % @count, @count - 1, @alignment)
   division_is_unique(at - first, @period, steps / @count, steps % @count * @alignment)
 }
 
@@ -35,8 +33,6 @@ pub proof fn Lanes.join(self, first: Int, laps: Int, lane: Int) {
 
   claim @has(first, at) and @lane_of(first, at) == lane
 
-  unfold @lane_of(first, at)
-  index_splits(laps, lane, @count)
   division_is_unique(at - first, @alignment, laps * @count + lane, 0)
 }
 
@@ -46,10 +42,8 @@ pub proof fn Lanes.share_a_lane(self, first: Int, a: Int, b: Int) {
   claim (b - a) / @stride * @stride == b - a
 
   @split(first, a)
-  @split(first, b)
   laps = (b - first) / @period - (a - first) / @period
   prove b - a == laps * (@period / @stride) * @stride
-  multiple_is_exact(laps * (@period / @stride), @stride)
 }
 
 // A search for a pattern's place among combs. Positions are counted from `base`, and lane 0 is at

@@ -54,7 +54,6 @@ proof fn count_starts(combs: [Comb], from: Int, to: Int) {
   if combs.last() is some(last) {
     rest = combs[..combs.size - 1]
     count_starts(rest, from, last.start)
-    prove every byte in from..last.start { starts_any(combs, byte) == starts_any(rest, byte) }
     prove every byte in last.start + 1..to { not starts_any(combs, byte) }
     prove range_list(from, last.start + 1).count(byte => starts_any(combs, byte)) == combs.size
   }
@@ -100,7 +99,6 @@ proof fn Stretch.is_too_full(self, wanted: Wanted) {
   prove every start in 0..=max_size { not @fits(Comb { start, pattern }) } by {
     all = [Comb { start, pattern }] + @combs
     count_bytes(all, @start, @end)
-    prove all.sum(comb => comb.pattern.size()) == pattern.size() + @used
   }
 }
 
@@ -113,10 +111,6 @@ proof fn Layout.joins_none(self, wanted: Wanted, lowest: Int) {
 
   claim every start in 0..lowest {
     not @can_join(Comb { start, pattern: wanted.pattern }, wanted.alignment)
-  } by {
-    prove every stretch in @stretches {
-      every other in stretch.combs { @holds(other) }
-    }
   }
 }
 

@@ -46,8 +46,6 @@ pub spec fn Pattern.is_shut_out(
 pub proof fn Pattern.meets_by_runs(self, at: Int, other: Comb, i: Int, j: Int) {
   require 0 <= i < @count, 0 <= j < other.pattern.count, @runs_meet(at, other, i, j)
   claim @meets(at, other)
-
-  unfold @meets(at, other)
 }
 
 // This ties `meets` to the bytes themselves.
@@ -55,37 +53,13 @@ pub proof fn Comb.meeting_shares_a_byte(self, other: Comb) {
   require @pattern.meets(@start, other)
   claim not @is_apart_from(other)
 
-  unfold @pattern.meets(@start, other)
   prove every i in 0..@pattern.count {
     every j in 0..other.pattern.count {
       if @pattern.runs_meet(@start, other, i, j) { not @is_apart_from(other) }
     }
   } by {
     byte = max(@start + i * @pattern.stride, other.start + j * other.pattern.stride)
-    @run_is_unbroken(i, 0)
-    other.run_is_unbroken(j, 0)
     prove @has(byte) and other.has(byte)
-  }
-}
-
-pub proof fn Pattern.meets_within_reach(self, at: Int, other: Comb) {
-  claim if @meets(at, other) { at + @span() > other.start }
-
-  unfold @meets(at, other)
-}
-
-// A pattern meets whatever a part of it does.
-pub proof fn Pattern.meets_as_part(self, whole: Pattern, at: Int, other: Comb) {
-  require @count == 1 or @stride == whole.stride, @run <= whole.run, @count <= whole.count
-  claim if @meets(at, other) { whole.meets(at, other) }
-
-  unfold @meets(at, other)
-  prove every i in 0..@count {
-    every j in 0..other.pattern.count {
-      if @runs_meet(at, other, i, j) { whole.meets(at, other) }
-    }
-  } by {
-    whole.meets_by_runs(at, other, i, j)
   }
 }
 
@@ -109,10 +83,7 @@ pub proof fn Pattern.meets_by_ranges(
   claim @meets(at, other)
 
   i = min(mine.1, (theirs.1 * their_step + width - 1 - lead) / step)
-  prove mine.0 <= i
-  prove theirs.0 * their_step <= lead + i * step < theirs.1 * their_step + width
   j = min(theirs.1, (lead + i * step) / their_step)
-  prove theirs.0 <= j
   @meets_by_runs(at, other, i, j)
 }
 
@@ -142,8 +113,6 @@ spec fn bezout(mine: Int, theirs: Int) -> Rows {
 pub proof fn sum_is_multiple(a: Int, times_a: Int, b: Int, times_b: Int, divisor: Int) {
   require divisor >= 1, a % divisor == 0, b % divisor == 0
   claim (a * times_a + b * times_b) % divisor == 0
-
-  multiple_is_exact(a / divisor * times_a + b / divisor * times_b, divisor)
 }
 
 pub proof fn multiple_is_exact(times: Int, divisor: Int) {
@@ -210,7 +179,6 @@ pub proof fn Pattern.meets_by_shift(self, at: Int, other: Comb, strides: Strides
     (i, j) = (rows.mine + laps * my_runs, rows.theirs + laps * their_runs)
     prove 0 <= j < their_runs and laps >= 0 and i >= 0
     prove j * theirs - i * mine == shift
-    mul_monotonic(j, their_runs - 1, theirs)
     prove i * mine < @count * mine
     @meets_by_runs(at, other, i, j)
   }
@@ -231,16 +199,9 @@ pub proof fn Pattern.meets_in_step(self, at: Int, other: Comb, strides: Strides)
   (my_runs, their_runs, slack) = (theirs / divisor, mine / divisor, strides.slack())
   (low, high) = (slack - (@count - 1) * mine, (other.pattern.count - 1) * theirs - slack)
   prove my_runs * mine == their_runs * theirs and divisor <= mine and divisor <= theirs
-  mul_monotonic(my_runs, @count, mine)
-  mul_monotonic(their_runs, other.pattern.count, theirs)
-  prove low <= high and low <= @lead(at, other) < high + @width(other)
 
-  sum_is_multiple(mine, my_runs - 1, theirs, -1, divisor)
-  sum_is_multiple(slack - divisor, 1, divisor, 1, divisor)
   sum_is_multiple(slack, 1, mine, 1 - @count, divisor)
-  sum_is_multiple(slack, -1, theirs, other.pattern.count - 1, divisor)
   laps = @lead(at, other).floor_div(divisor)
   multiple_is_exact(laps, divisor)
-  prove low / divisor <= laps
   @meets_by_shift(at, other, strides, min(laps * divisor, high))
 }

@@ -63,9 +63,4 @@ proof fn remainder_by_divisor(n: Int, multiple: Int, period: Int, skip: Int) {
   require n >= 0, multiple >= 1, period >= 1, multiple % period == 0, 0 <= skip <= n % multiple
   claim (n - skip) % period <= n % multiple - skip
   claim (n - skip) % period == (n % multiple - skip) % period
-
-  rest = n % multiple - skip
-  laps = n / multiple * (multiple / period) + rest / period
-  prove n - skip == laps * period + rest % period
-  division_is_unique(n - skip, period, laps, rest % period)
 }

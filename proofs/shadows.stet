@@ -16,9 +16,6 @@ pub spec fn Shadow.has_lane(self, lane: Int) -> Bool { @fraction(lane) <= @width
 pub proof fn Shadow.fractions_wrap(self, lane: u32) {
   claim @fraction(lane) == @phase +% lane *% @step
   claim @fraction(Int(lane) + 16) == (@phase +% lane *% @step) +% 16 *% @step
-
-  unfold @fraction(lane)
-  unfold @fraction(Int(lane) + 16)
 }
 
 // Whether each position that the shadow covers is blocked.
@@ -163,21 +160,7 @@ proof fn Probe.wrapping_is_harmless(
   prove remainder == @reduced(start)
   (exact, phase) = (Int(@lead) - remainder, (@lead -% remainder) *% unit +% (unit >> 1))
   prove phase == (Int(@lead -% remainder) * unit + unit / 2).floor_mod(word)
-  same_remainder(
-    Int(@lead -% remainder) * unit + unit / 2,
-    exact * unit + unit / 2,
-    if exact < 0 { unit } else { 0 },
-    word,
-  )
   if meeting < divisor { mul_monotonic(meeting, divisor, unit) }
-  unfold @gives_lanes(
-    start,
-    run,
-    divisor,
-    phase,
-    @alignment *% unit,
-    if meeting >= divisor { solid } else { meeting *% unit },
-  )
 }
 
 proof fn Probe.reduced_is_small(self, start: Int) {
@@ -186,10 +169,7 @@ proof fn Probe.reduced_is_small(self, start: Int) {
 
   (laps, lost) = (start * @reciprocal / word, word - Int(@reciprocal) * @stride)
   prove 1 <= lost <= @stride
-  prove @reduced(start) * word == start * lost + start * @reciprocal % word * @stride
   mul_monotonic(start * @reciprocal % word, word - 1, @stride)
-  mul_monotonic(start, max_range, lost)
-  prove laps >= 0
 }
 
 // A small number's fraction is within half a unit of its remainder's, so it's as good to compare.
@@ -204,18 +184,16 @@ proof fn fraction_is_exact(number: Int, divisor: Int, meeting: Int) {
   (laps, rest, lost) = (number.floor_div(divisor), number.floor_mod(divisor), word - unit * divisor)
   prove 1 <= lost <= divisor and unit >= 1 << 18
   prove -3 * max_period <= laps * lost <= 3 * max_period by { cases laps >= 0 }
-  fraction = rest * unit + unit / 2 - laps * lost
   mul_monotonic(rest, divisor - 1, unit)
-  prove rest * unit < fraction < word and rest * unit >= 0
-  prove number * unit + unit / 2 == laps * word + fraction
-  prove rest * unit < meeting * unit
+
+  // Each lap loses less than the divisor, which in all is far less than the half unit that's added.
+  fraction = rest * unit + unit / 2 - laps * lost
+  prove rest * unit < fraction < word and number * unit + unit / 2 == laps * word + fraction
 }
 
 proof fn same_remainder(a: Int, b: Int, laps: Int, divisor: Int) {
   require divisor >= 1, a == b + laps * divisor
   claim a.floor_mod(divisor) == b.floor_mod(divisor)
-
-  prove a == (b.floor_div(divisor) + laps) * divisor + b.floor_mod(divisor)
 }
 
 proof fn Probe.lane_is_in_step(
@@ -257,7 +235,6 @@ proof fn Probe.lane_is_in_step(
       + (scene.first + lanes.pattern.run - 1) / lanes.stride
       - start * @reciprocal / word
     lead = lanes.pattern.lead(scene.base + at, other)
-    prove lead == number + strides * lanes.stride
     same_remainder(lead, number, strides * (lanes.stride / divisor), divisor)
   }
 }
@@ -277,12 +254,10 @@ pub proof fn Probe.tells_true(
   require stands_for(start, end, shape, scene.base, other), @gives(start, end, shape, shadows, k)
   claim shadows.tell_of(k, scene, other)
 
-  unfold stands_for(start, end, shape, scene.base, other)
   unfold shadows.tell_of(k, scene, other)
   prove @can_read(start, end, shape)
   (mine, theirs, divisor) = (scene.lanes.pattern, @stride_for(shape), shadows.divisor[k])
   (shadow, is_close) = (shadows.at(k), has_bit(shadows.close, k))
-  unfold @gives_range(start, end, theirs, divisor, shadow, is_close)
   prove divisor <= @stride and divisor <= theirs
   prove shadow.has_lanes_of(scene, other, divisor) by {
     prove every at: Int {

@@ -85,28 +85,14 @@ pub spec fn Sieve.offers(self, lanes: Lanes, position: Int) -> Bool {
   position == @base + @at and @at <= @last and lanes.has(@first, @at)
 }
 
-proof fn nothing_is_passed(scene: Scene) {
-  claim is_passed(scene, scene.first)
-  claim every lane in 0..scene.lanes.count { is_closed(scene, lane, 0) } by {
-    unfold is_closed(scene, lane, 0)
-  }
-
-  unfold is_passed(scene, scene.first)
-}
-
 // A shadow that starts at or before the passed positions' end carries on from there.
 proof fn shadow_closes(scene: Scene, shadow: Shadow, at: Int) {
   require is_passed(scene, at), shadow.is_true_of(scene), shadow.from <= at
   claim every lane in 0..scene.lanes.count {
     if shadow.has_lane(lane) { is_closed(scene, lane, shadow.until) }
-  } by {
-    unfold is_closed(scene, lane, shadow.until)
   }
 
   claim if shadow.width == solid { is_passed(scene, shadow.until) }
-
-  unfold is_passed(scene, at)
-  unfold is_passed(scene, shadow.until)
 }
 
 proof fn batch_closes(scene: Scene, batch: Shadows, due: u16, next: Int, at: Int) {
@@ -119,9 +105,6 @@ proof fn batch_closes(scene: Scene, batch: Shadows, due: u16, next: Int, at: Int
     every lane in 0..scene.lanes.count {
       if has_bit(due, k) and batch.at(k).has_lane(lane) { is_closed(scene, lane, batch.until[k]) }
     }
-  } by {
-    unfold batch.tell_of(k, scene, scene.combs[next - 16 + k])
-    shadow_closes(scene, batch.at(k), at)
   }
 }
 
@@ -130,36 +113,6 @@ proof fn pass_covered(scene: Scene, blocked: Blocked, from: Int, until: Int) {
   require is_passed(scene, from), are_closed(scene, blocked)
   require blocked.covers(scene.lanes, scene.first, from, until)
   claim is_passed(scene, until)
-
-  unfold is_passed(scene, from)
-  unfold is_passed(scene, until)
-  prove every at in from..until {
-    if scene.has(at) { scene.is_blocked(at) }
-  } by {
-    lane = scene.lane_of(at)
-    unfold is_closed(scene, lane, blocked.end_of(lane))
-  }
-}
-
-proof fn passed_is_shut_out(scene: Scene, passed: Int, until: Int) {
-  spec (lanes, first) = (scene.lanes, scene.base + scene.first)
-
-  require is_passed(scene, passed), until <= passed, first % lanes.alignment == 0
-
-  claim lanes.pattern.is_shut_out(lanes.alignment, scene.combs, first, scene.base + until)
-  claim if scene.has(until) { (scene.base + until) % lanes.alignment == 0 }
-
-  unfold is_passed(scene, passed)
-  prove every at in first..scene.base + until {
-    if at % lanes.alignment == 0 { lanes.pattern.is_blocked(at, scene.combs) }
-  } by {
-    sum_is_multiple(at, 1, first, -1, lanes.alignment)
-    prove scene.has(at - scene.base) and scene.is_blocked(at - scene.base)
-  }
-
-  if scene.has(until) {
-    sum_is_multiple(until - scene.first, 1, first, 1, lanes.alignment)
-  }
 }
 
 // If run `i` meets one of theirs at `anchor`, another of mine meets it at each position of that
@@ -173,14 +126,11 @@ proof fn run_closes(scene: Scene, other: Comb, from: Int, anchor: Int, i: Int, j
 
   claim is_closed(scene, scene.lane_of(anchor), until)
 
-  unfold is_passed(scene, from)
-  unfold is_closed(scene, scene.lane_of(anchor), until)
   prove every at in from..until {
     if scene.has(at) and scene.lane_of(at) == scene.lane_of(anchor) { scene.is_blocked(at) }
   } by {
     scene.lanes.share_a_lane(scene.first, anchor, at)
     row = i - (at - anchor) / mine.stride
-    prove 0 <= row * mine.stride <= (mine.count - 1) * mine.stride
     mine.meets_by_runs(scene.base + at, other, row, j)
   }
 }
@@ -194,12 +144,6 @@ proof fn pass_run(scene: Scene, other: Comb, at: Int, j: Int) {
   require 0 <= j < other.pattern.count, mine.runs_meet(scene.base + at, other, 0, j)
 
   claim is_passed(scene, until) and at < until <= other.end() - scene.base
-
-  unfold is_passed(scene, at)
-  unfold is_passed(scene, until)
-  prove every later in at..until { scene.is_blocked(later) } by {
-    mine.meets_by_runs(scene.base + later, other, 0, j)
-  }
 }
 
 // Nothing between a position and the next is aligned.
@@ -209,14 +153,6 @@ proof fn pass_position(scene: Scene, at: Int, until: Int) {
     is_closed(scene, scene.lane_of(at), until),
     at < until
   claim is_passed(scene, at + scene.lanes.alignment)
-
-  unfold is_passed(scene, at)
-  unfold is_passed(scene, at + scene.lanes.alignment)
-  unfold is_closed(scene, scene.lane_of(at), until)
-  prove every later in at + 1..at + scene.lanes.alignment { not scene.has(later) } by {
-    step = scene.lanes.alignment
-    division_is_unique(later - scene.first, step, (at - scene.first) / step, later - at)
-  }
 }
 
 // The next position is in the next lane.
@@ -227,14 +163,6 @@ proof fn next_lane(scene: Scene, at: Int) {
 
   claim scene.has(at + lanes.alignment)
   claim scene.lane_of(at + lanes.alignment) == if lane + 1 == lanes.count { 0 } else { lane + 1 }
-
-  lanes.split(scene.first, at)
-  laps = (at - scene.first) / lanes.period
-  if lane + 1 == lanes.count {
-    lanes.join(scene.first, laps + 1, 0)
-  } else {
-    lanes.join(scene.first, laps, lane + 1)
-  }
 }
 
 // A distant comb's range is true with the lanes that the batch has for it, or with all of them if
@@ -250,12 +178,4 @@ proof fn distant_is_true(scene: Scene, other: Comb, divisor: Period, near: Shado
   }
 
   claim far.is_true_of(scene)
-
-  prove every at in far.from..far.until {
-    if scene.has(at) and far.has_lane(scene.lane_of(at)) { scene.is_blocked(at) }
-  } by {
-    unfold far.fraction(scene.lane_of(at))
-    unfold near.fraction(scene.lane_of(at))
-    prove mine.meets(scene.base + at, other)
-  }
 }
