@@ -78,6 +78,19 @@ test "a request that finds no room leaves the stretches as they were" {
   expect region.stretches() == before and region.allocate(stereo).start() == 2
 }
 
+test "each error's message names its cause" {
+  (error, cause) = each(
+    (AllocationError.not_positive, "at least 1"),
+    (AllocationError.runs_overlap, "overlap"),
+    (AllocationError.too_large, "2^48"),
+    (AllocationError.no_room, "no room"),
+  )
+  expect "{error}".contains(cause)
+  expect "{AccessError.unknown_view}".contains("freed")
+  expect "{AccessError.out_of_range}".contains("no such run")
+  expect "{AccessError.partial_run}".contains("whole number")
+}
+
 test "a region of no bytes has no room" {
   var region = Region(0)
   expect region.allocate(Request { run: 1, stride: 1, count: 1 }) fails :no_room

@@ -40,12 +40,14 @@ pub fn free_then_change(edit region: Region, view: View, changes: [Change]) {
   }
 }
 
-// A freed view's bytes can be had again, so a request of the same shape is never refused.
-pub fn free_then_allocate(edit region: Region, view: View) -> Bool {
+// A freed view's bytes can be had again, so a request of the same shape and alignment is never
+// refused.
+pub fn free_then_allocate(edit region: Region, view: View, alignment: Int) -> Bool {
+  require alignment >= 1, view.start() % alignment == 0
   claim result == (old region).has(view)
 
   region.free(view) catch _ { return false }
-  request = Request { run: view.run(), stride: view.stride(), count: view.count() }
+  request = Request { run: view.run(), stride: view.stride(), count: view.count(), alignment }
   _ = region.allocate(request) catch _ { return false }
   true
 }
