@@ -12,6 +12,8 @@
 5. A view has the run length, stride, count and alignment that were asked for, and lies inside the region.
 6. A call that's refused changes nothing.
 7. A stretch's report counts exactly the bytes that its views hold.
+8. A new view is all zeros, and a freed view's bytes can be allocated again.
+9. A valid request is refused only if there's no room for it, and no request panics.
 
 ## Other rules
 - A new stretch needs room only for the request's span. The gap after the last run is cut short if the next stretch or the region's end comes first.

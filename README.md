@@ -67,18 +67,29 @@ Many unrelated strides in one stretch are the hard case. Their pattern may never
 
 ## What's proved, and what's tested
 
-Proved, for every call that returns:
-- No byte belongs to two views.
-- A new view has the run length, stride, count and alignment that were asked for, and lies inside the region. Allocating changes no byte and no other view.
-- `free` and `write` leave every other view allocated, with each of its bytes unchanged.
-- `free` succeeds exactly when the view is allocated, and `write` exactly when it's allocated and the bytes are whole runs within it. If either is refused, nothing changes.
+Proved, for every region and every series of calls:
+- **No byte belongs to two views.** A new view has the run length, stride, count and alignment that were asked for, lies inside the region and is all zeros. Allocating changes no byte and no other view.
+- **A request gets the lowest legal position in an existing stretch.** Only if there's none does it open a stretch, of the size given above and in the lowest hole that holds it. That covers the sieve and its 32-bit arithmetic, the slower search, and what each stretch remembers of earlier searches.
+- **A request is refused with `:no_room` exactly when it's valid and fits in no stretch and no hole.** An invalid one gets the error that says why.
+- **A view reaches its own bytes, in order, and no others.** `run` lends just the run that was named, `read` and `read_into` copy the runs that were asked for, and `write` changes just those.
+- **`free` wipes the view's bytes, and leaves every other byte and view as it was.** The bytes are free for later requests, so one of the same shape then succeeds. A stretch closes when its last view goes, and no other stretch moves.
+- **A freed view stays unusable,** whatever is allocated later.
+- **A call on a view succeeds exactly when** the view is allocated and any runs that it names are whole and within the view.
+- **A refused call changes no byte, view or stretch.** A refused `allocate` may update what's kept to make searches quick, which can't change a later request's position.
+- **The reports on stretches count exactly the views that are allocated,** and the bytes that they hold. Each view is in just one report.
+- **`allocate` always ends, and neither it nor `run`, `read`, `read_into`, `write`, `free` or `stretches` panics,** but for the cases below.
 
-The sieve only proposes positions, and isn't proved. The proofs rest on checking each proposal on every call: one that collides is passed over, and one that's misaligned or outside its stretch would panic.
+Where the proofs stop:
+- `Region(size)` panics unless the size is from 0 to 2^48, which is checked at run time. Any call can run out of memory.
+- `allocate` panics after 2^56 allocations from one region. It also needs stack for a recursion that's about 100 calls deep at most.
+- A region can't tell its own view from another region's that has the same id, serial number, position and shape.
+- The proofs take Stet's standard library on trust, and say nothing about time or memory.
 
-Only tested, mostly against an allocator that keeps a flag for each byte:
-- A request gets the lowest legal position, and is refused only if there's no room. That includes that the sieve never rules out a legal one.
-- `run`, `read` and `read_into` give the view's own bytes, `write` puts each byte in the right place, and `free` wipes them.
-- A freed view stays unusable after later allocations.
-- The reports on stretches are right.
+Only tested:
+- Which error a refused call on a view gives, the errors' messages, `bytes()` and `density()`.
+- That the sieve and the search's shortcuts save work. Code that tried every position would meet the same claims.
+- That a program which imports the package gets no warning about it (test/importer.sh).
 
-Indexes and arithmetic that aren't proved safe are checked at run time. `Region(size)` panics unless the size is from 0 to 2^48 and there's memory for it.
+The tests also compare the package with an allocator that keeps a flag for each byte, which shares no code with it or its claims.
+
+The claims are in interleave.stet and proved.stet, and `is_placed_lowest` in layout.stet is the rule for placement. The lemmas are in proofs/. A first `stet prove` takes a minute or two, and a program that imports the package spends about half a minute on it in its own first proof or release.
