@@ -140,3 +140,24 @@ test "patterns that the sieve takes find the lowest place among any that it does
     live.push(comb)
   }
 }
+
+// Each of the next two tests would take hours if the search visited every row.
+const terabyte = 1 << 40
+
+test "a long channel isn't tried row by row against a marker that it can't avoid" {
+  var layout = Layout(2 * terabyte)
+  expect layout.put(2, terabyte / 2, 2) == 0
+  expect layout.put(2, 4, terabyte / 8, 4) == terabyte
+}
+
+test "a marker isn't tried row by row against channels that leave no gap" {
+  var layout = Layout(terabyte)
+  expect layout.put(1, terabyte, 1) == 0
+  block = try layout.place(Pattern { run: terabyte / 4 - 1, stride: terabyte / 4, count: 1 }, 1)
+  for lane in 0..2 {
+    expect layout.put(1, 2, terabyte / 16) == terabyte / 4 + lane
+  }
+
+  layout.remove(block)
+  expect layout.put(1, terabyte / 4, 2) == terabyte / 8
+}
