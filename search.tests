@@ -147,3 +147,36 @@ test "the search agrees with a list of ranges, at sizes up to the limit" (seed: 
     combs.sort_by(each => each.start)
   }
 }
+
+// A channel with a short stride and billions of rows, a marker with a few rows far apart, or a
+// block.
+fn extreme_pattern(edit rng: random.Rng) -> Pattern {
+  stride = match rng.below(3) {
+    0 => rng.between(2, 8)
+    1 => terabyte >> rng.between(1, 5)
+    else => terabyte / rng.between(2, 20) - rng.below(3)
+  }
+
+  most = if rng.chance(0.8) { terabyte / rng.between(1, 8) } else { 1 << rng.between(0, 40) }
+  run = rng.between(1, if rng.chance(0.8) { min(stride / 2, 8) } else { stride })
+  Pattern { run, stride, count: max(most / stride, 1) }
+}
+
+fn is_free(pattern: Pattern, start: Int, combs: [Comb]) -> Bool {
+  combs.all(other => Comb { start, pattern }.collision(other) is none)
+}
+
+// A search that goes row by row runs out of steps here. That no lower position is free is proved.
+test "among short strides and long ones, the search doesn't visit every row" (seed: u64) {
+  var rng = random.new(seed), combs = List<Comb>()
+  for _ in 0..12 {
+    (pattern, alignment) = (extreme_pattern(edit rng), 1 << rng.between(0, 3))
+    from = if rng.chance(0.6) { 0 } else { rng.below(terabyte / 2) }
+    start = lowest_fit(pattern, alignment, combs, from, terabyte) else continue
+    expect is_free(pattern, start, combs)
+    expect start - alignment < from or not is_free(pattern, start - alignment, combs)
+
+    combs.push(Comb { start, pattern })
+    combs.sort_by(each => each.start)
+  }
+}
