@@ -3,8 +3,10 @@
 // Each collision yields a ban, which rules out a range of positions and says how that range
 // repeats. When the bans add up to one whole period, the search jumps to where they stop repeating.
 // So a full stretch is ruled out in about one step for each comb, however many rows it has.
-// Combs with unrelated strides can have a period longer than the stretch, and then the search has
-// to step through it.
+//
+// A collision repeats by both combs' strides, so the search adds up periods at two levels. Jumps by
+// the shorter stride take it through a period of the longer one. Where both are long, or the
+// combs' strides are unrelated, it may still have to step through much of the stretch.
 
 part proofs/search
 
@@ -32,7 +34,8 @@ pub fn lowest_fit(
   }
 
   last = to - pattern.span()
-  var sweep = Sweep {}, streak = Streak {}, at = from.round_up(alignment)
+  spec scene = Scene { pattern, combs }
+  var sweep = Sweep {}, streak = Streak {}, inner = InnerStreak {}, at = from.round_up(alignment)
   while at <= last {
     // The sweep may forget the combs behind `at`, because it never moves back.
     invariant at >= from and at % alignment == 0 and sweep.is_current(combs, at)
@@ -41,10 +44,16 @@ pub fn lowest_fit(
       if later % alignment == 0 and streak.covers(at, later) { pattern.is_blocked(later, combs) }
     }
 
+    invariant inner.is_valid(at, alignment) and inner.is_true_of(scene, at, alignment)
     decreases last - at
 
-    ban = sweep.find_ban(Comb { start: at, pattern }, combs) else return at
-    at = streak.skip(at, ban, alignment).round_up(alignment)
+    bans = sweep.find_bans(Comb { start: at, pattern }, combs) else return at
+    ban = inner.extend(at, bans, alignment)
+    next = streak.skip(at, ban, alignment)
+
+    // The inner streak hasn't seen the positions that the outer one jumps over.
+    if next != ban.end { inner = InnerStreak {} }
+    at = next.round_up(alignment)
   }
 
   none
@@ -71,14 +80,12 @@ spec fn Sweep.turns_until(self, index: Int) -> Int {
   if index >= @cursor { index - @cursor } else { index + @nearby.size - @cursor }
 }
 
-// Returns a ban from one of the combs that the candidate collides with, if there is one.
-fn Sweep.find_ban(edit self, candidate: Comb, combs: [Comb]) -> Ban? {
+// Returns the bans from one of the combs that the candidate collides with, if there is one.
+fn Sweep.find_bans(edit self, candidate: Comb, combs: [Comb]) -> Bans? {
   proved require is_in_order(combs), @is_current(combs, candidate.start)
   claim @is_current(combs, candidate.start)
-  claim if result is some(ban) {
-    candidate.start < ban.end <= 4 * max_size and ban.until <= 4 * max_size and every at: Int {
-      if ban.covers(candidate.start, at) { candidate.pattern.is_blocked(at, combs) }
-    }
+  claim if result is some(bans) {
+    bans.are_valid(candidate.start) and any other in combs { bans.are_true_of(candidate, other) }
   } else {
     every other in combs { candidate.is_apart_from(other) }
   }
@@ -105,7 +112,7 @@ fn Sweep.find_ban(edit self, candidate: Comb, combs: [Comb]) -> Ban? {
       continue
     }
 
-    if ban_from(candidate, other) is some(ban) { return ban }
+    if bans_from(candidate, other) is some(bans) { return bans }
     @cursor += 1
   }
 
@@ -114,21 +121,23 @@ fn Sweep.find_ban(edit self, candidate: Comb, combs: [Comb]) -> Ban? {
 
 // Rules out every position from a candidate's own up to `end`. It also rules out every position
 // below `until` that's a whole number of periods after one of those.
-data Ban { end: Int, period: Length, until: Int }
+data Ban { end: Int, period: Spacing, until: Int }
+
+type Spacing = Int where it >= 1
+
+// Two ways in which one collision repeats, which may be the same. `lasting` usually goes further,
+// and `quick` has the shorter period. All that `quick` rules out repeats as `lasting` does, too.
+data Bans { lasting: Ban, quick: Ban }
+
+// Stepping through this many of a comb's runs is cheap.
+const few_runs = 1024
 
 // Returns the positions that `other` rules out, if the candidate collides with it.
-fn ban_from(candidate: Comb, other: Comb) -> Ban? {
-  claim if result is some(ban) {
-    candidate.start < ban.end <= 4 * max_size
+fn bans_from(candidate: Comb, other: Comb) -> Bans? {
+  claim if result is some(bans) {
+    bans.are_valid(candidate.start) and bans.are_true_of(candidate, other)
   } else {
     candidate.is_apart_from(other)
-  }
-
-  claim if result is some(ban) { ban.until <= 4 * max_size }
-  claim if result is some(ban) {
-    every at: Int {
-      if ban.covers(candidate.start, at) { candidate.pattern.meets(at, other) }
-    }
   }
 
   mine = candidate.pattern
@@ -160,7 +169,9 @@ fn ban_from(candidate: Comb, other: Comb) -> Ban? {
         mine.meets_by_shift(at, other, strides, min(shift + laps * divisor, last))
       }
 
-      return Ban { end: end + further, period: divisor, until: end + further }
+      ban = Ban { end: end + further, period: divisor, until: end + further }
+      proof ban.is_true_alone(candidate, other)
+      return Bans.of(ban)
     }
 
     prove every at in candidate.start..candidate.start + further + divisor {
@@ -172,30 +183,37 @@ fn ban_from(candidate: Comb, other: Comb) -> Ban? {
       mine.meets_by_shift(at, other, strides, shift + laps * divisor)
     }
 
-    return Ban { end, period: divisor, until: candidate.start + further + divisor }
+    ban = Ban { end, period: divisor, until: candidate.start + further + divisor }
+    proof ban.is_true_alone(candidate, other)
+    return Bans.of(ban)
   }
 
   // Otherwise the collision comes back for each of my earlier runs, and each of their later ones.
+  (my_runs, their_runs) = (my_row + 1, theirs.count - their_row)
+  by_mine = Ban { end, period: mine.stride, until: candidate.start + my_runs * mine.stride }
+  by_theirs = Ban {
+    end,
+    period: theirs.stride,
+    until: candidate.start + their_runs * theirs.stride,
+  }
+
   // It's near the start of the overlap, so the comb that starts first has the runs to repeat it.
-  (period, repeats) = if candidate.start < other.start {
-    (mine.stride, my_row)
+  lasting = if candidate.start < other.start { by_mine } else { by_theirs }
+
+  // A quick ban that's soon over would keep cutting short a streak of longer ones.
+  quick = if mine.stride < theirs.stride {
+    by_mine
+  } else if their_runs > few_runs {
+    by_theirs
   } else {
-    (theirs.stride, theirs.count - 1 - their_row)
+    lasting
   }
 
-  prove every at in candidate.start..candidate.start + (repeats + 1) * period {
-    if (at - candidate.start) % period < end - candidate.start { mine.meets(at, other) }
-  } by {
-    laps = (at - candidate.start) / period
-    if candidate.start < other.start {
-      collision_repeats(candidate, other, hit, my_row, their_row, laps, 0, at)
-    } else {
-      collision_repeats(candidate, other, hit, my_row, their_row, 0, laps, at)
-    }
-  }
-
-  Ban { end, period, until: candidate.start + (repeats + 1) * period }
+  proof runs_repeat(candidate, other, hit, my_row, their_row, by_mine, by_theirs)
+  Bans { lasting, quick }
 }
+
+fn Bans.of(ban: Ban) -> Bans { Bans { lasting: ban, quick: ban } }
 
 // A shift is a distance between two combs' starts at which a run of each starts on the same byte,
 // so it's a multiple of the strides' greatest common divisor. While the combs overlap for a whole
@@ -235,6 +253,10 @@ type Streak {
   patience: Int = first_patience,
 }
 
+// One ban with a long period would hide a short one that the rest share. So a streak that drags on
+// is given up.
+fn Streak.is_over(self, at: Int) -> Bool { @bans >= @patience or at >= @until }
+
 // Takes the ban on position `at`, and returns the lowest position that isn't ruled out yet.
 fn Streak.skip(edit self, at: Int, ban: Ban, alignment: Alignment) -> Int {
   proved require @is_valid(at, alignment), at % alignment == 0, at <= max_size
@@ -245,15 +267,13 @@ fn Streak.skip(edit self, at: Int, ban: Ban, alignment: Alignment) -> Int {
   claim every later: Int {
     if later % alignment == 0
         and (at <= later < result or @covers(result.round_up(alignment), later)) {
-      (old self).covers(at, later) or ban.covers(at, later)
+      (old self).covers_with(ban, at, later)
     }
   }
 
-  // One ban with a long period would hide a short one that the rest share. So a streak that drags
-  // on is given up, and the next gets twice as long.
-  is_stale = @bans >= @patience
-  if is_stale or at >= @until {
-    patience = if is_stale { @patience * 2 } else { first_patience }
+  // After a streak that was given up, the next gets twice as long.
+  if @is_over(at) {
+    patience = if @bans >= @patience { @patience * 2 } else { first_patience }
     self = Streak { start: at, period: alignment, until: ban.until, patience }
   }
 
@@ -283,8 +303,39 @@ fn Streak.skip(edit self, at: Int, ban: Ban, alignment: Alignment) -> Int {
   if ban.end - @start >= @period { max(ban.end, @until) } else { ban.end }
 }
 
+// A streak of quick bans. All that it rules out repeats after `period`, below `until`, since each
+// of them repeats as its lasting ban does.
+type InnerStreak { streak: Streak = Streak {}, period: Spacing = 1, until: Int = 0 }
+
+// Takes the bans on position `at`. Returns the lasting one, or if the quick ones have just added up
+// to a period, a ban that goes as far as they repeat.
+fn InnerStreak.extend(edit self, at: Int, bans: Bans, alignment: Alignment) -> Ban {
+  proved require @is_valid(at, alignment), at % alignment == 0, at <= max_size, bans.are_valid(at)
+  claim result.is_valid(at) and @is_valid(result.end.round_up(alignment), alignment)
+  claim every scene: Scene {
+    if (old self).is_true_of(scene, at, alignment) and scene.has(bans, at) {
+      scene.is_banned(result, at, alignment)
+        and @is_true_of(scene, result.end.round_up(alignment), alignment)
+    }
+  }
+
+  Bans { lasting, quick } = bans
+  if @streak.is_over(at) { (@period, @until) = (alignment, lasting.until) }
+  if least_common_multiple(@period, lasting.period) is some(period) {
+    (@period, @until) = (period, min(@until, lasting.until))
+  } else {
+    @until = at  // No region is that long, so nothing repeats.
+  }
+
+  proof @takes_in(old self, at, bans, alignment)
+  end = @streak.skip(at, quick, alignment)
+  ban = if end == lasting.end { lasting } else { Ban { end, period: @period, until: @until } }
+  proof ban.follows_from_its_start(at, alignment)
+  ban
+}
+
 // Returns none if it's too large for an Int.
-fn least_common_multiple(a: Int, b: Length) -> Int? {
+fn least_common_multiple(a: Int, b: Spacing) -> Int? {
   proved require a >= 1
   claim if result is some(multiple) { multiple >= 1 and multiple % a == 0 and multiple % b == 0 }
 

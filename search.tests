@@ -51,10 +51,12 @@ test "a ban only covers positions that collide" (seed: u64) {
     })
 
     for start in 0..other.end() {
-      ban = ban_from(Comb { start, pattern: mine }, other) else continue
-      expect ban.end > start
-      for at in start..max(ban.end, ban.until) {
-        if (at - start) % ban.period < ban.end - start { expect collides.get(at) == true }
+      bans = bans_from(Comb { start, pattern: mine }, other) else continue
+      for ban in [bans.lasting, bans.quick] {
+        expect ban.end > start
+        for at in start..max(ban.end, ban.until) {
+          if (at - start) % ban.period < ban.end - start { expect collides.get(at) == true }
+        }
       }
     }
   }
@@ -101,7 +103,8 @@ test "a period too long for an Int is no obstacle" {
 }
 
 test "a range that's banned as a whole doesn't repeat past its end" {
-  expect ban_from(comb(6, 2, 8, 2), comb(0, 3, 4, 2)) == Ban { end: 7, period: 4, until: 7 }
+  expect bans_from(comb(6, 2, 8, 2), comb(0, 3, 4, 2))
+    == Bans.of(Ban { end: 7, period: 4, until: 7 })
   expect lowest_fit(Pattern { run: 2, stride: 8, count: 2 }, 1, [comb(0, 3, 4, 2)], 6, 40) == 7
 }
 
@@ -111,6 +114,12 @@ test "a comb that rules everything out alone isn't slowed by others with unrelat
 
   expect lowest_fit(Pattern { run: 1, stride: 805, count: 40_000 }, 1, combs, 0, terabyte / 2)
     is none
+}
+
+test "a small block doesn't keep the search from passing a marker in the other lane" {
+  combs = [comb(0, 1, terabyte / 2, 2), comb(terabyte / 2 + 1, 1, 1, 1)]
+  expect lowest_fit(Pattern { run: 1, stride: 2, count: terabyte / 4 }, 1, combs, 2, 2 * terabyte)
+    == terabyte / 2 + 2
 }
 
 // Lists the positions that each pair of runs rules out, and finds the first that none does.
