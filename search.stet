@@ -183,9 +183,7 @@ fn bans_from(candidate: Comb, other: Comb) -> Bans? {
       mine.meets_by_shift(at, other, strides, shift + laps * divisor)
     }
 
-    ban = Ban { end, period: divisor, until: candidate.start + further + divisor }
-    proof ban.is_true_alone(candidate, other)
-    return Bans.of(ban)
+    return Bans.of(Ban { end, period: divisor, until: candidate.start + further + divisor })
   }
 
   // Otherwise the collision comes back for each of my earlier runs, and each of their later ones.

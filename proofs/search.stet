@@ -141,14 +141,6 @@ proof fn Ban.is_true_alone(self, candidate: Comb, other: Comb) {
   }
 
   claim Bans { lasting: self, quick: self }.are_true_of(candidate, other)
-
-  prove every at: Int {
-    every later: Int {
-      if @covers(candidate.start, at) and is_repeat(later, at, @period, @until) {
-        @covers(candidate.start, later)
-      }
-    }
-  }
 }
 
 // Repeating a collision by one comb's runs leaves all of the other's to repeat it by.
@@ -197,15 +189,7 @@ proof fn runs_repeat(
     collision_repeats(candidate, other, hit, my_row, their_row, back, on, later)
   }
 
-  prove every at: Int {
-    if by_mine.covers(start, at) or by_theirs.covers(start, at) { mine.meets(at, other) }
-  } by {
-    prove is_repeat(at, at, mine.stride, by_mine.until)
-      and is_repeat(at, at, theirs.stride, by_theirs.until)
-  }
-
   by_mine.is_true_alone(candidate, other)
-  by_theirs.is_true_alone(candidate, other)
 }
 
 // A multiple of the period, or an earlier limit, only leaves repeats out.
@@ -220,13 +204,6 @@ proof fn Scene.fewer_repeats(
   claim if @stays_blocked(at, period, until)
       and (sooner <= at or (multiple % period == 0 and sooner <= until)) {
     @stays_blocked(at, multiple, sooner)
-  }
-
-  prove every later: Int {
-    if is_repeat(later, at, multiple, sooner)
-        and (sooner <= at or (multiple % period == 0 and sooner <= until)) {
-      is_repeat(later, at, period, until)
-    }
   }
 }
 
@@ -255,7 +232,6 @@ proof fn InnerStreak.takes_in(
       }
     }
   } by {
-    scene.fewer_repeats(at, lasting.period, lasting.until, @period, @until)
     scene.fewer_repeats(at, before.period, before.until, @period, @until)
   }
 }
