@@ -38,6 +38,8 @@ demo/main.stet draws a region as it fills. Build it with `stet build demo/main.s
 
 A view has `start()`, `run()`, `stride()`, `count()` and `size()`. `allocate` fails with `:not_positive`, `:runs_overlap`, `:too_large` or `:no_room`, and the calls that reach a view's bytes with `:unknown_view`, `:out_of_range` or `:partial_run`.
 
+**Use a view only with the region that it came from.** Two regions that get the same requests return equal views, so with a pair of buffers, `back.free(front_view)` succeeds and wipes the back buffer's view. The same goes for a copy of a region, and for a new region that replaces an old one.
+
 ## Where a request goes
 
 A *stretch* is a part of the region that views share. A request takes the lowest aligned position at which it lies wholly in one stretch and shares no byte with another view. If there's none, it opens a stretch of `count * stride` bytes in the lowest hole that holds it. A stretch keeps its size until its last view is freed, so **ask for the longest pattern first**.
@@ -48,22 +50,26 @@ The sieve takes strides up to 8,192 with up to 1,024 aligned positions in each, 
 
 ## Speed
 
-bench/logger.stet is a busy data logger in 256 MiB. It allocates 5,000 views of mixed shapes, replaces 5,000, and writes and reads each one. That takes about 0.15 s on one core with AVX-512, and a fifth longer with AVX2. Nearly half of the time goes to the region's own bytes. They're also nearly all of its peak of 127 MiB, since a page takes no memory until it's used.
+bench/logger.stet is a busy data logger in 256 MiB. It allocates 5,000 views of mixed shapes, replaces 5,000, and writes and reads each one. That takes about 0.15 s on one core with AVX-512, and a fifth longer with AVX2. Nearly half of the time goes to the region's own bytes. They're also nearly all of its peak of 127 MiB, since a page takes no memory until it's written. `free` writes to all of a view's pages, even those that the view never used.
 
-These are from bench/main.stet. With related strides, the time to allocate depends on the number of views and stretches, and not on the number of rows.
+These are from bench/main.stet. The time to allocate usually depends on the number of views and stretches, and not on the number of rows.
 
 | Job | Time for each |
 |-|-|
 | Make a region of 256 bytes with four views | 0.6 µs |
 | Allocate 64 channels that fill 1 GiB | 0.6 µs |
 | Allocate 4,096 channels that fill 1 GiB | 15 µs |
-| Allocate 100,000 channels or small blocks | 50 to 70 µs |
+| Allocate 100,000 channels, or as many blocks in one channel's gaps | 40 to 70 µs |
 | Free and allocate among 100 views of mixed shapes | 1.5 µs |
 | The same among 10,000 | 15 µs |
-| Allocate 200 sparse views with unrelated strides in 1 GiB | 3.5 ms, and 1 s for the slowest |
+| Allocate 200 sparse views with unrelated strides in 1 GiB | 1.5 ms, and 0.8 s for the slowest |
 | Write a 2-byte run and read it back, in bulk | 0.6 ns |
 
-Many unrelated strides in one stretch are the hard case. Their pattern may never repeat, and then finding the lowest position takes time in proportion to the stretch's size. Small arrays among many channels with strides over 8,192 are slow too.
+These cases are slow, and a call has no time limit:
+- **Very many stretches.** A request looks at each one, and a plain array that fits in no gap opens its own. In an empty region, 10,000 arrays take 0.1 s in all, 100,000 take 16 s and 200,000 take 75 s.
+- **Many unrelated strides in one stretch.** Their pattern may never repeat, and then the time is in proportion to the stretch's size. Among 1,000 such views in 1 GiB, the slowest request in 800 trials took 20 s.
+- **A long stride whose first free lane is far along.** The lanes are tried in turn, even if the strides are related. After one-byte channels at strides 2, 4, 8 and so on, the one at 2^16 takes 4 ms, and the one at 2^26 takes 7 s.
+- **Small views among thousands of channels in one stretch.** Among 4,000 with a stride of 8,192 or 16,384, an array takes about 1 ms, and a short channel 5 ms.
 
 ## What's proved, and what's tested
 
@@ -81,8 +87,8 @@ Proved, for every region and every series of calls:
 
 Where the proofs stop:
 - `Region(size)` panics unless the size is from 0 to 2^48, which is checked at run time. Any call can run out of memory.
-- `allocate` panics after 2^56 allocations from one region. It also needs stack for a recursion that's about 100 calls deep at most.
-- A region can't tell its own view from another region's that has the same id, serial number, position and shape.
+- `allocate` can panic after 2^56 requests to one region. It also needs stack for a recursion that's about 100 calls deep at most.
+- A view isn't tied to its region, so using it with the wrong one isn't always refused.
 - The proofs take Stet's standard library on trust, and say nothing about time or memory.
 
 Only tested:
