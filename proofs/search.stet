@@ -85,7 +85,7 @@ spec fn Streak.covers(self, now: Int, at: Int) -> Bool {
 }
 
 // Whether the streak rules out this position, if it isn't given up, or else its next ban does.
-spec fn Streak.covers_with(self, ban: Ban, now: Int, at: Int) -> Bool {
+spec fn Streak.covers_with(self, ban: Ban, now: Offset, at: Int) -> Bool {
   (not @is_over(now) and @covers(now, at)) or ban.covers(now, at)
 }
 
@@ -211,7 +211,7 @@ proof fn Scene.fewer_repeats(
 proof fn InnerStreak.takes_in(
   self,
   before: InnerStreak,
-  now: Int,
+  now: Offset,
   bans: Bans,
   alignment: Alignment,
 ) {
