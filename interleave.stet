@@ -46,13 +46,16 @@ AccessError is Shown {
 
 // Refers to the bytes of one allocation. It can be copied and stored freely, since the region
 // checks it on every use.
-pub type View { id: Id<Entry>, serial: Size, comb: Comb }
+pub type View { label: Int, id: Id<Entry>, serial: Size, comb: Comb }
 
 View is Equal
 
 // A region's record of a view. The serial says how many allocations came before it. An IdMap never
 // reuses an id either, but has no claim that says so, and the proof about freed views needs one.
 data Entry { serial: Size, comb: Comb }
+
+// The label of the region that returned the view.
+pub fn View.label(self) -> Int { @label }
 
 // The offset of the view's first byte in the region.
 pub fn View.start(self) -> Int { @comb.start }
@@ -68,7 +71,13 @@ pub fn View.size(self) -> Int {
 }
 
 // A fixed block of bytes, and the views that share it. A byte that's in no view is zero.
-pub type Region { memory: List<u8>, layout: Layout, views: IdMap<Entry>, allocations: Size = 0 }
+pub type Region {
+  label: Int,
+  memory: List<u8>,
+  layout: Layout,
+  views: IdMap<Entry>,
+  allocations: Size = 0,
+}
   // No byte belongs to two views.
   claim every a: Id<Entry> {
     every b: Id<Entry> {
@@ -90,6 +99,7 @@ pub type Region { memory: List<u8>, layout: Layout, views: IdMap<Entry>, allocat
   }
   claim every at, byte in @memory { byte == 0 or @layout.is_taken(at) }
   claim @layout.size == @memory.size
+  claim every method except [run] { @label() == (old self).label() }
   // A freed view never comes back.
   claim every method except [run] {
     every view: View {
@@ -97,13 +107,17 @@ pub type Region { memory: List<u8>, layout: Layout, views: IdMap<Entry>, allocat
     }
   }
 
-pub fn Region.new(size: Int) -> Region {
+// The label can be any number, and each of the region's views bears it.
+pub fn Region.new(size: Int, label: Int = 0) -> Region {
   require 0 <= size <= max_size
   claim never panics
   claim result.memory.size == size and result.layout.stretches.is_empty()
+  claim result.label() == label
 
-  Region { memory: List.filled(size, 0), layout: Layout(size), views: IdMap.new() }
+  Region { label, memory: List.filled(size, 0), layout: Layout(size), views: IdMap.new() }
 }
+
+pub fn Region.label(self) -> Int { @label }
 
 // The whole region, with its views interleaved.
 pub fn Region.bytes(self) -> [u8] { @memory }
@@ -116,6 +130,7 @@ pub fn Region.allocate(edit self, request: Request) -> View fails AllocationErro
   claim if succeeds {
     @has(result)
       and not (old self).has(result)
+      and result.label() == @label()
       and result.comb.end() <= @memory.size
       and result.run() == request.run
       and result.stride() == request.stride
@@ -151,7 +166,7 @@ pub fn Region.allocate(edit self, request: Request) -> View fails AllocationErro
   comb = @layout.place(pattern, request.alignment) else fail :no_room
   serial = @allocations
   @allocations = next_count(serial)
-  View { id: @views.add(Entry { serial, comb }), serial, comb }
+  View { label: @label, id: @views.add(Entry { serial, comb }), serial, comb }
 }
 
 spec fn Request.is_positive(self) -> Bool { min(min(@run, @stride), min(@count, @alignment)) >= 1 }
@@ -279,6 +294,7 @@ pub spec fn Region.has_written(self, before: Region, view: View, packed: [u8], f
     and identical(@layout, before.layout)
     and identical(@views, before.views)
     and @allocations == before.allocations
+    and @label == before.label
 }
 
 // Every view but this one is still there, and each of its bytes is as it was.
@@ -357,7 +373,7 @@ proof fn Region.layout_has_the_views(self) {
         any view: View { @has(view) and view.comb == comb }
       }
     } by {
-      prove @has(View { id, serial: @views.at(id).serial, comb })
+      prove @has(View { label: @label, id, serial: @views.at(id).serial, comb })
     }
   }
 

@@ -50,6 +50,25 @@ test "a view of another region can't reach across this one's views" {
   expect region.free(foreign) fails :unknown_view
 }
 
+const samples = Request { run: 2, stride: 8, count: 3 }
+
+test "a view bears its region's label, which doesn't move it" (label: Int) {
+  var labeled = Region(64, label), unlabeled = Region(64)
+  (view, other) = (labeled.allocate(samples), unlabeled.allocate(samples))
+  expect (labeled.label(), view.label(), unlabeled.label(), other.label()) == (label, label, 0, 0)
+  expect view.start() == other.start() and (view == other) == (label == 0)
+}
+
+test "a copy of a region keeps its label and its views" {
+  var original = Region(64, label: 7)
+  view = original.allocate(samples)
+  original.write(view, "A1A2A3")
+  var duplicate = copy original
+  expect duplicate.label() == 7 and duplicate.read(view) == "A1A2A3"
+  duplicate.free(view)
+  expect original.read(view) == "A1A2A3"
+}
+
 test "a run outside the view is refused" {
   var region = Region(100)
   view = region.allocate(stereo)
