@@ -59,6 +59,44 @@ test "a view bears its region's label, which doesn't move it" (label: Int) {
   expect view.start() == other.start() and (view == other) == (label == 0)
 }
 
+test "a region refuses the view of one that's set up alike, but has another label" {
+  var front = Region(4096, label: 1), back = Region(4096, label: 2), buffer = [u8(9); 6]
+  (front_view, back_view) = (front.allocate(samples), back.allocate(samples))
+  expect (front_view.start(), back_view.start()) == (0, 0)
+  expect (front_view.label(), back_view.label()) == (1, 2) and front_view != back_view
+  front.write(front_view, "F1F2F3")
+  back.write(back_view, "B1B2B3")
+
+  expect not back.has(front_view)
+  expect back.run(front_view, 0) fails :unknown_view
+  expect back.read(front_view) fails :unknown_view
+  expect back.read_into(front_view, edit buffer) fails :unknown_view
+  expect back.write(front_view, "X1X2X3") fails :unknown_view
+  expect back.free(front_view) fails :unknown_view
+
+  expect buffer == [9, 9, 9, 9, 9, 9]
+  expect front.read(front_view) == "F1F2F3" and back.read(back_view) == "B1B2B3"
+  report = StretchReport { start: 0, size: 24, used: 6, views: 1 }
+  expect front.stretches() == [report] and back.stretches() == [report]
+}
+
+test "a view with another label is unknown, whatever else is wrong with the call" {
+  var front = Region(4096, label: 1), back = Region(4096, label: 2)
+  (front_view, back_view) = (front.allocate(samples), back.allocate(samples))
+  expect back.run(front_view, 7) fails :unknown_view
+  expect back.write(front_view, "abc") fails :unknown_view
+  expect back.run(back_view, 7) fails :out_of_range
+  expect back.write(back_view, "abc") fails :partial_run
+}
+
+test "only regions with the same label accept each other's views" {
+  var regions = [Region(64), Region(64, label: 0), Region(64, label: -5)], views = List<View>()
+  for edit region in regions { views.push(region.allocate(samples)) }
+  expect regions[0].label() == 0
+  expect regions.map(region => views.map(view => region.has(view)))
+    == [[true, true, false], [true, true, false], [false, false, true]]
+}
+
 test "a copy of a region keeps its label and its views" {
   var original = Region(64, label: 7)
   view = original.allocate(samples)
