@@ -99,6 +99,7 @@ pub type Region {
   }
   claim every at, byte in @memory { byte == 0 or @layout.is_taken(at) }
   claim @layout.size == @memory.size
+  // The label never changes.
   claim every method except [run] { @label() == (old self).label() }
   // A freed view never comes back.
   claim every method except [run] {
@@ -185,6 +186,9 @@ fn Request.pattern(self) -> Pattern fails AllocationError {
 // Whether the view is still allocated. Use a view only with the region that it came from, since one
 // from another region could match one of this one's in its id, its serial and its place.
 pub fn Region.has(self, view: View) -> Bool {
+  // Every call that takes a view claims to succeed only if the region has it.
+  claim if view.label() != @label() { not result }
+
   @views.get(view.id) == Entry { serial: view.serial, comb: view.comb }
 }
 
@@ -220,6 +224,7 @@ inline fn Region.run_start(self, view: View, index: Int) -> Int fails AccessErro
 pub fn Region.read(self, view: View) -> List<u8> fails AccessError {
   claim never panics
   claim succeeds == @has(view)
+  claim (fails :unknown_view) == not @has(view)
   claim if succeeds { result.size == view.size() and @has_bytes(view, result, 0) }
 
   if not @has(view) { fail :unknown_view }
@@ -232,6 +237,7 @@ pub fn Region.read(self, view: View) -> List<u8> fails AccessError {
 pub fn Region.read_into(self, view: View, edit packed: [u8], first: Int = 0) fails AccessError {
   claim never panics
   claim succeeds == (@has(view) and view.comb.has_runs(first, packed.size))
+  claim (fails :unknown_view) == not @has(view)
   claim if succeeds { @has_bytes(view, packed, first) } else { packed == old packed }
 
   @check_runs(view, first, packed.size)
@@ -245,6 +251,7 @@ pub fn Region.write(edit self, view: View, packed: [u8], first: Int = 0) fails A
     == ((old self).has(view)
       and packed.size % view.run() == 0
       and 0 <= first <= view.count() - packed.size / view.run())
+  claim (fails :unknown_view) == not (old self).has(view)
   claim if succeeds { @has_written(old self, view, packed, first) }
   claim if succeeds { spares_neighbors(view, old self, self) } else { identical(self, old self) }
 
@@ -262,6 +269,7 @@ fn Region.check_runs(self, view: View, first: Int, size: Size) fails AccessError
 pub fn Region.free(edit self, view: View) fails AccessError {
   claim never panics
   claim succeeds == (old self).has(view) and not @has(view)
+  claim (fails :unknown_view) == not (old self).has(view)
   claim if succeeds { @has_freed(view) }
   claim if succeeds { spares_neighbors(view, old self, self) } else { identical(self, old self) }
   claim if succeeds {

@@ -7,6 +7,7 @@ import ./interleave { AccessError, Region, Request, View }
 pub fn look_at_run(region: Region, view: View, index: Int) -> [u8] fails AccessError {
   claim never panics
   claim succeeds == (region.has(view) and 0 <= index < view.count())
+  claim (fails :unknown_view) == not region.has(view)
   claim if succeeds {
     result.size == view.run() and region.has_bytes(view, result, index)
   }
@@ -20,6 +21,28 @@ pub fn store_in_run(edit region: Region, view: View, index: Int, bytes: [u8]) fa
   claim if succeeds { region.has_written(old region, view, bytes, index) }
 
   region.run(view, index).copy_from(bytes)
+}
+
+pub type Access = run(Int) | read | read_into(Int) | write(Int) | free
+
+// A region never reads, changes or frees anything for a view that has another label.
+pub fn use_foreign_view(edit region: Region, view: View, access: Access, edit buffer: [u8])
+    fails AccessError {
+  require view.label() != region.label()
+  claim fails :unknown_view
+  claim identical(region, old region) and buffer == old buffer
+
+  match access {
+    :run(index) => region.run(view, index).fill(1)
+    :read => _ = region.read(view)
+    :read_into(first) => region.read_into(view, edit buffer, first)
+    :write(first) => region.write(view, buffer, first)
+    :free => region.free(view)
+  }
+}
+
+pub proof fn labels_tell_views_apart(a: View, b: View) {
+  claim if a.label() != b.label() { a != b }
 }
 
 pub type Change = allocate(Request) | write(View, List<u8>, Int) | free(View)
