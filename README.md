@@ -25,7 +25,7 @@ demo/main.stet draws a region as it fills. Build it with `stet build demo/main.s
 
 | Call | What it does |
 |-|-|
-| `Region(size)` | Makes a region of that many zero bytes. |
+| `Region(size, label = 0)` | Makes a region of that many zero bytes. `label()` returns its label. |
 | `allocate(request)` | Returns a view of `count` runs of `run` bytes, `stride` apart, that starts at a multiple of `alignment`. |
 | `run(view, index)` | Lends one run, to read or change in place. |
 | `read(view)` | Returns all of a view's runs, packed together. |
@@ -36,9 +36,22 @@ demo/main.stet draws a region as it fills. Build it with `stet build demo/main.s
 | `stretches()` | Reports each stretch's `start`, `size`, `used` bytes, number of `views` and `density()`. |
 | `bytes()` | Lends the whole region, to read. |
 
-A view has `start()`, `run()`, `stride()`, `count()` and `size()`. `allocate` fails with `:not_positive`, `:runs_overlap`, `:too_large` or `:no_room`, and the calls that reach a view's bytes with `:unknown_view`, `:out_of_range` or `:partial_run`.
+A view has `start()`, `run()`, `stride()`, `count()`, `size()` and `label()`. `allocate` fails with `:not_positive`, `:runs_overlap`, `:too_large` or `:no_room`, and the calls that reach a view's bytes with `:unknown_view`, `:out_of_range` or `:partial_run`.
 
-**Use a view only with the region that it came from.** Two regions that get the same requests return equal views, so with a pair of buffers, `back.free(front_view)` succeeds and wipes the back buffer's view. The same goes for a copy of a region, and for a new region that replaces an old one.
+## Several regions
+
+**Give each region its own label.** It can be any whole number. A view bears the label of the region that returned it, and to a region with another label it's unknown: `has` says false, and the other calls fail with `:unknown_view` and change nothing. The label has no effect on where a request goes.
+
+```stet
+var front = Region(4096, label: 1), back = Region(4096, label: 2)
+samples = Request { run: 2, stride: 8, count: 3 }
+front_view = front.allocate(samples)
+back_view = back.allocate(samples)
+back.write(back_view, "B1B2B3")
+back.free(front_view)  // This fails with :unknown_view, and the samples are still there.
+```
+
+**Regions with the same label may accept each other's views,** and do if they get the same requests. A caller who mixes them up then reads, overwrites or frees the wrong bytes with no error. That goes for two regions that were given no label, for a new region that replaces an old one, and for a copy of a region, which keeps the label and the views that it had.
 
 ## Where a request goes
 
@@ -79,6 +92,7 @@ Proved, for every region and every series of calls:
 - **A request is refused with `:no_room` exactly when it's valid and fits in no stretch and no hole.** An invalid one gets the error that says why.
 - **A view reaches its own bytes, in order, and no others.** `run` lends just the run that was named, `read` and `read_into` copy the runs that were asked for, and `write` changes just those.
 - **`free` wipes the view's bytes, and leaves every other byte and view as it was.** The bytes are free for later requests, so one of the same shape then succeeds. A stretch closes when its last view goes, and no other stretch moves.
+- **A region never reads, changes or frees anything for a view with another label.** The call fails with `:unknown_view`, whatever else is wrong with it, and leaves the caller's buffer as it was. A view bears its region's label, which never changes.
 - **A freed view stays unusable,** whatever is allocated later.
 - **A call on a view succeeds exactly when** the view is allocated and any runs that it names are whole and within the view.
 - **A refused call changes no byte, view or stretch.** A refused `allocate` may update what's kept to make searches quick, which can't change a later request's position.
@@ -88,11 +102,11 @@ Proved, for every region and every series of calls:
 Where the proofs stop:
 - `Region(size)` panics unless the size is from 0 to 2^48, which is checked at run time. Any call can run out of memory.
 - `allocate` can panic after 2^56 requests to one region. It also needs stack for a recursion that's about 100 calls deep at most.
-- A view isn't tied to its region, so using it with the wrong one isn't always refused.
+- A view from another region with the same label isn't always refused.
 - The proofs take Stet's standard library on trust, and say nothing about time or memory.
 
 Only tested:
-- Which error a refused call on a view gives, the errors' messages, `bytes()` and `density()`.
+- Whether a refused call on an allocated view gives `:out_of_range` or `:partial_run`, the errors' messages, `bytes()` and `density()`.
 - That the sieve and the search's shortcuts save work. Code that tried every position would meet the same claims.
 - That a program which imports the package gets no warning about it (test/importer.sh).
 

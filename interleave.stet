@@ -108,7 +108,8 @@ pub type Region {
     }
   }
 
-// The label can be any number, and each of the region's views bears it.
+// The label can be any number. Each of the region's views bears it, and a region with another label
+// refuses them.
 pub fn Region.new(size: Int, label: Int = 0) -> Region {
   require 0 <= size <= max_size
   claim never panics
@@ -183,13 +184,13 @@ fn Request.pattern(self) -> Pattern fails AllocationError {
   Pattern { run: @run, stride: @stride, count: @count }
 }
 
-// Whether the view is still allocated. Use a view only with the region that it came from, since one
-// from another region could match one of this one's in its id, its serial and its place.
+// Whether the view is still allocated here. That's never so if it has another label. A view from
+// another region with the same label could match one of this one's.
 pub fn Region.has(self, view: View) -> Bool {
   // Every call that takes a view claims to succeed only if the region has it.
   claim if view.label() != @label() { not result }
 
-  @views.get(view.id) == Entry { serial: view.serial, comb: view.comb }
+  view.label == @label and @views.get(view.id) == Entry { serial: view.serial, comb: view.comb }
 }
 
 // Whether the view is from an allocation that's over. No later one can make that untrue.

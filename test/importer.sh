@@ -22,6 +22,10 @@ fn main() {
   Console.print(region.read(view).utf8_lossy() + buffer.utf8_lossy())
   region.free(view)
   Console.print("{region.has(view)} {region.stretches().size} {region.bytes().size}")
+
+  var other = Region(4096, label: -5)
+  foreign = other.allocate(Request { run: 2, stride: 8, count: 3 })
+  Console.print("{other.label()} {foreign.label()} {other.has(view)}")
 }
 END
 
@@ -29,4 +33,5 @@ stet check -v > "$work/report" 2>&1
 if grep 'warning:' "$work/report"; then exit 1; fi
 stet prove
 test "$(stet run src/main.stet)" = "L1L2!!L2
-false 0 4096"
+false 0 4096
+-5 -5 false"
