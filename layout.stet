@@ -4,25 +4,11 @@ part proofs/layout
 
 import ./census { Census }
 import ./comb { Comb, Offset, Pattern, max_size }
-import ./finder { Finder, Wanted }
-import ./floors { Site }
+import ./finder { Wanted }
 import ./lanes { Lanes }
 import ./search { Alignment }
 import ./sieve { Sieve }
-
-// A part of the region that combs share.
-pub type Stretch {
-  pub readonly start: Offset,
-  pub readonly end: Offset,
-  pub readonly used: Int,
-  pub readonly combs: List<Comb>,
-  // It's boxed to keep the list of stretches quick to pass over.
-  finder: Box<Finder>,
-}
-  claim @start < @end and search.is_in_order(@combs) and are_apart(@combs)
-  claim every comb in @combs { @start <= comb.start and comb.end() <= @end }
-  claim @finder.site == Site { combs: @combs, start: @start, end: @end }
-  claim @used == @combs.sum(comb => comb.pattern.size())
+import ./stretch { Stretch, count_bytes, count_starts, is_in_any, starts_any }
 
 pub type Layout {
   pub readonly size: Offset,
@@ -161,42 +147,6 @@ pub fn Layout.place(edit self, pattern: Pattern, alignment: Alignment) -> Comb? 
   @open_stretch(pattern, alignment)
 }
 
-inline fn Stretch.place(edit self, wanted: Wanted, edit sieve: Sieve) -> Comb? {
-  claim never panics except ["deep recursion"]
-  claim @start == old @start and @end == old @end
-  claim (old self).has_floor(wanted, result?.start else max_size + 1)
-  claim if result is some(comb) {
-    comb.pattern == wanted.pattern
-      and comb.start % wanted.alignment == 0
-      and @start <= comb.start
-      and comb.end() <= @end
-      and @combs.has(comb)
-      and (every other in @combs { other == comb or (old @combs).has(other) })
-      and every other in old @combs { @combs.has(other) and comb.is_apart_from(other) }
-  } else {
-    @combs == old @combs
-  }
-
-  (pattern, size) = (wanted.pattern, @end - @start)
-  if pattern.size() > size - @used or pattern.span() > size {
-    proof @is_too_full(wanted)
-    return none
-  }
-
-  found = @finder.lowest_fit(edit sieve, wanted, @combs, @start, @end)
-  proof @floor_holds(wanted, found else @end)
-  comb = Comb { start: try found, pattern }
-  prove every other in @combs { other.start != comb.start } by {
-    prove comb.has(comb.start) and other.has(other.start)
-  }
-
-  at = @combs.partition_point(other => other.start < comb.start)
-  @combs.insert(at, comb)
-  @finder.insert(at, comb)
-  @used += pattern.size()
-  comb
-}
-
 // Uses the lowest hole between stretches that holds the pattern's span.
 fn Layout.open_stretch(edit self, pattern: Pattern, alignment: Alignment) -> Comb? {
   claim if result is some(comb) {
@@ -236,8 +186,7 @@ fn Layout.open_stretch(edit self, pattern: Pattern, alignment: Alignment) -> Com
     // second channel of the same shape could never join the first.
     end = min(start + span + pattern.stride - pattern.run, hole_end)
     comb = Comb { start, pattern }
-    finder = Box.of(Finder(proof_only(Site { combs: [comb], start, end })))
-    @stretches.insert(index, Stretch { start, end, used: pattern.size(), combs: [comb], finder })
+    @stretches.insert(index, Stretch(comb, end))
     return comb
   }
 
@@ -252,12 +201,6 @@ pub fn Layout.remove(edit self, comb: Comb) {
   claim every stretch in @stretches { (old self).has_stretch(stretch.start, stretch.end) }
 
   index = @stretches.partition_point(stretch => stretch.end <= comb.start)
-  edit stretch = @stretches[index]
-  at = stretch.combs.partition_point(other => other.start < comb.start)
-  if stretch.combs[at] != comb { panic("only a comb that's in place is removed") }
-
-  _ = stretch.combs.remove(at)
-  stretch.used -= comb.pattern.size()
-  stretch.finder.remove(at, comb)
-  if stretch.combs.is_empty() { _ = @stretches.remove(index) }
+  @stretches[index].remove(comb)
+  if @stretches[index].combs.is_empty() { _ = @stretches.remove(index) }
 }
