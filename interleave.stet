@@ -113,7 +113,7 @@ pub type Region {
 pub fn Region.new(size: Int, label: Int = 0) -> Region {
   require 0 <= size <= max_size
   claim never panics
-  claim result.memory.size == size and result.layout.stretches.is_empty()
+  claim result.memory.size == size and result.layout.stretches().is_empty()
   claim result.label() == label
 
   Region { label, memory: List.filled(size, 0), layout: Layout(size), views: IdMap.new() }
@@ -280,7 +280,9 @@ pub fn Region.free(edit self, view: View) fails AccessError {
   }
 
   claim every other: View { other == view or @has(other) == (old self).has(other) }
-  claim every stretch in @layout.stretches { (old @layout).has_stretch(stretch.start, stretch.end) }
+  claim every stretch in @layout.stretches() {
+    (old @layout).has_stretch(stretch.start, stretch.end)
+  }
 
   if not @has(view) { fail :unknown_view }
 
@@ -326,9 +328,9 @@ pub fn StretchReport.density(self) -> F64 { F64(@used) / F64(@size) }
 // Reports on each stretch, from the lowest up.
 pub fn Region.stretches(self) -> List<StretchReport> {
   claim never panics
-  claim result.size == @layout.stretches.size
+  claim result.size == @layout.stretches().size
   claim every index, report in result {
-    stretch = @layout.stretches[index]
+    stretch = @layout.stretches()[index]
     report.start == stretch.start and report.size == stretch.end - stretch.start
   }
 
@@ -355,12 +357,19 @@ pub fn Region.stretches(self) -> List<StretchReport> {
     report.views > 0 and every i in 0..j { result[i].start + result[i].size <= report.start }
   }
 
-  @layout.stretches.map(stretch => StretchReport {
-    start: stretch.start,
-    size: stretch.end - stretch.start,
-    used: stretch.used,
-    views: stretch.combs.size,
-  })
+  var reports = List<StretchReport>()
+  for shelf in @layout.shelves {
+    for stretch in shelf.stretches {
+      reports.push(StretchReport {
+        start: stretch.start,
+        size: stretch.end - stretch.start,
+        used: stretch.used,
+        views: stretch.combs.size,
+      })
+    }
+  }
+
+  reports
 }
 
 spec fn Region.has_view_over(self, byte: Int) -> Bool {

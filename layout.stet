@@ -7,22 +7,36 @@ import ./comb { Comb, Offset, Pattern, max_size }
 import ./finder { Wanted }
 import ./lanes { Lanes }
 import ./search { Alignment }
+import ./shelf { Shelf }
 import ./sieve { Sieve }
 import ./stretch { Stretch, count_bytes, count_starts, is_in_any, starts_any }
 
+// A shelf is split in two when it has this many stretches. Tests make it small.
+type ShelfLimit = Int where it >= 2
+
 pub type Layout {
   pub readonly size: Offset,
-  pub readonly stretches: List<Stretch>,
+  pub readonly shelves: List<Shelf>,
+  shelf_limit: ShelfLimit,
   sieve: Sieve = Sieve(),
   census: Census = Census(),
 }
-  claim every stretch in @stretches { stretch.end <= @size and not stretch.combs.is_empty() }
-  claim every j in 0..@stretches.size {
-    every i in 0..j { @stretches[i].end <= @stretches[j].start }
+  claim every stretch in @stretches() { stretch.end <= @size and not stretch.combs.is_empty() }
+  claim every j in 0..@stretches().size {
+    every i in 0..j { @stretches()[i].end <= @stretches()[j].start }
+  }
+  // The shelves cover the region, and each but the last ends with a stretch. So no hole is on two.
+  claim @shelves.size > 0 and @shelves[0].start == 0 and @shelves[@shelves.size - 1].end == @size
+  claim every i in 1..@shelves.size {
+    @shelves[i - 1].end == @shelves[i].start
+      and @shelves[i - 1].stretches.last()?.end == @shelves[i].start
   }
 
+// All of the stretches, from the lowest up.
+pub spec fn Layout.stretches(self) -> [Stretch] { @shelves.flat_map(shelf => shelf.stretches) }
+
 pub spec fn Layout.holds(self, comb: Comb) -> Bool {
-  any stretch in @stretches { stretch.combs.has(comb) }
+  any stretch in @stretches() { stretch.combs.has(comb) }
 }
 
 pub spec fn Layout.is_taken(self, byte: Int) -> Bool {
@@ -43,24 +57,26 @@ pub spec fn is_added(before: Layout, after: Layout, comb: Comb) -> Bool {
 
 // Whether all is as it was `before`, apart from what's only kept to make searches quick.
 pub spec fn Layout.is_same_as(self, before: Layout) -> Bool {
-  @size == before.size and @stretches.size == before.stretches.size and every i, now in @stretches {
-    was = before.stretches[i]
-    now.start == was.start
-      and now.end == was.end
-      and now.used == was.used
-      and now.combs == was.combs
-  }
+  @size == before.size
+    and @stretches().size == before.stretches().size
+    and every i, now in @stretches() {
+      was = before.stretches()[i]
+      now.start == was.start
+        and now.end == was.end
+        and now.used == was.used
+        and now.combs == was.combs
+    }
 }
 
 pub spec fn Layout.has_stretch(self, start: Int, end: Int) -> Bool {
-  any stretch in @stretches { stretch.start == start and stretch.end == end }
+  any stretch in @stretches() { stretch.start == start and stretch.end == end }
 }
 
 // Whether the comb is aligned, lies wholly in one stretch, and shares no byte with any that's
 // there.
 pub spec fn Layout.can_join(self, comb: Comb, alignment: Alignment) -> Bool {
   comb.start % alignment == 0
-    and (any stretch in @stretches { stretch.start <= comb.start and comb.end() <= stretch.end })
+    and (any stretch in @stretches() { stretch.start <= comb.start and comb.end() <= stretch.end })
     and every other: Comb {
       if @holds(other) { comb.is_apart_from(other) }
     }
@@ -70,19 +86,19 @@ pub spec fn Layout.can_join(self, comb: Comb, alignment: Alignment) -> Bool {
 pub spec fn Layout.can_open(self, comb: Comb, alignment: Alignment) -> Bool {
   comb.start % alignment == 0
     and comb.end() <= @size
-    and every stretch in @stretches { comb.end() <= stretch.start or stretch.end <= comb.start }
+    and every stretch in @stretches() { comb.end() <= stretch.start or stretch.end <= comb.start }
 }
 
 // Each stretch's start and end.
 pub spec fn Layout.bounds(self) -> [(Int, Int)] {
-  @stretches.map(stretch => (Int(stretch.start), Int(stretch.end)))
+  @stretches().map(stretch => (Int(stretch.start), Int(stretch.end)))
 }
 
 // Whether there's one more stretch than `before`, which starts at the comb. It's `count * stride`
 // bytes long, unless the next stretch or the region's end comes first.
 pub spec fn Layout.has_opened(self, before: Layout, comb: Comb) -> Bool {
-  any index, stretch in @stretches {
-    limit = if index + 1 < @stretches.size { @stretches[index + 1].start } else { @size }
+  any index, stretch in @stretches() {
+    limit = if index + 1 < @stretches().size { @stretches()[index + 1].start } else { @size }
     stretch.start == comb.start
       and stretch.end == min(comb.start + comb.pattern.count * comb.pattern.stride, limit)
       and @bounds().without(index) == before.bounds()
@@ -114,7 +130,9 @@ pub spec fn Layout.has_room(self, pattern: Pattern, alignment: Alignment) -> Boo
   }
 }
 
-pub fn Layout.new(size: Offset) -> Layout { Layout { size, stretches: [] } }
+pub fn Layout.new(size: Offset, shelf_limit: ShelfLimit = 256) -> Layout {
+  Layout { size, shelves: [Shelf(0, size)], shelf_limit }
+}
 
 // Gives a pattern the lowest legal position in an existing stretch, or else opens a stretch for it.
 pub fn Layout.place(edit self, pattern: Pattern, alignment: Alignment) -> Comb? {
@@ -127,23 +145,15 @@ pub fn Layout.place(edit self, pattern: Pattern, alignment: Alignment) -> Comb? 
     @is_same_as(old self) and every other: Comb { @holds(other) == (old self).holds(other) }
   }
 
-  spec before = self
   @census.add(pattern)
   usual_period = if pattern.count == 1 { @census.usual_period() } else { 1 }
   wanted = Wanted { pattern, alignment, lanes: Lanes.of(pattern, alignment, usual_period) }
-  for index in 0..@stretches.size {
-    invariant @is_same_as(old self)
 
-    // The stretches are in order, so the first that has a place has the lowest.
-    invariant every i in 0..index { (old @stretches)[i].has_floor(wanted, max_size + 1) }
-
-    if @stretches[index].place(wanted, edit @sieve) is some(comb) {
-      proof before.joins_lowest(wanted, index, comb)
-      return comb
-    }
+  // The shelves are in order, so the first that has a place has the lowest.
+  for index in 0..@shelves.size {
+    if @shelves[index].join(wanted, edit @sieve) is some(comb) { return comb }
   }
 
-  proof before.joins_none(wanted, max_size + 1)
   @open_stretch(pattern, alignment)
 }
 
@@ -164,29 +174,13 @@ fn Layout.open_stretch(edit self, pattern: Pattern, alignment: Alignment) -> Com
     not (old self).can_open(Comb { start, pattern }, alignment)
   }
 
-  span = pattern.span()
-  for index in 0..@stretches.size + 1 {
-    spec passed = if index == 0 {
-      0
-    } else if index > @stretches.size {
-      max_size + 1
-    } else {
-      @stretches[index - 1].end
+  for index in 0..@shelves.size {
+    comb = @shelves[index].open(pattern, alignment) else continue
+    if @shelves[index].stretches.size >= @shelf_limit {
+      upper = @shelves[index].split()
+      @shelves.insert(index + 1, upper)
     }
 
-    invariant every lower in 0..passed { not @can_open(Comb { start: lower, pattern }, alignment) }
-
-    hole_start = if index == 0 { 0 } else { @stretches[index - 1].end }
-    hole_end = if index == @stretches.size { @size } else { @stretches[index].start }
-    if hole_end - hole_start < span { continue }
-    start = hole_start.round_up(alignment)
-    if start > hole_end - span { continue }
-
-    // The stretch takes the gap after the last run too, as far as there's room. Without that, a
-    // second channel of the same shape could never join the first.
-    end = min(start + span + pattern.stride - pattern.run, hole_end)
-    comb = Comb { start, pattern }
-    @stretches.insert(index, Stretch(comb, end))
     return comb
   }
 
@@ -198,9 +192,11 @@ pub fn Layout.remove(edit self, comb: Comb) {
   proved require @holds(comb)
   claim never panics
   claim every other: Comb { @holds(other) == ((old self).holds(other) and other != comb) }
-  claim every stretch in @stretches { (old self).has_stretch(stretch.start, stretch.end) }
+  claim every stretch in @stretches() { (old self).has_stretch(stretch.start, stretch.end) }
 
-  index = @stretches.partition_point(stretch => stretch.end <= comb.start)
-  @stretches[index].remove(comb)
-  if @stretches[index].combs.is_empty() { _ = @stretches.remove(index) }
+  index = @shelves.partition_point(shelf => shelf.end <= comb.start)
+  @shelves[index].remove(comb)
+  if index + 1 == @shelves.size { return }
+  @shelves[index].pass_last_hole(edit @shelves[index + 1])
+  if @shelves[index].stretches.is_empty() { _ = @shelves.remove(index) }
 }

@@ -6,8 +6,10 @@ fn Layout.put(edit self, run: Int, stride: Int, count: Int, alignment: Int = 1) 
   @place(Pattern { run, stride, count }, alignment)?.start
 }
 
+fn Layout.listed(self) -> List<Stretch> { @shelves.flat_map(shelf => shelf.stretches) }
+
 fn Layout.summary(self) -> List<(Int, Int, Int)> {
-  @stretches.map(stretch => (Int(stretch.start), Int(stretch.end), stretch.used))
+  @listed().map(stretch => (Int(stretch.start), Int(stretch.end), stretch.used))
 }
 
 test "channels of one shape fill a stretch, and then open another" {
@@ -32,7 +34,20 @@ test "a stretch outlives the comb that opened it, and closes with its last" {
   layout.remove(first)
   expect layout.summary() == [(0, 80, 3)]
   layout.remove(second)
-  expect layout.stretches.is_empty()
+  expect layout.listed().is_empty()
+}
+
+test "freed neighbors make one hole, though they were on several shelves" {
+  var layout = Layout(100, shelf_limit: each(2..=5)), combs = List<Comb>()
+  for _ in 0..10 {
+    combs.push(try layout.place(Pattern { run: 10, stride: 10, count: 1 }, 1))
+  }
+
+  for index in each([1, 2, 3, 4, 5], [5, 4, 3, 2, 1], [3, 1, 5, 2, 4]) {
+    layout.remove(combs[index])
+  }
+
+  expect layout.put(51, 51, 1) is none and layout.put(50, 50, 1) == 10
 }
 
 test "the gap after the last run needn't fit" {
@@ -54,7 +69,8 @@ test "the largest region and alignment don't overflow" {
 test "a layout agrees with an allocator that keeps a flag for each byte" (seed: u64) {
   var rng = random.new(seed), live = List<(Shape, Comb)>()
   (size, unit) = (rng.below(600), rng.between(1, 8))
-  var layout = Layout(size), model = plain.Allocator(size)
+  var layout = Layout(size, shelf_limit: [2, 3, 4, 256][rng.below(4)])
+  var model = plain.Allocator(size)
   var shape = plain.random_shape(edit rng, unit, 200)
   for _ in 0..60 {
     if not live.is_empty() and rng.chance(0.35) {
@@ -93,16 +109,16 @@ test "a crowded layout of a logger's channels agrees with a search from the star
     if rng.chance(0.1) { pattern = Pattern { run: stride, stride, count: 1 } }
     alignment = if run == 3 { 1 } else { run }
 
-    fits = layout.stretches.filter_map(stretch => {
+    fits = layout.listed().filter_map(stretch => {
       search.lowest_fit(pattern, alignment, stretch.combs, stretch.start, stretch.end)
     })
 
-    stretches = layout.stretches.size
+    stretches = layout.listed().size
     comb = try layout.place(pattern, alignment)
     if fits.first() is some(lowest) {
       expect comb.start == lowest
     } else {
-      expect layout.stretches.size == stretches + 1
+      expect layout.listed().size == stretches + 1
     }
 
     live.push(comb)
@@ -125,16 +141,16 @@ test "patterns that the sieve takes find the lowest place among any that it does
     run = any_scale(edit rng, stride)
     count = if is_small { any_scale(edit rng, 1 << 13) } else { rng.between(1, 4) }
     (pattern, alignment) = (Pattern { run, stride, count }, any_scale(edit rng, 16))
-    fits = layout.stretches.filter_map(stretch => {
+    fits = layout.listed().filter_map(stretch => {
       search.lowest_fit(pattern, alignment, stretch.combs, stretch.start, stretch.end)
     })
 
-    stretches = layout.stretches.size
+    stretches = layout.listed().size
     comb = try layout.place(pattern, alignment)
     if fits.first() is some(lowest) {
       expect comb.start == lowest
     } else {
-      expect layout.stretches.size == stretches + 1
+      expect layout.listed().size == stretches + 1
     }
 
     live.push(comb)
