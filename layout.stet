@@ -2,6 +2,7 @@
 
 part proofs/layout
 
+import ./catalog { Catalog }
 import ./census { Census }
 import ./comb { Comb, Offset, Pattern, max_size }
 import ./finder { Wanted }
@@ -18,6 +19,7 @@ pub type Layout {
   pub readonly size: Offset,
   pub readonly shelves: List<Shelf>,
   shelf_limit: ShelfLimit,
+  catalog: Catalog = Catalog(),
   sieve: Sieve = Sieve(),
   census: Census = Census(),
 }
@@ -150,8 +152,11 @@ pub fn Layout.place(edit self, pattern: Pattern, alignment: Alignment) -> Comb? 
   wanted = Wanted { pattern, alignment, lanes: Lanes.of(pattern, alignment, usual_period) }
 
   // The shelves are in order, so the first that has a place has the lowest.
-  for index in 0..@shelves.size {
+  var from: Size = 0
+  while from < @shelves.size {
+    index = @catalog.first_with_room(@shelves, from, :join, pattern.size())
     if @shelves[index].join(wanted, edit @sieve) is some(comb) { return comb }
+    from = index + 1
   }
 
   @open_stretch(pattern, alignment)
@@ -162,7 +167,7 @@ fn Layout.open_stretch(edit self, pattern: Pattern, alignment: Alignment) -> Com
   claim if result is some(comb) {
     comb.pattern == pattern and comb.start % alignment == 0 and is_added(old self, self, comb)
   } else {
-    identical(self, old self)
+    identical(self, Layout { ..old self, catalog: @catalog })
   }
 
   claim never panics
@@ -174,17 +179,18 @@ fn Layout.open_stretch(edit self, pattern: Pattern, alignment: Alignment) -> Com
     not (old self).can_open(Comb { start, pattern }, alignment)
   }
 
-  for index in 0..@shelves.size {
-    comb = @shelves[index].open(pattern, alignment) else continue
-    if @shelves[index].stretches.size >= @shelf_limit {
-      upper = @shelves[index].split()
-      @shelves.insert(index + 1, upper)
-    }
+  index = @catalog.first_with_room(@shelves, 0, :open(alignment), pattern.span())
+  comb = try @shelves[index].open(pattern, alignment)
 
-    return comb
+  // The new stretch may have room to join. What's left of its hole has no more room than before.
+  @catalog.forget(index, :join)
+  if @shelves[index].stretches.size >= @shelf_limit {
+    upper = @shelves[index].split()
+    @shelves.insert(index + 1, upper)
+    @catalog.insert(index + 1)
   }
 
-  none
+  comb
 }
 
 // Removes a comb that `place` returned. A stretch is closed when its last comb goes.
@@ -196,7 +202,13 @@ pub fn Layout.remove(edit self, comb: Comb) {
 
   index = @shelves.partition_point(shelf => shelf.end <= comb.start)
   @shelves[index].remove(comb)
+  @catalog.forget_all(index)
   if index + 1 == @shelves.size { return }
+
   @shelves[index].pass_last_hole(edit @shelves[index + 1])
-  if @shelves[index].stretches.is_empty() { _ = @shelves.remove(index) }
+  @catalog.forget_all(index + 1)
+  if @shelves[index].stretches.is_empty() {
+    _ = @shelves.remove(index)
+    @catalog.remove(index)
+  }
 }

@@ -89,6 +89,38 @@ test "a layout agrees with an allocator that keeps a flag for each byte" (seed: 
   }
 }
 
+test "arrays on very many shelves go where they would on one" (seed: u64) {
+  var rng = random.new(seed), live = List<Comb>()
+  var layout = Layout(1 << 15, shelf_limit: 2), single = Layout(1 << 15, shelf_limit: 1000)
+  for step in 0..600 {
+    if step >= 200 and rng.chance(0.4) {
+      comb = live.swap_remove(rng.below(live.size))
+      layout.remove(comb)
+      single.remove(comb)
+    } else {
+      (run, alignment) = (rng.between(1, 100), [1, 3, 8, 48, 64][rng.below(5)])
+      stride = if rng.chance(0.9) { run } else { run + rng.below(20) }
+      placed = layout.place(Pattern { run, stride, count: 1 }, alignment)
+      expect placed == single.place(Pattern { run, stride, count: 1 }, alignment)
+      if placed is some(comb) { live.push(comb) }
+    }
+  }
+
+  expect layout.summary() == single.summary() and layout.shelves.size > 64
+}
+
+test "a hole is still found after more alignments than the catalog keeps" {
+  var layout = Layout(1 << 30, shelf_limit: 2)
+  for start in 0..256 by 64 { expect layout.put(8, 8, 1, 64) == start }
+  for alignment in 1000..3000 {
+    comb = try layout.place(Pattern { run: 8, stride: 8, count: 1 }, alignment)
+    expect comb.start == alignment
+    layout.remove(comb)
+  }
+
+  expect layout.put(8, 8, 1, 64) == 256 and layout.put(8, 8, 1, 70) == 140
+}
+
 test "stretches on both sides of the sieve's limit give the same places" {
   size = each(max_range - 8, max_range, max_range + 8, 1 << 40)
   var layout = Layout(1 << 41)

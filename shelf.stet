@@ -40,6 +40,23 @@ fn Shelf.hole_end(self, slot: Size) -> Offset {
   if slot == @stretches.size { @end } else { @stretches[slot].start }
 }
 
+// What a request wants room for. A hole's room depends on the alignment.
+pub type Purpose = join | open(Alignment)
+
+// The most unused bytes in any one stretch, or the longest aligned span that any hole holds.
+pub fn Shelf.room_for(self, purpose: Purpose) -> Offset {
+  var room: Offset = 0
+  match purpose {
+    :join => for stretch in @stretches { room = max(room, stretch.spare()) }
+    :open(alignment) => for slot in 0..@stretches.size + 1 {
+      (start, end) = (@hole_start(slot), @hole_end(slot))
+      if end - start > room { room = max(room, end - start.round_up(alignment)) }
+    }
+  }
+
+  room
+}
+
 // Gives a request the lowest legal position in one of the stretches.
 pub fn Shelf.join(edit self, wanted: Wanted, edit sieve: Sieve) -> Comb? {
   for slot in 0..@stretches.size {

@@ -31,6 +31,9 @@ pub fn Stretch.new(comb: Comb, end: Offset) -> Stretch {
   Stretch { start: comb.start, end, used: comb.pattern.size(), combs: [comb], finder }
 }
 
+// How many of its bytes are in no comb.
+pub fn Stretch.spare(self) -> Int { @end - @start - @used }
+
 pub inline fn Stretch.place(edit self, wanted: Wanted, edit sieve: Sieve) -> Comb? {
   claim never panics except ["deep recursion"]
   claim @start == old @start and @end == old @end
@@ -47,8 +50,8 @@ pub inline fn Stretch.place(edit self, wanted: Wanted, edit sieve: Sieve) -> Com
     @combs == old @combs
   }
 
-  (pattern, size) = (wanted.pattern, @end - @start)
-  if pattern.size() > size - @used or pattern.span() > size {
+  pattern = wanted.pattern
+  if pattern.size() > @spare() or pattern.span() > @end - @start {
     proof @is_too_full(wanted)
     return none
   }
