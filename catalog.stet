@@ -29,9 +29,8 @@ pub fn Catalog.first_with_room(
 
   var index = ceilings.first_reaching(from, need)
   while index < last {
-    room = shelves[index].room_for(purpose)
+    room = shelves[index].room_below(need, purpose) else return index
     ceilings.set(index, room)
-    if room >= need { return index }
     index = ceilings.first_reaching(index + 1, need)
   }
 

@@ -12,6 +12,8 @@ pub type Shelf {
   pub readonly start: Offset,
   pub readonly end: Offset,
   pub readonly stretches: List<Stretch> = [],
+  // The slots of the stretches that aren't full, in order. A request only looks at these.
+  unfilled: List<Size> = [],
 }
   claim @start <= @end
   claim every stretch in @stretches {
@@ -25,6 +27,15 @@ pub fn Shelf.new(start: Offset, end: Offset) -> Shelf {
   proved require start <= end
 
   Shelf { start, end }
+}
+
+fn list_unfilled(stretches: [Stretch]) -> List<Size> {
+  var slots = List<Size>()
+  for slot, stretch in stretches {
+    if stretch.spare() > 0 { slots.push(slot) }
+  }
+
+  slots
 }
 
 // There's a hole before each stretch and one after the last, though it may have no bytes.
@@ -43,14 +54,20 @@ fn Shelf.hole_end(self, slot: Size) -> Offset {
 // What a request wants room for. A hole's room depends on the alignment.
 pub type Purpose = join | open(Alignment)
 
-// The most unused bytes in any one stretch, or the longest aligned span that any hole holds.
-pub fn Shelf.room_for(self, purpose: Purpose) -> Offset {
+// The most unused bytes in any one stretch, or the longest aligned span that any hole holds. It's
+// none if that's at least `need`.
+pub fn Shelf.room_below(self, need: Int, purpose: Purpose) -> Offset? {
   var room: Offset = 0
   match purpose {
-    :join => for stretch in @stretches { room = max(room, stretch.spare()) }
+    :join => for slot in @unfilled {
+      room = max(room, @stretches[slot].spare())
+      if room >= need { return none }
+    }
+
     :open(alignment) => for slot in 0..@stretches.size + 1 {
       (start, end) = (@hole_start(slot), @hole_end(slot))
       if end - start > room { room = max(room, end - start.round_up(alignment)) }
+      if room >= need { return none }
     }
   }
 
@@ -59,8 +76,11 @@ pub fn Shelf.room_for(self, purpose: Purpose) -> Offset {
 
 // Gives a request the lowest legal position in one of the stretches.
 pub fn Shelf.join(edit self, wanted: Wanted, edit sieve: Sieve) -> Comb? {
-  for slot in 0..@stretches.size {
-    if @stretches[slot].place(wanted, edit sieve) is some(comb) { return comb }
+  for at in 0..@unfilled.size {
+    slot = @unfilled[at]
+    comb = @stretches[slot].place(wanted, edit sieve) else continue
+    if @stretches[slot].spare() == 0 { _ = @unfilled.remove(at) }
+    return comb
   }
 
   none
@@ -79,27 +99,40 @@ pub fn Shelf.open(edit self, pattern: Pattern, alignment: Alignment) -> Comb? {
     // second channel of the same shape could never join the first.
     end = min(start + span + pattern.stride - pattern.run, hole_end)
     comb = Comb { start, pattern }
-    @stretches.insert(slot, Stretch(comb, end))
+    @insert(slot, Stretch(comb, end))
     return comb
   }
 
   none
 }
 
+fn Shelf.insert(edit self, slot: Size, take stretch: Stretch) {
+  at = @unfilled.partition_point(other => other < slot)
+  for edit later in @unfilled[at..] { later += 1 }
+  if stretch.spare() > 0 { @unfilled.insert(at, slot) }
+  @stretches.insert(slot, stretch)
+}
+
 // A stretch is closed when its last comb goes.
 pub fn Shelf.remove(edit self, comb: Comb) {
   slot = @stretches.partition_point(stretch => stretch.end <= comb.start)
+  at = @unfilled.partition_point(other => other < slot)
+  if @stretches[slot].spare() == 0 { @unfilled.insert(at, slot) }
   @stretches[slot].remove(comb)
-  if @stretches[slot].combs.is_empty() { _ = @stretches.remove(slot) }
+  if not @stretches[slot].combs.is_empty() { return }
+
+  _ = @stretches.remove(slot)
+  _ = @unfilled.remove(at)
+  for edit later in @unfilled[at..] { later -= 1 }
 }
 
 // Keeps the lower half of the stretches, and returns a shelf for all that's after them.
 pub fn Shelf.split(edit self) -> Shelf {
   half = @stretches.size / 2
   edge = @hole_start(half)
-  upper = Shelf { start: edge, end: @end, stretches: @stretches.split_off(half) }
-  @end = edge
-  upper
+  (end, stretches) = (@end, @stretches.split_off(half))
+  (@end, @unfilled) = (edge, list_unfilled(@stretches))
+  Shelf { start: edge, end, unfilled: list_unfilled(stretches), stretches }
 }
 
 // Gives the hole after the last stretch to the next shelf, where it's part of the first hole.

@@ -49,7 +49,7 @@ fn drawn_job(edit rng: random.Rng, order: Order) {
         // A few channels have gaps that are too narrow for any array.
         views.push(
           region.allocate(
-            if views.size % 4000 == 0 {
+            if views.size % 20_000 == 0 {
               Request { run: 5, stride: 8, count: 200 }
             } else {
               array(sizes[rng.below(sizes.size)], alignments[rng.below(alignments.size)])
