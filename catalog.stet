@@ -3,8 +3,8 @@
 import ./ceilings { Ceilings, unknown }
 import ./shelf { Purpose, Shelf }
 
-// Each purpose that's kept costs some memory, and some time in every free. Forgetting one just
-// costs a search.
+// Each purpose that's kept costs some memory, and some time whenever a shelf gains room. Forgetting
+// one just costs a search.
 const capacity = 1024
 
 // A purpose has no ceilings yet for the shelves that were added at the end since its last search.
@@ -37,16 +37,13 @@ pub fn Catalog.first_with_room(
   last
 }
 
-// Follows a change that may have given a shelf more room. One that takes room away needs no call.
-pub fn Catalog.forget(edit self, index: Size, purpose: Purpose) {
-  if edit @ceilings.get(purpose) is some(ceilings) and index < ceilings.values.size {
-    ceilings.set(index, unknown)
-  }
-}
-
-pub fn Catalog.forget_all(edit self, index: Size) {
-  for _, edit ceilings in @ceilings {
-    if index < ceilings.values.size { ceilings.set(index, unknown) }
+// Follows a change that may have given one of a shelf's slots more room. One that only takes room
+// away needs no call.
+pub fn Catalog.raise(edit self, shelves: [Shelf], index: Size, slot: Size) {
+  for purpose, edit ceilings in @ceilings {
+    if index >= ceilings.values.size { continue }
+    room = shelves[index].room_at(slot, purpose)
+    if room > ceilings.values[index] { ceilings.set(index, room) }
   }
 }
 

@@ -180,10 +180,8 @@ fn Layout.open_stretch(edit self, pattern: Pattern, alignment: Alignment) -> Com
   }
 
   index = @catalog.first_with_room(@shelves, 0, :open(alignment), pattern.span())
-  comb = try @shelves[index].open(pattern, alignment)
-
-  // The new stretch may have room to join. What's left of its hole has no more room than before.
-  @catalog.forget(index, :join)
+  (slot, comb) = try @shelves[index].open(pattern, alignment)
+  @catalog.raise(@shelves, index, slot)
   if @shelves[index].stretches.size >= @shelf_limit {
     upper = @shelves[index].split()
     @shelves.insert(index + 1, upper)
@@ -201,12 +199,12 @@ pub fn Layout.remove(edit self, comb: Comb) {
   claim every stretch in @stretches() { (old self).has_stretch(stretch.start, stretch.end) }
 
   index = @shelves.partition_point(shelf => shelf.end <= comb.start)
-  @shelves[index].remove(comb)
-  @catalog.forget_all(index)
+  slot = @shelves[index].remove(comb)
+  @catalog.raise(@shelves, index, slot)
   if index + 1 == @shelves.size { return }
 
   @shelves[index].pass_last_hole(edit @shelves[index + 1])
-  @catalog.forget_all(index + 1)
+  @catalog.raise(@shelves, index + 1, 0)
   if @shelves[index].stretches.is_empty() {
     _ = @shelves.remove(index)
     @catalog.remove(index)

@@ -54,19 +54,29 @@ fn Shelf.hole_end(self, slot: Size) -> Offset {
 // What a request wants room for. A hole's room depends on the alignment.
 pub type Purpose = join | open(Alignment)
 
-// The most unused bytes in any one stretch, or the longest aligned span that any hole holds. It's
-// none if that's at least `need`.
+// The unused bytes in the slot's stretch, or the longest aligned span that the slot's hole holds.
+pub inline fn Shelf.room_at(self, slot: Size, purpose: Purpose) -> Offset {
+  require slot <= @stretches.size
+
+  match purpose {
+    :join => if slot == @stretches.size { 0 } else { @stretches[slot].spare() }
+    :open(alignment) => max(@hole_end(slot) - @hole_start(slot).round_up(alignment), 0)
+  }
+}
+
+// Returns the most room at any slot, or none if that's at least `need`.
 pub fn Shelf.room_below(self, need: Int, purpose: Purpose) -> Offset? {
   var room: Offset = 0
-  match purpose {
-    :join => for slot in @unfilled {
-      room = max(room, @stretches[slot].spare())
+  if purpose is :join {
+    for slot in @unfilled {
+      room = max(room, @room_at(slot, purpose))
       if room >= need { return none }
     }
-
-    :open(alignment) => for slot in 0..@stretches.size + 1 {
-      (start, end) = (@hole_start(slot), @hole_end(slot))
-      if end - start > room { room = max(room, end - start.round_up(alignment)) }
+  } else {
+    for slot in 0..@stretches.size + 1 {
+      // This saves a division for most holes.
+      if @hole_end(slot) - @hole_start(slot) <= room { continue }
+      room = max(room, @room_at(slot, purpose))
       if room >= need { return none }
     }
   }
@@ -86,8 +96,8 @@ pub fn Shelf.join(edit self, wanted: Wanted, edit sieve: Sieve) -> Comb? {
   none
 }
 
-// Opens a stretch in the lowest hole that holds the pattern's span.
-pub fn Shelf.open(edit self, pattern: Pattern, alignment: Alignment) -> Comb? {
+// Opens a stretch in the lowest hole that holds the pattern's span, and returns its slot.
+pub fn Shelf.open(edit self, pattern: Pattern, alignment: Alignment) -> (Size, Comb)? {
   span = pattern.span()
   for slot in 0..@stretches.size + 1 {
     (hole_start, hole_end) = (@hole_start(slot), @hole_end(slot))
@@ -100,7 +110,7 @@ pub fn Shelf.open(edit self, pattern: Pattern, alignment: Alignment) -> Comb? {
     end = min(start + span + pattern.stride - pattern.run, hole_end)
     comb = Comb { start, pattern }
     @insert(slot, Stretch(comb, end))
-    return comb
+    return (slot, comb)
   }
 
   none
@@ -113,17 +123,18 @@ fn Shelf.insert(edit self, slot: Size, take stretch: Stretch) {
   @stretches.insert(slot, stretch)
 }
 
-// A stretch is closed when its last comb goes.
-pub fn Shelf.remove(edit self, comb: Comb) {
+// Returns the slot that has gained room. A stretch is closed when its last comb goes.
+pub fn Shelf.remove(edit self, comb: Comb) -> Size {
   slot = @stretches.partition_point(stretch => stretch.end <= comb.start)
   at = @unfilled.partition_point(other => other < slot)
   if @stretches[slot].spare() == 0 { @unfilled.insert(at, slot) }
   @stretches[slot].remove(comb)
-  if not @stretches[slot].combs.is_empty() { return }
+  if not @stretches[slot].combs.is_empty() { return slot }
 
   _ = @stretches.remove(slot)
   _ = @unfilled.remove(at)
   for edit later in @unfilled[at..] { later -= 1 }
+  slot
 }
 
 // Keeps the lower half of the stretches, and returns a shelf for all that's after them.

@@ -4,12 +4,12 @@ test "a shelf lists exactly the stretches that aren't full" (seed: u64) {
   var rng = random.new(seed), shelf = Shelf(0, 1000), sieve = Sieve(), live = List<Comb>()
   for _ in 0..60 {
     if not live.is_empty() and rng.chance(0.3) {
-      shelf.remove(live.swap_remove(rng.below(live.size)))
+      _ = shelf.remove(live.swap_remove(rng.below(live.size)))
     } else {
       run = rng.between(1, 4)
       pattern = Pattern { run, stride: run * rng.between(1, 2), count: rng.between(1, 2) }
       wanted = Wanted { pattern, alignment: 1, lanes: none }
-      live.push(try (shelf.join(wanted, edit sieve) else shelf.open(pattern, 1)))
+      live.push(try (shelf.join(wanted, edit sieve) else shelf.open(pattern, 1)?.1))
     }
 
     expect shelf.unfilled == list_unfilled(shelf.stretches)
