@@ -22,6 +22,8 @@ pub fn Ceilings.first_reaching(self, from: Size, need: Int) -> Size {
   claim result == @values.size or @values[result] >= need
 
   for group in from / group_size..@peaks.size {
+    invariant every passed in from..min(group * group_size, @values.size) { @values[passed] < need }
+
     if @peaks[group] < need { continue }
     for index in max(from, group * group_size)..min((group + 1) * group_size, @values.size) {
       if @values[index] >= need { return index }

@@ -13,6 +13,8 @@ import idmap { Id, IdMap }
 import ./comb { Comb, Pattern, max_size }
 import ./counter { next_count }
 import ./layout { Layout }
+import ./shelf { Shelf }
+import ./stretch { Stretch }
 import ./strided
 
 // Asks for `count` runs of `run` bytes, each starting `stride` bytes after the one before. The
@@ -357,19 +359,37 @@ pub fn Region.stretches(self) -> List<StretchReport> {
     report.views > 0 and every i in 0..j { result[i].start + result[i].size <= report.start }
   }
 
+  reports_on(@layout.shelves)
+}
+
+fn reports_on(shelves: [Shelf]) -> List<StretchReport> {
+  claim never panics
+  claim result == layout.stretches_on(shelves).map(report_on)
+
   var reports = List<StretchReport>()
-  for shelf in @layout.shelves {
-    for stretch in shelf.stretches {
-      reports.push(StretchReport {
-        start: stretch.start,
-        size: stretch.end - stretch.start,
-        used: stretch.used,
-        views: stretch.combs.size,
-      })
+  for index, shelf in shelves {
+    spec below = layout.stretches_on(shelves[..index])
+
+    invariant reports == below.map(report_on)
+
+    proof layout.divide_at(shelves[..index + 1], index)
+    for slot, stretch in shelf.stretches {
+      invariant reports == (below + shelf.stretches[..slot]).map(report_on)
+
+      reports.push(report_on(stretch))
     }
   }
 
   reports
+}
+
+fn report_on(stretch: Stretch) -> StretchReport {
+  StretchReport {
+    start: stretch.start,
+    size: stretch.end - stretch.start,
+    used: stretch.used,
+    views: stretch.combs.size,
+  }
 }
 
 spec fn Region.has_view_over(self, byte: Int) -> Bool {

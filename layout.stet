@@ -23,19 +23,20 @@ pub type Layout {
   sieve: Sieve = Sieve(),
   census: Census = Census(),
 }
-  claim every stretch in @stretches() { stretch.end <= @size and not stretch.combs.is_empty() }
-  claim every j in 0..@stretches().size {
-    every i in 0..j { @stretches()[i].end <= @stretches()[j].start }
-  }
-  // The shelves cover the region, and each but the last ends with a stretch. So no hole is on two.
-  claim @shelves.size > 0 and @shelves[0].start == 0 and @shelves[@shelves.size - 1].end == @size
-  claim every i in 1..@shelves.size {
-    @shelves[i - 1].end == @shelves[i].start
-      and @shelves[i - 1].stretches.last()?.end == @shelves[i].start
-  }
+  claim are_tiled(@shelves) and @shelves.first()?.start == 0 and @shelves.last()?.end == @size
+  claim @catalog.is_true_of(@shelves)
 
 // All of the stretches, from the lowest up.
-pub spec fn Layout.stretches(self) -> [Stretch] { @shelves.flat_map(shelf => shelf.stretches) }
+pub spec fn Layout.stretches(self) -> [Stretch] {
+  claim every stretch in result { stretch.end <= @size and not stretch.combs.is_empty() }
+  claim every j in 0..result.size {
+    every i in 0..j { result[i].end <= result[j].start }
+  }
+
+  proof are_in_order(@shelves)
+
+  stretches_on(@shelves)
+}
 
 pub spec fn Layout.holds(self, comb: Comb) -> Bool {
   any stretch in @stretches() { stretch.combs.has(comb) }
@@ -154,8 +155,18 @@ pub fn Layout.place(edit self, pattern: Pattern, alignment: Alignment) -> Comb? 
   // The shelves are in order, so the first that has a place has the lowest.
   var from: Size = 0
   while from < @shelves.size {
+    invariant from <= @shelves.size and @is_same_as(old self)
+    invariant every start in 0..(@shelves.get(from)?.start else max_size + 1) {
+      not (old self).can_join(Comb { start, pattern }, alignment)
+    }
+
     index = @catalog.first_with_room(@shelves, from, :join, pattern.size())
-    if @shelves[index].join(wanted, edit @sieve) is some(comb) { return comb }
+    spec before = self
+    proof before.passes_full_shelves(from, index, wanted)
+    proof before.joins_as(old self)
+    found = @shelves[index].join(wanted, edit @sieve)
+    proof before.follows_join(self, index, wanted, found)
+    if found is some(comb) { return comb }
     from = index + 1
   }
 
@@ -180,12 +191,17 @@ fn Layout.open_stretch(edit self, pattern: Pattern, alignment: Alignment) -> Com
   }
 
   index = @catalog.first_with_room(@shelves, 0, :open(alignment), pattern.span())
+  spec before = self
+  proof before.opens_on(index, pattern, alignment)
   (slot, comb) = try @shelves[index].open(pattern, alignment)
   @catalog.raise(@shelves, index, slot)
+  proof before.follows_open(self, index, slot, comb, alignment)
   if @shelves[index].stretches.size >= @shelf_limit {
+    spec whole = @shelves
     upper = @shelves[index].split()
     @shelves.insert(index + 1, upper)
     @catalog.insert(index + 1)
+    proof split_moves_nothing(whole, @shelves, index)
   }
 
   comb
@@ -198,14 +214,21 @@ pub fn Layout.remove(edit self, comb: Comb) {
   claim every other: Comb { @holds(other) == ((old self).holds(other) and other != comb) }
   claim every stretch in @stretches() { (old self).has_stretch(stretch.start, stretch.end) }
 
+  proof tiles_ascend(@shelves)
   index = @shelves.partition_point(shelf => shelf.end <= comb.start)
+  spec before = self
+  proof before.is_held_on(index, comb)
   slot = @shelves[index].remove(comb)
   @catalog.raise(@shelves, index, slot)
+  proof before.follows_remove(@shelves, index, comb)
   if index + 1 == @shelves.size { return }
 
+  spec removed = @shelves
   @shelves[index].pass_last_hole(edit @shelves[index + 1])
   @catalog.raise(@shelves, index + 1, 0)
+  proof hold_the_same(removed, @shelves)
   if @shelves[index].stretches.is_empty() {
+    proof empty_shelf_adds_nothing(@shelves, index)
     _ = @shelves.remove(index)
     @catalog.remove(index)
   }

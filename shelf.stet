@@ -1,7 +1,9 @@
 // A few neighboring stretches and the holes around them. A layout is a row of shelves, so that
 // opening or closing a stretch only moves the others on its shelf.
 
-import ./comb { Comb, Offset, Pattern }
+part proofs/shelf
+
+import ./comb { Comb, Length, Offset, Pattern, max_size }
 import ./finder { Wanted }
 import ./search { Alignment }
 import ./sieve { Sieve }
@@ -22,6 +24,7 @@ pub type Shelf {
   claim every j in 0..@stretches.size {
     every i in 0..j { @stretches[i].end <= @stretches[j].start }
   }
+  claim are_unfilled(@unfilled, @stretches)
 
 pub fn Shelf.new(start: Offset, end: Offset) -> Shelf {
   proved require start <= end
@@ -29,9 +32,21 @@ pub fn Shelf.new(start: Offset, end: Offset) -> Shelf {
   Shelf { start, end }
 }
 
+spec fn are_unfilled(slots: [Size], stretches: [Stretch]) -> Bool {
+  (every slot in slots { slot < stretches.size and stretches[slot].spare() > 0 })
+    and (every slot, stretch in stretches { stretch.spare() == 0 or slots.has(slot) })
+    and every j in 0..slots.size {
+      every i in 0..j { slots[i] < slots[j] }
+    }
+}
+
 fn list_unfilled(stretches: [Stretch]) -> List<Size> {
+  claim are_unfilled(result, stretches)
+
   var slots = List<Size>()
   for slot, stretch in stretches {
+    invariant are_unfilled(slots, stretches[..slot])
+
     if stretch.spare() > 0 { slots.push(slot) }
   }
 
@@ -65,15 +80,24 @@ pub inline fn Shelf.room_at(self, slot: Size, purpose: Purpose) -> Offset {
 }
 
 // Returns the most room at any slot, or none if that's at least `need`.
-pub fn Shelf.room_below(self, need: Int, purpose: Purpose) -> Offset? {
+pub fn Shelf.room_below(self, need: Length, purpose: Purpose) -> Offset? {
+  claim never panics
+  claim if result is some(room) { @is_under(purpose, room) and room < need }
+  claim if result is none { not @is_under(purpose, need - 1) }
+
   var room: Offset = 0
   if purpose is :join {
-    for slot in @unfilled {
+    for at, slot in @unfilled {
+      invariant room < need
+        and every passed in @unfilled[..at] { @room_at(passed, purpose) <= room }
+
       room = max(room, @room_at(slot, purpose))
       if room >= need { return none }
     }
   } else {
     for slot in 0..@stretches.size + 1 {
+      invariant room < need and every passed in 0..slot { @room_at(passed, purpose) <= room }
+
       // This saves a division for most holes.
       if @hole_end(slot) - @hole_start(slot) <= room { continue }
       room = max(room, @room_at(slot, purpose))
@@ -86,7 +110,31 @@ pub fn Shelf.room_below(self, need: Int, purpose: Purpose) -> Offset? {
 
 // Gives a request the lowest legal position in one of the stretches.
 pub fn Shelf.join(edit self, wanted: Wanted, edit sieve: Sieve) -> Comb? {
+  claim never panics except ["deep recursion"]
+  claim @start == old @start and @end == old @end
+  claim @has_joined(old self, wanted, result)
+  claim @has_no_more_room(old self)
+
+  prove every stretch in @stretches {
+    if stretch.spare() == 0 { stretch.has_floor(wanted, max_size + 1) }
+  } by {
+    stretch.is_too_full(wanted)
+  }
+
   for at in 0..@unfilled.size {
+    invariant @unfilled == old @unfilled and @stretches.size == old @stretches.size
+    invariant every i, now in @stretches {
+      was = (old @stretches)[i]
+      now.start == was.start
+        and now.end == was.end
+        and now.used == was.used
+        and now.combs == was.combs
+    }
+
+    invariant every i in 0..at {
+      (old @stretches)[@unfilled[i]].has_floor(wanted, max_size + 1)
+    }
+
     slot = @unfilled[at]
     comb = @stretches[slot].place(wanted, edit sieve) else continue
     if @stretches[slot].spare() == 0 { _ = @unfilled.remove(at) }
@@ -98,8 +146,28 @@ pub fn Shelf.join(edit self, wanted: Wanted, edit sieve: Sieve) -> Comb? {
 
 // Opens a stretch in the lowest hole that holds the pattern's span, and returns its slot.
 pub fn Shelf.open(edit self, pattern: Pattern, alignment: Alignment) -> (Size, Comb)? {
+  claim never panics
+  claim @start == old @start and @end == old @end
+  claim if result is some((slot, comb)) {
+    comb.pattern == pattern
+      and (old self).can_open(comb, alignment)
+      and @has_opened(old self, slot, comb)
+      and @has_gained_only(old self, slot)
+  } else {
+    identical(self, old self) and @is_under(:open(alignment), pattern.span() - 1)
+  }
+
+  claim every start in 0..(result?.1.start else max_size + 1) {
+    not (old self).can_open(Comb { start, pattern }, alignment)
+  }
+
   span = pattern.span()
   for slot in 0..@stretches.size + 1 {
+    spec passed = if slot > @stretches.size { max_size + 1 } else { @hole_start(slot) }
+
+    invariant every lower in 0..passed { not @can_open(Comb { start: lower, pattern }, alignment) }
+    invariant every lower in 0..slot { @room_at(lower, :open(alignment)) < span }
+
     (hole_start, hole_end) = (@hole_start(slot), @hole_end(slot))
     if hole_end - hole_start < span { continue }
     start = hole_start.round_up(alignment)
@@ -117,6 +185,13 @@ pub fn Shelf.open(edit self, pattern: Pattern, alignment: Alignment) -> (Size, C
 }
 
 fn Shelf.insert(edit self, slot: Size, take stretch: Stretch) {
+  proved require slot <= @stretches.size, not stretch.combs.is_empty()
+  proved require @hole_start(slot) <= stretch.start, stretch.end <= @hole_end(slot)
+  claim never panics
+  claim @start == old @start and @end == old @end
+  claim identical(@stretches, (old @stretches)[..slot] + [old stretch] + (old @stretches)[slot..])
+  claim @has_gained_only(old self, slot)
+
   at = @unfilled.partition_point(other => other < slot)
   for edit later in @unfilled[at..] { later += 1 }
   if stretch.spare() > 0 { @unfilled.insert(at, slot) }
@@ -125,6 +200,12 @@ fn Shelf.insert(edit self, slot: Size, take stretch: Stretch) {
 
 // Returns the slot that has gained room. A stretch is closed when its last comb goes.
 pub fn Shelf.remove(edit self, comb: Comb) -> Size {
+  proved require @holds(comb)
+  claim never panics
+  claim @start == old @start and @end == old @end
+  claim @has_removed(old self, comb)
+  claim @has_gained_only(old self, result)
+
   slot = @stretches.partition_point(stretch => stretch.end <= comb.start)
   at = @unfilled.partition_point(other => other < slot)
   if @stretches[slot].spare() == 0 { @unfilled.insert(at, slot) }
@@ -139,6 +220,14 @@ pub fn Shelf.remove(edit self, comb: Comb) -> Size {
 
 // Keeps the lower half of the stretches, and returns a shelf for all that's after them.
 pub fn Shelf.split(edit self) -> Shelf {
+  proved require @stretches.size >= 2
+  claim never panics
+  claim @start == old @start and @end == result.start and result.end == old @end
+  claim identical(@stretches + result.stretches, old @stretches)
+  claim @stretches.last()?.end == @end
+    and result.stretches.last()?.end == (old @stretches).last()?.end
+  claim @has_no_more_room(old self)
+
   half = @stretches.size / 2
   edge = @hole_start(half)
   (end, stretches) = (@end, @stretches.split_off(half))
@@ -148,6 +237,14 @@ pub fn Shelf.split(edit self) -> Shelf {
 
 // Gives the hole after the last stretch to the next shelf, where it's part of the first hole.
 pub fn Shelf.pass_last_hole(edit self, edit next: Shelf) {
+  proved require @end == next.start
+  claim never panics
+  claim @start == old @start and @end == next.start and next.end == old next.end
+  claim @end == (@stretches.last()?.end else @start)
+  claim identical(@stretches, old @stretches) and identical(next.stretches, old next.stretches)
+  claim @has_no_more_room(old self)
+  claim next.has_gained_only(old next, 0)
+
   @end = @hole_start(@stretches.size)
   next.start = @end
 }

@@ -20,6 +20,7 @@ pub type Stretch {
   claim every comb in @combs { @start <= comb.start and comb.end() <= @end }
   claim @finder.site == Site { combs: @combs, start: @start, end: @end }
   claim @used == @combs.sum(comb => comb.pattern.size())
+  claim 0 <= @used <= @end - @start
 
 // Opens a stretch that starts with the comb.
 pub fn Stretch.new(comb: Comb, end: Offset) -> Stretch {
@@ -32,11 +33,12 @@ pub fn Stretch.new(comb: Comb, end: Offset) -> Stretch {
 }
 
 // How many of its bytes are in no comb.
-pub fn Stretch.spare(self) -> Int { @end - @start - @used }
+pub fn Stretch.spare(self) -> Offset { @end - @start - @used }
 
 pub inline fn Stretch.place(edit self, wanted: Wanted, edit sieve: Sieve) -> Comb? {
   claim never panics except ["deep recursion"]
   claim @start == old @start and @end == old @end
+  claim @used == old @used + if result is some(comb) { comb.pattern.size() } else { 0 }
   claim (old self).has_floor(wanted, result?.start else max_size + 1)
   claim if result is some(comb) {
     comb.pattern == wanted.pattern

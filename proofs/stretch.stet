@@ -73,7 +73,7 @@ proof fn Stretch.floor_holds(self, wanted: Wanted, lowest: Int) {
 }
 
 // A pattern can't fit among combs that leave too few bytes for it.
-proof fn Stretch.is_too_full(self, wanted: Wanted) {
+pub proof fn Stretch.is_too_full(self, wanted: Wanted) {
   spec pattern = wanted.pattern
 
   require pattern.size() > @end - @start - @used or pattern.span() > @end - @start

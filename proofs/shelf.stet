@@ -1,0 +1,105 @@
+// What a shelf holds and has room for, and the lemmas behind its claims. None of this is compiled.
+
+part of shelf
+
+pub spec fn Shelf.holds(self, comb: Comb) -> Bool {
+  any stretch in @stretches { stretch.combs.has(comb) }
+}
+
+// Whether the comb is aligned, and fits in one of the stretches.
+pub spec fn Shelf.can_join(self, comb: Comb, alignment: Alignment) -> Bool {
+  comb.start % alignment == 0 and any stretch in @stretches { stretch.fits(comb) }
+}
+
+// Whether the comb is aligned, and lies on the shelf but wholly outside its stretches.
+pub spec fn Shelf.can_open(self, comb: Comb, alignment: Alignment) -> Bool {
+  comb.start % alignment == 0
+    and @start <= comb.start
+    and comb.end() <= @end
+    and every stretch in @stretches { comb.end() <= stretch.start or stretch.end <= comb.start }
+}
+
+// Whether no slot has more room than the ceiling.
+pub spec fn Shelf.is_under(self, purpose: Purpose, ceiling: Int) -> Bool {
+  opaque
+
+  every slot in 0..@stretches.size + 1 { @room_at(slot, purpose) <= ceiling }
+}
+
+// Whether every ceiling that was true `before` still is.
+pub spec fn Shelf.has_no_more_room(self, before: Shelf) -> Bool {
+  every purpose: Purpose {
+    every ceiling: Offset {
+      if before.is_under(purpose, ceiling) { @is_under(purpose, ceiling) }
+    }
+  }
+}
+
+// The same, of every ceiling that's high enough for this slot.
+pub spec fn Shelf.has_gained_only(self, before: Shelf, slot: Size) -> Bool {
+  slot <= @stretches.size and every purpose: Purpose {
+    every ceiling: Offset {
+      if before.is_under(purpose, ceiling) {
+        @is_under(purpose, max(ceiling, @room_at(slot, purpose)))
+      }
+    }
+  }
+}
+
+// Whether the request took the lowest place in a stretch, or had none and changed nothing.
+pub spec fn Shelf.has_joined(self, before: Shelf, wanted: Wanted, found: Comb?) -> Bool {
+  @stretches.size == before.stretches.size
+    and (every slot, now in @stretches {
+      was = before.stretches[slot]
+      now.start == was.start
+        and now.end == was.end
+        and if found is none { now.used == was.used and now.combs == was.combs }
+    })
+    and (every start in 0..(found?.start else max_size + 1) {
+      not before.can_join(Comb { start, pattern: wanted.pattern }, wanted.alignment)
+    })
+    and if found is some(comb) {
+      comb.pattern == wanted.pattern
+        and before.can_join(comb, wanted.alignment)
+        and every other: Comb { @holds(other) == (other == comb or before.holds(other)) }
+    }
+}
+
+// Whether there's one more stretch than `before`, which is at the slot and holds just the comb.
+pub spec fn Shelf.has_opened(self, before: Shelf, slot: Size, comb: Comb) -> Bool {
+  slot < @stretches.size
+    and identical(@stretches.without(slot), before.stretches)
+    and @stretches[slot].combs == [comb]
+    and @stretches[slot].start == comb.start
+    and @stretches[slot].end
+      == min(comb.start + comb.pattern.count * comb.pattern.stride, @hole_end(slot + 1))
+}
+
+// Whether just the comb has gone, and no stretch has moved.
+pub spec fn Shelf.has_removed(self, before: Shelf, comb: Comb) -> Bool {
+  (every other: Comb { @holds(other) == (before.holds(other) and other != comb) })
+    and every now in @stretches {
+      any was in before.stretches { now.start == was.start and now.end == was.end }
+    }
+}
+
+// A shelf with too little room has no place for a pattern.
+pub proof fn Shelf.is_too_full(self, wanted: Wanted) {
+  require @is_under(:join, wanted.pattern.size() - 1)
+  claim every start: Offset {
+    not @can_join(Comb { start, pattern: wanted.pattern }, wanted.alignment)
+  }
+
+  prove every slot, stretch in @stretches { stretch.has_floor(wanted, max_size + 1) } by {
+    prove @room_at(slot, :join) < wanted.pattern.size()
+    stretch.is_too_full(wanted)
+  }
+}
+
+pub proof fn Shelf.is_too_narrow(self, comb: Comb, alignment: Alignment) {
+  require @is_under(:open(alignment), comb.pattern.span() - 1)
+  claim not @can_open(comb, alignment)
+
+  slot = @stretches.find_where(stretch => stretch.end > comb.start) else @stretches.size
+  prove @room_at(slot, :open(alignment)) < comb.pattern.span()
+}
