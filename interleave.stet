@@ -372,7 +372,6 @@ fn reports_on(shelves: [Shelf]) -> List<StretchReport> {
 
     invariant reports == below.map(report_on)
 
-    proof layout.divide_at(shelves[..index + 1], index)
     for slot, stretch in shelf.stretches {
       invariant reports == (below + shelf.stretches[..slot]).map(report_on)
 

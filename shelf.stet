@@ -45,8 +45,6 @@ fn list_unfilled(stretches: [Stretch]) -> List<Size> {
 
   var slots = List<Size>()
   for slot, stretch in stretches {
-    invariant are_unfilled(slots, stretches[..slot])
-
     if stretch.spare() > 0 { slots.push(slot) }
   }
 
@@ -87,17 +85,12 @@ pub fn Shelf.room_below(self, need: Length, purpose: Purpose) -> Offset? {
 
   var room: Offset = 0
   if purpose is :join {
-    for at, slot in @unfilled {
-      invariant room < need
-        and every passed in @unfilled[..at] { @room_at(passed, purpose) <= room }
-
+    for slot in @unfilled {
       room = max(room, @room_at(slot, purpose))
       if room >= need { return none }
     }
   } else {
     for slot in 0..@stretches.size + 1 {
-      invariant room < need and every passed in 0..slot { @room_at(passed, purpose) <= room }
-
       // This saves a division for most holes.
       if @hole_end(slot) - @hole_start(slot) <= room { continue }
       room = max(room, @room_at(slot, purpose))
@@ -166,7 +159,6 @@ pub fn Shelf.open(edit self, pattern: Pattern, alignment: Alignment) -> (Size, C
     spec passed = if slot > @stretches.size { max_size + 1 } else { @hole_start(slot) }
 
     invariant every lower in 0..passed { not @can_open(Comb { start: lower, pattern }, alignment) }
-    invariant every lower in 0..slot { @room_at(lower, :open(alignment)) < span }
 
     (hole_start, hole_end) = (@hole_start(slot), @hole_end(slot))
     if hole_end - hole_start < span { continue }

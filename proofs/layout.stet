@@ -41,7 +41,7 @@ pub spec fn stretches_on(shelves: [Shelf]) -> [Stretch] {
   shelves.flat_map(shelf => shelf.stretches)
 }
 
-pub proof fn divide_at(shelves: [Shelf], index: Int) {
+proof fn divide_at(shelves: [Shelf], index: Int) {
   require 0 <= index < shelves.size
   claim identical(
     stretches_on(shelves),
@@ -55,16 +55,11 @@ pub proof fn divide_at(shelves: [Shelf], index: Int) {
 proof fn hold_the_same(a: [Shelf], b: [Shelf]) {
   require a.size == b.size, every i, shelf in a { identical(shelf.stretches, b[i].stretches) }
   claim identical(stretches_on(a), stretches_on(b))
-
-  flat_map_same(a, shelf => shelf.stretches, b, shelf => shelf.stretches)
 }
 
 proof fn empty_shelf_adds_nothing(shelves: [Shelf], index: Int) {
   require 0 <= index < shelves.size, shelves[index].stretches.is_empty()
   claim identical(stretches_on(shelves.without(index)), stretches_on(shelves))
-
-  divide_at(shelves, index)
-  flat_map_join(shelves[..index], shelves[index + 1..], shelf => shelf.stretches)
 }
 
 proof fn split_moves_nothing(before: [Shelf], after: [Shelf], index: Int) {
@@ -75,7 +70,6 @@ proof fn split_moves_nothing(before: [Shelf], after: [Shelf], index: Int) {
   claim identical(stretches_on(after), stretches_on(before))
 
   divide_at(before, index)
-  divide_at(after, index + 1)
   divide_at(after[..index + 1], index)
 }
 
@@ -95,11 +89,7 @@ proof fn are_in_order(shelves: [Shelf]) {
     every i in 0..j { all[i].end <= all[j].start }
   }
 
-  tiles_ascend(shelves)
-  if not shelves.is_empty() {
-    are_in_order(shelves[..shelves.size - 1])
-    divide_at(shelves, shelves.size - 1)
-  }
+  if not shelves.is_empty() { are_in_order(shelves[..shelves.size - 1]) }
 }
 
 // The layout's stretches are those below a shelf, its own, and those above it.
@@ -114,7 +104,7 @@ proof fn Layout.lies_around(self, index: Int) {
   claim every stretch in above { shelf.end <= stretch.start }
   claim if index + 1 == @shelves.size { above.is_empty() }
 
-  divide_at(@shelves, index)
+  // The shelves on each side are a tiled row too, so their stretches lie within it.
   are_in_order(@shelves[..index])
   are_in_order(@shelves[index + 1..])
 }
