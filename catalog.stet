@@ -7,8 +7,8 @@ import ./comb { Length, Offset }
 import ./shelf { Purpose, Shelf }
 
 // Each purpose that's kept costs some memory, and some time whenever a shelf gains room. Forgetting
-// one just costs a search.
-const capacity = 1024
+// one just costs a search. This is enough for every alignment up to a page of 4,096 bytes.
+const capacity = 5000
 
 // A purpose has no ceilings yet for the shelves that were added at the end since its last search.
 pub type Catalog { ceilings: Map<Purpose, Ceilings> = Map() }

@@ -112,7 +112,7 @@ test "arrays on very many shelves go where they would on one" (seed: u64) {
 test "a hole is still found after more alignments than the catalog keeps" {
   var layout = Layout(1 << 30, shelf_limit: 2)
   for start in 0..256 by 64 { expect layout.put(8, 8, 1, 64) == start }
-  for alignment in 1000..3000 {
+  for alignment in 1000..7000 {
     comb = try layout.place(Pattern { run: 8, stride: 8, count: 1 }, alignment)
     expect comb.start == alignment
     layout.remove(comb)
