@@ -116,8 +116,8 @@ Where the proofs stop:
 Only tested:
 - Whether a refused call on an allocated view gives `:out_of_range` or `:partial_run`, the errors' messages, `bytes()` and `density()`.
 - That the sieve, the catalog and the search's shortcuts save work. Code that tried every position would meet the same claims. test/arrays.sh times the jobs with very many arrays.
-- That a program which imports the package gets no warning about it (test/importer.sh).
+- That a program which imports the package gets no warning about it (slow/importer.sh, which is run by hand).
 
 The tests also compare the package with an allocator that keeps a flag for each byte, which shares no code with it or its claims.
 
-The claims are in interleave.stet and proved.stet, and `is_placed_lowest` in layout.stet is the rule for placement. The lemmas are in proofs/. A first `stet prove` takes a minute or two, and a program that imports the package spends about half a minute on it in its own first proof or release.
+The claims are in interleave.stet and proved.stet, and `is_placed_lowest` in layout.stet is the rule for placement. The lemmas are in proofs/. A first `stet prove` takes a minute or two, and a program that imports the package spends about a minute on it in its own first proof or release.

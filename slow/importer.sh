@@ -2,6 +2,7 @@
 # Adds the package to a new program that makes each of its calls. Some guards are proved again in
 # each such program, where the package's own proofs don't cover them, so this checks that it gets no
 # warning about the package and is fit to release.
+# It takes over a minute, so the gate leaves it out. Run it from the top folder after any change.
 set -e
 package=$PWD
 work=$(mktemp -d)
