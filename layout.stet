@@ -194,7 +194,7 @@ fn Layout.open_stretch(edit self, pattern: Pattern, alignment: Alignment) -> Com
   spec before = self
   proof before.opens_on(index, pattern, alignment)
   (slot, comb) = try @shelves[index].open(pattern, alignment)
-  @catalog.raise(@shelves, index, slot)
+  @catalog.raise(@shelves, index, slot + 1)
   proof before.follows_open(self, index, slot, comb, alignment)
   if @shelves[index].stretches.size >= @shelf_limit {
     spec whole = @shelves
@@ -221,11 +221,12 @@ pub fn Layout.remove(edit self, comb: Comb) {
   slot = @shelves[index].remove(comb)
   @catalog.raise(@shelves, index, slot)
   proof before.follows_remove(@shelves, index, comb)
-  if index + 1 == @shelves.size { return }
+  if index == 0 or slot > 0 { return }
 
+  // The shelf's first stretch has closed, which lets the one before it grow further.
   spec removed = @shelves
-  @shelves[index].pass_last_hole(edit @shelves[index + 1])
-  @catalog.raise(@shelves, index + 1, 0)
+  @shelves[index - 1].take_first_hole(edit @shelves[index])
+  @catalog.raise(@shelves, index - 1, @shelves[index - 1].stretches.size)
   proof hold_the_same(removed, @shelves)
   if @shelves[index].stretches.is_empty() {
     proof empty_shelf_adds_nothing(@shelves, index)

@@ -14,7 +14,7 @@ pub type Shelf {
   pub readonly start: Offset,
   pub readonly end: Offset,
   pub readonly stretches: List<Stretch> = [],
-  // The slots of the stretches that aren't full, in order. A request only looks at these.
+  // The indexes of the stretches that aren't full, in order. A request only looks at these.
   unfilled: List<Size> = [],
 }
   claim @start <= @end
@@ -32,26 +32,27 @@ pub fn Shelf.new(start: Offset, end: Offset) -> Shelf {
   Shelf { start, end }
 }
 
-spec fn are_unfilled(slots: [Size], stretches: [Stretch]) -> Bool {
-  (every slot in slots { slot < stretches.size and stretches[slot].spare() > 0 })
-    and (every slot, stretch in stretches { stretch.spare() == 0 or slots.has(slot) })
-    and every j in 0..slots.size {
-      every i in 0..j { slots[i] < slots[j] }
+spec fn are_unfilled(indexes: [Size], stretches: [Stretch]) -> Bool {
+  (every index in indexes { index < stretches.size and stretches[index].spare() > 0 })
+    and (every index, stretch in stretches { stretch.spare() == 0 or indexes.has(index) })
+    and every j in 0..indexes.size {
+      every i in 0..j { indexes[i] < indexes[j] }
     }
 }
 
 fn list_unfilled(stretches: [Stretch]) -> List<Size> {
   claim are_unfilled(result, stretches)
 
-  var slots = List<Size>()
-  for slot, stretch in stretches {
-    if stretch.spare() > 0 { slots.push(slot) }
+  var indexes = List<Size>()
+  for index, stretch in stretches {
+    if stretch.spare() > 0 { indexes.push(index) }
   }
 
-  slots
+  indexes
 }
 
-// There's a hole before each stretch and one after the last, though it may have no bytes.
+// There's a hole before the first stretch and one after each, though it may have no bytes. A slot
+// is a hole and the stretch before it, so the stretch at `index` is in slot `index + 1`.
 fn Shelf.hole_start(self, slot: Size) -> Offset {
   require slot <= @stretches.size
 
@@ -72,7 +73,7 @@ pub inline fn Shelf.room_at(self, slot: Size, purpose: Purpose) -> Offset {
   require slot <= @stretches.size
 
   match purpose {
-    :join => if slot == @stretches.size { 0 } else { @stretches[slot].spare() }
+    :join => if slot == 0 { 0 } else { @stretches[slot - 1].spare() }
     :open(alignment) => max(@hole_end(slot) - @hole_start(slot).round_up(alignment), 0)
   }
 }
@@ -85,8 +86,8 @@ pub fn Shelf.room_below(self, need: Length, purpose: Purpose) -> Offset? {
 
   var room: Offset = 0
   if purpose is :join {
-    for slot in @unfilled {
-      room = max(room, @room_at(slot, purpose))
+    for index in @unfilled {
+      room = max(room, @room_at(index + 1, purpose))
       if room >= need { return none }
     }
   } else {
@@ -128,16 +129,16 @@ pub fn Shelf.join(edit self, wanted: Wanted, edit sieve: Sieve) -> Comb? {
       (old @stretches)[@unfilled[i]].has_floor(wanted, max_size + 1)
     }
 
-    slot = @unfilled[at]
-    comb = @stretches[slot].place(wanted, edit sieve) else continue
-    if @stretches[slot].spare() == 0 { _ = @unfilled.remove(at) }
+    index = @unfilled[at]
+    comb = @stretches[index].place(wanted, edit sieve) else continue
+    if @stretches[index].spare() == 0 { _ = @unfilled.remove(at) }
     return comb
   }
 
   none
 }
 
-// Opens a stretch in the lowest hole that holds the pattern's span, and returns its slot.
+// Opens a stretch in the lowest hole that holds the pattern's span, and returns that hole's slot.
 pub fn Shelf.open(edit self, pattern: Pattern, alignment: Alignment) -> (Size, Comb)? {
   claim never panics
   claim @start == old @start and @end == old @end
@@ -145,7 +146,7 @@ pub fn Shelf.open(edit self, pattern: Pattern, alignment: Alignment) -> (Size, C
     comb.pattern == pattern
       and (old self).can_open(comb, alignment)
       and @has_opened(old self, slot, comb)
-      and @has_gained_only(old self, slot)
+      and @has_gained_only(old self, slot + 1)
   } else {
     identical(self, old self) and @is_under(:open(alignment), pattern.span() - 1)
   }
@@ -182,7 +183,7 @@ fn Shelf.insert(edit self, slot: Size, take stretch: Stretch) {
   claim never panics
   claim @start == old @start and @end == old @end
   claim identical(@stretches, (old @stretches)[..slot] + [old stretch] + (old @stretches)[slot..])
-  claim @has_gained_only(old self, slot)
+  claim @has_gained_only(old self, slot + 1)
 
   at = @unfilled.partition_point(other => other < slot)
   for edit later in @unfilled[at..] { later += 1 }
@@ -198,45 +199,45 @@ pub fn Shelf.remove(edit self, comb: Comb) -> Size {
   claim @has_removed(old self, comb)
   claim @has_gained_only(old self, result)
 
-  slot = @stretches.partition_point(stretch => stretch.end <= comb.start)
-  at = @unfilled.partition_point(other => other < slot)
-  if @stretches[slot].spare() == 0 { @unfilled.insert(at, slot) }
-  @stretches[slot].remove(comb)
-  if not @stretches[slot].combs.is_empty() { return slot }
+  index = @stretches.partition_point(stretch => stretch.end <= comb.start)
+  at = @unfilled.partition_point(other => other < index)
+  if @stretches[index].spare() == 0 { @unfilled.insert(at, index) }
+  @stretches[index].remove(comb)
+  if not @stretches[index].combs.is_empty() { return index + 1 }
 
-  _ = @stretches.remove(slot)
+  _ = @stretches.remove(index)
   _ = @unfilled.remove(at)
   for edit later in @unfilled[at..] { later -= 1 }
-  slot
+  index
 }
 
-// Keeps the lower half of the stretches, and returns a shelf for all that's after them.
+// Keeps the lower half of the stretches with their holes, and returns a shelf for the rest.
 pub fn Shelf.split(edit self) -> Shelf {
   proved require @stretches.size >= 2
   claim never panics
   claim @start == old @start and @end == result.start and result.end == old @end
   claim identical(@stretches + result.stretches, old @stretches)
-  claim @stretches.last()?.end == @end
-    and result.stretches.last()?.end == (old @stretches).last()?.end
+  claim @stretches.first()?.start == (old @stretches).first()?.start
+    and result.stretches.first()?.start == result.start
   claim @has_no_more_room(old self)
 
   half = @stretches.size / 2
-  edge = @hole_start(half)
+  edge = @hole_end(half)
   (end, stretches) = (@end, @stretches.split_off(half))
   (@end, @unfilled) = (edge, list_unfilled(@stretches))
   Shelf { start: edge, end, unfilled: list_unfilled(stretches), stretches }
 }
 
-// Gives the hole after the last stretch to the next shelf, where it's part of the first hole.
-pub fn Shelf.pass_last_hole(edit self, edit next: Shelf) {
+// Takes the hole before the next shelf's first stretch, as part of this one's last hole.
+pub fn Shelf.take_first_hole(edit self, edit next: Shelf) {
   proved require @end == next.start
   claim never panics
   claim @start == old @start and @end == next.start and next.end == old next.end
-  claim @end == (@stretches.last()?.end else @start)
+  claim next.start == (next.stretches.first()?.start else next.end)
   claim identical(@stretches, old @stretches) and identical(next.stretches, old next.stretches)
-  claim @has_no_more_room(old self)
-  claim next.has_gained_only(old next, 0)
+  claim @has_gained_only(old self, @stretches.size)
+  claim next.has_no_more_room(old next)
 
-  @end = @hole_start(@stretches.size)
-  next.start = @end
+  next.start = next.hole_end(0)
+  @end = next.start
 }

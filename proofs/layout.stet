@@ -18,11 +18,12 @@ pub proof fn Layout.totals_are_counts(self, index: Int) {
   prove every byte in bytes { @has_comb_at(byte) == starts_any(stretch.combs, byte) }
 }
 
-// Each shelf but the last ends with a stretch, just where the next starts. So no hole is on two.
+// Each shelf but the first starts with a stretch, just where the one before it ends. So a stretch
+// and all of the hole after it are on one shelf.
 spec fn are_tiled(shelves: [Shelf]) -> Bool {
   every i in 1..shelves.size {
     shelves[i - 1].end == shelves[i].start
-      and shelves[i - 1].stretches.last()?.end == shelves[i].start
+      and shelves[i].stretches.first()?.start == shelves[i].start
   }
 }
 

@@ -90,8 +90,8 @@ pub proof fn Shelf.is_too_full(self, wanted: Wanted) {
     not @can_join(Comb { start, pattern: wanted.pattern }, wanted.alignment)
   }
 
-  prove every slot, stretch in @stretches { stretch.has_floor(wanted, max_size + 1) } by {
-    prove @room_at(slot, :join) < wanted.pattern.size()
+  prove every index, stretch in @stretches { stretch.has_floor(wanted, max_size + 1) } by {
+    prove @room_at(index + 1, :join) < wanted.pattern.size()
     stretch.is_too_full(wanted)
   }
 }
