@@ -12,7 +12,7 @@ import ./sifting
 pub data Wanted { pattern: Pattern, alignment: Alignment, lanes: Lanes? }
   where if lanes is some(few) { few.pattern == pattern and few.alignment == alignment }
 
-// The columns are made when they're first needed.
+// The columns are made when they're first needed, and dropped if a comb is out of their range.
 pub type Finder {
   pub readonly site: ProofOnly<Site>,
   floors: Floors = Floors(),
@@ -20,14 +20,13 @@ pub type Finder {
 }
   claim @floors.are_true_of(@site)
   claim if @columns is some(columns) {
-    columns.combs == @site.combs
-      and columns.base == @site.start
-      and @site.end - @site.start <= max_range
+    columns.combs == @site.combs and columns.base == @site.start
   }
 
 pub fn Finder.new(site: ProofOnly<Site>) -> Finder { Finder { site } }
 
-// Returns the lowest legal position in the stretch from `start` to `end`, which holds `combs`.
+// Returns the lowest legal position from the stretch's `start` up to `end`, which may be past its
+// own. The stretch holds `combs`.
 pub fn Finder.lowest_fit(
   edit self,
   edit sieve: Sieve,
@@ -36,10 +35,15 @@ pub fn Finder.lowest_fit(
   start: Offset,
   end: Offset,
 ) -> Offset? {
-  proved require search.is_in_order(combs), @site == Site { combs, start, end }
+  proved require search.is_in_order(combs), @site == Site { combs, start }
   proved require every comb in combs { start <= comb.start and comb.end() <= end }
   claim never panics except ["deep recursion"]
-  claim @site == old @site and @site.has_floor(wanted.pattern, wanted.alignment, result else end)
+  claim @site == old @site
+  claim @site.has_floor(
+    wanted.pattern,
+    wanted.alignment,
+    result else end - wanted.pattern.span() + 1,
+  )
   claim if result is some(at) {
     start <= at <= end - wanted.pattern.span()
       and at % wanted.alignment == 0
@@ -51,17 +55,18 @@ pub fn Finder.lowest_fit(
   (pattern, alignment) = (wanted.pattern, wanted.alignment)
   from = max(start, @floors.lowest(pattern, alignment))
   if from > end - pattern.span() { return none }
-  if @columns is none and wanted.lanes is not none and end - start <= max_range {
+  is_in_range = end - start <= max_range
+  if is_in_range and wanted.lanes is not none and @columns is none {
     @columns = Columns(start, combs)
   }
 
-  found = if wanted.lanes is some(lanes) and @columns is some(columns) {
+  found = if is_in_range and wanted.lanes is some(lanes) and @columns is some(columns) {
     sifting.lowest_fit(edit sieve, lanes, combs, columns, from, end)
   } else {
     search.lowest_fit(pattern, alignment, combs, from, end)
   }
 
-  @floors.record(pattern, alignment, found else end)
+  @floors.record(pattern, alignment, found else end - pattern.span() + 1)
   found
 }
 
@@ -69,10 +74,11 @@ pub fn Finder.lowest_fit(
 pub fn Finder.insert(edit self, index: Size, comb: Comb) {
   spec before = old @site
 
-  proved require index <= before.combs.size, before.start <= comb.start, comb.end() <= before.end
+  proved require index <= before.combs.size, before.start <= comb.start
   claim never panics
   claim @site == Site { ..before, combs: before.combs[..index] + [comb] + before.combs[index..] }
 
+  if @columns is some(columns) and comb.end() - columns.base > max_range { @columns = none }
   if edit @columns is some(columns) { columns.insert(index, comb) }
   @site =
     proof_only(Site { ..before, combs: before.combs[..index] + [comb] + before.combs[index..] })

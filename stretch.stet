@@ -18,7 +18,7 @@ pub type Stretch {
 }
   claim @start < @end and search.is_in_order(@combs) and are_apart(@combs)
   claim every comb in @combs { @start <= comb.start and comb.end() <= @end }
-  claim @finder.site == Site { combs: @combs, start: @start, end: @end }
+  claim @finder.site == Site { combs: @combs, start: @start }
   claim @used == @combs.sum(comb => comb.pattern.size())
   claim 0 <= @used <= @end - @start
 
@@ -28,7 +28,7 @@ pub fn Stretch.new(comb: Comb, end: Offset) -> Stretch {
   claim never panics
   claim result.start == comb.start and result.end == end and result.combs == [comb]
 
-  finder = Box.of(Finder(proof_only(Site { combs: [comb], start: comb.start, end })))
+  finder = Box.of(Finder(proof_only(Site { combs: [comb], start: comb.start })))
   Stretch { start: comb.start, end, used: comb.pattern.size(), combs: [comb], finder }
 }
 
@@ -59,7 +59,7 @@ pub inline fn Stretch.place(edit self, wanted: Wanted, edit sieve: Sieve) -> Com
   }
 
   found = @finder.lowest_fit(edit sieve, wanted, @combs, @start, @end)
-  proof @floor_holds(wanted, found else @end)
+  proof @floor_holds(wanted, found else @end - pattern.span() + 1)
   comb = Comb { start: try found, pattern }
   prove every other in @combs { other.start != comb.start } by {
     prove comb.has(comb.start) and other.has(other.start)

@@ -2,12 +2,12 @@
 
 part of floors
 
-// A stretch, as a search sees it.
-pub spec data Site { combs: List<Comb>, start: Offset, end: Offset }
+// A stretch, as a search sees it. Its end is left out, so a floor stays true when that moves.
+pub spec data Site { combs: List<Comb>, start: Offset }
 
-// Whether the pattern has no legal position below `lowest`.
+// Whether the pattern meets a comb at each aligned position below `lowest`.
 pub spec fn Site.has_floor(self, pattern: Pattern, alignment: Alignment, lowest: Int) -> Bool {
-  pattern.is_shut_out(alignment, @combs, @start, min(lowest, @end - pattern.span() + 1))
+  pattern.is_shut_out(alignment, @combs, @start, lowest)
 }
 
 spec fn Floor.is_true_of(self, site: Site) -> Bool {
@@ -28,9 +28,7 @@ proof fn Floor.carries_over(self, harder: Floor, site: Site) {
 
 // Whether the site is as it was `before`, except that it may lack this comb.
 pub spec fn Site.lacks_only(self, before: Site, freed: Comb) -> Bool {
-  @start == before.start
-    and @end == before.end
-    and every comb in before.combs { comb == freed or @combs.has(comb) }
+  @start == before.start and every comb in before.combs { comb == freed or @combs.has(comb) }
 }
 
 // A floor stays true as far up as the pattern can't reach the freed comb.
