@@ -24,6 +24,13 @@ pub data Comb { start: Offset, pattern: Pattern }
 
 pub fn Comb.end(self) -> Int { @start + @pattern.span() }
 
+// Where the gap after the last run ends.
+pub fn Comb.reach(self) -> Int {
+  claim result == @start + @pattern.count * @pattern.stride
+
+  @end() + @pattern.stride - @pattern.run
+}
+
 // Whether the combs' remainders by a common divisor of their strides keep them apart. That's
 // quicker to test than `collision`, and is how most neighbors miss each other.
 pub inline fn Comb.is_out_of_step(self, other: Comb, divisor: Length) -> Bool {

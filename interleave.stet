@@ -282,9 +282,7 @@ pub fn Region.free(edit self, view: View) fails AccessError {
   }
 
   claim every other: View { other == view or @has(other) == (old self).has(other) }
-  claim every stretch in @layout.stretches() {
-    (old @layout).has_stretch(stretch.start, stretch.end)
-  }
+  claim if succeeds { @layout.follows_free(old @layout, view.comb) }
 
   if not @has(view) { fail :unknown_view }
 

@@ -279,3 +279,29 @@ test "a run too long for the sieve's 32 bits is passed like any other" {
   _ = region.allocate(Request { run: 300_000, stride: 600_000, count: 2 })
   expect region.allocate(Request { run: 2, stride: 8, count: 10 }).start() == 300_000
 }
+
+fn Region.put(edit self, run: Int, stride: Int, count: Int, alignment: Int = 1) -> View {
+  @allocate(Request { run, stride, count, alignment })
+}
+
+fn Region.reports(self) -> List<(Int, Int, Int, Int)> {
+  @stretches().map(report => (report.start, report.size, report.used, report.views))
+}
+
+test "a stretch keeps its start when its first view goes, so the same request fits again" {
+  var region = Region(400)
+  (first, second) = (region.put(2, 4, 100), region.put(2, 4, 100))
+  expect (first.start(), second.start()) == (0, 2)
+  region.free(first)
+  expect region.reports() == [(0, 400, 200, 1)]
+  expect region.put(2, 4, 100).start() == 0
+}
+
+test "what a stretch gives up joins the hole after it" {
+  var region = Region(200)
+  long = region.put(2, 8, 10)
+  expect region.put(2, 8, 2).start() == 2 and region.put(80, 80, 1, 120).start() == 120
+  region.free(long)
+  expect region.reports() == [(0, 18, 4, 1), (120, 80, 80, 1)]
+  expect region.put(102, 102, 1, 18).start() == 18
+}

@@ -71,8 +71,11 @@ pub spec fn Layout.is_same_as(self, before: Layout) -> Bool {
     }
 }
 
-pub spec fn Layout.has_stretch(self, start: Int, end: Int) -> Bool {
-  any stretch in @stretches() { stretch.start == start and stretch.end == end }
+// Whether each stretch is one from `before`, of which only the freed comb's was cut back.
+pub spec fn Layout.follows_free(self, before: Layout, freed: Comb) -> Bool {
+  every now in @stretches() {
+    any was in before.stretches() { now.follows_free(was, freed) }
+  }
 }
 
 // Whether the comb is aligned, lies wholly in one stretch, and shares no byte with any that's
@@ -207,12 +210,13 @@ fn Layout.open_stretch(edit self, pattern: Pattern, alignment: Alignment) -> Com
   comb
 }
 
-// Removes a comb that `place` returned. A stretch is closed when its last comb goes.
+// Removes a comb that `place` returned. Its stretch is cut back to the other combs'
+// reaches, or closed if there are none.
 pub fn Layout.remove(edit self, comb: Comb) {
   proved require @holds(comb)
   claim never panics
   claim every other: Comb { @holds(other) == ((old self).holds(other) and other != comb) }
-  claim every stretch in @stretches() { (old self).has_stretch(stretch.start, stretch.end) }
+  claim @follows_free(old self, comb)
 
   proof tiles_ascend(@shelves)
   index = @shelves.partition_point(shelf => shelf.end <= comb.start)

@@ -27,12 +27,12 @@ test "an existing stretch comes before a lower hole" {
   expect layout.put(7, 8, 10) == 0
 }
 
-test "a stretch outlives the comb that opened it, and closes with its last" {
+test "a stretch is cut back when its furthest comb goes, and closes with its last" {
   var layout = Layout(1000)
   first = try layout.place(Pattern { run: 2, stride: 8, count: 10 }, 1)
   second = try layout.place(Pattern { run: 1, stride: 8, count: 3 }, 1)
   layout.remove(first)
-  expect layout.summary() == [(0, 80, 3)]
+  expect layout.summary() == [(0, 26, 3)]
   layout.remove(second)
   expect layout.listed().is_empty()
 }

@@ -36,7 +36,12 @@ pub fn random_shape(edit rng: random.Rng, unit: Int, longest: Int) -> Shape {
 }
 
 // An allocator that keeps a flag for each byte, and each stretch as a `(start, end)` pair.
-pub data Allocator { is_taken: List<Bool>, stretches: List<(Int, Int)> = [] }
+pub data Allocator {
+  is_taken: List<Bool>,
+  stretches: List<(Int, Int)> = [],
+  // Each view's reach, by its start.
+  reaches: Map<Int, Int> = Map(),
+}
 
 pub fn Allocator.new(size: Int) -> Allocator { Allocator { is_taken: List.filled(size, false) } }
 
@@ -44,6 +49,7 @@ pub fn Allocator.allocate(edit self, shape: Shape) -> Int? {
   fits = @stretches.filter_map(((from, to)) => lowest_fit(shape, @is_taken, from, to))
   start = try (if fits.min() is some(lowest) { some(lowest) } else { @open(shape) })
   for byte in shape.bytes_at(start) { @is_taken[byte] = true }
+  @reaches[start] = start + shape.count * shape.stride
   start
 }
 
@@ -63,7 +69,17 @@ fn Allocator.open(edit self, shape: Shape) -> Int? {
 
 pub fn Allocator.free(edit self, shape: Shape, start: Int) {
   for byte in shape.bytes_at(start) { @is_taken[byte] = false }
-  @stretches = @stretches.filter(((from, to)) => @is_taken[from..to].has(true))
+  _ = @reaches.swap_remove(start)
+  @cut_back()
+}
+
+// Ends each stretch no later than its views' furthest reach, and closes those with no views.
+fn Allocator.cut_back(edit self) {
+  @stretches = @stretches.filter_map(((from, to)) => {
+    reaches =
+      @reaches.filter_map((start, reach) => if from <= start < to { some(reach) } else { none })
+    some((from, min(to, try reaches.max())))
+  })
 }
 
 // Each stretch's start, its end and how many of its bytes are taken.

@@ -168,9 +168,8 @@ pub fn Shelf.open(edit self, pattern: Pattern, alignment: Alignment) -> (Size, C
 
     // The stretch takes the gap after the last run too, as far as there's room. Without that, a
     // second channel of the same shape could never join the first.
-    end = min(start + span + pattern.stride - pattern.run, hole_end)
     comb = Comb { start, pattern }
-    @insert(slot, Stretch(comb, end))
+    @insert(slot, Stretch(comb, min(comb.reach(), hole_end)))
     return (slot, comb)
   }
 
@@ -203,7 +202,10 @@ pub fn Shelf.remove(edit self, comb: Comb) -> Size {
   at = @unfilled.partition_point(other => other < index)
   if @stretches[index].spare() == 0 { @unfilled.insert(at, index) }
   @stretches[index].remove(comb)
-  if not @stretches[index].combs.is_empty() { return index + 1 }
+  if not @stretches[index].combs.is_empty() {
+    if @stretches[index].spare() == 0 { _ = @unfilled.remove(at) }
+    return index + 1
+  }
 
   _ = @stretches.remove(index)
   _ = @unfilled.remove(at)

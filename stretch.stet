@@ -75,6 +75,19 @@ pub inline fn Stretch.place(edit self, wanted: Wanted, edit sieve: Sieve) -> Com
 pub fn Stretch.remove(edit self, comb: Comb) {
   proved require @combs.has(comb)
   claim never panics
+  claim @start == old @start and @end <= old @end
+  claim @combs.is_empty() or @is_cut_from(old @end)
+  claim every other: Comb {
+    @combs.has(other) == ((old @combs).has(other) and other != comb)
+  }
+
+  @take_out(comb)
+  if not @combs.is_empty() { @cut_back() }
+}
+
+fn Stretch.take_out(edit self, comb: Comb) {
+  proved require @combs.has(comb)
+  claim never panics
   claim @start == old @start and @end == old @end
   claim every other: Comb {
     @combs.has(other) == ((old @combs).has(other) and other != comb)
@@ -86,4 +99,37 @@ pub fn Stretch.remove(edit self, comb: Comb) {
   _ = @combs.remove(at)
   @used -= comb.pattern.size()
   @finder.remove(at, comb)
+}
+
+// Gives up whatever is beyond all of its combs' reaches.
+fn Stretch.cut_back(edit self) {
+  proved require not @combs.is_empty()
+  claim never panics
+  claim @start == old @start and @combs == old @combs and @is_cut_from(old @end)
+
+  var furthest = 0
+  for comb in @combs {
+    furthest = max(furthest, comb.reach())
+    if furthest >= @end { return }
+  }
+
+  proof count_bytes(@combs, @start, furthest)
+  @end = furthest
+}
+
+// Whether it ends at `end`, or at its combs' furthest reach if that comes first.
+pub spec fn Stretch.is_cut_from(self, end: Int) -> Bool {
+  @end <= end
+    and (any comb in @combs { comb.reach() >= @end })
+    and (@end == end or every comb in @combs { comb.reach() <= @end })
+}
+
+// Whether it has the bounds that it had `before`, but was cut back if the freed comb was there.
+pub spec fn Stretch.follows_free(self, before: Stretch, freed: Comb) -> Bool {
+  @start == before.start
+    and if before.start <= freed.start < before.end {
+      @is_cut_from(before.end)
+    } else {
+      @end == before.end
+    }
 }

@@ -251,7 +251,9 @@ proof fn Layout.follows_remove(self, after: [Shelf], index: Int, comb: Comb) {
       == (@holds(other) and other != comb)
   }
 
-  claim every stretch in stretches_on(after) { @has_stretch(stretch.start, stretch.end) }
+  claim every now in stretches_on(after) {
+    any was in @stretches() { now.follows_free(was, comb) }
+  }
 
   @lies_around(index)
   divide_at(after, index)

@@ -75,11 +75,11 @@ pub spec fn Shelf.has_opened(self, before: Shelf, slot: Size, comb: Comb) -> Boo
       == min(comb.start + comb.pattern.count * comb.pattern.stride, @hole_end(slot + 1))
 }
 
-// Whether just the comb has gone, and no stretch has moved.
+// Whether just the comb has gone, and just its stretch may have been cut back.
 pub spec fn Shelf.has_removed(self, before: Shelf, comb: Comb) -> Bool {
   (every other: Comb { @holds(other) == (before.holds(other) and other != comb) })
     and every now in @stretches {
-      any was in before.stretches { now.start == was.start and now.end == was.end }
+      any was in before.stretches { now.follows_free(was, comb) }
     }
 }
 
