@@ -126,8 +126,11 @@ pub fn Region.label(self) -> Int { @label }
 // The whole region, with its views interleaved.
 pub fn Region.bytes(self) -> [u8] { @memory }
 
-// Returns a view of zeros, at the lowest legal position in an existing stretch. If there's none, it
-// opens a new stretch of `count * stride` bytes.
+// Returns a view of zeros, at the lowest legal position of the first step that has one:
+// 1. Wholly in a stretch.
+// 2. Running past a stretch's end, from less than its own span into that stretch.
+// 3. In a new stretch of `count * stride` bytes.
+// 4. Running past a stretch's end, from anywhere in it.
 pub fn Region.allocate(edit self, request: Request) -> View fails AllocationError {
   claim terminates
   claim never panics except [next_count, "deep recursion"]

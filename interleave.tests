@@ -305,3 +305,52 @@ test "what a stretch gives up joins the hole after it" {
   expect region.reports() == [(0, 18, 4, 1), (120, 80, 80, 1)]
   expect region.put(102, 102, 1, 18).start() == 18
 }
+
+test "a long channel fits beside a short one, and the stretch follows it" {
+  var region = Region(8000)
+  (short, long) = (region.put(2, 8, 10), region.put(2, 8, 1000))
+  expect (short.start(), long.start()) == (0, 2) and region.reports() == [(0, 8000, 2020, 2)]
+  region.free(long)
+  expect region.reports() == [(0, 80, 20, 1)]
+}
+
+test "a stretch that was cut back grows again" {
+  var region = Region(8000)
+  (channel, byte) = (region.put(2, 8, 500), region.put(1, 1, 1))
+  expect (channel.start(), byte.start()) == (0, 2)
+  region.free(channel)
+  expect region.reports() == [(0, 3, 1, 1)]
+  expect region.put(2, 8, 600).start() == 0 and region.reports() == [(0, 4800, 1201, 2)]
+}
+
+test "a request only grows a stretch from less than its own span in, if it could open one" {
+  var region = Region(1000)
+  expect region.put(100, 100, 1).start() == 0 and region.put(5, 8, 1).start() == 100
+  short = region.put(5, 5, 1)
+  expect short.start() == 108 and region.reports().last() == (108, 5, 5, 1)
+  region.free(short)
+  expect region.put(6, 6, 1).start() == 105
+  expect region.reports() == [(0, 100, 100, 1), (100, 11, 11, 2)]
+}
+
+test "a request that fits in no hole grows a stretch from anywhere" {
+  var region = Region(110)
+  expect region.put(100, 100, 1).start() == 0 and region.put(5, 8, 1).start() == 100
+  expect region.put(5, 5, 1).start() == 105
+  expect region.reports() == [(0, 100, 100, 1), (100, 10, 10, 2)]
+}
+
+test "a place inside a stretch comes before growing a lower one, which stops at its limit" {
+  var region = Region(1000)
+  views = [region.put(2, 8, 2), region.put(84, 84, 1, 16), region.put(2, 8, 50)]
+  expect views.map(view => view.start()) == [0, 16, 100]
+  region.free(views[1])
+  expect region.put(2, 8, 5).start() == 102 and region.put(6, 8, 50).start() == 142
+  expect region.reports() == [(0, 16, 4, 1), (100, 442, 410, 3)]
+}
+
+test "a request whose bytes are all free is refused if it would join two stretches" {
+  var region = Region(64)
+  expect region.put(2, 8, 2).start() == 0 and region.put(1, 44, 1, 20).start() == 20
+  expect region.put(2, 8, 8) fails :no_room
+}

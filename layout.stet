@@ -8,9 +8,9 @@ import ./comb { Comb, Offset, Pattern, max_size }
 import ./finder { Wanted }
 import ./lanes { Lanes }
 import ./search { Alignment }
-import ./shelf { Shelf }
+import ./shelf { Shelf, purpose_of }
 import ./sieve { Sieve }
-import ./stretch { Stretch, count_bytes, count_starts, is_in_any, starts_any }
+import ./stretch { Leeway, Stretch, count_bytes, count_starts, is_in_any, starts_any }
 
 // A shelf is split in two when it has this many stretches. Tests make it small.
 type ShelfLimit = Int where it >= 2
@@ -62,13 +62,7 @@ pub spec fn is_added(before: Layout, after: Layout, comb: Comb) -> Bool {
 pub spec fn Layout.is_same_as(self, before: Layout) -> Bool {
   @size == before.size
     and @stretches().size == before.stretches().size
-    and every i, now in @stretches() {
-      was = before.stretches()[i]
-      now.start == was.start
-        and now.end == was.end
-        and now.used == was.used
-        and now.combs == was.combs
-    }
+    and every i, now in @stretches() { now.is_same_as(before.stretches()[i]) }
 }
 
 // Whether each stretch is one from `before`, of which only the freed comb's was cut back.
@@ -78,11 +72,16 @@ pub spec fn Layout.follows_free(self, before: Layout, freed: Comb) -> Bool {
   }
 }
 
-// Whether the comb is aligned, lies wholly in one stretch, and shares no byte with any that's
-// there.
-pub spec fn Layout.can_join(self, comb: Comb, alignment: Alignment) -> Bool {
+// How far the stretch at this index may grow: to the next one's start, or else the region's end.
+pub spec fn Layout.limit_of(self, index: Int) -> Int {
+  @stretches().get(index + 1)?.start else @size
+}
+
+// Whether the comb is aligned, starts in a stretch, ends where the leeway says, and shares no byte
+// with any that's there.
+pub spec fn Layout.can_join(self, comb: Comb, alignment: Alignment, leeway: Leeway) -> Bool {
   comb.start % alignment == 0
-    and (any stretch in @stretches() { stretch.start <= comb.start and comb.end() <= stretch.end })
+    and (any index, stretch in @stretches() { stretch.allows(comb, leeway, @limit_of(index)) })
     and every other: Comb {
       if @holds(other) { comb.is_apart_from(other) }
     }
@@ -104,43 +103,83 @@ pub spec fn Layout.bounds(self) -> [(Int, Int)] {
 // bytes long, unless the next stretch or the region's end comes first.
 pub spec fn Layout.has_opened(self, before: Layout, comb: Comb) -> Bool {
   any index, stretch in @stretches() {
-    limit = if index + 1 < @stretches().size { @stretches()[index + 1].start } else { @size }
     stretch.start == comb.start
-      and stretch.end == min(comb.start + comb.pattern.count * comb.pattern.stride, limit)
+      and stretch.end == min(comb.reach(), @limit_of(index))
       and @bounds().without(index) == before.bounds()
   }
 }
 
-// Whether the comb took the lowest place in an existing stretch. If there was none, it has to have
-// opened a stretch in the lowest place outside them.
+// Whether the stretches have the bounds that they had `before`, but for one that the comb ran past.
+pub spec fn Layout.has_grown(self, before: Layout, comb: Comb) -> Bool {
+  @stretches().size == before.stretches().size and every index, was in before.stretches() {
+    now = @stretches()[index]
+    now.start == was.start and now.end == was.end_with(comb, before.limit_of(index))
+  }
+}
+
+pub spec fn Layout.has_place(self, pattern: Pattern, alignment: Alignment, leeway: Leeway) -> Bool {
+  any start: Offset { @can_join(Comb { start, pattern }, alignment, leeway) }
+}
+
+pub spec fn Layout.has_hole(self, pattern: Pattern, alignment: Alignment) -> Bool {
+  any start: Offset { @can_open(Comb { start, pattern }, alignment) }
+}
+
+pub spec fn Layout.has_room(self, pattern: Pattern, alignment: Alignment) -> Bool {
+  @has_place(pattern, alignment, :inside)
+    or @has_place(pattern, alignment, :near)
+    or @has_hole(pattern, alignment)
+    or @has_place(pattern, alignment, :anywhere)
+}
+
+// Whether the comb took the lowest place of the first of the four steps that had one.
 pub spec fn is_placed_lowest(
   before: Layout,
   after: Layout,
   comb: Comb,
   alignment: Alignment,
 ) -> Bool {
-  if before.can_join(comb, alignment) {
-    after.bounds() == before.bounds()
-      and every start in 0..comb.start { not before.can_join(Comb { ..comb, start }, alignment) }
+  if before.has_place(comb.pattern, alignment, :inside) {
+    is_joined_lowest(before, after, comb, alignment, :inside)
+  } else if before.has_place(comb.pattern, alignment, :near) {
+    is_joined_lowest(before, after, comb, alignment, :near)
+  } else if before.has_hole(comb.pattern, alignment) {
+    is_opened_lowest(before, after, comb, alignment)
   } else {
-    before.can_open(comb, alignment)
-      and after.has_opened(before, comb)
-      and (every start: Offset { not before.can_join(Comb { ..comb, start }, alignment) })
-      and every start in 0..comb.start { not before.can_open(Comb { ..comb, start }, alignment) }
+    is_joined_lowest(before, after, comb, alignment, :anywhere)
   }
 }
 
-pub spec fn Layout.has_room(self, pattern: Pattern, alignment: Alignment) -> Bool {
-  any start: Offset {
-    @can_join(Comb { start, pattern }, alignment) or @can_open(Comb { start, pattern }, alignment)
-  }
+pub spec fn is_joined_lowest(
+  before: Layout,
+  after: Layout,
+  comb: Comb,
+  alignment: Alignment,
+  leeway: Leeway,
+) -> Bool {
+  before.can_join(comb, alignment, leeway)
+    and after.has_grown(before, comb)
+    and every start in 0..comb.start {
+      not before.can_join(Comb { ..comb, start }, alignment, leeway)
+    }
+}
+
+pub spec fn is_opened_lowest(
+  before: Layout,
+  after: Layout,
+  comb: Comb,
+  alignment: Alignment,
+) -> Bool {
+  before.can_open(comb, alignment)
+    and after.has_opened(before, comb)
+    and every start in 0..comb.start { not before.can_open(Comb { ..comb, start }, alignment) }
 }
 
 pub fn Layout.new(size: Offset, shelf_limit: ShelfLimit = 256) -> Layout {
   Layout { size, shelves: [Shelf(0, size)], shelf_limit }
 }
 
-// Gives a pattern the lowest legal position in an existing stretch, or else opens a stretch for it.
+// Gives a pattern the lowest position of the first step that has one for it.
 pub fn Layout.place(edit self, pattern: Pattern, alignment: Alignment) -> Comb? {
   claim @size == old @size
   claim (result is not none) == (old self).has_room(pattern, alignment)
@@ -155,25 +194,55 @@ pub fn Layout.place(edit self, pattern: Pattern, alignment: Alignment) -> Comb? 
   usual_period = if pattern.count == 1 { @census.usual_period() } else { 1 }
   wanted = Wanted { pattern, alignment, lanes: Lanes.of(pattern, alignment, usual_period) }
 
+  if @join(wanted, :inside) is some(comb) { return comb }
+  if @join(wanted, :near) is some(comb) { return comb }
+
+  // A new stretch comes before growing one from anywhere, or a busy region would become one huge
+  // stretch.
+  if @open_stretch(pattern, alignment) is some(comb) { return comb }
+  @join(wanted, :anywhere)
+}
+
+// Uses the lowest place in an existing stretch that the leeway allows.
+fn Layout.join(edit self, wanted: Wanted, leeway: Leeway) -> Comb? {
+  spec pattern = wanted.pattern
+  spec alignment = wanted.alignment
+
+  proved require leeway is :inside or not @has_place(pattern, alignment, :inside)
+  claim never panics except ["deep recursion"]
+  claim @size == old @size
+  claim if result is some(comb) {
+    comb.pattern == pattern
+      and is_added(old self, self, comb)
+      and is_joined_lowest(old self, self, comb, alignment, leeway)
+  } else {
+    @is_same_as(old self) and not (old self).has_place(pattern, alignment, leeway)
+  }
+
   // The shelves are in order, so the first that has a place has the lowest.
   var from: Size = 0
   while from < @shelves.size {
     invariant from <= @shelves.size and @is_same_as(old self)
     invariant every start in 0..(@shelves.get(from)?.start else max_size + 1) {
-      not (old self).can_join(Comb { start, pattern }, alignment)
+      not (old self).can_join(Comb { start, pattern }, alignment, leeway)
     }
 
-    index = @catalog.first_with_room(@shelves, from, :join, pattern.size())
+    index = @catalog.first_with_room(@shelves, from, purpose_of(leeway), wanted.pattern.size())
     spec before = self
-    proof before.passes_full_shelves(from, index, wanted)
+    proof before.passes_full_shelves(from, index, wanted, leeway)
     proof before.joins_as(old self)
-    found = @shelves[index].join(wanted, edit @sieve)
-    proof before.follows_join(self, index, wanted, found)
-    if found is some(comb) { return comb }
+    if @shelves[index].join(wanted, leeway, edit @sieve) is some((slot, comb)) {
+      // A stretch that has grown may have more unused bytes than before.
+      if leeway is not :inside { @catalog.raise(@shelves, index, slot) }
+      proof before.follows_join(self, index, wanted, leeway, comb)
+      return comb
+    }
+
+    proof before.follows_join(self, index, wanted, leeway, none)
     from = index + 1
   }
 
-  @open_stretch(pattern, alignment)
+  none
 }
 
 // Uses the lowest hole between stretches that holds the pattern's span.

@@ -24,7 +24,10 @@ test "an existing stretch comes before a lower hole" {
   expect layout.put(2, 8, 10) == 100
   layout.remove(block)
   expect layout.put(2, 8, 10) == 102
-  expect layout.put(7, 8, 10) == 0
+
+  // The stretch is free from 76 bytes in, which is less than only the longer one's span.
+  (count, start) = each((10, 176), (9, 0))
+  expect layout.put(7, 8, count) == start
 }
 
 test "a stretch is cut back when its furthest comb goes, and closes with its last" {
@@ -131,6 +134,23 @@ test "stretches on both sides of the sieve's limit give the same places" {
   expect layout.put(2, 2, 1) == size
 }
 
+// The place that step 1 or 2 gives, by the slower search and with nothing remembered.
+fn Layout.searched_afresh(self, pattern: Pattern, alignment: Int) -> Int? {
+  stretches = @listed()
+  for stretch in stretches {
+    found = search.lowest_fit(pattern, alignment, stretch.combs, stretch.start, stretch.end)
+    if found is some(start) { return start }
+  }
+
+  for index, stretch in stretches {
+    limit = stretches.get(index + 1)?.start else @size
+    start = search.lowest_fit(pattern, alignment, stretch.combs, stretch.start, limit) else continue
+    if start < stretch.end and start - stretch.start < pattern.span() { return start }
+  }
+
+  none
+}
+
 test "a crowded layout of a logger's channels agrees with a search from the start" (seed: u64) {
   var rng = random.new(seed), layout = Layout(1 << 28), live = List<Comb>()
   for step in 0..120 {
@@ -141,13 +161,10 @@ test "a crowded layout of a logger's channels agrees with a search from the star
     if rng.chance(0.1) { pattern = Pattern { run: stride, stride, count: 1 } }
     alignment = if run == 3 { 1 } else { run }
 
-    fits = layout.listed().filter_map(stretch => {
-      search.lowest_fit(pattern, alignment, stretch.combs, stretch.start, stretch.end)
-    })
-
+    fit = layout.searched_afresh(pattern, alignment)
     stretches = layout.listed().size
     comb = try layout.place(pattern, alignment)
-    if fits.first() is some(lowest) {
+    if fit is some(lowest) {
       expect comb.start == lowest
     } else {
       expect layout.listed().size == stretches + 1
@@ -173,13 +190,10 @@ test "patterns that the sieve takes find the lowest place among any that it does
     run = any_scale(edit rng, stride)
     count = if is_small { any_scale(edit rng, 1 << 13) } else { rng.between(1, 4) }
     (pattern, alignment) = (Pattern { run, stride, count }, any_scale(edit rng, 16))
-    fits = layout.listed().filter_map(stretch => {
-      search.lowest_fit(pattern, alignment, stretch.combs, stretch.start, stretch.end)
-    })
-
+    fit = layout.searched_afresh(pattern, alignment)
     stretches = layout.listed().size
     comb = try layout.place(pattern, alignment)
-    if fits.first() is some(lowest) {
+    if fit is some(lowest) {
       expect comb.start == lowest
     } else {
       expect layout.listed().size == stretches + 1

@@ -16,6 +16,8 @@ pub data Shape { run: Int, stride: Int, count: Int, alignment: Int }
 
 pub fn Shape.bytes_at(self, start: Int) -> List<Int> { bytes_of(start, @run, @stride, @count) }
 
+pub fn Shape.span(self) -> Int { (@count - 1) * @stride + @run }
+
 // Tries each position in turn, and returns the first whose bytes are all in `from..to` and free.
 pub fn lowest_fit(shape: Shape, is_taken: [Bool], from: Int, to: Int) -> Int? {
   offsets = shape.bytes_at(0)
@@ -46,17 +48,44 @@ pub data Allocator {
 pub fn Allocator.new(size: Int) -> Allocator { Allocator { is_taken: List.filled(size, false) } }
 
 pub fn Allocator.allocate(edit self, shape: Shape) -> Int? {
-  fits = @stretches.filter_map(((from, to)) => lowest_fit(shape, @is_taken, from, to))
-  start = try (if fits.min() is some(lowest) { some(lowest) } else { @open(shape) })
-  for byte in shape.bytes_at(start) { @is_taken[byte] = true }
-  @reaches[start] = start + shape.count * shape.stride
+  var found = @stretches.filter_map(((from, to)) => lowest_fit(shape, @is_taken, from, to)).min()
+  if found is none { found = @lowest_overhang(shape, shape.span()) }
+  if found is none { found = @open(shape) }
+  if found is none { found = @lowest_overhang(shape, @is_taken.size) }
+  start = try found
+  @occupy(shape, start)
   start
+}
+
+// The lowest free position that's less than `distance` into a stretch, and runs past its end.
+fn Allocator.lowest_overhang(self, shape: Shape, distance: Int) -> Int? {
+  for (from, to) in @stretches {
+    first = max(from, to - shape.span() + 1)
+    start = lowest_fit(shape, @is_taken, first, @limit_of(from)) else continue
+    if start < to and start - from < distance { return start }
+  }
+
+  none
+}
+
+fn Allocator.limit_of(self, start: Int) -> Int {
+  @stretches.first_where(((from, _)) => from > start)?.0 else @is_taken.size
+}
+
+// Takes the bytes, and grows the stretch if they run past its end.
+fn Allocator.occupy(edit self, shape: Shape, start: Int) {
+  for byte in shape.bytes_at(start) { @is_taken[byte] = true }
+  (reach, limit) = (start + shape.count * shape.stride, @limit_of(start))
+  @reaches[start] = reach
+  for edit stretch in @stretches {
+    if stretch.0 <= start < stretch.1 < start + shape.span() { stretch.1 = min(reach, limit) }
+  }
 }
 
 fn Allocator.open(edit self, shape: Shape) -> Int? {
   size = @is_taken.size
   in_stretch = List.filled_by(size, byte => @stretches.any(((from, to)) => from <= byte < to))
-  span = (shape.count - 1) * shape.stride + shape.run
+  span = shape.span()
   solid = Shape { run: span, stride: span, count: 1, alignment: shape.alignment }
   start = try lowest_fit(solid, in_stretch, 0, size)
 

@@ -7,7 +7,7 @@ import ./comb { Comb, Length, Offset, Pattern, max_size }
 import ./finder { Wanted }
 import ./search { Alignment }
 import ./sieve { Sieve }
-import ./stretch { Stretch }
+import ./stretch { Leeway, Stretch }
 
 // Covers the offsets from `start` to `end`.
 pub type Shelf {
@@ -65,15 +65,32 @@ fn Shelf.hole_end(self, slot: Size) -> Offset {
   if slot == @stretches.size { @end } else { @stretches[slot].start }
 }
 
-// What a request wants room for. A hole's room depends on the alignment.
-pub type Purpose = join | open(Alignment)
+// How far the stretch at this index may grow.
+pub fn Shelf.limit_of(self, index: Size) -> Offset {
+  require index < @stretches.size
 
-// The unused bytes in the slot's stretch, or the longest aligned span that the slot's hole holds.
+  @hole_end(index + 1)
+}
+
+// What a request wants room for. A hole's room depends on the alignment.
+pub type Purpose = join | grow | open(Alignment)
+
+pub fn purpose_of(leeway: Leeway) -> Purpose {
+  if leeway is :inside { :join } else { :grow }
+}
+
+// The unused bytes in the slot's stretch, those in both it and the hole if each has some, or the
+// longest aligned span that the hole holds.
 pub inline fn Shelf.room_at(self, slot: Size, purpose: Purpose) -> Offset {
   require slot <= @stretches.size
 
   match purpose {
     :join => if slot == 0 { 0 } else { @stretches[slot - 1].spare() }
+    :grow => {
+      if slot == 0 { return 0 }
+      (spare, hole) = (@stretches[slot - 1].spare(), @hole_end(slot) - @hole_start(slot))
+      if spare == 0 or hole == 0 { 0 } else { spare + hole }
+    }
     :open(alignment) => max(@hole_end(slot) - @hole_start(slot).round_up(alignment), 0)
   }
 }
@@ -85,7 +102,7 @@ pub fn Shelf.room_below(self, need: Length, purpose: Purpose) -> Offset? {
   claim if result is none { not @is_under(purpose, need - 1) }
 
   var room: Offset = 0
-  if purpose is :join {
+  if purpose is :join | :grow {
     for index in @unfilled {
       room = max(room, @room_at(index + 1, purpose))
       if room >= need { return none }
@@ -102,37 +119,31 @@ pub fn Shelf.room_below(self, need: Length, purpose: Purpose) -> Offset? {
   room
 }
 
-// Gives a request the lowest legal position in one of the stretches.
-pub fn Shelf.join(edit self, wanted: Wanted, edit sieve: Sieve) -> Comb? {
+// Gives a request the lowest legal position that the leeway allows, and returns its slot.
+pub fn Shelf.join(edit self, wanted: Wanted, leeway: Leeway, edit sieve: Sieve) -> (Size, Comb)? {
+  proved require leeway is :inside or not @has_place(wanted, :inside)
   claim never panics except ["deep recursion"]
   claim @start == old @start and @end == old @end
-  claim @has_joined(old self, wanted, result)
-  claim @has_no_more_room(old self)
-
-  prove every stretch in @stretches {
-    if stretch.spare() == 0 { stretch.has_floor(wanted, max_size + 1) }
-  } by {
-    stretch.is_too_full(wanted)
+  claim @has_joined(old self, wanted, leeway, result?.1)
+  claim if leeway is not :inside and result is some((slot, _)) {
+    @has_gained_only(old self, slot)
+  } else {
+    @has_no_more_room(old self)
   }
 
   for at in 0..@unfilled.size {
     invariant @unfilled == old @unfilled and @stretches.size == old @stretches.size
-    invariant every i, now in @stretches {
-      was = (old @stretches)[i]
-      now.start == was.start
-        and now.end == was.end
-        and now.used == was.used
-        and now.combs == was.combs
-    }
-
+    invariant every i, now in @stretches { now.is_same_as((old @stretches)[i]) }
     invariant every i in 0..at {
-      (old @stretches)[@unfilled[i]].has_floor(wanted, max_size + 1)
+      limit = (old self).limit_of(@unfilled[i])
+      (old @stretches)[@unfilled[i]].has_floor(wanted, leeway, limit, max_size + 1)
     }
 
     index = @unfilled[at]
-    comb = @stretches[index].place(wanted, edit sieve) else continue
+    limit = @limit_of(index)
+    comb = @stretches[index].place(wanted, leeway, limit, edit sieve) else continue
     if @stretches[index].spare() == 0 { _ = @unfilled.remove(at) }
-    return comb
+    return (index + 1, comb)
   }
 
   none

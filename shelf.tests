@@ -9,7 +9,8 @@ test "a shelf lists exactly the stretches that aren't full" (seed: u64) {
       run = rng.between(1, 4)
       pattern = Pattern { run, stride: run * rng.between(1, 2), count: rng.between(1, 2) }
       wanted = Wanted { pattern, alignment: 1, lanes: none }
-      live.push(try (shelf.join(wanted, edit sieve) else shelf.open(pattern, 1)?.1))
+      joined = shelf.join(wanted, :inside, edit sieve) else shelf.join(wanted, :near, edit sieve)
+      live.push(try (joined else shelf.open(pattern, 1))?.1)
     }
 
     expect shelf.unfilled == list_unfilled(shelf.stretches)

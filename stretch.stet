@@ -2,11 +2,15 @@
 
 part proofs/stretch
 
-import ./comb { Comb, Offset, max_size }
+import ./comb { Comb, Length, Offset, max_size }
 import ./finder { Finder, Wanted }
 import ./floors { Site }
 import ./search
 import ./sieve { Sieve }
+
+// Where a comb that starts in a stretch may end: inside it, or else past its end but not past its
+// limit. With `near`, the comb has to start less than its own span from the stretch's start.
+pub type Leeway = inside | near | anywhere
 
 pub type Stretch {
   pub readonly start: Offset,
@@ -35,41 +39,82 @@ pub fn Stretch.new(comb: Comb, end: Offset) -> Stretch {
 // How many of its bytes are in no comb.
 pub fn Stretch.spare(self) -> Offset { @end - @start - @used }
 
-pub inline fn Stretch.place(edit self, wanted: Wanted, edit sieve: Sieve) -> Comb? {
+// Whether the comb starts in the stretch, and ends where the leeway says.
+pub spec fn Stretch.allows(self, comb: Comb, leeway: Leeway, limit: Int) -> Bool {
+  @start <= comb.start < @end and match leeway {
+    :inside => comb.end() <= @end
+    :near => @end < comb.end() <= limit and comb.start - @start < comb.pattern.span()
+    :anywhere => @end < comb.end() <= limit
+  }
+}
+
+// Where the stretch ends once the comb is in place. It only grows for one that runs past its end.
+pub spec fn Stretch.end_with(self, comb: Comb, limit: Int) -> Int {
+  if @start <= comb.start < @end < comb.end() { min(comb.reach(), limit) } else { @end }
+}
+
+// Gives a request the lowest legal position that the leeway allows. If there's a lower one inside
+// the stretch, it may take that instead.
+pub inline fn Stretch.place(
+  edit self,
+  wanted: Wanted,
+  leeway: Leeway,
+  limit: Offset,
+  edit sieve: Sieve,
+) -> Comb? {
+  proved require @end <= limit
   claim never panics except ["deep recursion"]
-  claim @start == old @start and @end == old @end
-  claim @used == old @used + if result is some(comb) { comb.pattern.size() } else { 0 }
-  claim (old self).has_floor(wanted, result?.start else max_size + 1)
+  claim @start == old @start
+  claim (old self).has_floor(wanted, leeway, limit, result?.start else max_size + 1)
   claim if result is some(comb) {
     comb.pattern == wanted.pattern
       and comb.start % wanted.alignment == 0
-      and @start <= comb.start
-      and comb.end() <= @end
-      and @combs.has(comb)
-      and (every other in @combs { other == comb or (old @combs).has(other) })
-      and every other in old @combs { @combs.has(other) and comb.is_apart_from(other) }
+      and ((old self).fits(comb, leeway, limit) or (old self).fits(comb, :inside, limit))
+      and @has_added(old self, comb, limit)
   } else {
-    @combs == old @combs
+    @is_same_as(old self)
   }
 
   pattern = wanted.pattern
-  if pattern.size() > @spare() or pattern.span() > @end - @start {
-    proof @is_too_full(wanted)
+  end = @furthest_end(pattern.span(), leeway, limit)
+  if leeway is not :inside and end <= @end { return none }
+  if pattern.size() > end - @start - @used or pattern.span() > end - @start {
+    proof @is_too_full(wanted, leeway, limit, end)
     return none
   }
 
-  found = @finder.lowest_fit(edit sieve, wanted, @combs, @start, @end)
-  proof @floor_holds(wanted, found else @end - pattern.span() + 1)
+  found = @finder.lowest_fit(edit sieve, wanted, @combs, @start, end)
+  proof @floor_holds(wanted, leeway, limit, found else end - pattern.span() + 1)
   comb = Comb { start: try found, pattern }
+  @add(comb, limit)
+  comb
+}
+
+// Where a comb with this span ends, if it starts as late as the leeway lets it.
+inline fn Stretch.furthest_end(self, span: Length, leeway: Leeway, limit: Offset) -> Offset {
+  match leeway {
+    :inside => @end
+    :near => min(min(@end, @start + span) - 1 + span, limit)
+    :anywhere => min(@end - 1 + span, limit)
+  }
+}
+
+inline fn Stretch.add(edit self, comb: Comb, limit: Offset) {
+  proved require @start <= comb.start < @end <= limit, comb.end() <= limit
+  proved require every other in @combs { comb.is_apart_from(other) }
+  claim never panics
+  claim @has_added(old self, comb, limit)
+
   prove every other in @combs { other.start != comb.start } by {
     prove comb.has(comb.start) and other.has(other.start)
   }
 
+  if comb.end() > @end { @end = min(comb.reach(), limit) }
   at = @combs.partition_point(other => other.start < comb.start)
   @combs.insert(at, comb)
   @finder.insert(at, comb)
-  @used += pattern.size()
-  comb
+  @used += comb.pattern.size()
+  proof count_bytes(@combs, @start, @end)
 }
 
 pub fn Stretch.remove(edit self, comb: Comb) {

@@ -128,28 +128,31 @@ proof fn Layout.is_held_on(self, index: Int, comb: Comb) {
 }
 
 // A comb that starts on a shelf can join a stretch just if it can on that shelf.
-proof fn Layout.joins_on(self, index: Int, comb: Comb, alignment: Alignment) {
+proof fn Layout.joins_on(self, index: Int, comb: Comb, alignment: Alignment, leeway: Leeway) {
   require 0 <= index < @shelves.size, @shelves[index].start <= comb.start < @shelves[index].end
-  claim @can_join(comb, alignment) == @shelves[index].can_join(comb, alignment)
+  claim @can_join(comb, alignment, leeway) == @shelves[index].can_join(comb, alignment, leeway)
 
   @lies_around(index)
 }
 
-proof fn Layout.passes_full_shelves(self, from: Int, to: Int, wanted: Wanted) {
+proof fn Layout.passes_full_shelves(self, from: Int, to: Int, wanted: Wanted, leeway: Leeway) {
   require 0 <= from <= to < @shelves.size
-  require every i in from..to { @shelves[i].is_under(:join, wanted.pattern.size() - 1) }
+  require every i in from..to {
+    @shelves[i].is_under(purpose_of(leeway), wanted.pattern.size() - 1)
+  }
+
   decreases to - from
   claim every start in @shelves[from].start..@shelves[to].start {
-    not @can_join(Comb { start, pattern: wanted.pattern }, wanted.alignment)
+    not @can_join(Comb { start, pattern: wanted.pattern }, wanted.alignment, leeway)
   }
 
   if from < to {
-    @passes_full_shelves(from + 1, to, wanted)
-    @shelves[from].is_too_full(wanted)
+    @passes_full_shelves(from + 1, to, wanted, leeway)
+    @shelves[from].is_too_full(wanted, leeway)
     prove every start in @shelves[from].start..@shelves[from].end {
-      not @can_join(Comb { start, pattern: wanted.pattern }, wanted.alignment)
+      not @can_join(Comb { start, pattern: wanted.pattern }, wanted.alignment, leeway)
     } by {
-      @joins_on(from, Comb { start, pattern: wanted.pattern }, wanted.alignment)
+      @joins_on(from, Comb { start, pattern: wanted.pattern }, wanted.alignment, leeway)
     }
   }
 }
@@ -159,31 +162,40 @@ proof fn Layout.joins_as(self, before: Layout) {
   claim @bounds() == before.bounds() and every comb: Comb { @holds(comb) == before.holds(comb) }
   claim every comb: Comb {
     every alignment: Alignment {
-      @can_join(comb, alignment) == before.can_join(comb, alignment)
+      every leeway: Leeway {
+        @can_join(comb, alignment, leeway) == before.can_join(comb, alignment, leeway)
+      }
     }
   }
 }
 
-proof fn Layout.follows_join(self, after: Layout, index: Int, wanted: Wanted, found: Comb?) {
+proof fn Layout.follows_join(
+  self,
+  after: Layout,
+  index: Int,
+  wanted: Wanted,
+  leeway: Leeway,
+  found: Comb?,
+) {
   require differ_at(@shelves, after.shelves, index)
-  require after.shelves[index].has_joined(@shelves[index], wanted, found)
+  require after.shelves[index].has_joined(@shelves[index], wanted, leeway, found)
   claim every start in @shelves[index].start..(found?.start else @shelves[index].end) {
-    not @can_join(Comb { start, pattern: wanted.pattern }, wanted.alignment)
+    not @can_join(Comb { start, pattern: wanted.pattern }, wanted.alignment, leeway)
   } by {
-    @joins_on(index, Comb { start, pattern: wanted.pattern }, wanted.alignment)
+    @joins_on(index, Comb { start, pattern: wanted.pattern }, wanted.alignment, leeway)
   }
 
   claim if found is some(comb) {
-    @can_join(comb, wanted.alignment)
+    @can_join(comb, wanted.alignment, leeway)
       and is_added(self, after, comb)
-      and after.bounds() == @bounds()
+      and after.has_grown(self, comb)
   } else {
     after.is_same_as(self)
   }
 
   @lies_around(index)
   after.lies_around(index)
-  if found is some(comb) { @joins_on(index, comb, wanted.alignment) }
+  if found is some(comb) { @joins_on(index, comb, wanted.alignment, leeway) }
 }
 
 // A comb that starts on a shelf can open a stretch just if it can on that shelf.

@@ -6,9 +6,16 @@ pub spec fn Shelf.holds(self, comb: Comb) -> Bool {
   any stretch in @stretches { stretch.combs.has(comb) }
 }
 
-// Whether the comb is aligned, and fits in one of the stretches.
-pub spec fn Shelf.can_join(self, comb: Comb, alignment: Alignment) -> Bool {
-  comb.start % alignment == 0 and any stretch in @stretches { stretch.fits(comb) }
+// Whether the comb is aligned, and fits one of the stretches with that leeway.
+pub spec fn Shelf.can_join(self, comb: Comb, alignment: Alignment, leeway: Leeway) -> Bool {
+  comb.start % alignment == 0
+    and any index, stretch in @stretches { stretch.fits(comb, leeway, @limit_of(index)) }
+}
+
+pub spec fn Shelf.has_place(self, wanted: Wanted, leeway: Leeway) -> Bool {
+  any start: Offset {
+    @can_join(Comb { start, pattern: wanted.pattern }, wanted.alignment, leeway)
+  }
 }
 
 // Whether the comb is aligned, and lies on the shelf but wholly outside its stretches.
@@ -46,21 +53,30 @@ pub spec fn Shelf.has_gained_only(self, before: Shelf, slot: Size) -> Bool {
   }
 }
 
-// Whether the request took the lowest place in a stretch, or had none and changed nothing.
-pub spec fn Shelf.has_joined(self, before: Shelf, wanted: Wanted, found: Comb?) -> Bool {
+// Whether the request took the lowest place that the leeway allows, or had none and changed
+// nothing.
+pub spec fn Shelf.has_joined(
+  self,
+  before: Shelf,
+  wanted: Wanted,
+  leeway: Leeway,
+  found: Comb?,
+) -> Bool {
   @stretches.size == before.stretches.size
-    and (every slot, now in @stretches {
-      was = before.stretches[slot]
-      now.start == was.start
-        and now.end == was.end
-        and if found is none { now.used == was.used and now.combs == was.combs }
+    and (every index, was in before.stretches {
+      now = @stretches[index]
+      if found is some(comb) {
+        now.start == was.start and now.end == was.end_with(comb, before.limit_of(index))
+      } else {
+        now.is_same_as(was)
+      }
     })
     and (every start in 0..(found?.start else max_size + 1) {
-      not before.can_join(Comb { start, pattern: wanted.pattern }, wanted.alignment)
+      not before.can_join(Comb { start, pattern: wanted.pattern }, wanted.alignment, leeway)
     })
     and if found is some(comb) {
       comb.pattern == wanted.pattern
-        and before.can_join(comb, wanted.alignment)
+        and before.can_join(comb, wanted.alignment, leeway)
         and every other: Comb { @holds(other) == (other == comb or before.holds(other)) }
     }
 }
@@ -84,16 +100,9 @@ pub spec fn Shelf.has_removed(self, before: Shelf, comb: Comb) -> Bool {
 }
 
 // A shelf with too little room has no place for a pattern.
-pub proof fn Shelf.is_too_full(self, wanted: Wanted) {
-  require @is_under(:join, wanted.pattern.size() - 1)
-  claim every start: Offset {
-    not @can_join(Comb { start, pattern: wanted.pattern }, wanted.alignment)
-  }
-
-  prove every index, stretch in @stretches { stretch.has_floor(wanted, max_size + 1) } by {
-    prove @room_at(index + 1, :join) < wanted.pattern.size()
-    stretch.is_too_full(wanted)
-  }
+pub proof fn Shelf.is_too_full(self, wanted: Wanted, leeway: Leeway) {
+  require @is_under(purpose_of(leeway), wanted.pattern.size() - 1)
+  claim not @has_place(wanted, leeway)
 }
 
 pub proof fn Shelf.is_too_narrow(self, comb: Comb, alignment: Alignment) {

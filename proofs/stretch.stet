@@ -43,23 +43,43 @@ pub proof fn count_starts(combs: [Comb], from: Int, to: Int) {
   }
 }
 
-// Whether the comb lies in the stretch, and shares no byte with any that's there.
-pub spec fn Stretch.fits(self, comb: Comb) -> Bool {
-  @start <= comb.start
-    and comb.end() <= @end
-    and every other in @combs { comb.is_apart_from(other) }
+// Whether the leeway allows the comb, and it shares no byte with any that's there.
+pub spec fn Stretch.fits(self, comb: Comb, leeway: Leeway, limit: Int) -> Bool {
+  @allows(comb, leeway, limit) and every other in @combs { comb.is_apart_from(other) }
 }
 
 // Whether the request fits at no aligned position of the stretch that's below `lowest`.
-pub spec fn Stretch.has_floor(self, wanted: Wanted, lowest: Int) -> Bool {
+pub spec fn Stretch.has_floor(
+  self,
+  wanted: Wanted,
+  leeway: Leeway,
+  limit: Int,
+  lowest: Int,
+) -> Bool {
   every start in 0..min(lowest, max_size + 1) {
-    start % wanted.alignment != 0 or not @fits(Comb { start, pattern: wanted.pattern })
+    start % wanted.alignment != 0
+      or not @fits(Comb { start, pattern: wanted.pattern }, leeway, limit)
   }
 }
 
-proof fn Stretch.floor_holds(self, wanted: Wanted, lowest: Int) {
+// Whether all is as it was `before`, apart from what's only kept to make searches quick.
+pub spec fn Stretch.is_same_as(self, before: Stretch) -> Bool {
+  @start == before.start and @end == before.end and @used == before.used and @combs == before.combs
+}
+
+// Whether it has one more comb than `before`, and has grown for it if need be.
+pub spec fn Stretch.has_added(self, before: Stretch, comb: Comb, limit: Int) -> Bool {
+  @start == before.start
+    and @end == before.end_with(comb, limit)
+    and @used == before.used + comb.pattern.size()
+    and @combs.has(comb)
+    and (every other in @combs { other == comb or before.combs.has(other) })
+    and every other in before.combs { @combs.has(other) }
+}
+
+proof fn Stretch.floor_holds(self, wanted: Wanted, leeway: Leeway, limit: Int, lowest: Int) {
   require @finder.site.has_floor(wanted.pattern, wanted.alignment, lowest)
-  claim @has_floor(wanted, lowest) and if lowest >= @end { @has_floor(wanted, max_size + 1) }
+  claim @has_floor(wanted, leeway, limit, lowest)
 
   prove every start in @start..@end {
     every other in @combs {
@@ -72,16 +92,17 @@ proof fn Stretch.floor_holds(self, wanted: Wanted, lowest: Int) {
   }
 }
 
-// A pattern can't fit among combs that leave too few bytes for it.
-pub proof fn Stretch.is_too_full(self, wanted: Wanted) {
+// A comb can't fit before `end` among combs that leave too few bytes for it.
+pub proof fn Stretch.is_too_full(self, wanted: Wanted, leeway: Leeway, limit: Int, end: Int) {
   spec pattern = wanted.pattern
 
-  require pattern.size() > @end - @start - @used or pattern.span() > @end - @start
+  require end >= @end, pattern.size() > end - @start - @used or pattern.span() > end - @start
 
-  claim @has_floor(wanted, max_size + 1)
-
-  prove every start in 0..=max_size { not @fits(Comb { start, pattern }) } by {
-    all = [Comb { start, pattern }] + @combs
-    count_bytes(all, @start, @end)
+  claim every start in 0..min(end - pattern.span() + 1, max_size + 1) {
+    not @fits(Comb { start, pattern }, leeway, limit)
+  } by {
+    if @fits(Comb { start, pattern }, leeway, limit) {
+      count_bytes([Comb { start, pattern }] + @combs, @start, end)
+    }
   }
 }

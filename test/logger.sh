@@ -3,4 +3,4 @@
 # bytes may only change when the rules for placement do.
 set -e
 stet build bench/logger.stet -o tmp/logger
-test "$(tmp/logger 2)" = d601daeca2556964
+test "$(tmp/logger 2)" = 2be003b8e2bccc73
