@@ -5,6 +5,7 @@ part proofs/layout
 import ./catalog { Catalog }
 import ./census { Census }
 import ./comb { Comb, Offset, Pattern, max_size }
+import ./dead_ends { Attempt, DeadEnds, few_stretches }
 import ./finder { Wanted }
 import ./lanes { Lanes }
 import ./search { Alignment }
@@ -20,6 +21,7 @@ pub type Layout {
   pub readonly shelves: List<Shelf>,
   shelf_limit: ShelfLimit,
   catalog: Catalog = Catalog(),
+  dead_ends: DeadEnds = DeadEnds(),
   sieve: Sieve = Sieve(),
   census: Census = Census(),
 }
@@ -220,18 +222,22 @@ fn Layout.join(edit self, wanted: Wanted, leeway: Leeway) -> Comb? {
   }
 
   // The shelves are in order, so the first that has a place has the lowest.
-  var from: Size = 0
+  attempt = Attempt { pattern: wanted.pattern, alignment: wanted.alignment, leeway }
+  var from: Size = 0, patience: Size = few_stretches
   while from < @shelves.size {
     invariant from <= @shelves.size and @is_same_as(old self)
     invariant every start in 0..(@shelves.get(from)?.start else max_size + 1) {
       not (old self).can_join(Comb { start, pattern }, alignment, leeway)
     }
 
-    index = @catalog.first_with_room(@shelves, from, purpose_of(leeway), wanted.pattern.size())
+    untried = @dead_ends.first_untried(attempt, from, @shelves.size - 1)
+    index = @catalog.first_with_room(@shelves, untried, purpose_of(leeway), wanted.pattern.size())
     spec before = self
-    proof before.passes_full_shelves(from, index, wanted, leeway)
+    proof before.passes_full_shelves(untried, index, wanted, leeway)
     proof before.joins_as(old self)
     if @shelves[index].join(wanted, leeway, edit @sieve) is some((slot, comb)) {
+      @dead_ends.forget(index)
+
       // A stretch that has grown may have more unused bytes than before.
       if leeway is not :inside { @catalog.raise(@shelves, index, slot) }
       proof before.follows_join(self, index, wanted, leeway, comb)
@@ -240,6 +246,10 @@ fn Layout.join(edit self, wanted: Wanted, leeway: Leeway) -> Comb? {
 
     proof before.follows_join(self, index, wanted, leeway, none)
     from = index + 1
+    patience = max(patience - @shelves[index].unfilled.size, 0)
+    if from < @shelves.size {
+      @dead_ends.record(attempt, untried, from, is_long: patience == 0)
+    }
   }
 
   none
@@ -267,12 +277,14 @@ fn Layout.open_stretch(edit self, pattern: Pattern, alignment: Alignment) -> Com
   proof before.opens_on(index, pattern, alignment)
   (slot, comb) = try @shelves[index].open(pattern, alignment)
   @catalog.raise(@shelves, index, slot + 1)
+  @dead_ends.forget(index)
   proof before.follows_open(self, index, slot, comb, alignment)
   if @shelves[index].stretches.size >= @shelf_limit {
     spec whole = @shelves
     upper = @shelves[index].split()
     @shelves.insert(index + 1, upper)
     @catalog.insert(index + 1)
+    @dead_ends.insert(index + 1)
     proof split_moves_nothing(whole, @shelves, index)
   }
 
@@ -293,6 +305,7 @@ pub fn Layout.remove(edit self, comb: Comb) {
   proof before.is_held_on(index, comb)
   slot = @shelves[index].remove(comb)
   @catalog.raise(@shelves, index, slot)
+  @dead_ends.forget(index)
   proof before.follows_remove(@shelves, index, comb)
   if index == 0 or slot > 0 { return }
 
@@ -300,10 +313,12 @@ pub fn Layout.remove(edit self, comb: Comb) {
   spec removed = @shelves
   @shelves[index - 1].take_first_hole(edit @shelves[index])
   @catalog.raise(@shelves, index - 1, @shelves[index - 1].stretches.size)
+  @dead_ends.forget(index - 1)
   proof hold_the_same(removed, @shelves)
   if @shelves[index].stretches.is_empty() {
     proof empty_shelf_adds_nothing(@shelves, index)
     _ = @shelves.remove(index)
     @catalog.remove(index)
+    @dead_ends.remove(index)
   }
 }

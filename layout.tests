@@ -112,6 +112,42 @@ test "arrays on very many shelves go where they would on one" (seed: u64) {
   expect layout.summary() == single.summary() and layout.shelves.size > 64
 }
 
+test "a few shapes on very many shelves go where they would on one, until it's full" (seed: u64) {
+  var rng = random.new(seed), live = List<Comb>()
+  var layout = Layout(4000, shelf_limit: rng.between(2, 9))
+  var single = Layout(4000, shelf_limit: 9999)
+  shapes = List.filled_by(rng.between(1, 4), _ => {
+    (run, count) = (rng.between(3, 7), rng.between(1, 3))
+    (Pattern { run, stride: run + rng.between(1, 3), count }, [1, 4, 16][rng.below(3)])
+  })
+
+  for step in 0..900 {
+    if step >= 200 and not live.is_empty() and rng.chance(0.3) {
+      comb = live.swap_remove(rng.below(live.size))
+      layout.remove(comb)
+      single.remove(comb)
+    } else {
+      (pattern, alignment) = shapes[rng.below(shapes.size)]
+      placed = layout.place(pattern, alignment)
+      expect placed == single.place(pattern, alignment)
+      if placed is some(comb) { live.push(comb) }
+    }
+  }
+
+  expect layout.summary() == single.summary()
+}
+
+test "a shelf that was a dead end is tried again once a stretch on it can grow further" {
+  var layout = Layout(1600, shelf_limit: each(2..=5))
+  for start in 0..1600 by 16 { expect layout.put(5, 8, 1, 16) == start }
+
+  // From 5 bytes into a stretch, a span of 12 passes its limit unless the next has closed.
+  expect layout.put(1, 11, 2) is none
+  closed = 16 * each(80..=85)
+  layout.remove(Comb { start: closed, pattern: Pattern { run: 5, stride: 8, count: 1 } })
+  expect layout.put(1, 11, 2) == closed - 11
+}
+
 test "a hole is still found after more alignments than the catalog keeps" {
   var layout = Layout(1 << 30, shelf_limit: 2)
   for start in 0..256 by 64 { expect layout.put(8, 8, 1, 64) == start }

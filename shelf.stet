@@ -15,7 +15,7 @@ pub type Shelf {
   pub readonly end: Offset,
   pub readonly stretches: List<Stretch> = [],
   // The indexes of the stretches that aren't full, in order. A request only looks at these.
-  unfilled: List<Size> = [],
+  pub readonly unfilled: List<Size> = [],
 }
   claim @start <= @end
   claim every stretch in @stretches {

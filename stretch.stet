@@ -77,7 +77,7 @@ pub inline fn Stretch.place(
 
   pattern = wanted.pattern
   end = @furthest_end(pattern.span(), leeway, limit)
-  if leeway is not :inside and end <= @end { return none }
+  if leeway is not :inside and not @may_overhang(wanted, end) { return none }
   if pattern.size() > end - @start - @used or pattern.span() > end - @start {
     proof @is_too_full(wanted, leeway, limit, end)
     return none
@@ -97,6 +97,15 @@ inline fn Stretch.furthest_end(self, span: Length, leeway: Leeway, limit: Offset
     :near => min(min(@end, @start + span) - 1 + span, limit)
     :anywhere => min(@end - 1 + span, limit)
   }
+}
+
+// Whether the request might run past the stretch's end and stop by `end`, from its totals alone.
+inline fn Stretch.may_overhang(self, wanted: Wanted, end: Offset) -> Bool {
+  if end <= @end { return false }
+
+  // A run that's longer than the unused bytes takes all of the stretch from where it starts.
+  wanted.pattern.run <= @spare()
+    or (@end - @spare()).round_up(wanted.alignment) <= end - wanted.pattern.span()
 }
 
 inline fn Stretch.add(edit self, comb: Comb, limit: Offset) {

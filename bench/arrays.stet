@@ -3,28 +3,12 @@
 
 import interleave { Region, Request, View }
 import random
+import ./jobs { place, timed }
 
 const arrays = 200_000
 
 fn array(size: Int, alignment: Int = 1) -> Request {
   Request { run: size, stride: size, count: 1, alignment }
-}
-
-fn place(edit region: Region, request: Request, start: Int) -> View {
-  view = region.allocate(request)
-  if view.start() != start {
-    panic("expected a view at {start}, and not at {view.start()}")
-  }
-
-  view
-}
-
-fn timed<E>(label: Str, job: fn() fails E) fails E {
-  start = Clock.monotonic()
-  job()
-  taken = Clock.monotonic() - start
-  Console.print("{label.pad_end(72)} {taken.ms()} ms")
-  if taken >= 2s { panic("expected it to take under 2 s") }
 }
 
 // Returns a region of 64 MiB that has met the request every 64 bytes, and those views.

@@ -1,0 +1,52 @@
+// Times jobs in which stretches and views could grow. It prints how long each job took, and panics
+// if that's 2 s or more.
+
+import interleave { Region, Request, StretchReport, View }
+import random
+import ./jobs { place, timed }
+
+// Returns a region with 50,000 stretches of two channels each, and those views.
+fn pairs(request: Request) -> (Region, List<View>) {
+  var region = Region(1 << 30), views = List<View>()
+  for k in 0..100_000 {
+    views.push(place(edit region, request, 8000 * (k / 2) + 3 * (k % 2)))
+  }
+
+  (region, views)
+}
+
+fn check_pairs(region: Region) {
+  expected =
+    List.filled_by(50_000, k => StretchReport { start: 8000 * k, size: 8000, used: 6000, views: 2 })
+  if region.stretches() != expected { panic("expected a stretch for each pair") }
+}
+
+fn main() {
+  channel = Request { run: 3, stride: 8, count: 1000 }
+  timed("100,000 channels, two to a stretch", () => check_pairs(pairs(channel).0))
+
+  // In the jobs below, very many stretches have unused bytes and a hole to grow into, but no place.
+  timed("and every other stretch replaced", () => {
+    var (region, views) = pairs(channel)
+    freed = views.filter(view => view.start() / 8000 % 2 == 1)
+    for view in freed { region.free(view) }
+    for view in freed { _ = place(edit region, channel, view.start()) }
+    check_pairs(region)
+  })
+
+  for sizes in [1, 4] {
+    timed(
+      "200,000 padded arrays of {sizes.with_noun("size", "sizes")}, a tenth of them replaced",
+      () => {
+        var region = Region(1 << 26), views = List<View>(), rng = random.new(1)
+        for k in 0..220_000 {
+          slot = if k < 200_000 { k } else { rng.below(200_000) }
+          if slot < views.size { region.free(views[slot]) }
+          request = Request { run: 60 - rng.below(sizes), stride: 64, count: 1, alignment: 128 }
+          view = place(edit region, request, 128 * slot)
+          if slot < views.size { views[slot] = view } else { views.push(view) }
+        }
+      },
+    )
+  }
+}
