@@ -31,6 +31,28 @@ pub fn Comb.reach(self) -> Int {
   @end() + @pattern.stride - @pattern.run
 }
 
+// Whether the other comb is this one, but for its count.
+pub spec fn Comb.is_resized_from(self, other: Comb) -> Bool {
+  @start == other.start
+    and @pattern.run == other.pattern.run
+    and @pattern.stride == other.pattern.stride
+}
+
+// The runs that this comb has beyond the other, if it has more.
+pub fn Comb.runs_beyond(self, other: Comb) -> Comb? {
+  proved require @is_resized_from(other), @end() <= max_size
+  claim never panics
+  claim (result is none) == (@pattern.count <= other.pattern.count)
+  claim if result is some(rest) { rest.end() == @end() }
+  claim every byte: Int {
+    (result is some(rest) and rest.has(byte)) == (@has(byte) and not other.has(byte))
+  }
+
+  count = @pattern.count - other.pattern.count
+  if count <= 0 { return none }
+  Comb { start: other.reach(), pattern: Pattern { ..@pattern, count } }
+}
+
 // Whether the combs' remainders by a common divisor of their strides keep them apart. That's
 // quicker to test than `collision`, and is how most neighbors miss each other.
 pub inline fn Comb.is_out_of_step(self, other: Comb, divisor: Length) -> Bool {

@@ -177,6 +177,23 @@ pub spec fn is_opened_lowest(
     and every start in 0..comb.start { not before.can_open(Comb { ..comb, start }, alignment) }
 }
 
+// Whether the resized comb stays within its stretch's limit, and meets no comb but its old self.
+pub spec fn Layout.can_resize(self, comb: Comb, resized: Comb) -> Bool {
+  (any index, stretch in @stretches() {
+    stretch.combs.has(comb) and resized.end() <= @limit_of(index)
+  })
+    and every other: Comb {
+      if @holds(other) and other != comb { resized.is_apart_from(other) }
+    }
+}
+
+// Whether the stretches are those from `before`, of which only the resized comb's has a new end.
+pub spec fn Layout.follows_resize(self, before: Layout, resized: Comb) -> Bool {
+  @stretches().size == before.stretches().size and every index, was in before.stretches() {
+    @stretches()[index].follows_resize(was, resized, before.limit_of(index))
+  }
+}
+
 pub fn Layout.new(size: Offset, shelf_limit: ShelfLimit = 256) -> Layout {
   Layout { size, shelves: [Shelf(0, size)], shelf_limit }
 }
@@ -321,4 +338,24 @@ pub fn Layout.remove(edit self, comb: Comb) {
     @catalog.remove(index)
     @dead_ends.remove(index)
   }
+}
+
+// Swaps a comb that's in place for one with another count. Returns false if there's no room.
+pub fn Layout.resize(edit self, comb: Comb, resized: Comb) -> Bool {
+  proved require @holds(comb), resized.is_resized_from(comb)
+  claim never panics except ["deep recursion"]
+  claim @size == old @size and result == (old self).can_resize(comb, resized)
+  claim if result {
+    @follows_resize(old self, resized) and every other: Comb {
+      @holds(other) == (other == resized or ((old self).holds(other) and other != comb))
+    }
+  } else {
+    identical(self, old self)
+  }
+
+  index = @shelves.partition_point(shelf => shelf.end <= comb.start)
+  slot = @shelves[index].resize(comb, resized) else return false
+  @catalog.raise(@shelves, index, slot)
+  @dead_ends.forget(index)
+  true
 }

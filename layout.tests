@@ -75,11 +75,19 @@ test "a layout agrees with an allocator that keeps a flag for each byte" (seed: 
   var layout = Layout(size, shelf_limit: [2, 3, 4, 256][rng.below(4)])
   var model = plain.Allocator(size)
   var shape = plain.random_shape(edit rng, unit, 200)
-  for _ in 0..60 {
+  for _ in 0..80 {
     if not live.is_empty() and rng.chance(0.35) {
       (freed, comb) = live.swap_remove(rng.below(live.size))
       layout.remove(comb)
       model.free(freed, comb.start)
+    } else if not live.is_empty() and rng.chance(0.35) {
+      index = rng.below(live.size)
+      (was, comb) = live[index]
+      count = rng.between(1, was.count + 5)
+      resized = Comb { ..comb, pattern: Pattern { ..comb.pattern, count } }
+      has_room = model.resize(was, comb.start, count)
+      expect layout.resize(comb, resized) == has_room
+      if has_room { live[index] = (Shape { ..was, count }, resized) }
     } else {
       if rng.chance(0.6) { shape = plain.random_shape(edit rng, unit, 200) }
       pattern = Pattern { run: shape.run, stride: shape.stride, count: shape.count }
@@ -126,6 +134,12 @@ test "a few shapes on very many shelves go where they would on one, until it's f
       comb = live.swap_remove(rng.below(live.size))
       layout.remove(comb)
       single.remove(comb)
+    } else if step >= 200 and not live.is_empty() and rng.chance(0.2) {
+      edit comb = live[rng.below(live.size)]
+      resized = Comb { ..comb, pattern: Pattern { ..comb.pattern, count: rng.between(1, 4) } }
+      has_room = single.resize(comb, resized)
+      expect layout.resize(comb, resized) == has_room
+      if has_room { comb = resized }
     } else {
       (pattern, alignment) = shapes[rng.below(shapes.size)]
       placed = layout.place(pattern, alignment)

@@ -102,6 +102,17 @@ pub fn Allocator.free(edit self, shape: Shape, start: Int) {
   @cut_back()
 }
 
+// Returns false if an added run would pass the stretch's limit, or take a byte that's in use.
+pub fn Allocator.resize(edit self, shape: Shape, start: Int, count: Int) -> Bool {
+  resized = Shape { ..shape, count }
+  added = resized.bytes_at(start).filter(byte => byte >= start + shape.span())
+  if added.any(byte => byte >= @limit_of(start) or @is_taken[byte]) { return false }
+  for byte in shape.bytes_at(start) { @is_taken[byte] = false }
+  @occupy(resized, start)
+  @cut_back()
+  true
+}
+
 // Ends each stretch no later than its views' furthest reach, and closes those with no views.
 fn Allocator.cut_back(edit self) {
   @stretches = @stretches.filter_map(((from, to)) => {

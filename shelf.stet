@@ -224,6 +224,29 @@ pub fn Shelf.remove(edit self, comb: Comb) -> Size {
   index
 }
 
+// Swaps a comb for one with another count if there's room, and returns its slot.
+pub fn Shelf.resize(edit self, comb: Comb, resized: Comb) -> Size? {
+  proved require @holds(comb), resized.is_resized_from(comb)
+  claim never panics except ["deep recursion"]
+  claim @start == old @start and @end == old @end
+  claim (result is not none) == (old self).can_resize(comb, resized)
+  claim if result is some(slot) {
+    @has_resized(old self, comb, resized) and @has_gained_only(old self, slot)
+  } else {
+    identical(self, old self)
+  }
+
+  index = @stretches.partition_point(stretch => stretch.end <= comb.start)
+  (limit, was_full) = (@limit_of(index), @stretches[index].spare() == 0)
+  if not @stretches[index].resize(comb, resized, limit) { return none }
+
+  at = @unfilled.partition_point(other => other < index)
+  is_full = @stretches[index].spare() == 0
+  if was_full and not is_full { @unfilled.insert(at, index) }
+  if is_full and not was_full { _ = @unfilled.remove(at) }
+  index + 1
+}
+
 // Keeps the lower half of the stretches with their holes, and returns a shelf for the rest.
 pub fn Shelf.split(edit self) -> Shelf {
   proved require @stretches.size >= 2

@@ -5,6 +5,10 @@ test "a shelf lists exactly the stretches that aren't full" (seed: u64) {
   for _ in 0..60 {
     if not live.is_empty() and rng.chance(0.3) {
       _ = shelf.remove(live.swap_remove(rng.below(live.size)))
+    } else if not live.is_empty() and rng.chance(0.3) {
+      edit comb = live[rng.below(live.size)]
+      resized = Comb { ..comb, pattern: Pattern { ..comb.pattern, count: rng.between(1, 3) } }
+      if shelf.resize(comb, resized) is not none { comb = resized }
     } else {
       run = rng.between(1, 4)
       pattern = Pattern { run, stride: run * rng.between(1, 2), count: rng.between(1, 2) }

@@ -61,7 +61,7 @@ pub fn lowest_fit(
 }
 
 // Returns the first comb with an index in `from..to` that the candidate collides with.
-fn find_collision(candidate: Comb, combs: [Comb], from: Size, to: Size) -> (Size, Collision)? {
+pub fn find_collision(candidate: Comb, combs: [Comb], from: Size, to: Size) -> (Size, Collision)? {
   proved require search.is_in_order(combs), to <= combs.size
   claim if result is some(found) {
     found.0 < to and found.1.is_between(candidate, combs[found.0])

@@ -7,6 +7,7 @@ import ./finder { Finder, Wanted }
 import ./floors { Site }
 import ./search
 import ./sieve { Sieve }
+import ./sifting
 
 // Where a comb that starts in a stretch may end: inside it, or else past its end but not past its
 // limit. With `near`, the comb has to start less than its own span from the stretch's start.
@@ -139,6 +140,33 @@ pub fn Stretch.remove(edit self, comb: Comb) {
   if not @combs.is_empty() { @cut_back() }
 }
 
+// Swaps a comb for one with another count, unless that would pass the limit or meet another.
+pub fn Stretch.resize(edit self, comb: Comb, resized: Comb, limit: Offset) -> Bool {
+  proved require @combs.has(comb), resized.is_resized_from(comb), @end <= limit
+  claim never panics except ["deep recursion"]
+  claim result
+    == (resized.end() <= limit
+      and every other in old @combs { other == comb or resized.is_apart_from(other) })
+  claim if result {
+    @follows_resize(old self, resized, limit) and every other: Comb {
+      @combs.has(other) == (other == resized or ((old @combs).has(other) and other != comb))
+    }
+  } else {
+    identical(self, old self)
+  }
+
+  if resized.end() > limit { return false }
+  if resized.runs_beyond(comb) is some(added)
+      and sifting.find_collision(added, @combs, 0, @combs.size) is not none {
+    return false
+  }
+
+  @take_out(comb)
+  @add(resized, limit)
+  @cut_back()
+  true
+}
+
 fn Stretch.take_out(edit self, comb: Comb) {
   proved require @combs.has(comb)
   claim never panics
@@ -183,6 +211,17 @@ pub spec fn Stretch.follows_free(self, before: Stretch, freed: Comb) -> Bool {
   @start == before.start
     and if before.start <= freed.start < before.end {
       @is_cut_from(before.end)
+    } else {
+      @end == before.end
+    }
+}
+
+// Whether it has the bounds that it had `before`, but if the resized comb is there, it has grown
+// for that and been cut back.
+pub spec fn Stretch.follows_resize(self, before: Stretch, resized: Comb, limit: Int) -> Bool {
+  @start == before.start
+    and if before.start <= resized.start < before.end {
+      @is_cut_from(before.end_with(resized, limit))
     } else {
       @end == before.end
     }

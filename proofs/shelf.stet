@@ -99,6 +99,26 @@ pub spec fn Shelf.has_removed(self, before: Shelf, comb: Comb) -> Bool {
     }
 }
 
+// Whether the resized comb stays within its stretch's limit, and meets no comb but its old self.
+pub spec fn Shelf.can_resize(self, comb: Comb, resized: Comb) -> Bool {
+  any index, stretch in @stretches {
+    stretch.combs.has(comb)
+      and resized.end() <= @limit_of(index)
+      and every other in stretch.combs { other == comb or resized.is_apart_from(other) }
+  }
+}
+
+// Whether just the comb has been swapped, and just its stretch's end may have moved.
+pub spec fn Shelf.has_resized(self, before: Shelf, comb: Comb, resized: Comb) -> Bool {
+  @stretches.size == before.stretches.size
+    and (every index, was in before.stretches {
+      @stretches[index].follows_resize(was, resized, before.limit_of(index))
+    })
+    and every other: Comb {
+      @holds(other) == (other == resized or (before.holds(other) and other != comb))
+    }
+}
+
 // A shelf with too little room has no place for a pattern.
 pub proof fn Shelf.is_too_full(self, wanted: Wanted, leeway: Leeway) {
   require @is_under(purpose_of(leeway), wanted.pattern.size() - 1)
