@@ -1,4 +1,4 @@
-// Counts the allocations in a region's life.
+// Counts the allocations and resizes in a region's life.
 
 // This panics after 2^56 of them, which would take over 200 years at 100 ns each. It's a function
 // of its own so that the claims that allocating never panics can leave out just this.

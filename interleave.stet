@@ -10,7 +10,7 @@ pub module
 must only panic explicitly
 
 import idmap { Id, IdMap }
-import ./comb { Comb, Pattern, max_size }
+import ./comb { Comb, Length, Pattern, max_size }
 import ./counter { next_count }
 import ./layout { Layout }
 import ./shelf { Shelf }
@@ -39,9 +39,22 @@ pub type AccessError = unknown_view | out_of_range | partial_run
 AccessError is Shown {
   fn text(self) -> Text {
     match self {
-      :unknown_view => "the view has been freed, or belongs to another region"
+      :unknown_view => "the view has been freed or resized, or belongs to another region"
       :out_of_range => "the view has no such run"
       :partial_run => "the bytes aren't a whole number of the view's runs"
+    }
+  }
+}
+
+pub type ResizeError = unknown_view | not_positive | too_large | no_room
+
+ResizeError is Shown {
+  fn text(self) -> Text {
+    match self {
+      :unknown_view => "{AccessError.unknown_view}"
+      :not_positive => "the count must be at least 1"
+      :too_large => "the span would be over 2^48 bytes, which is more than any region has"
+      :no_room => "an added run would meet another view, the next stretch or the region's end"
     }
   }
 }
@@ -52,7 +65,7 @@ pub type View { label: Int, id: Id<Entry>, serial: Size, comb: Comb }
 
 View is Equal
 
-// A region's record of a view. The serial says how many allocations came before it. An IdMap never
+// A region's record of a view. The serial says how many views came before it. An IdMap never
 // reuses an id either, but has no claim that says so, and the proof about freed views needs one.
 data Entry { serial: Size, comb: Comb }
 
@@ -103,7 +116,7 @@ pub type Region {
   claim @layout.size == @memory.size
   // The label never changes.
   claim every method except [run] { @label() == (old self).label() }
-  // A freed view never comes back.
+  // A view that's been freed or resized never comes back.
   claim every method except [run] {
     every view: View {
       if (old self).has_freed(view) { @has_freed(view) }
@@ -185,8 +198,15 @@ spec fn Request.is_valid(self) -> Bool {
 fn Request.pattern(self) -> Pattern fails AllocationError {
   if @run < 1 or @stride < 1 or @count < 1 or @alignment < 1 { fail :not_positive }
   if @stride < @run { fail :runs_overlap }
-  if @stride > max_size or @count - 1 > (max_size - @run) / @stride { fail :too_large }
+  if @stride > max_size or is_too_long(@run, @stride, @count) { fail :too_large }
   Pattern { run: @run, stride: @stride, count: @count }
+}
+
+// Whether the span would be over `max_size`. It divides, since the span itself could overflow.
+inline fn is_too_long(run: Length, stride: Length, count: Int) -> Bool {
+  require count >= 1
+
+  count - 1 > (max_size - run) / stride
 }
 
 // Whether the view is still allocated here. That's never so if it has another label. A view from
@@ -294,6 +314,62 @@ pub fn Region.free(edit self, view: View) fails AccessError {
   strided.wipe(edit @memory, view.comb)
   @layout.remove(view.comb)
   _ = @views.remove(view.id)
+}
+
+// Returns a view with this count in place of the old one, which is then unknown, as if freed. Runs
+// that stay keep their bytes, added runs are zeros, and dropped runs are wiped. Nothing is moved.
+pub fn Region.resize(edit self, view: View, count: Int) -> View fails ResizeError {
+  claim terminates
+  claim never panics except [next_count, "deep recursion"]
+  claim (fails :unknown_view) == not (old self).has(view)
+  claim (fails :not_positive) == ((old self).has(view) and count < 1)
+  claim (fails :too_large)
+    == ((old self).has(view) and (count - 1) * view.stride() + view.run() > max_size)
+  claim if (old self).has(view)
+      and count >= 1
+      and (count - 1) * view.stride() + view.run() <= max_size {
+    resized = Comb { ..view.comb, pattern: Pattern { ..view.comb.pattern, count } }
+    if (old @layout).can_resize(view.comb, resized) { succeeds } else { fails :no_room }
+  }
+
+  claim if succeeds {
+    @has(result)
+      and @has_freed(view)
+      and not (old self).has(result)
+      and result.label() == view.label()
+      and result.start() == view.start()
+      and result.run() == view.run()
+      and result.stride() == view.stride()
+      and result.count() == count
+      and result.comb.end() <= @memory.size
+  }
+
+  claim if succeeds { @layout.follows_resize(old @layout, result.comb) }
+  claim if succeeds { spares_neighbors(view, old self, self) } else { identical(self, old self) }
+  claim if succeeds {
+    every other: View {
+      other == view or other == result or @has(other) == (old self).has(other)
+    }
+  }
+
+  // The bytes that are in just one of the two views are zeros, and all others are as they were.
+  claim if succeeds {
+    every at, byte in @memory {
+      byte == if view.comb.has(at) != result.comb.has(at) { 0 } else { (old @memory)[at] }
+    }
+  }
+
+  if not @has(view) { fail :unknown_view }
+  if count < 1 { fail :not_positive }
+  if is_too_long(view.run(), view.stride(), count) { fail :too_large }
+  comb = Comb { ..view.comb, pattern: Pattern { ..view.comb.pattern, count } }
+  if not @layout.resize(view.comb, comb) { fail :no_room }
+  if view.comb.runs_beyond(comb) is some(dropped) { strided.wipe(edit @memory, dropped) }
+
+  serial = @allocations
+  @allocations = next_count(serial)
+  @views.at(view.id) = Entry { serial, comb }
+  View { ..view, serial, comb }
 }
 
 // Whether `packed` is what the view holds, from the start of the run at index `first` on.

@@ -146,6 +146,10 @@ test "each error's message names its cause" {
   expect "{AccessError.unknown_view}".contains("freed")
   expect "{AccessError.out_of_range}".contains("no such run")
   expect "{AccessError.partial_run}".contains("whole number")
+  expect "{ResizeError.unknown_view}".contains("resized")
+  expect "{ResizeError.not_positive}".contains("at least 1")
+  expect "{ResizeError.too_large}".contains("2^48")
+  expect "{ResizeError.no_room}".contains("added run")
 }
 
 test "a region of no bytes has no room" {
@@ -207,7 +211,7 @@ test "each view keeps what was written to it, whatever its neighbors do" (seed: 
   var rng = random.new(seed), owners = List<Owner>(), freed = List<View>()
   (size, unit) = (rng.below(500), rng.between(1, 8))
   var region = Region(size), model = plain.Allocator(size)
-  for _ in 0..50 {
+  for _ in 0..70 {
     if owners.is_empty() or rng.chance(0.5) {
       shape = plain.random_shape(edit rng, unit, 200)
       Shape { run, stride, count, alignment } = shape
@@ -219,12 +223,23 @@ test "each view keeps what was written to it, whatever its neighbors do" (seed: 
       } else {
         expect region.allocate(request) fails :no_room
       }
-    } else if rng.chance(0.6) {
+    } else if rng.chance(0.4) {
       edit owner = owners[rng.below(owners.size)]
       first = rng.below(owner.shape.count)
       packed = rng.bytes(rng.between(1, owner.shape.count - first) * owner.shape.run)
       region.write(owner.view, packed, first)
       for i, byte in packed { owner.contents[first * owner.shape.run + i] = byte }
+    } else if rng.chance(0.5) {
+      edit owner = owners[rng.below(owners.size)]
+      count = rng.between(1, owner.shape.count + 5)
+      if model.resize(owner.shape, owner.view.start(), count) {
+        freed.push(owner.view)
+        owner.view = region.resize(owner.view, count)
+        owner.shape.count = count
+        owner.contents = List.filled_by(count * owner.shape.run, i => owner.contents.get(i) else 0)
+      } else {
+        expect region.resize(owner.view, count) fails :no_room
+      }
     } else {
       owner = owners.swap_remove(rng.below(owners.size))
       region.free(owner.view)
@@ -353,4 +368,68 @@ test "a request whose bytes are all free is refused if it would join two stretch
   var region = Region(64)
   expect region.put(2, 8, 2).start() == 0 and region.put(1, 44, 1, 20).start() == 20
   expect region.put(2, 8, 8) fails :no_room
+}
+
+test "a resize keeps the runs that stay, adds zeros and wipes what it drops" {
+  var region = Region(64)
+  (original, right) = (region.allocate(samples), region.allocate(samples))
+  expect (original.start(), right.start()) == (0, 2)
+  region.write(original, "L1L2L3")
+  region.write(right, "R1R2R3")
+
+  var left = region.resize(original, 5)
+  expect region.read(left) == "L1L2L3\0\0\0\0" and region.reports() == [(0, 40, 16, 2)]
+  expect region.read(original) fails :unknown_view
+  expect region.resize(left, 9) fails :no_room
+  for (count, report) in [(8, (0, 64, 22, 2)), (1, (0, 26, 8, 2)), (3, (0, 26, 12, 2))] {
+    expect region.read(right) == "R1R2R3"
+    left = region.resize(left, count)
+    expect region.reports() == [report]
+  }
+
+  expect region.read(left) == "L1\0\0\0\0" and region.read(right) == "R1R2R3"
+  expect not region.has(original)
+}
+
+test "a resize is refused with the first reason that applies, and leaves the view usable" {
+  var region = Region(1000), other = Region(1000, label: 1)
+  first = region.allocate(samples)
+  expect other.allocate(samples).start() == 0 and first.start() == 0
+  expect region.put(2, 8, 10).start() == 2 and region.put(2, 2, 1, 40).start() == 40
+  expect region.resize(first, 6) fails :no_room
+  expect region.resize(first, each(0, -1, Int.min_value())) fails :not_positive
+  expect region.resize(first, 1 << 45) fails :no_room
+  expect region.resize(first, each((1 << 45) + 1, Int.max_value())) fails :too_large
+
+  second = region.resize(first, 5)
+  expect region.resize(first, 0) fails :unknown_view
+  expect other.resize(second, 0) fails :unknown_view
+  expect other.resize(second, 5) fails :unknown_view
+
+  third = region.resize(second, 5)
+  expect region.has(third) and not region.has(second) and region.reports() == [(0, 82, 32, 3)]
+  region.free(third)
+  expect region.resize(third, 5) fails :unknown_view
+}
+
+test "a resize stops at the next stretch, even if the bytes beyond are free" {
+  var region = Region(1000, label: 7)
+  view = region.put(2, 8, 2)
+  expect view.start() == 0 and region.put(1, 100, 1, 20).start() == 20
+  expect region.resize(view, 4) fails :no_room
+  longer = region.resize(view, 3)
+  expect (longer.start(), longer.run(), longer.stride(), longer.count(), longer.label())
+    == (0, 2, 8, 3, 7)
+  expect region.reports() == [(0, 20, 6, 1), (20, 100, 1, 1)]
+}
+
+test "added runs may pass a stretch's end from far into it, and dropped ones can be had again" {
+  var region = Region(1000)
+  expect region.put(100, 104, 1).start() == 0
+  view = region.resize(region.put(4, 4, 1), 3)
+  expect view.start() == 100 and region.reports() == [(0, 112, 112, 2)]
+  region.fill(view, 9)
+  expect region.read(region.resize(view, 2)) == List.filled(8, u8(9))
+  next = region.put(4, 4, 1)
+  expect next.start() == 108 and region.read(next) == [0, 0, 0, 0]
 }

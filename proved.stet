@@ -1,7 +1,7 @@
 // Laws about several calls, or about what a caller does with bytes that it's lent. This file is
 // only here for its proofs, and the package's users can't import it.
 
-import ./interleave { AccessError, Region, Request, View }
+import ./interleave { AccessError, Region, Request, ResizeError, View }
 
 // A run is lent exactly when the view has it, and shows that run's bytes.
 pub fn look_at_run(region: Region, view: View, index: Int) -> [u8] fails AccessError {
@@ -41,17 +41,42 @@ pub fn use_foreign_view(edit region: Region, view: View, access: Access, edit bu
   }
 }
 
+// Nor does it resize such a view.
+pub fn resize_foreign_view(edit region: Region, view: View, count: Int) fails ResizeError {
+  require view.label() != region.label()
+  claim fails :unknown_view
+  claim identical(region, old region)
+
+  _ = region.resize(view, count)
+}
+
 pub proof fn labels_tell_views_apart(a: View, b: View) {
   claim if a.label() != b.label() { a != b }
 }
 
-pub type Change = allocate(Request) | write(View, List<u8>, Int) | free(View)
+pub type Change = allocate(Request) | write(View, List<u8>, Int) | free(View) | resize(View, Int)
 
 // A freed view stays unusable, whatever happens in the region afterward.
 pub fn free_then_change(edit region: Region, view: View, changes: [Change]) {
   claim if (old region).has(view) { not region.has(view) }
 
   region.free(view) catch _ { return }
+  make_changes(edit region, changes, proof_only(view))
+}
+
+// So does a view that's been resized, even if a later change gives its count back.
+pub fn resize_then_change(edit region: Region, view: View, count: Int, changes: [Change])
+    fails ResizeError {
+  claim if succeeds { not region.has(view) }
+
+  _ = region.resize(view, count)
+  make_changes(edit region, changes, proof_only(view))
+}
+
+fn make_changes(edit region: Region, changes: [Change], view: ProofOnly<View>) {
+  proved require region.has_freed(view)
+  claim region.has_freed(view)
+
   for change in changes {
     invariant region.has_freed(view)
 
@@ -59,6 +84,7 @@ pub fn free_then_change(edit region: Region, view: View, changes: [Change]) {
       :allocate(request) => _ = region.allocate(request) catch _ { continue }
       :write(other, packed, first) => region.write(other, packed, first) catch _ { continue }
       :free(other) => region.free(other) catch _ { continue }
+      :resize(other, count) => _ = region.resize(other, count) catch _ { continue }
     }
   }
 }

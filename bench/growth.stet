@@ -21,7 +21,25 @@ fn check_pairs(region: Region) {
   if region.stretches() != expected { panic("expected a stretch for each pair") }
 }
 
+// Lengthens two channels in turn, by one run at a time.
+fn lengthen(size: Int, runs: Int) {
+  var region = Region(size), views = List<View>()
+  for start in [0, 2] {
+    views.push(place(edit region, Request { run: 2, stride: 8, count: 1 }, start))
+  }
+
+  for count in 2..=runs {
+    for edit view in views { view = region.resize(view, count) }
+  }
+
+  report = StretchReport { start: 0, size: 8 * runs, used: 4 * runs, views: 2 }
+  if region.stretches() != [report] { panic("expected one stretch, half full") }
+}
+
 fn main() {
+  timed("two channels lengthened to 100,000 runs", () => lengthen(1 << 20, 100_000))
+  timed("and to 1,000,000", () => lengthen(1 << 23, 1_000_000))
+
   channel = Request { run: 3, stride: 8, count: 1000 }
   timed("100,000 channels, two to a stretch", () => check_pairs(pairs(channel).0))
 

@@ -16,7 +16,7 @@ import local/interleave { Region, Request }
 
 fn main() {
   var region = Region(4096), buffer = [u8(0); 2]
-  view = region.allocate(Request { run: 2, stride: 8, count: 3 })
+  view = region.resize(region.allocate(Request { run: 2, stride: 8, count: 2 }), 3)
   region.write(view, "L1L2L3")
   region.run(view, 2).fill('!')
   region.read_into(view, edit buffer, 1)
