@@ -18,6 +18,24 @@ fn draw(title: Str, region: Region) {
   }
 }
 
+fn grow_and_shrink() {
+  var region = Region(256)
+  var speed = region.allocate(Request { run: 2, stride: 8, count: 2 })
+  region.write(speed, "s1s2")
+  draw("In a new region, a short channel opens a short stretch.", region)
+
+  pressure = region.allocate(Request { run: 2, stride: 8, count: 7 })
+  region.write(pressure, "p".repeat(pressure.size()))
+  draw("The stretch grows for a long channel beside it.", region)
+
+  region.free(pressure)
+  draw("It shrinks again when that one is freed.", region)
+
+  speed = region.resize(speed, 4)
+  region.write(speed, "s3s4", first: 2)
+  draw("The short channel is lengthened where it is, and keeps its samples.", region)
+}
+
 fn main() {
   var region = Region(256)
 
@@ -40,4 +58,6 @@ fn main() {
 
   region.free(left)
   draw("Freeing the left channel leaves its neighbors alone.", region)
+
+  grow_and_shrink()
 }
