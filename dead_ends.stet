@@ -1,8 +1,11 @@
 // Remembers the shelves on which recent requests found no place in a stretch. The catalog only
 // counts bytes, so without this a request would try every stretch again that has enough of them.
 
+part proofs/dead_ends
+
 import ./comb { Pattern }
 import ./search { Alignment }
+import ./shelf { Shelf }
 import ./stretch { Leeway }
 
 // Each attempt that's kept costs some time whenever a shelf changes. Forgetting one just costs a
@@ -18,10 +21,6 @@ pub data Attempt { pattern: Pattern, alignment: Alignment, leeway: Leeway }
 pub type DeadEnds { marks: Map<Attempt, List<Bool>> = Map() }
 
 pub fn DeadEnds.new() -> DeadEnds { DeadEnds {} }
-
-pub spec fn DeadEnds.has(self, attempt: Attempt, index: Int) -> Bool {
-  @marks.get(attempt) is some(marks) and marks.get(index) == true
-}
 
 // Returns the first shelf from `from` on that isn't a dead end, or else `last`.
 pub inline fn DeadEnds.first_untried(self, attempt: Attempt, from: Size, last: Size) -> Size {

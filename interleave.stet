@@ -13,6 +13,7 @@ import idmap { Id, IdMap }
 import ./comb { Comb, Length, Pattern, max_size }
 import ./counter { next_count }
 import ./layout { Layout }
+import ./search { Alignment }
 import ./shelf { Shelf }
 import ./stretch { Stretch }
 import ./strided
@@ -306,6 +307,9 @@ pub fn Region.free(edit self, view: View) fails AccessError {
 
   claim every other: View { other == view or @has(other) == (old self).has(other) }
   claim if succeeds { @layout.follows_free(old @layout, view.comb) }
+  claim every alignment: Alignment {
+    if succeeds and view.start() % alignment == 0 { @layout.has_room(view.comb.pattern, alignment) }
+  }
 
   if not @has(view) { fail :unknown_view }
 
@@ -333,10 +337,11 @@ pub fn Region.resize(edit self, view: View, count: Int) -> View fails ResizeErro
   }
 
   claim if succeeds {
-    @has(result)
-      and @has_freed(view)
-      and not (old self).has(result)
-      and result.label() == view.label()
+    @has(result) and @has_freed(view) and not (old self).has(result)
+  }
+
+  claim if succeeds {
+    result.label() == view.label()
       and result.start() == view.start()
       and result.run() == view.run()
       and result.stride() == view.stride()
@@ -359,11 +364,32 @@ pub fn Region.resize(edit self, view: View, count: Int) -> View fails ResizeErro
     }
   }
 
+  // The new view reads as the old one did, as far as both go, and then as zeros.
+  claim if succeeds {
+    every index in 0..result.size() {
+      @memory.get(result.comb.offset_of(index))
+        == if index < view.size() { (old @memory).get(view.comb.offset_of(index)) } else { 0 }
+    }
+  } by {
+    result.comb.keeps_offsets(view.comb)
+  }
+
   if not @has(view) { fail :unknown_view }
   if count < 1 { fail :not_positive }
   if is_too_long(view.run(), view.stride(), count) { fail :too_large }
   comb = Comb { ..view.comb, pattern: Pattern { ..view.comb.pattern, count } }
+
+  // Both combs have the view's first byte, so no other view has either of them.
+  prove view.comb.has(view.start()) and comb.has(view.start())
+  prove every id: Id<Entry> {
+    if @views.has(id) and id != view.id {
+      @views.at(id).comb != view.comb and @views.at(id).comb != comb
+    }
+  }
+
+  prove view.comb.end() <= @memory.size
   if not @layout.resize(view.comb, comb) { fail :no_room }
+  prove @layout.holds(comb) and @layout.size == @memory.size
   if view.comb.runs_beyond(comb) is some(dropped) { strided.wipe(edit @memory, dropped) }
 
   serial = @allocations

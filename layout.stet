@@ -27,6 +27,7 @@ pub type Layout {
 }
   claim are_tiled(@shelves) and @shelves.first()?.start == 0 and @shelves.last()?.end == @size
   claim @catalog.is_true_of(@shelves)
+  claim @dead_ends.are_true_of(@shelves)
 
 // All of the stretches, from the lowest up.
 pub spec fn Layout.stretches(self) -> [Stretch] {
@@ -41,6 +42,8 @@ pub spec fn Layout.stretches(self) -> [Stretch] {
 }
 
 pub spec fn Layout.holds(self, comb: Comb) -> Bool {
+  claim if result { comb.end() <= @size }
+
   any stretch in @stretches() { stretch.combs.has(comb) }
 }
 
@@ -214,11 +217,14 @@ pub fn Layout.place(edit self, pattern: Pattern, alignment: Alignment) -> Comb? 
   wanted = Wanted { pattern, alignment, lanes: Lanes.of(pattern, alignment, usual_period) }
 
   if @join(wanted, :inside) is some(comb) { return comb }
+  proof @places_as(old self, pattern, alignment)
   if @join(wanted, :near) is some(comb) { return comb }
+  proof @places_as(old self, pattern, alignment)
 
   // A new stretch comes before growing one from anywhere, or a busy region would become one huge
   // stretch.
   if @open_stretch(pattern, alignment) is some(comb) { return comb }
+  proof @places_as(old self, pattern, alignment)
   @join(wanted, :anywhere)
 }
 
@@ -250,7 +256,8 @@ fn Layout.join(edit self, wanted: Wanted, leeway: Leeway) -> Comb? {
     untried = @dead_ends.first_untried(attempt, from, @shelves.size - 1)
     index = @catalog.first_with_room(@shelves, untried, purpose_of(leeway), wanted.pattern.size())
     spec before = self
-    proof before.passes_full_shelves(untried, index, wanted, leeway)
+    proof before.passes_shelves(from, untried, index, attempt)
+    proof before.has_places_of(index, pattern, alignment, :inside)
     proof before.joins_as(old self)
     if @shelves[index].join(wanted, leeway, edit @sieve) is some((slot, comb)) {
       @dead_ends.forget(index)
@@ -274,19 +281,14 @@ fn Layout.join(edit self, wanted: Wanted, leeway: Leeway) -> Comb? {
 
 // Uses the lowest hole between stretches that holds the pattern's span.
 fn Layout.open_stretch(edit self, pattern: Pattern, alignment: Alignment) -> Comb? {
-  claim if result is some(comb) {
-    comb.pattern == pattern and comb.start % alignment == 0 and is_added(old self, self, comb)
-  } else {
-    identical(self, Layout { ..old self, catalog: @catalog })
-  }
-
   claim never panics
   claim if result is some(comb) {
-    (old self).can_open(comb, alignment) and @has_opened(old self, comb)
-  }
-
-  claim every start in 0..(result?.start else max_size + 1) {
-    not (old self).can_open(Comb { start, pattern }, alignment)
+    comb.pattern == pattern
+      and is_added(old self, self, comb)
+      and is_opened_lowest(old self, self, comb, alignment)
+  } else {
+    identical(self, Layout { ..old self, catalog: @catalog })
+      and not (old self).has_hole(pattern, alignment)
   }
 
   index = @catalog.first_with_room(@shelves, 0, :open(alignment), pattern.span())
@@ -315,11 +317,14 @@ pub fn Layout.remove(edit self, comb: Comb) {
   claim never panics
   claim every other: Comb { @holds(other) == ((old self).holds(other) and other != comb) }
   claim @follows_free(old self, comb)
+  claim every alignment: Alignment {
+    if comb.start % alignment == 0 { @has_room(comb.pattern, alignment) }
+  } by {
+    @takes_back(old self, comb, alignment)
+  }
 
-  proof tiles_ascend(@shelves)
-  index = @shelves.partition_point(shelf => shelf.end <= comb.start)
+  index = @shelf_of(comb)
   spec before = self
-  proof before.is_held_on(index, comb)
   slot = @shelves[index].remove(comb)
   @catalog.raise(@shelves, index, slot)
   @dead_ends.forget(index)
@@ -353,9 +358,25 @@ pub fn Layout.resize(edit self, comb: Comb, resized: Comb) -> Bool {
     identical(self, old self)
   }
 
-  index = @shelves.partition_point(shelf => shelf.end <= comb.start)
+  index = @shelf_of(comb)
+  spec before = self
+  proof before.resizes_on(index, comb, resized)
   slot = @shelves[index].resize(comb, resized) else return false
   @catalog.raise(@shelves, index, slot)
   @dead_ends.forget(index)
+  proof before.follows_swap(self, index, comb, resized)
+  proof before.holds_swapped(self, index, comb, resized)
   true
+}
+
+// Finds the shelf that holds the comb.
+inline fn Layout.shelf_of(self, comb: Comb) -> Size {
+  proved require @holds(comb)
+  claim never panics
+  claim result < @shelves.size and @shelves[result].holds(comb)
+
+  proof tiles_ascend(@shelves)
+  index = @shelves.partition_point(shelf => shelf.end <= comb.start)
+  proof @is_held_on(index, comb)
+  index
 }

@@ -33,11 +33,30 @@ pub fn Shelf.new(start: Offset, end: Offset) -> Shelf {
 }
 
 spec fn are_unfilled(indexes: [Size], stretches: [Stretch]) -> Bool {
-  (every index in indexes { index < stretches.size and stretches[index].spare() > 0 })
-    and (every index, stretch in stretches { stretch.spare() == 0 or indexes.has(index) })
-    and every j in 0..indexes.size {
-      every i in 0..j { indexes[i] < indexes[j] }
-    }
+  are_rising(indexes)
+    and (every index in indexes { index < stretches.size and stretches[index].spare() > 0 })
+    and every index, stretch in stretches { stretch.spare() == 0 or indexes.has(index) }
+}
+
+spec fn are_rising(indexes: [Size]) -> Bool {
+  every j in 0..indexes.size {
+    every i in 0..j { indexes[i] < indexes[j] }
+  }
+}
+
+// Follows a change to the stretch at this index, which may have filled it or given it room.
+fn relist(edit unfilled: List<Size>, index: Size, is_unfilled: Bool) {
+  proved require are_rising(unfilled)
+  claim never panics
+  claim are_rising(unfilled) and unfilled.has(index) == is_unfilled
+  claim every other: Size {
+    other == index or unfilled.has(other) == (old unfilled).has(other)
+  }
+
+  at = unfilled.partition_point(other => other < index)
+  is_listed = unfilled.get(at) == index
+  if is_unfilled and not is_listed { unfilled.insert(at, index) }
+  if is_listed and not is_unfilled { _ = unfilled.remove(at) }
 }
 
 fn list_unfilled(stretches: [Stretch]) -> List<Size> {
@@ -103,9 +122,15 @@ pub fn Shelf.room_below(self, need: Length, purpose: Purpose) -> Offset? {
 
   var room: Offset = 0
   if purpose is :join | :grow {
-    for index in @unfilled {
+    for at, index in @unfilled {
+      invariant room < need and every i in 0..at { @room_at(@unfilled[i] + 1, purpose) <= room }
+
       room = max(room, @room_at(index + 1, purpose))
       if room >= need { return none }
+    }
+
+    prove every slot in 1..@stretches.size + 1 { @room_at(slot, purpose) <= room } by {
+      prove @stretches[slot - 1].spare() == 0 or @unfilled.has(slot - 1)
     }
   } else {
     for slot in 0..@stretches.size + 1 {
@@ -121,16 +146,21 @@ pub fn Shelf.room_below(self, need: Length, purpose: Purpose) -> Offset? {
 
 // Gives a request the lowest legal position that the leeway allows, and returns its slot.
 pub fn Shelf.join(edit self, wanted: Wanted, leeway: Leeway, edit sieve: Sieve) -> (Size, Comb)? {
-  proved require leeway is :inside or not @has_place(wanted, :inside)
+  proved require leeway is :inside or not @has_place(wanted.pattern, wanted.alignment, :inside)
   claim never panics except ["deep recursion"]
   claim @start == old @start and @end == old @end
   claim @has_joined(old self, wanted, leeway, result?.1)
+  claim if result is none {
+    not @has_place(wanted.pattern, wanted.alignment, leeway) and @has_no_more_places(old self)
+  }
+
   claim if leeway is not :inside and result is some((slot, _)) {
     @has_gained_only(old self, slot)
   } else {
     @has_no_more_room(old self)
   }
 
+  proof @passes_full_stretches(wanted, leeway)
   for at in 0..@unfilled.size {
     invariant @unfilled == old @unfilled and @stretches.size == old @stretches.size
     invariant every i, now in @stretches { now.is_same_as((old @stretches)[i]) }
@@ -207,19 +237,19 @@ pub fn Shelf.remove(edit self, comb: Comb) -> Size {
   claim never panics
   claim @start == old @start and @end == old @end
   claim @has_removed(old self, comb)
+  claim result == 0 or @stretches.first()?.start == (old @stretches).first()?.start
   claim @has_gained_only(old self, result)
 
-  index = @stretches.partition_point(stretch => stretch.end <= comb.start)
-  at = @unfilled.partition_point(other => other < index)
-  if @stretches[index].spare() == 0 { @unfilled.insert(at, index) }
+  index = @index_of(comb)
   @stretches[index].remove(comb)
   if not @stretches[index].combs.is_empty() {
-    if @stretches[index].spare() == 0 { _ = @unfilled.remove(at) }
+    relist(edit @unfilled, index, @stretches[index].spare() > 0)
     return index + 1
   }
 
   _ = @stretches.remove(index)
-  _ = @unfilled.remove(at)
+  relist(edit @unfilled, index, false)
+  at = @unfilled.partition_point(other => other < index)
   for edit later in @unfilled[at..] { later -= 1 }
   index
 }
@@ -236,15 +266,20 @@ pub fn Shelf.resize(edit self, comb: Comb, resized: Comb) -> Size? {
     identical(self, old self)
   }
 
-  index = @stretches.partition_point(stretch => stretch.end <= comb.start)
-  (limit, was_full) = (@limit_of(index), @stretches[index].spare() == 0)
+  index = @index_of(comb)
+  limit = @limit_of(index)
   if not @stretches[index].resize(comb, resized, limit) { return none }
-
-  at = @unfilled.partition_point(other => other < index)
-  is_full = @stretches[index].spare() == 0
-  if was_full and not is_full { @unfilled.insert(at, index) }
-  if is_full and not was_full { _ = @unfilled.remove(at) }
+  relist(edit @unfilled, index, @stretches[index].spare() > 0)
   index + 1
+}
+
+// Finds the stretch that holds the comb.
+fn Shelf.index_of(self, comb: Comb) -> Size {
+  proved require @holds(comb)
+  claim never panics
+  claim result < @stretches.size and @stretches[result].combs.has(comb)
+
+  @stretches.partition_point(stretch => stretch.end <= comb.start)
 }
 
 // Keeps the lower half of the stretches with their holes, and returns a shelf for the rest.

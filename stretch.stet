@@ -2,7 +2,7 @@
 
 part proofs/stretch
 
-import ./comb { Comb, Length, Offset, max_size }
+import ./comb { Comb, Length, Offset, Pattern, max_size }
 import ./finder { Finder, Wanted }
 import ./floors { Site }
 import ./search
@@ -102,6 +102,15 @@ inline fn Stretch.furthest_end(self, span: Length, leeway: Leeway, limit: Offset
 
 // Whether the request might run past the stretch's end and stop by `end`, from its totals alone.
 inline fn Stretch.may_overhang(self, wanted: Wanted, end: Offset) -> Bool {
+  claim if not result { @has_floor(wanted, :anywhere, end, max_size + 1) } by {
+    prove every start in 0..=max_size {
+      comb = Comb { start, pattern: wanted.pattern }
+      if @fits(comb, :anywhere, end) { min(comb.pattern.run, @end - start) <= @spare() }
+    } by {
+      @has_bytes_for(Comb { start, pattern: wanted.pattern }, :anywhere, end)
+    }
+  }
+
   if end <= @end { return false }
 
   // A run that's longer than the unused bytes takes all of the stretch from where it starts.
@@ -157,7 +166,8 @@ pub fn Stretch.resize(edit self, comb: Comb, resized: Comb, limit: Offset) -> Bo
 
   if resized.end() > limit { return false }
   if resized.runs_beyond(comb) is some(added)
-      and sifting.find_collision(added, @combs, 0, @combs.size) is not none {
+      and sifting.find_collision(added, @combs, 0, @combs.size) is some((index, hit)) {
+    proof hit.shares_a_byte(added, @combs[index])
     return false
   }
 
@@ -219,6 +229,8 @@ pub spec fn Stretch.follows_free(self, before: Stretch, freed: Comb) -> Bool {
 // Whether it has the bounds that it had `before`, but if the resized comb is there, it has grown
 // for that and been cut back.
 pub spec fn Stretch.follows_resize(self, before: Stretch, resized: Comb, limit: Int) -> Bool {
+  opaque
+
   @start == before.start
     and if before.start <= resized.start < before.end {
       @is_cut_from(before.end_with(resized, limit))

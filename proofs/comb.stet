@@ -41,6 +41,15 @@ pub proof fn owned_has_index(comb: Comb, byte: Int) {
   claim comb.offset_of(comb.index_of(byte)) == byte
 }
 
+// A resized comb has each byte that stays at the same index, and the added ones after them.
+pub proof fn Comb.keeps_offsets(self, before: Comb) {
+  require @is_resized_from(before)
+  claim every index in 0..@pattern.size() {
+    @offset_of(index) == before.offset_of(index)
+      and before.has(@offset_of(index)) == (index < before.pattern.size())
+  }
+}
+
 // How many of the comb's bytes come before this one, which is at or after its start.
 spec fn Comb.count_below(self, byte: Int) -> Int {
   @row_of(byte) * @pattern.run + min((byte - @start) % @pattern.stride, @pattern.run)

@@ -110,6 +110,32 @@ proof fn Layout.lies_around(self, index: Int) {
   are_in_order(@shelves[index + 1..])
 }
 
+// A shelf's stretches have the same limits in the layout, and no other starts on the shelf.
+proof fn Layout.has_limits_of(self, index: Int) {
+  spec shelf = @shelves[index]
+  spec first = stretches_on(@shelves[..index]).size
+
+  require 0 <= index < @shelves.size
+
+  claim first + shelf.stretches.size <= @stretches().size
+  claim every i, stretch in shelf.stretches {
+    identical(@stretches()[first + i], stretch) and @limit_of(first + i) == shelf.limit_of(i)
+  }
+
+  claim every at, stretch in @stretches() {
+    if first <= at < first + shelf.stretches.size {
+      identical(stretch, shelf.stretches[at - first])
+        and @limit_of(at) == shelf.limit_of(at - first)
+    } else {
+      stretch.end <= shelf.start or shelf.end <= stretch.start
+    }
+  }
+
+  @lies_around(index)
+  if index + 1 < @shelves.size { divide_at(@shelves[index + 1..], 0) }
+  prove (@stretches().get(first + shelf.stretches.size)?.start else @size) == shelf.end
+}
+
 // Whether two rows differ only in one shelf, which has the same edges in each.
 spec fn differ_at(before: [Shelf], after: [Shelf], index: Int) -> Bool {
   0 <= index < before.size
@@ -127,32 +153,90 @@ proof fn Layout.is_held_on(self, index: Int, comb: Comb) {
   @lies_around(index)
 }
 
+// A comb that's between a stretch's start and its limit can only meet that stretch's combs.
+proof fn Layout.meets_only(self, at: Int, comb: Comb) {
+  spec stretch = @stretches()[at]
+
+  require 0 <= at < @stretches().size, stretch.start <= comb.start, comb.end() <= @limit_of(at)
+
+  claim every other in stretch.combs { @holds(other) }
+  claim every other: Comb {
+    if @holds(other) { stretch.combs.has(other) or comb.is_apart_from(other) }
+  }
+}
+
 // A comb that starts on a shelf can join a stretch just if it can on that shelf.
 proof fn Layout.joins_on(self, index: Int, comb: Comb, alignment: Alignment, leeway: Leeway) {
   require 0 <= index < @shelves.size, @shelves[index].start <= comb.start < @shelves[index].end
   claim @can_join(comb, alignment, leeway) == @shelves[index].can_join(comb, alignment, leeway)
 
-  @lies_around(index)
+  shelf = @shelves[index]
+  @has_limits_of(index)
+  prove (any at, stretch in @stretches() { stretch.allows(comb, leeway, @limit_of(at)) })
+    == any i, stretch in shelf.stretches { stretch.allows(comb, leeway, shelf.limit_of(i)) }
+  prove every i, stretch in shelf.stretches {
+    if stretch.allows(comb, leeway, shelf.limit_of(i)) {
+      (every other in stretch.combs { comb.is_apart_from(other) }) == every other: Comb {
+        if @holds(other) { comb.is_apart_from(other) }
+      }
+    }
+  } by {
+    @meets_only(stretches_on(@shelves[..index]).size + i, comb)
+  }
 }
 
-proof fn Layout.passes_full_shelves(self, from: Int, to: Int, wanted: Wanted, leeway: Leeway) {
-  require 0 <= from <= to < @shelves.size
-  require every i in from..to {
-    @shelves[i].is_under(purpose_of(leeway), wanted.pattern.size() - 1)
+proof fn Layout.has_places_of(
+  self,
+  index: Int,
+  pattern: Pattern,
+  alignment: Alignment,
+  leeway: Leeway,
+) {
+  require 0 <= index < @shelves.size
+  claim if @shelves[index].has_place(pattern, alignment, leeway) {
+    @has_place(pattern, alignment, leeway)
+  }
+
+  prove every start: Offset {
+    if @shelves[index].can_join(Comb { start, pattern }, alignment, leeway) {
+      @can_join(Comb { start, pattern }, alignment, leeway)
+    }
+  } by {
+    @joins_on(index, Comb { start, pattern }, alignment, leeway)
+  }
+}
+
+// The shelves up to `untried` are dead ends, and those from there up to `to` have too little room.
+proof fn Layout.passes_shelves(self, from: Int, untried: Int, to: Int, attempt: Attempt) {
+  spec pattern = attempt.pattern
+
+  require 0 <= from <= to < @shelves.size, untried >= 0
+  require every i in from..untried { @dead_ends.has(attempt, i) }
+  require every i in untried..to {
+    @shelves[i].is_under(purpose_of(attempt.leeway), pattern.size() - 1)
   }
 
   decreases to - from
+
+  claim every i in from..to {
+    not @shelves[i].has_place(pattern, attempt.alignment, attempt.leeway)
+  }
+
   claim every start in @shelves[from].start..@shelves[to].start {
-    not @can_join(Comb { start, pattern: wanted.pattern }, wanted.alignment, leeway)
+    not @can_join(Comb { start, pattern }, attempt.alignment, attempt.leeway)
   }
 
   if from < to {
-    @passes_full_shelves(from + 1, to, wanted, leeway)
-    @shelves[from].is_too_full(wanted, leeway)
+    @passes_shelves(from + 1, untried, to, attempt)
+    if from >= untried {
+      @shelves[from].is_too_full(pattern, attempt.alignment, attempt.leeway)
+    }
+
+    prove not @shelves[from].has_place(pattern, attempt.alignment, attempt.leeway)
     prove every start in @shelves[from].start..@shelves[from].end {
-      not @can_join(Comb { start, pattern: wanted.pattern }, wanted.alignment, leeway)
+      not @can_join(Comb { start, pattern }, attempt.alignment, attempt.leeway)
     } by {
-      @joins_on(from, Comb { start, pattern: wanted.pattern }, wanted.alignment, leeway)
+      @joins_on(from, Comb { start, pattern }, attempt.alignment, attempt.leeway)
     }
   }
 }
@@ -167,6 +251,37 @@ proof fn Layout.joins_as(self, before: Layout) {
       }
     }
   }
+}
+
+// A step that found nothing leaves the next with the same places, and the same results.
+proof fn Layout.places_as(self, before: Layout, pattern: Pattern, alignment: Alignment) {
+  require @is_same_as(before)
+  claim every comb: Comb { @holds(comb) == before.holds(comb) }
+  claim @has_hole(pattern, alignment) == before.has_hole(pattern, alignment)
+  claim every leeway: Leeway {
+    @has_place(pattern, alignment, leeway) == before.has_place(pattern, alignment, leeway)
+  }
+
+  claim every after: Layout {
+    every comb: Comb {
+      (if is_added(self, after, comb) { is_added(before, after, comb) })
+        and (if is_opened_lowest(self, after, comb, alignment) {
+          is_opened_lowest(before, after, comb, alignment)
+        })
+        and every leeway: Leeway {
+          if is_joined_lowest(self, after, comb, alignment, leeway) {
+            is_joined_lowest(before, after, comb, alignment, leeway)
+          }
+        }
+    }
+  }
+
+  @joins_as(before)
+  prove every comb: Comb {
+    @can_open(comb, alignment) == before.can_open(comb, alignment)
+  }
+
+  prove every index in 0..@stretches().size { @limit_of(index) == before.limit_of(index) }
 }
 
 proof fn Layout.follows_join(
@@ -195,6 +310,7 @@ proof fn Layout.follows_join(
 
   @lies_around(index)
   after.lies_around(index)
+  @has_limits_of(index)
   if found is some(comb) { @joins_on(index, comb, wanted.alignment, leeway) }
 }
 
@@ -252,7 +368,8 @@ proof fn Layout.follows_open(
   prove identical(after.stretches().without(at), @stretches())
   prove identical(after.stretches()[at], after.shelves[index].stretches[slot])
   prove after.bounds().without(at) == @bounds()
-  prove index + 1 == @shelves.size or slot + 1 < after.shelves[index].stretches.size
+  after.has_limits_of(index)
+  prove after.limit_of(at) == after.shelves[index].limit_of(slot)
 }
 
 proof fn Layout.follows_remove(self, after: [Shelf], index: Int, comb: Comb) {
@@ -269,4 +386,127 @@ proof fn Layout.follows_remove(self, after: [Shelf], index: Int, comb: Comb) {
 
   @lies_around(index)
   divide_at(after, index)
+}
+
+// No stretch starts within a freed comb's span, so one of the steps has its old place.
+proof fn Layout.takes_back(self, before: Layout, comb: Comb, alignment: Alignment) {
+  require before.holds(comb), @follows_free(before, comb), @size == before.size
+  require every other: Comb { @holds(other) == (before.holds(other) and other != comb) }
+  require comb.start % alignment == 0
+  claim @has_room(comb.pattern, alignment)
+
+  prove every was in before.stretches() { was.start <= comb.start or comb.end() <= was.start }
+  prove every now in @stretches() { now.start <= comb.start or comb.end() <= now.start }
+  prove every other: Comb {
+    if @holds(other) { comb.is_apart_from(other) }
+  }
+
+  prove comb.end() <= @size and comb == Comb { start: comb.start, pattern: comb.pattern }
+
+  if @stretches().find_where(now => now.start <= comb.start < now.end) is some(at) {
+    leeway: Leeway = if comb.end() <= @stretches()[at].end { :inside } else { :anywhere }
+    prove @stretches()[at].allows(comb, leeway, @limit_of(at))
+    prove @can_join(comb, alignment, leeway)
+    prove @has_place(comb.pattern, alignment, leeway)
+  } else {
+    prove @can_open(comb, alignment)
+    prove @has_hole(comb.pattern, alignment)
+  }
+}
+
+// A comb can be resized just if it can on its shelf.
+proof fn Layout.resizes_on(self, index: Int, comb: Comb, resized: Comb) {
+  require 0 <= index < @shelves.size, @shelves[index].holds(comb), resized.start == comb.start
+  claim @can_resize(comb, resized) == @shelves[index].can_resize(comb, resized)
+
+  shelf = @shelves[index]
+  @has_limits_of(index)
+  prove (any at, stretch in @stretches() {
+    stretch.combs.has(comb) and resized.end() <= @limit_of(at)
+  })
+    == any i, stretch in shelf.stretches {
+      stretch.combs.has(comb) and resized.end() <= shelf.limit_of(i)
+    }
+
+  prove every i, stretch in shelf.stretches {
+    if stretch.combs.has(comb) and resized.end() <= shelf.limit_of(i) {
+      (every other in stretch.combs { other == comb or resized.is_apart_from(other) })
+        == every other: Comb {
+          if @holds(other) and other != comb { resized.is_apart_from(other) }
+        }
+    }
+  } by {
+    @meets_only(stretches_on(@shelves[..index]).size + i, resized)
+  }
+}
+
+proof fn Layout.follows_swap(self, after: Layout, index: Int, comb: Comb, resized: Comb) {
+  require differ_at(@shelves, after.shelves, index), @shelves[index].holds(comb)
+  require resized.start == comb.start,
+    after.shelves[index].has_resized(@shelves[index], comb, resized)
+  claim after.follows_resize(self, resized)
+
+  (shelf, first) = (@shelves[index], stretches_on(@shelves[..index]).size)
+  prove shelf.start <= resized.start < shelf.end
+  @differs_only_on(after, index)
+  @has_limits_of(index)
+  prove every at in first..first + shelf.stretches.size {
+    after.stretches()[at].follows_resize(@stretches()[at], resized, @limit_of(at))
+  } by {
+    prove after.shelves[index].stretches[at - first].follows_resize(
+      shelf.stretches[at - first],
+      resized,
+      shelf.limit_of(at - first),
+    )
+  }
+
+  prove every at, was in @stretches() {
+    if not first <= at < first + shelf.stretches.size {
+      after.stretches()[at].follows_resize(was, resized, @limit_of(at))
+    }
+  } by {
+    was.ignores_resize(resized, @limit_of(at))
+  }
+}
+
+// A change to one shelf leaves the other shelves' stretches where they were.
+proof fn Layout.differs_only_on(self, after: Layout, index: Int) {
+  spec shelf = after.shelves[index]
+  spec first = stretches_on(@shelves[..index]).size
+
+  require differ_at(@shelves, after.shelves, index),
+    shelf.stretches.size == @shelves[index].stretches.size
+
+  claim after.stretches().size == @stretches().size
+  claim every at, now in after.stretches() {
+    identical(
+      now,
+      if first <= at < first + shelf.stretches.size {
+        shelf.stretches[at - first]
+      } else {
+        @stretches()[at]
+      },
+    )
+  }
+
+  @lies_around(index)
+  after.lies_around(index)
+}
+
+proof fn Layout.holds_swapped(self, after: Layout, index: Int, comb: Comb, resized: Comb) {
+  require differ_at(@shelves, after.shelves, index), @shelves[index].holds(comb)
+  require after.shelves[index].has_resized(@shelves[index], comb, resized)
+  claim every other: Comb {
+    after.holds(other) == (other == resized or (@holds(other) and other != comb))
+  } by {
+    if @shelves[index].start <= other.start < @shelves[index].end {
+      @is_held_on(index, other)
+      after.is_held_on(index, other)
+    } else {
+      prove not @shelves[index].holds(other) and not after.shelves[index].holds(other)
+      @lies_around(index)
+      after.lies_around(index)
+      prove after.holds(other) == @holds(other)
+    }
+  }
 }

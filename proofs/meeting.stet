@@ -63,6 +63,14 @@ pub proof fn Comb.meeting_shares_a_byte(self, other: Comb) {
   }
 }
 
+pub proof fn Collision.shares_a_byte(self, a: Comb, b: Comb) {
+  require @is_between(a, b)
+  claim not a.is_apart_from(b)
+
+  a.pattern.meets_by_runs(a.start, b, @mine, @theirs)
+  a.meeting_shares_a_byte(b)
+}
+
 // Where a stride is no more than the width, a range of runs acts as one long run.
 pub proof fn Pattern.meets_by_ranges(
   self,

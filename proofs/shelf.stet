@@ -12,10 +12,10 @@ pub spec fn Shelf.can_join(self, comb: Comb, alignment: Alignment, leeway: Leewa
     and any index, stretch in @stretches { stretch.fits(comb, leeway, @limit_of(index)) }
 }
 
-pub spec fn Shelf.has_place(self, wanted: Wanted, leeway: Leeway) -> Bool {
-  any start: Offset {
-    @can_join(Comb { start, pattern: wanted.pattern }, wanted.alignment, leeway)
-  }
+pub spec fn Shelf.has_place(self, pattern: Pattern, alignment: Alignment, leeway: Leeway) -> Bool {
+  opaque
+
+  any start: Offset { @can_join(Comb { start, pattern }, alignment, leeway) }
 }
 
 // Whether the comb is aligned, and lies on the shelf but wholly outside its stretches.
@@ -48,6 +48,17 @@ pub spec fn Shelf.has_gained_only(self, before: Shelf, slot: Size) -> Bool {
     every ceiling: Offset {
       if before.is_under(purpose, ceiling) {
         @is_under(purpose, max(ceiling, @room_at(slot, purpose)))
+      }
+    }
+  }
+}
+
+// Whether every request that had no place `before` still has none.
+pub spec fn Shelf.has_no_more_places(self, before: Shelf) -> Bool {
+  every pattern: Pattern {
+    every alignment: Alignment {
+      every leeway: Leeway {
+        if @has_place(pattern, alignment, leeway) { before.has_place(pattern, alignment, leeway) }
       }
     }
   }
@@ -120,9 +131,33 @@ pub spec fn Shelf.has_resized(self, before: Shelf, comb: Comb, resized: Comb) ->
 }
 
 // A shelf with too little room has no place for a pattern.
-pub proof fn Shelf.is_too_full(self, wanted: Wanted, leeway: Leeway) {
-  require @is_under(purpose_of(leeway), wanted.pattern.size() - 1)
-  claim not @has_place(wanted, leeway)
+pub proof fn Shelf.is_too_full(self, pattern: Pattern, alignment: Alignment, leeway: Leeway) {
+  require @is_under(purpose_of(leeway), pattern.size() - 1)
+  claim not @has_place(pattern, alignment, leeway)
+
+  prove every index, stretch in @stretches {
+    every start: Offset {
+      not stretch.fits(Comb { start, pattern }, leeway, @limit_of(index))
+    }
+  } by {
+    prove @room_at(index + 1, purpose_of(leeway)) < pattern.size()
+    stretch.has_bytes_for(Comb { start, pattern }, leeway, @limit_of(index))
+  }
+}
+
+// Nothing can start in a stretch that has no unused bytes.
+proof fn Shelf.passes_full_stretches(self, wanted: Wanted, leeway: Leeway) {
+  claim every index, stretch in @stretches {
+    if stretch.spare() == 0 {
+      stretch.has_floor(wanted, leeway, @limit_of(index), max_size + 1)
+    }
+  } by {
+    prove every start: Offset {
+      not stretch.fits(Comb { start, pattern: wanted.pattern }, leeway, @limit_of(index))
+    } by {
+      stretch.has_bytes_for(Comb { start, pattern: wanted.pattern }, leeway, @limit_of(index))
+    }
+  }
 }
 
 pub proof fn Shelf.is_too_narrow(self, comb: Comb, alignment: Alignment) {

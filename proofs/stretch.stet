@@ -92,8 +92,27 @@ proof fn Stretch.floor_holds(self, wanted: Wanted, leeway: Leeway, limit: Int, l
   }
 }
 
-// A comb can't fit before `end` among combs that leave too few bytes for it.
-pub proof fn Stretch.is_too_full(self, wanted: Wanted, leeway: Leeway, limit: Int, end: Int) {
+// A comb that fits takes only unused bytes, both for its first run and as a whole.
+pub proof fn Stretch.has_bytes_for(self, comb: Comb, leeway: Leeway, limit: Int) {
+  claim if @fits(comb, leeway, limit) {
+    min(comb.pattern.run, @end - comb.start) <= @spare()
+      and comb.pattern.size() <= @spare() + max(comb.end() - @end, 0)
+  }
+
+  if @fits(comb, leeway, limit) {
+    run = min(comb.pattern.run, @end - comb.start)
+    head = Comb { ..comb, pattern: Pattern { run, stride: run, count: 1 } }
+    prove every byte: Int {
+      if head.has(byte) { comb.has(byte) }
+    }
+
+    count_bytes([head] + @combs, @start, @end)
+    count_bytes([comb] + @combs, @start, max(@end, comb.end()))
+  }
+}
+
+// A pattern can't stop by `end` among combs that leave too few bytes for it.
+proof fn Stretch.is_too_full(self, wanted: Wanted, leeway: Leeway, limit: Int, end: Int) {
   spec pattern = wanted.pattern
 
   require end >= @end, pattern.size() > end - @start - @used or pattern.span() > end - @start
@@ -101,8 +120,11 @@ pub proof fn Stretch.is_too_full(self, wanted: Wanted, leeway: Leeway, limit: In
   claim every start in 0..min(end - pattern.span() + 1, max_size + 1) {
     not @fits(Comb { start, pattern }, leeway, limit)
   } by {
-    if @fits(Comb { start, pattern }, leeway, limit) {
-      count_bytes([Comb { start, pattern }] + @combs, @start, end)
-    }
+    @has_bytes_for(Comb { start, pattern }, leeway, limit)
   }
+}
+
+pub proof fn Stretch.ignores_resize(self, resized: Comb, limit: Int) {
+  require not @start <= resized.start < @end
+  claim @follows_resize(self, resized, limit)
 }
