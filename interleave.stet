@@ -387,9 +387,7 @@ pub fn Region.resize(edit self, view: View, count: Int) -> View fails ResizeErro
     }
   }
 
-  prove view.comb.end() <= @memory.size
   if not @layout.resize(view.comb, comb) { fail :no_room }
-  prove @layout.holds(comb) and @layout.size == @memory.size
   if view.comb.runs_beyond(comb) is some(dropped) { strided.wipe(edit @memory, dropped) }
 
   serial = @allocations

@@ -310,8 +310,8 @@ fn Layout.open_stretch(edit self, pattern: Pattern, alignment: Alignment) -> Com
   comb
 }
 
-// Removes a comb that `place` returned. Its stretch is cut back to the other combs'
-// reaches, or closed if there are none.
+// Removes a comb that `place` returned. Its stretch is cut back to the other combs' reaches, or
+// closed if there are none.
 pub fn Layout.remove(edit self, comb: Comb) {
   proved require @holds(comb)
   claim never panics
@@ -375,7 +375,6 @@ inline fn Layout.shelf_of(self, comb: Comb) -> Size {
   claim never panics
   claim result < @shelves.size and @shelves[result].holds(comb)
 
-  proof tiles_ascend(@shelves)
   index = @shelves.partition_point(shelf => shelf.end <= comb.start)
   proof @is_held_on(index, comb)
   index

@@ -78,6 +78,7 @@ fn make_changes(edit region: Region, changes: [Change], view: ProofOnly<View>) {
   claim region.has_freed(view)
 
   for change in changes {
+    // No change can bring the view back.
     invariant region.has_freed(view)
 
     match change {

@@ -128,10 +128,6 @@ pub fn Shelf.room_below(self, need: Length, purpose: Purpose) -> Offset? {
       room = max(room, @room_at(index + 1, purpose))
       if room >= need { return none }
     }
-
-    prove every slot in 1..@stretches.size + 1 { @room_at(slot, purpose) <= room } by {
-      prove @stretches[slot - 1].spare() == 0 or @unfilled.has(slot - 1)
-    }
   } else {
     for slot in 0..@stretches.size + 1 {
       // This saves a division for most holes.
@@ -162,7 +158,6 @@ pub fn Shelf.join(edit self, wanted: Wanted, leeway: Leeway, edit sieve: Sieve) 
 
   proof @passes_full_stretches(wanted, leeway)
   for at in 0..@unfilled.size {
-    invariant @unfilled == old @unfilled and @stretches.size == old @stretches.size
     invariant every i, now in @stretches { now.is_same_as((old @stretches)[i]) }
     invariant every i in 0..at {
       limit = (old self).limit_of(@unfilled[i])

@@ -27,15 +27,6 @@ spec fn are_tiled(shelves: [Shelf]) -> Bool {
   }
 }
 
-proof fn tiles_ascend(shelves: [Shelf]) {
-  require are_tiled(shelves)
-  claim every j in 0..shelves.size {
-    every i in 0..j { shelves[i].end <= shelves[j].start }
-  }
-
-  if not shelves.is_empty() { tiles_ascend(shelves[..shelves.size - 1]) }
-}
-
 pub spec fn stretches_on(shelves: [Shelf]) -> [Stretch] {
   opaque
 
@@ -133,7 +124,6 @@ proof fn Layout.has_limits_of(self, index: Int) {
 
   @lies_around(index)
   if index + 1 < @shelves.size { divide_at(@shelves[index + 1..], 0) }
-  prove (@stretches().get(first + shelf.stretches.size)?.start else @size) == shelf.end
 }
 
 // Whether two rows differ only in one shelf, which has the same edges in each.
@@ -172,8 +162,6 @@ proof fn Layout.joins_on(self, index: Int, comb: Comb, alignment: Alignment, lee
 
   shelf = @shelves[index]
   @has_limits_of(index)
-  prove (any at, stretch in @stretches() { stretch.allows(comb, leeway, @limit_of(at)) })
-    == any i, stretch in shelf.stretches { stretch.allows(comb, leeway, shelf.limit_of(i)) }
   prove every i, stretch in shelf.stretches {
     if stretch.allows(comb, leeway, shelf.limit_of(i)) {
       (every other in stretch.combs { comb.is_apart_from(other) }) == every other: Comb {
@@ -395,7 +383,6 @@ proof fn Layout.takes_back(self, before: Layout, comb: Comb, alignment: Alignmen
   require comb.start % alignment == 0
   claim @has_room(comb.pattern, alignment)
 
-  prove every was in before.stretches() { was.start <= comb.start or comb.end() <= was.start }
   prove every now in @stretches() { now.start <= comb.start or comb.end() <= now.start }
   prove every other: Comb {
     if @holds(other) { comb.is_apart_from(other) }
@@ -406,11 +393,6 @@ proof fn Layout.takes_back(self, before: Layout, comb: Comb, alignment: Alignmen
   if @stretches().find_where(now => now.start <= comb.start < now.end) is some(at) {
     leeway: Leeway = if comb.end() <= @stretches()[at].end { :inside } else { :anywhere }
     prove @stretches()[at].allows(comb, leeway, @limit_of(at))
-    prove @can_join(comb, alignment, leeway)
-    prove @has_place(comb.pattern, alignment, leeway)
-  } else {
-    prove @can_open(comb, alignment)
-    prove @has_hole(comb.pattern, alignment)
   }
 }
 
@@ -450,23 +432,6 @@ proof fn Layout.follows_swap(self, after: Layout, index: Int, comb: Comb, resize
   prove shelf.start <= resized.start < shelf.end
   @differs_only_on(after, index)
   @has_limits_of(index)
-  prove every at in first..first + shelf.stretches.size {
-    after.stretches()[at].follows_resize(@stretches()[at], resized, @limit_of(at))
-  } by {
-    prove after.shelves[index].stretches[at - first].follows_resize(
-      shelf.stretches[at - first],
-      resized,
-      shelf.limit_of(at - first),
-    )
-  }
-
-  prove every at, was in @stretches() {
-    if not first <= at < first + shelf.stretches.size {
-      after.stretches()[at].follows_resize(was, resized, @limit_of(at))
-    }
-  } by {
-    was.ignores_resize(resized, @limit_of(at))
-  }
 }
 
 // A change to one shelf leaves the other shelves' stretches where they were.
@@ -500,13 +465,11 @@ proof fn Layout.holds_swapped(self, after: Layout, index: Int, comb: Comb, resiz
     after.holds(other) == (other == resized or (@holds(other) and other != comb))
   } by {
     if @shelves[index].start <= other.start < @shelves[index].end {
-      @is_held_on(index, other)
       after.is_held_on(index, other)
     } else {
       prove not @shelves[index].holds(other) and not after.shelves[index].holds(other)
       @lies_around(index)
       after.lies_around(index)
-      prove after.holds(other) == @holds(other)
     }
   }
 }

@@ -140,7 +140,6 @@ pub proof fn Shelf.is_too_full(self, pattern: Pattern, alignment: Alignment, lee
       not stretch.fits(Comb { start, pattern }, leeway, @limit_of(index))
     }
   } by {
-    prove @room_at(index + 1, purpose_of(leeway)) < pattern.size()
     stretch.has_bytes_for(Comb { start, pattern }, leeway, @limit_of(index))
   }
 }

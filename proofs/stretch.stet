@@ -102,10 +102,6 @@ pub proof fn Stretch.has_bytes_for(self, comb: Comb, leeway: Leeway, limit: Int)
   if @fits(comb, leeway, limit) {
     run = min(comb.pattern.run, @end - comb.start)
     head = Comb { ..comb, pattern: Pattern { run, stride: run, count: 1 } }
-    prove every byte: Int {
-      if head.has(byte) { comb.has(byte) }
-    }
-
     count_bytes([head] + @combs, @start, @end)
     count_bytes([comb] + @combs, @start, max(@end, comb.end()))
   }
@@ -122,9 +118,4 @@ proof fn Stretch.is_too_full(self, wanted: Wanted, leeway: Leeway, limit: Int, e
   } by {
     @has_bytes_for(Comb { start, pattern }, leeway, limit)
   }
-}
-
-pub proof fn Stretch.ignores_resize(self, resized: Comb, limit: Int) {
-  require not @start <= resized.start < @end
-  claim @follows_resize(self, resized, limit)
 }
