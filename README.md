@@ -17,11 +17,13 @@ fn main() {
 
   region.free(left)
   region.run(right, 2)[1] = '!'
-  Console.print(region.read(right).utf8_lossy())  // R1R2R!
+  longer = region.resize(right, 4)  // From here on, `right` is unknown.
+  region.write(longer, "R4", first: 3)
+  Console.print(region.read(longer).utf8_lossy())  // R1R2R!R4
 }
 ```
 
-demo/main.stet draws a region as it fills. Build it with `stet build demo/main.stet -o tmp/demo`.
+demo/main.stet draws a region as it fills, and a stretch as it grows and shrinks. Build it with `stet build demo/main.stet -o tmp/demo`.
 
 | Call | What it does |
 |-|-|
@@ -32,11 +34,25 @@ demo/main.stet draws a region as it fills. Build it with `stet build demo/main.s
 | `read_into(view, edit packed, first = 0)` | Fills a buffer with whole runs, from run `first` on. |
 | `write(view, packed, first = 0)` | Spreads a buffer over whole runs, from run `first` on. |
 | `free(view)` | Wipes a view's bytes to zero, and gives them back. |
+| `resize(view, count)` | Returns a view with that count in the same place. The old one is then unknown. |
 | `has(view)` | Says whether a view is still allocated. |
 | `stretches()` | Reports each stretch's `start`, `size`, `used` bytes, number of `views` and `density()`. |
 | `bytes()` | Lends the whole region, to read. |
 
 A view has `start()`, `run()`, `stride()`, `count()`, `size()` and `label()`. `allocate` fails with `:not_positive`, `:runs_overlap`, `:too_large` or `:no_room`, and the calls that reach a view's bytes with `:unknown_view`, `:out_of_range` or `:partial_run`.
+
+## Resizing a view
+
+`resize` returns a view with the same start, run, stride and label, and never moves or copies one. Runs that stay keep their bytes, added runs are zeros, and dropped runs are wiped and can be allocated again. **Keep the view that it returns.** The old one and its copies are unknown for good, as if freed, even if the count was the same.
+
+It fails with a `ResizeError`, which is the first of these that applies. A refusal changes nothing, and the old view stays usable.
+
+| Error | When |
+|-|-|
+| `:unknown_view` | The view has been freed or resized, or has another label. |
+| `:not_positive` | The count is below 1. |
+| `:too_large` | The span would be over 2^48 bytes. |
+| `:no_room` | An added run would take another view's byte, or pass the next stretch's start or the region's end. |
 
 ## Several regions
 
@@ -55,9 +71,20 @@ back.free(front_view)  // This fails with :unknown_view, and the samples are sti
 
 ## Where a request goes
 
-A *stretch* is a part of the region that views share. A request takes the lowest aligned position at which it lies wholly in one stretch and shares no byte with another view. If there's none, it opens a stretch of `count * stride` bytes in the lowest hole that holds it. A stretch keeps its size until its last view is freed, so **ask for the longest pattern first**.
+A *stretch* is a part of the region that views share. Its *limit* is the next stretch's start, or else the region's end. A view's *span* is from its first byte to its last, and its *reach* is `start + count * stride`.
 
-The stretches are kept in order on *shelves* of up to 256. A catalog remembers how much room each shelf has at most, in its stretches and, for each alignment in use, in its holes. So a request passes over full stretches, and over holes that can't take it, a shelf or 64 shelves at a time.
+A request has to be aligned, and share no byte with another view. It takes the first of these steps that has a place for it, at that step's lowest position:
+
+1. Wholly in a stretch.
+2. Starting in a stretch and running past its end, but not past its limit. Its distance from the stretch's start must be less than its own span, which keeps a busy region from becoming one huge stretch.
+3. In a new stretch, in a hole that holds its span.
+4. As in step 2, at any distance from the stretch's start.
+
+A stretch opens as far as its first view's reach, and grows to the reach of a view that runs past its end. Either way, it stops at its limit. After a free or a resize, a stretch that ends beyond all of its views' reaches is cut back to the furthest one, and what it gives up joins the hole after it. It closes with its last view.
+
+A stretch's start never moves, and stretches never merge. So **a request whose bytes are all free can still be refused,** if its span would cross the start of a stretch.
+
+The stretches are kept in order on *shelves* of up to 256. A catalog remembers how much room each shelf has at most, in its stretches and, for each alignment in use, in its holes. So a request passes over full stretches, and over holes that can't take it, a shelf or 64 shelves at a time. For up to 256 recent shapes that had a long search, the region also remembers the shelves that were *dead ends*, and passes over each until it changes.
 
 Positions that are a whole number of strides apart make up a *lane*. Another view blocks the same lanes all along its length, and the greatest common divisor of the two strides says which. So one pass over a stretch's views, 16 at a time, sieves out nearly every position. Each one that's left is checked against its neighbors by Euclid's algorithm, without visiting their rows.
 
@@ -65,9 +92,9 @@ The sieve takes strides up to 8,192 with up to 1,024 aligned positions in each, 
 
 ## Speed
 
-bench/logger.stet is a busy data logger in 256 MiB. It allocates 5,000 views of mixed shapes, replaces 5,000, and writes and reads each one. That takes about 0.15 s on one core with AVX-512, and a fifth longer with AVX2. Nearly half of the time goes to the region's own bytes. They're also nearly all of its peak of 127 MiB, since a page takes no memory until it's written. `free` writes to all of a view's pages, even those that the view never used.
+bench/logger.stet is a busy data logger in 256 MiB. It allocates 5,000 views of mixed shapes, replaces 5,000, and writes and reads each one. That takes about 0.17 s on one core with AVX-512. Nearly half of the time goes to the region's own bytes. They're also nearly all of its peak of 123 MiB, since a page takes no memory until it's written. `free` writes to all of a view's pages, even those that the view never used.
 
-These are from bench/main.stet and bench/arrays.stet. The time to allocate usually depends on the number of views in stretches that aren't full, and not on the number of rows.
+These are from bench/main.stet, bench/arrays.stet and bench/growth.stet. The time to allocate usually depends on the number of views in stretches that aren't full, and not on the number of rows.
 
 | Job | Time for each |
 |-|-|
@@ -75,19 +102,20 @@ These are from bench/main.stet and bench/arrays.stet. The time to allocate usual
 | Allocate 64 channels that fill 1 GiB | 0.6 µs |
 | Allocate 4,096 channels that fill 1 GiB | 15 µs |
 | Allocate 200,000 plain arrays, of one size or many | 0.5 µs |
-| Allocate 100,000 channels, two to a stretch | 0.8 µs |
+| Allocate 100,000 channels, two to a stretch | 1.1 µs |
+| Lengthen one of two channels by a run, however long it is | 0.07 µs |
 | Allocate 100,000 blocks in one channel's gaps | 70 µs |
-| Free and allocate among 100 views of mixed shapes | 1.5 µs |
-| The same among 10,000 | 15 µs |
-| Allocate 200 sparse views with unrelated strides in 1 GiB | 1.5 ms, and 0.8 s for the slowest |
+| Free and allocate among 100 views of mixed shapes | 1.8 µs |
+| The same among 10,000 | 20 µs |
+| Allocate 200 sparse views with unrelated strides in 1 GiB | 2.6 ms, and 0.8 s for the slowest |
 | Write a 2-byte run and read it back, in bulk | 0.6 ns |
 
-Twice as many plain arrays take about twice as long, up to a few million: 1 million take 0.7 s, 2 million 1.6 s and 8 million 12 s. Each needs about 500 bytes beside its own.
+Twice as many plain arrays take about twice as long, up to a few million: 1 million take 0.7 s, 2 million 2 s and 8 million 13 s. Each needs about 500 bytes beside its own.
 
 These cases are slow, and a call has no time limit:
-- **Many stretches that have enough unused bytes for a request, but no place for it.** It tries each of them. With 1,000 channels whose gaps are too narrow for an array, 200,000 arrays take 2 s in all.
-- **Very many views in one stretch,** such as blocks in a channel's gaps. Each takes time in proportion to the number that are there.
-- **Very many different alignments in one region.** Each adds a little to every call that opens a stretch or frees a view. Replacing one of 200,000 arrays takes 2 µs with one alignment in use, 5 µs with 8 and 25 µs with 256. With 5,000 or more, a request may look at every hole.
+- **Many stretches that have enough unused bytes for a request, but no place for it.** The hole after a stretch counts too. A request tries each of them, unless one of the same shape did lately. Replacing one of 50,000 channels that are too wide to share a stretch takes 9 µs if they have one length, 70 µs with 20 lengths and 850 µs with 600.
+- **Very many views in one stretch,** such as blocks in a channel's gaps. Allocating, freeing or resizing one takes time in proportion to the number that are there. Among 10,000, a resize takes 25 µs.
+- **Very many different alignments in one region.** Each adds a little to every call that opens or grows a stretch, or frees or resizes a view. Replacing one of 200,000 arrays takes 2 µs with one alignment in use, 5 µs with 8 and 25 to 40 µs with 256. With 5,000 or more, a request may look at every hole.
 - **Many unrelated strides in one stretch.** Their pattern may never repeat, and then the time is in proportion to the stretch's size. Among 1,000 such views in 1 GiB, the slowest request in 800 trials took 20 s.
 - **A long stride whose first free lane is far along.** The lanes are tried in turn, even if the strides are related. After one-byte channels at strides 2, 4, 8 and so on, the one at 2^16 takes 4 ms, and the one at 2^26 takes 7 s.
 - **Small views among thousands of channels in one stretch.** Among 4,000 with a stride of 8,192 or 16,384, an array takes about 1 ms, and a short channel 5 ms.
@@ -96,26 +124,28 @@ These cases are slow, and a call has no time limit:
 
 Proved, for every region and every series of calls:
 - **No byte belongs to two views.** A new view has the run length, stride, count and alignment that were asked for, lies inside the region and is all zeros. Allocating changes no byte and no other view.
-- **A request gets the lowest legal position in an existing stretch.** Only if there's none does it open a stretch, of the size given above and in the lowest hole that holds it. That covers the sieve and its 32-bit arithmetic, the slower search, what each stretch remembers of earlier searches, and the shelves and their catalog, however many stretches there are.
-- **A request is refused with `:no_room` exactly when it's valid and fits in no stretch and no hole.** An invalid one gets the error that says why.
+- **A request gets the lowest position of the first of the four steps that has one.** That covers the sieve and its 32-bit arithmetic, the slower search, what each stretch remembers of earlier searches, and the shelves, their catalog and their dead ends, however many stretches there are.
+- **A request is refused with `:no_room` exactly when it's valid and none of the four steps has a place for it.** An invalid one gets the error that says why.
 - **A view reaches its own bytes, in order, and no others.** `run` lends just the run that was named, `read` and `read_into` copy the runs that were asked for, and `write` changes just those.
-- **`free` wipes the view's bytes, and leaves every other byte and view as it was.** The bytes are free for later requests, so one of the same shape then succeeds. A stretch closes when its last view goes, and no other stretch moves.
-- **A region never reads, changes or frees anything for a view with another label.** The call fails with `:unknown_view`, whatever else is wrong with it, and leaves the caller's buffer as it was. A view bears its region's label, which never changes.
-- **A freed view stays unusable,** whatever is allocated later.
-- **A call on a view succeeds exactly when** the view is allocated and any runs that it names are whole and within the view.
+- **`free` wipes the view's bytes, and leaves every other byte and view as it was.** The bytes are free for later requests, so one of the same shape and alignment then succeeds.
+- **`resize` keeps the bytes of every run that stays, and never takes or changes another view's byte.** The new view has the count that was asked for and is otherwise the same. Added and dropped runs are zeros. It fails exactly as the table above says.
+- **Stretches never overlap, and each view lies wholly in one.** A stretch grows, is cut back and closes exactly as described above. Its start never moves, and a call changes no stretch but its view's.
+- **A region never reads, changes, frees or resizes anything for a view with another label.** The call fails with `:unknown_view`, whatever else is wrong with it, and leaves the caller's buffer as it was. A view bears its region's label, which never changes.
+- **A view that's been freed or resized stays unusable,** whatever is allocated or resized later.
+- **Any other call on a view succeeds exactly when** the view is allocated and any runs that it names are whole and within the view.
 - **A refused call changes no byte, view or stretch.** A refused `allocate` may update what's kept to make searches quick, which can't change a later request's position.
 - **The reports on stretches count exactly the views that are allocated,** and the bytes that they hold. Each view is in just one report.
-- **`allocate` always ends, and neither it nor `run`, `read`, `read_into`, `write`, `free` or `stretches` panics,** but for the cases below.
+- **`allocate` and `resize` always end, and neither they nor `run`, `read`, `read_into`, `write`, `free` or `stretches` panic,** but for the cases below.
 
 Where the proofs stop:
 - `Region(size)` panics unless the size is from 0 to 2^48, which is checked at run time. Any call can run out of memory.
-- `allocate` can panic after 2^56 requests to one region. It also needs stack for a recursion that's about 100 calls deep at most.
+- `allocate` and `resize` can panic after 2^56 such calls to one region. They also need stack for a recursion that's about 100 calls deep at most.
 - A view from another region with the same label isn't always refused.
 - The proofs take Stet's standard library on trust, and say nothing about time or memory.
 
 Only tested:
-- Whether a refused call on an allocated view gives `:out_of_range` or `:partial_run`, the errors' messages, `bytes()` and `density()`.
-- That the sieve, the catalog and the search's shortcuts save work. Code that tried every position would meet the same claims. test/arrays.sh times the jobs with very many arrays.
+- Whether a refused `run`, `read_into` or `write` on an allocated view gives `:out_of_range` or `:partial_run`, the errors' messages, `bytes()` and `density()`.
+- That the sieve, the catalog, the dead ends and the search's shortcuts save work, and that a resize's time doesn't depend on the runs that stay. Code that tried every position would meet the same claims. test/arrays.sh and test/growth.sh time the jobs with very many arrays, stretches and resizes.
 - That a program which imports the package gets no warning about it (slow/importer.sh, which is run by hand).
 
 The tests also compare the package with an allocator that keeps a flag for each byte, which shares no code with it or its claims.
