@@ -20,8 +20,6 @@ None.
 ## Other rules
 - A stretch grows only when a view's last byte is past its end. A view whose reach alone passes the end leaves it as it is, and so does closing the stretch that had cut it short.
 - A resize takes a time that doesn't depend on how many runs stay.
-- A new stretch needs room only for the request's span. The gap after the last run is cut short if the next stretch or the region's end comes first.
-- A place in an existing stretch, by step 1 or 2, comes before a hole at a lower offset.
 - An alignment is any positive number, and applies to the first run alone. It's counted from the region's start, and says nothing about the machine's addresses.
 - The stride has to be at least the run length, even for a single run. A plain array is one run, with its length as the stride.
-- Twice as many plain arrays take about twice as long, whatever their sizes. Full stretches don't slow a request down, and nor do holes that can't take it. Any other slow case has to be listed in README.md.
+- Twice as many plain arrays take about twice as long, whatever their sizes. Full stretches don't slow a request down, and nor do holes that can't take it, unless they follow a stretch that isn't full. Any other slow case has to be listed in README.md.
