@@ -7,7 +7,7 @@ None.
 1. No byte ever belongs to two views, even when their spans overlap.
 2. However many stretches there are, a request takes the lowest position of the first step that has one: wholly in a stretch; running past a stretch's end from less than its own span in; in a new stretch; running past a stretch's end from anywhere in it. That outranks speed, so a search is never cut short.
 3. Freeing a view leaves every byte of its neighbors unchanged.
-4. A view reads and writes only its own bytes, and none at all once it's freed or resized.
+4. A view reads and writes only its own bytes, and none at all once it's freed or resized, or its region is cleared.
 5. A view has the run length, stride, count and alignment that were asked for, and lies inside the region.
 6. A call that's refused changes nothing.
 7. A stretch's report counts exactly the bytes that its views hold.
@@ -16,10 +16,13 @@ None.
 10. A region never reads, changes, frees or resizes anything for a view that has another label.
 11. A resize keeps the bytes of every run that stays, and never takes or changes another view's byte. Added runs are zeros, and dropped runs are wiped.
 12. However stretches grow and shrink, they never overlap, and each view lies wholly in one. A stretch's start never moves, and stretches never merge.
+13. After `clear`, no byte of the last recording is left in the region.
+14. A cleared region places every request just where a new one would.
 
 ## Other rules
 - A stretch grows only when a view's last byte is past its end. A view whose reach alone passes the end leaves it as it is, and so does closing the stretch that had cut it short.
 - A resize takes a time that doesn't depend on how many runs stay.
+- `clear` never fails, affects no other region, and doesn't bring pages into use that were never written.
 - An alignment is any positive number, and applies to the first run alone. It's counted from the region's start, and says nothing about the machine's addresses.
 - The stride has to be at least the run length, even for a single run. A plain array is one run, with its length as the stride.
-- Twice as many plain arrays take about twice as long, whatever their sizes. Full stretches don't slow a request down, and nor do holes that can't take it, unless they follow a stretch that isn't full. Any other slow case has to be listed in README.md.
+- Twice as many plain arrays take about twice as long, whatever their sizes. Full stretches don't slow a request down, and nor do holes that can't take it, unless they follow a stretch that isn't full, and whose furthest view has runs of less than twice the request's gaps. Any other slow case has to be listed in README.md.
