@@ -35,6 +35,7 @@ demo/main.stet draws a region as it fills, and a stretch as it grows and shrinks
 | `write(view, packed, first = 0)` | Spreads a buffer over whole runs, from run `first` on. |
 | `free(view)` | Wipes a view's bytes to zero, and gives them back. |
 | `resize(view, count)` | Returns a view with that count in the same place. The old one is then unknown. |
+| `clear()` | Empties the region, and returns how many views it held. |
 | `has(view)` | Says whether a view is still allocated. |
 | `stretches()` | Reports each stretch's `start`, `size`, `used` bytes, number of `views` and `density()`. |
 | `bytes()` | Lends the whole region, to read. |
@@ -49,10 +50,16 @@ It fails with a `ResizeError`, which is the first of these that applies. A refus
 
 | Error | When |
 |-|-|
-| `:unknown_view` | The view has been freed or resized, or has another label. |
+| `:unknown_view` | The view has been freed or resized, is from before a `clear`, or has another label. |
 | `:not_positive` | The count is below 1. |
 | `:too_large` | The span would be over 2^48 bytes. |
 | `:no_room` | An added run would take another view's byte, or pass the next stretch's start or the region's end. |
+
+## Starting the next recording
+
+`clear` frees every view at once, and never fails. The region keeps its size and label, all of its bytes are zero, and it places every request just where a new one would. No other region is affected, not even a copy.
+
+**The last recording's views are unknown for good,** even if the next one is set up in the same way. So one that's kept by mistake can't reach the new samples.
 
 ## Several regions
 
@@ -67,7 +74,7 @@ back.write(back_view, "B1B2B3")
 back.free(front_view)  // This fails with :unknown_view, and the samples are still there.
 ```
 
-**Regions with the same label may accept each other's views,** and do if they get the same requests. A caller who mixes them up then reads, overwrites or frees the wrong bytes with no error. That goes for two regions that were given no label, for a new region that replaces an old one, and for a copy of a region, which keeps the label and the views that it had.
+**Regions with the same label may accept each other's views,** and do if they get the same calls. A caller who mixes them up then reads, overwrites or frees the wrong bytes with no error. That goes for two regions that were given no label, for a new region that replaces an old one, and for a copy of a region, which keeps the label and the views that it had.
 
 ## Where a request goes
 

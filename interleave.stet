@@ -13,6 +13,7 @@ import idmap { Id, IdMap }
 import ./comb { Comb, Length, Pattern, max_size }
 import ./counter { next_count }
 import ./layout { Layout }
+import ./pages
 import ./search { Alignment }
 import ./shelf { Shelf }
 import ./stretch { Stretch }
@@ -117,7 +118,7 @@ pub type Region {
   claim @layout.size == @memory.size
   // The label never changes.
   claim every method except [run] { @label() == (old self).label() }
-  // A view that's been freed or resized never comes back.
+  // A view that's been freed, resized or cleared never comes back.
   claim every method except [run] {
     every view: View {
       if (old self).has_freed(view) { @has_freed(view) }
@@ -394,6 +395,26 @@ pub fn Region.resize(edit self, view: View, count: Int) -> View fails ResizeErro
   @allocations = next_count(serial)
   @views.at(view.id) = Entry { serial, comb }
   View { ..view, serial, comb }
+}
+
+// Frees every view at once, and returns how many there were. The region is then as it was when it
+// was made, except that those views stay unknown, even once others have taken their places.
+pub fn Region.clear(edit self) -> Int {
+  claim terminates
+  claim never panics
+  claim result == (old @views).size()
+  claim @memory.size == (old @memory).size and every byte in @memory { byte == 0 }
+  claim identical(@layout, Layout(@memory.size)) and @layout.stretches().is_empty()
+  claim every view: View {
+    not @has(view) and if (old self).has(view) { @has_freed(view) }
+  }
+
+  count = @views.size()
+  pages.zero(edit @memory, @layout.extent())
+
+  // `allocations` counts on, so that no later view has the serial of one of these.
+  (@layout, @views) = (Layout(@layout.size), IdMap.new())
+  count
 }
 
 // Whether `packed` is what the view holds, from the start of the run at index `first` on.

@@ -211,8 +211,13 @@ test "each view keeps what was written to it, whatever its neighbors do" (seed: 
   var rng = random.new(seed), owners = List<Owner>(), freed = List<View>()
   (size, unit) = (rng.below(500), rng.between(1, 8))
   var region = Region(size), model = plain.Allocator(size)
-  for _ in 0..70 {
-    if owners.is_empty() or rng.chance(0.5) {
+  clear_step = rng.below(140)
+  for step in 0..70 {
+    if step == clear_step {
+      expect region.clear() == owners.size
+      freed.extend(owners.map(owner => owner.view))
+      (owners, model) = ([], plain.Allocator(size))
+    } else if owners.is_empty() or rng.chance(0.5) {
       shape = plain.random_shape(edit rng, unit, 200)
       Shape { run, stride, count, alignment } = shape
       request = Request { run, stride, count, alignment }
@@ -432,4 +437,81 @@ test "added runs may pass a stretch's end from far into it, and dropped ones can
   expect region.read(region.resize(view, 2)) == List.filled(8, u8(9))
   next = region.put(4, 4, 1)
   expect next.start() == 108 and region.read(next) == [0, 0, 0, 0]
+}
+
+test "clearing leaves a region's size and label, and nothing else" {
+  var region = Region(64, label: 7)
+  (left, right) = (region.allocate(samples), region.allocate(samples))
+  expect (left.start(), right.start()) == (0, 2)
+  region.write(left, "L1L2L3")
+  region.write(right, "R1R2R3")
+  expect region.clear() == 2
+  expect region.bytes() == List.filled(64, u8(0))
+  expect region.label() == 7 and region.reports().is_empty()
+  expect region.clear() == 0
+
+  var unused = Region(each(64, 0))
+  expect unused.clear() == 0
+}
+
+test "clearing counts a resized view once, and a freed or refused one not at all" {
+  var region = Region(1000)
+  views = [region.put(2, 8, 3), region.put(2, 8, 10), region.put(100, 100, 1)]
+  expect views.map(view => view.start()) == [0, 2, 76]
+  region.free(views[2])
+  _ = region.resize(views[0], 5)
+  expect region.put(2, 8, 1000) fails :no_room
+  expect region.clear() == 2
+
+  later = [region.put(100, 100, 1), region.put(5, 8, 1), region.put(5, 5, 1)]
+  expect later.map(view => view.start()) == [0, 100, 108]
+  expect region.reports() == [(0, 100, 100, 1), (100, 8, 5, 1), (108, 5, 5, 1)]
+  expect region.clear() == 3
+}
+
+test "a full region has all of its bytes again once it's cleared" {
+  var region = Region(400, label: -5)
+  for start in [0, 2] {
+    view = region.put(2, 4, 100)
+    expect view.start() == start
+    region.fill(view, 255)
+  }
+
+  expect region.put(1, 1, 1) fails :no_room
+  expect region.clear() == 2
+  expect region.put(401, 401, 1) fails :no_room
+  whole = region.put(400, 400, 1)
+  expect (whole.start(), whole.label()) == (0, -5) and region.read(whole) == List.filled(400, u8(0))
+}
+
+test "clearing a region leaves an earlier copy alone" {
+  var original = Region(64)
+  view = original.allocate(samples)
+  original.write(view, "A1A2A3")
+  duplicate = copy original
+  expect original.clear() == 1
+  expect duplicate.read(view) == "A1A2A3" and duplicate.reports() == [(0, 24, 6, 1)]
+}
+
+test "a view of the last recording can't reach the next one, though that's set up as before" {
+  var region = Region(64), buffer = [u8(9); 6]
+  stale = region.allocate(samples)
+  expect region.clear() == 1 and not region.has(stale)
+  fresh = region.allocate(samples)
+  region.write(fresh, "N1N2N3")
+  expect fresh.start() == stale.start() and fresh != stale and not region.has(stale)
+
+  expect region.run(stale, 0) fails :unknown_view
+  expect region.read(stale) fails :unknown_view
+  expect region.read_into(stale, edit buffer) fails :unknown_view
+  expect region.write(stale, "X1X2X3") fails :unknown_view
+  expect region.resize(stale, 1) fails :unknown_view
+  expect region.free(stale) fails :unknown_view
+  expect region.read(fresh) == "N1N2N3"
+}
+
+test "a region of very many stretches is cleared to its last byte" {
+  var region = Region(10_000)
+  for _ in 0..1000 { region.fill(region.put(10, 10, 1), 1) }
+  expect region.clear() == 1000 and region.bytes() == List.filled(10_000, u8(0))
 }

@@ -54,7 +54,12 @@ pub proof fn labels_tell_views_apart(a: View, b: View) {
   claim if a.label() != b.label() { a != b }
 }
 
-pub type Change = allocate(Request) | write(View, List<u8>, Int) | free(View) | resize(View, Int)
+pub type Change =
+  | allocate(Request)
+  | write(View, List<u8>, Int)
+  | free(View)
+  | resize(View, Int)
+  | clear
 
 // A freed view stays unusable, whatever happens in the region afterward.
 pub fn free_then_change(edit region: Region, view: View, changes: [Change]) {
@@ -73,6 +78,15 @@ pub fn resize_then_change(edit region: Region, view: View, count: Int, changes: 
   make_changes(edit region, changes, proof_only(view))
 }
 
+// And so does a view from before the region was cleared, even if it's set up as before.
+pub fn clear_then_change(edit region: Region, view: View, changes: [Change]) {
+  require region.has(view)
+  claim not region.has(view)
+
+  _ = region.clear()
+  make_changes(edit region, changes, proof_only(view))
+}
+
 fn make_changes(edit region: Region, changes: [Change], view: ProofOnly<View>) {
   proved require region.has_freed(view)
   claim region.has_freed(view)
@@ -86,6 +100,7 @@ fn make_changes(edit region: Region, changes: [Change], view: ProofOnly<View>) {
       :write(other, packed, first) => region.write(other, packed, first) catch _ { continue }
       :free(other) => region.free(other) catch _ { continue }
       :resize(other, count) => _ = region.resize(other, count) catch _ { continue }
+      :clear => _ = region.clear()
     }
   }
 }

@@ -11,10 +11,10 @@ pub fn place(edit region: Region, request: Request, start: Int) -> View {
   view
 }
 
-pub fn timed<E>(label: Str, job: fn() fails E) fails E {
+pub fn timed<E>(label: Str, job: fn() fails E, limit: Duration = 2s) fails E {
   start = Clock.monotonic()
   job()
   taken = Clock.monotonic() - start
   Console.print("{label.pad_end(72)} {taken.ms()} ms")
-  if taken >= 2s { panic("expected it to take under 2 s") }
+  if taken >= limit { panic("expected it to take under {limit}") }
 }

@@ -27,6 +27,7 @@ fn main() {
   var other = Region(4096, label: -5)
   foreign = other.allocate(Request { run: 2, stride: 8, count: 3 })
   Console.print("{other.label()} {foreign.label()} {other.has(view)}")
+  Console.print("{other.clear()} {other.has(foreign)}")
 }
 END
 
@@ -35,4 +36,5 @@ if grep 'warning:' "$work/report"; then exit 1; fi
 stet prove
 test "$(stet run src/main.stet)" = "L1L2!!L2
 false 0 4096
--5 -5 false"
+-5 -5 false
+1 false"

@@ -1,0 +1,59 @@
+// Times jobs that clear a region, and panics if one takes too long or too much memory.
+
+import interleave { Region, Request, StretchReport }
+import unix
+import ./jobs { place, timed }
+
+const mib = 1 << 20
+
+fn check_peak(limit: Int) {
+  :ok(_, _, peak) = Process.resource_usage() else panic("expected to learn the peak memory")
+  if peak >= limit {
+    panic("expected a peak under {limit / mib} MiB, and not {peak / mib}")
+  }
+}
+
+fn clear(edit region: Region, views: Int) {
+  if region.clear() != views { panic("expected the region to hold {views} views") }
+}
+
+// Fills a region with one channel, and writes just its first run, for each of 10 recordings.
+fn record_little(size: Int) {
+  var region = Region(size)
+  for _ in 0..10 {
+    view = place(edit region, Request { run: 2, stride: 8, count: size / 8 }, 0)
+    region.write(view, "L1")
+    clear(edit region, 1)
+  }
+}
+
+fn main() {
+  // The peak never falls, so the jobs that need the least memory come first.
+  for size in [16 * mib, 31 * mib, 32 * mib - 1, 32 * mib, 64 * mib] {
+    timed(
+      "10 recordings that write one run of {size.with_commas()} bytes",
+      () => record_little(size),
+    )
+    check_peak(12 * mib)
+  }
+
+  timed("4,096 channels that fill 1 GiB, cleared", () => {
+    var region = Region(1 << 30)
+    channel = Request { run: 2, stride: 8192, count: 131_072 }
+    for k in 0..4096 { _ = place(edit region, channel, 2 * k) }
+    clear(edit region, 4096)
+    _ = place(edit region, channel, 0)
+    report = StretchReport { start: 0, size: 1 << 30, used: 262_144, views: 1 }
+    if region.stretches() != [report] { panic("expected one stretch with one channel") }
+  }, limit: 1s)
+
+  check_peak(100 * mib)
+
+  timed("200,000 arrays, cleared and allocated again", () => {
+    var region = Region(64 * mib)
+    array = Request { run: 64, stride: 64, count: 1 }
+    for k in 0..200_000 { _ = place(edit region, array, 64 * k) }
+    clear(edit region, 200_000)
+    for k in 0..200_000 { _ = place(edit region, array, 64 * k) }
+  })
+}
