@@ -19,6 +19,11 @@ pub fn Pattern.span(self) -> Length { (@count - 1) * @stride + @run }
 // How many bytes the runs hold.
 pub fn Pattern.size(self) -> Length { @count * @run }
 
+// How many bytes are between one run and the next. A single run has no gaps.
+pub fn Pattern.gap(self) -> Offset {
+  if @count == 1 { 0 } else { @stride - @run }
+}
+
 // A pattern at a position.
 pub data Comb { start: Offset, pattern: Pattern }
 

@@ -162,6 +162,20 @@ test "a shelf that was a dead end is tried again once a stretch on it can grow f
   expect layout.put(1, 11, 2) == closed - 11
 }
 
+test "a request grows a stretch from before its last run only if that fits in a gap" {
+  (run, start) = each((3, 5), (4, 77))
+  var layout = Layout(1000)
+  expect layout.put(5, 8, 10) == 0 and layout.put(run, 8, 11) == start
+}
+
+test "the last run of a comb that has gone is no longer in a request's way" {
+  var layout = Layout(1000)
+  expect layout.put(1, 100, 1) == 0
+  block = try layout.place(Pattern { run: 150, stride: 150, count: 1 }, 1)
+  layout.remove(block)
+  expect block.start == 1 and layout.put(120, 120, 1) == 1
+}
+
 test "a hole is still found after more alignments than the catalog keeps" {
   var layout = Layout(1 << 30, shelf_limit: 2)
   for start in 0..256 by 64 { expect layout.put(8, 8, 1, 64) == start }

@@ -13,11 +13,22 @@ import ./sifting
 // limit. With `near`, the comb has to start less than its own span from the stretch's start.
 pub type Leeway = inside | near | anywhere
 
+// The last run of a comb, or else no bytes at all.
+data LastRun { end: Offset = 0, size: Offset = 0 }
+
+fn LastRun.of(comb: Comb) -> LastRun {
+  proved require comb.end() <= max_size
+
+  LastRun { end: comb.end(), size: comb.pattern.run }
+}
+
 pub type Stretch {
   pub readonly start: Offset,
   pub readonly end: Offset,
   pub readonly used: Int,
   pub readonly combs: List<Comb>,
+  // That of a comb that reaches the stretch's end. A request has to pass it to grow the stretch.
+  last_run: LastRun,
   // It's boxed to keep the list of stretches quick to pass over.
   finder: Box<Finder>,
 }
@@ -26,6 +37,8 @@ pub type Stretch {
   claim @finder.site == Site { combs: @combs, start: @start }
   claim @used == @combs.sum(comb => comb.pattern.size())
   claim 0 <= @used <= @end - @start
+  claim @last_run.end <= @end
+  claim every byte in @last_run.end - @last_run.size..@last_run.end { is_in_any(@combs, byte) }
 
 // Opens a stretch that starts with the comb.
 pub fn Stretch.new(comb: Comb, end: Offset) -> Stretch {
@@ -34,11 +47,18 @@ pub fn Stretch.new(comb: Comb, end: Offset) -> Stretch {
   claim result.start == comb.start and result.end == end and result.combs == [comb]
 
   finder = Box.of(Finder(proof_only(Site { combs: [comb], start: comb.start })))
-  Stretch { start: comb.start, end, used: comb.pattern.size(), combs: [comb], finder }
+  last_run = LastRun.of(comb)
+  Stretch { start: comb.start, end, used: comb.pattern.size(), combs: [comb], last_run, finder }
 }
 
 // How many of its bytes are in no comb.
 pub fn Stretch.spare(self) -> Offset { @end - @start - @used }
+
+// No comb with gaps of at most `gap` bytes can start below this, and run past the stretch's end.
+// Unless the last run fits in one of those gaps, the comb has to start after it.
+pub inline fn Stretch.overhang_floor(self, gap: Offset) -> Offset {
+  if @last_run.size > gap { @last_run.end } else { @start }
+}
 
 // Whether the comb starts in the stretch, and ends where the leeway says.
 pub spec fn Stretch.allows(self, comb: Comb, leeway: Leeway, limit: Int) -> Bool {
@@ -100,7 +120,7 @@ inline fn Stretch.furthest_end(self, span: Length, leeway: Leeway, limit: Offset
   }
 }
 
-// Whether the request might run past the stretch's end and stop by `end`, from its totals alone.
+// Whether the request might run past the stretch's end and stop by `end`, without a search.
 inline fn Stretch.may_overhang(self, wanted: Wanted, end: Offset) -> Bool {
   claim if not result { @has_floor(wanted, :anywhere, end, max_size + 1) } by {
     prove every start in 0..=max_size {
@@ -112,6 +132,7 @@ inline fn Stretch.may_overhang(self, wanted: Wanted, end: Offset) -> Bool {
   }
 
   if end <= @end { return false }
+  if @overhang_floor(wanted.pattern.gap()) > end - wanted.pattern.span() { return false }
 
   // A run that's longer than the unused bytes takes all of the stretch from where it starts.
   wanted.pattern.run <= @spare()
@@ -128,7 +149,10 @@ inline fn Stretch.add(edit self, comb: Comb, limit: Offset) {
     prove comb.has(comb.start) and other.has(other.start)
   }
 
-  if comb.end() > @end { @end = min(comb.reach(), limit) }
+  if comb.end() > @end {
+    (@end, @last_run) = (min(comb.reach(), limit), LastRun.of(comb))
+  }
+
   at = @combs.partition_point(other => other.start < comb.start)
   @combs.insert(at, comb)
   @finder.insert(at, comb)
@@ -190,6 +214,7 @@ fn Stretch.take_out(edit self, comb: Comb) {
 
   _ = @combs.remove(at)
   @used -= comb.pattern.size()
+  @last_run = LastRun {}  // `cut_back` finds it again.
   @finder.remove(at, comb)
 }
 
@@ -201,7 +226,8 @@ fn Stretch.cut_back(edit self) {
 
   var furthest = 0
   for comb in @combs {
-    furthest = max(furthest, comb.reach())
+    if comb.reach() <= furthest { continue }
+    (furthest, @last_run) = (comb.reach(), LastRun.of(comb))
     if furthest >= @end { return }
   }
 
