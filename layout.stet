@@ -9,7 +9,7 @@ import ./dead_ends { Attempt, DeadEnds, few_stretches }
 import ./finder { Wanted }
 import ./lanes { Lanes }
 import ./search { Alignment }
-import ./shelf { Shelf, purpose_of }
+import ./shelf { Shelf, overhang_of, purpose_of }
 import ./sieve { Sieve }
 import ./stretch { Leeway, Stretch, count_bytes, count_starts, is_in_any, starts_any }
 
@@ -262,7 +262,7 @@ fn Layout.join(edit self, wanted: Wanted, leeway: Leeway) -> Comb? {
     }
 
     untried = @dead_ends.first_untried(attempt, from, @shelves.size - 1)
-    index = @catalog.first_with_room(@shelves, untried, purpose_of(leeway), wanted.pattern.size())
+    index = @first_with_room(untried, attempt)
     spec before = self
     proof before.passes_shelves(from, untried, index, attempt)
     proof before.has_places_of(index, pattern, alignment, :inside)
@@ -285,6 +285,16 @@ fn Layout.join(edit self, wanted: Wanted, leeway: Leeway) -> Comb? {
   }
 
   none
+}
+
+// Returns the first shelf from `from` on that the catalog doesn't rule out, or else the last.
+fn Layout.first_with_room(edit self, from: Size, attempt: Attempt) -> Size {
+  proved require from < @shelves.size
+
+  Attempt { pattern, leeway, .. } = attempt
+  index = @catalog.first_with_room(@shelves, from, purpose_of(leeway), pattern.size())
+  if leeway is :inside { return index }
+  @catalog.first_with_room(@shelves, index, overhang_of(pattern), pattern.span())
 }
 
 // Uses the lowest hole between stretches that holds the pattern's span.

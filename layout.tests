@@ -168,6 +168,16 @@ test "a request grows a stretch from before its last run only if that fits in a 
   expect layout.put(5, 8, 10) == 0 and layout.put(run, 8, 11) == start
 }
 
+test "a hole is passed untried if it's too short for a request that can't start before it" {
+  var layout = Layout(1 << 20, shelf_limit: 2)
+  for start in 0..1600 by 160 { expect layout.put(5, 8, 10, 160) == start }
+
+  // Each stretch has 30 unused bytes, and 3 of them are just before a hole of 80.
+  (run, count, shelf) = each((5, 10, 0), (5, 11, layout.shelves.size - 1), (3, 11, 0))
+  attempt = Attempt { pattern: Pattern { run, stride: 8, count }, alignment: 1, leeway: :anywhere }
+  expect layout.first_with_room(0, attempt) == shelf
+}
+
 test "the last run of a comb that has gone is no longer in a request's way" {
   var layout = Layout(1000)
   expect layout.put(1, 100, 1) == 0

@@ -91,15 +91,21 @@ pub fn Shelf.limit_of(self, index: Size) -> Offset {
   @hole_end(index + 1)
 }
 
-// What a request wants room for. A hole's room depends on the alignment.
-pub type Purpose = join | grow | open(Alignment)
+// What a request wants room for. The room to run past a stretch's end depends on the request's
+// gaps, and a hole's room on its alignment.
+pub type Purpose = join | grow | overhang(Offset) | open(Alignment)
 
 pub fn purpose_of(leeway: Leeway) -> Purpose {
   if leeway is :inside { :join } else { :grow }
 }
 
-// The unused bytes in the slot's stretch, those in both it and the hole if each has some, or the
-// longest aligned span that the hole holds.
+// Each purpose that's in use takes time to keep up, so gaps with as many bits share the widest's.
+pub fn overhang_of(pattern: Pattern) -> Purpose {
+  :overhang(min((1 << pattern.gap().bit_width()) - 1, max_size))
+}
+
+// The unused bytes in the slot's stretch, those in both it and the hole if each has some, the
+// longest span that might run from one into the other, or the longest aligned span in the hole.
 pub inline fn Shelf.room_at(self, slot: Size, purpose: Purpose) -> Offset {
   require slot <= @stretches.size
 
@@ -109,6 +115,12 @@ pub inline fn Shelf.room_at(self, slot: Size, purpose: Purpose) -> Offset {
       if slot == 0 { return 0 }
       (spare, hole) = (@stretches[slot - 1].spare(), @hole_end(slot) - @hole_start(slot))
       if spare == 0 or hole == 0 { 0 } else { spare + hole }
+    }
+    :overhang(gap) => {
+      if slot == 0 { return 0 }
+      (stretch, limit) = (@stretches[slot - 1], @hole_end(slot))
+      if stretch.spare() == 0 or stretch.end == limit { return 0 }
+      limit - stretch.overhang_floor(gap)
     }
     :open(alignment) => max(@hole_end(slot) - @hole_start(slot).round_up(alignment), 0)
   }
@@ -121,7 +133,7 @@ pub fn Shelf.room_below(self, need: Length, purpose: Purpose) -> Offset? {
   claim if result is none { not @is_under(purpose, need - 1) }
 
   var room: Offset = 0
-  if purpose is :join | :grow {
+  if purpose is not :open(_) {
     for at, index in @unfilled {
       invariant room < need and every i in 0..at { @room_at(@unfilled[i] + 1, purpose) <= room }
 
