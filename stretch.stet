@@ -8,6 +8,7 @@ import ./floors { Site }
 import ./search
 import ./sieve { Sieve }
 import ./sifting
+import ./vacancy { Vacancy, unmeasured }
 
 // Where a comb that starts in a stretch may end: inside it, or else past its end but not past its
 // limit. With `near`, the comb has to start less than its own span from the stretch's start.
@@ -29,6 +30,7 @@ pub type Stretch {
   pub readonly combs: List<Comb>,
   // That of a comb that reaches the stretch's end. A request has to pass it to grow the stretch.
   last_run: LastRun,
+  vacancy: Vacancy,
   // It's boxed to keep the list of stretches quick to pass over.
   finder: Box<Finder>,
 }
@@ -39,6 +41,7 @@ pub type Stretch {
   claim 0 <= @used <= @end - @start
   claim @last_run.end <= @end
   claim every byte in @last_run.end - @last_run.size..@last_run.end { is_in_any(@combs, byte) }
+  claim @vacancy.is_true_of(@combs, @start, @end)
 
 // Opens a stretch that starts with the comb.
 pub fn Stretch.new(comb: Comb, end: Offset) -> Stretch {
@@ -47,8 +50,15 @@ pub fn Stretch.new(comb: Comb, end: Offset) -> Stretch {
   claim result.start == comb.start and result.end == end and result.combs == [comb]
 
   finder = Box.of(Finder(proof_only(Site { combs: [comb], start: comb.start })))
-  last_run = LastRun.of(comb)
-  Stretch { start: comb.start, end, used: comb.pattern.size(), combs: [comb], last_run, finder }
+  Stretch {
+    start: comb.start,
+    end,
+    used: comb.pattern.size(),
+    combs: [comb],
+    last_run: LastRun.of(comb),
+    vacancy: Vacancy.of([comb], comb.start, end),
+    finder,
+  }
 }
 
 // How many of its bytes are in no comb.
@@ -97,6 +107,7 @@ pub inline fn Stretch.place(
   }
 
   pattern = wanted.pattern
+  if leeway is :inside and @vacancy.rules_out(pattern) { return none }
   end = @furthest_end(pattern.span(), leeway, limit)
   if leeway is not :inside and not @may_overhang(wanted, end) { return none }
   if pattern.size() > end - @start - @used or pattern.span() > end - @start {
@@ -157,6 +168,7 @@ inline fn Stretch.add(edit self, comb: Comb, limit: Offset) {
   @combs.insert(at, comb)
   @finder.insert(at, comb)
   @used += comb.pattern.size()
+  @vacancy = Vacancy.of(@combs, @start, @end)
   proof count_bytes(@combs, @start, @end)
 }
 
@@ -214,7 +226,7 @@ fn Stretch.take_out(edit self, comb: Comb) {
 
   _ = @combs.remove(at)
   @used -= comb.pattern.size()
-  @last_run = LastRun {}  // `cut_back` finds it again.
+  (@last_run, @vacancy) = (LastRun {}, unmeasured)  // `cut_back` works these out again.
   @finder.remove(at, comb)
 }
 
@@ -228,11 +240,12 @@ fn Stretch.cut_back(edit self) {
   for comb in @combs {
     if comb.reach() <= furthest { continue }
     (furthest, @last_run) = (comb.reach(), LastRun.of(comb))
-    if furthest >= @end { return }
+    if furthest >= @end { break }
   }
 
-  proof count_bytes(@combs, @start, furthest)
-  @end = furthest
+  @end = min(@end, furthest)
+  @vacancy = Vacancy.of(@combs, @start, @end)
+  proof count_bytes(@combs, @start, @end)
 }
 
 // Whether it ends at `end`, or at its combs' furthest reach if that comes first.

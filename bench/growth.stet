@@ -1,5 +1,5 @@
 // Times jobs in which stretches and views could grow. It prints how long each job took, and panics
-// if that's 2 s or more.
+// if that's 2 s or more, or 1 s for the last.
 
 import interleave { Region, Request, StretchReport, View }
 import random
@@ -36,6 +36,20 @@ fn lengthen(size: Int, runs: Int) {
   if region.stretches() != [report] { panic("expected one stretch, half full") }
 }
 
+// Keeps 5,000 channels that are too wide to interleave, and replaces one at a time.
+fn replace_wide_channels() {
+  var region = Region(1 << 30), views = List<View>(), rng = random.new(1), digest: u64 = 0
+  for _ in 0..25_000 {
+    if views.size == 5000 { region.free(views.swap_remove(rng.below(5000))) }
+    view = region.allocate(Request { run: 5, stride: 8, count: rng.between(400, 999) })
+    digest = (digest ^ u64(view.start())) *% 0x100_0000_01b3
+    views.push(view)
+  }
+
+  // This may only change when the rules for placement do.
+  if digest != 0xd87f_a862_2180_102e { panic("expected the same positions as ever") }
+}
+
 fn main() {
   timed("two channels lengthened to 100,000 runs", () => lengthen(1 << 20, 100_000))
   timed("and to 1,000,000", () => lengthen(1 << 23, 1_000_000))
@@ -67,4 +81,6 @@ fn main() {
       },
     )
   }
+
+  timed("5,000 wide channels of 600 lengths, 20,000 replaced", replace_wide_channels, limit: 1s)
 }
