@@ -417,6 +417,9 @@ pub fn Region.clear(edit self) -> Int {
   count
 }
 
+// Whether the two are the same in all that decides where a request goes.
+pub spec fn Region.is_laid_out_as(self, other: Region) -> Bool { identical(@layout, other.layout) }
+
 // Whether `packed` is what the view holds, from the start of the run at index `first` on.
 pub spec fn Region.has_bytes(self, view: View, packed: [u8], first: Int) -> Bool {
   strided.is_copy(packed, @memory, view.comb, first * view.run(), packed.size)

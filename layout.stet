@@ -290,11 +290,14 @@ fn Layout.join(edit self, wanted: Wanted, leeway: Leeway) -> Comb? {
 // Returns the first shelf from `from` on that the catalog doesn't rule out, or else the last.
 fn Layout.first_with_room(edit self, from: Size, attempt: Attempt) -> Size {
   proved require from < @shelves.size
+  claim never panics
+  claim identical(self, Layout { ..old self, catalog: @catalog }) and from <= result < @shelves.size
+  claim every index in from..result { lacks_room(@shelves[index], attempt) }
 
   Attempt { pattern, leeway, .. } = attempt
-  index = @catalog.first_with_room(@shelves, from, purpose_of(leeway), pattern.size())
-  if leeway is :inside { return index }
-  @catalog.first_with_room(@shelves, index, overhang_of(pattern), pattern.span())
+  roomy = @catalog.first_with_room(@shelves, from, purpose_of(leeway), pattern.size())
+  if leeway is :inside { return roomy }
+  @catalog.first_with_room(@shelves, roomy, overhang_of(pattern), pattern.span())
 }
 
 // Uses the lowest hole between stretches that holds the pattern's span.

@@ -116,3 +116,25 @@ pub fn free_then_allocate(edit region: Region, view: View, alignment: Int) -> Bo
   _ = region.allocate(request) catch _ { return false }
   true
 }
+
+// A cleared region places a series of requests just where a new one would, and refuses the same.
+pub fn clear_then_allocate(edit region: Region, requests: [Request]) -> (List<Int?>, List<Int?>) {
+  claim result.0 == result.1
+
+  var fresh = Region(region.bytes().size, region.label())
+  var starts = List<Int?>(), fresh_starts = List<Int?>()
+  _ = region.clear()
+  for request in requests {
+    invariant region.is_laid_out_as(fresh) and starts == fresh_starts
+
+    starts.push(start_of(edit region, request))
+    fresh_starts.push(start_of(edit fresh, request))
+  }
+
+  (starts, fresh_starts)
+}
+
+inline fn start_of(edit region: Region, request: Request) -> Int? {
+  view = region.allocate(request) catch _ { return none }
+  view.start()
+}

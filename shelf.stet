@@ -101,6 +101,8 @@ pub fn purpose_of(leeway: Leeway) -> Purpose {
 
 // Each purpose that's in use takes time to keep up, so gaps with as many bits share the widest's.
 pub fn overhang_of(pattern: Pattern) -> Purpose {
+  claim result is :overhang(gap) and gap >= pattern.gap()
+
   :overhang(min((1 << pattern.gap().bit_width()) - 1, max_size))
 }
 

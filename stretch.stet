@@ -19,6 +19,8 @@ data LastRun { end: Offset = 0, size: Offset = 0 }
 
 fn LastRun.of(comb: Comb) -> LastRun {
   proved require comb.end() <= max_size
+  claim result.end == comb.end()
+    and every byte in result.end - result.size..result.end { comb.has(byte) }
 
   LastRun { end: comb.end(), size: comb.pattern.run }
 }
@@ -107,7 +109,11 @@ pub inline fn Stretch.place(
   }
 
   pattern = wanted.pattern
-  if leeway is :inside and @vacancy.rules_out(pattern) { return none }
+  if leeway is :inside and @vacancy.rules_out(pattern) {
+    proof @has_no_vacancy(wanted, limit)
+    return none
+  }
+
   end = @furthest_end(pattern.span(), leeway, limit)
   if leeway is not :inside and not @may_overhang(wanted, end) { return none }
   if pattern.size() > end - @start - @used or pattern.span() > end - @start {
@@ -136,8 +142,12 @@ inline fn Stretch.may_overhang(self, wanted: Wanted, end: Offset) -> Bool {
   claim if not result { @has_floor(wanted, :anywhere, end, max_size + 1) } by {
     prove every start in 0..=max_size {
       comb = Comb { start, pattern: wanted.pattern }
-      if @fits(comb, :anywhere, end) { min(comb.pattern.run, @end - start) <= @spare() }
+      if @fits(comb, :anywhere, end) {
+        min(comb.pattern.run, @end - start) <= @spare()
+          and start >= @overhang_floor(comb.pattern.gap())
+      }
     } by {
+      @clears_last_run(Comb { start, pattern: wanted.pattern }, :anywhere, end)
       @has_bytes_for(Comb { start, pattern: wanted.pattern }, :anywhere, end)
     }
   }
@@ -236,14 +246,15 @@ fn Stretch.cut_back(edit self) {
   claim never panics
   claim @start == old @start and @combs == old @combs and @is_cut_from(old @end)
 
-  var furthest = 0
-  for comb in @combs {
-    if comb.reach() <= furthest { continue }
-    (furthest, @last_run) = (comb.reach(), LastRun.of(comb))
-    if furthest >= @end { break }
+  var furthest = @combs[0]
+  for at, comb in @combs {
+    invariant @combs.has(furthest) and every i in 0..at { @combs[i].reach() <= furthest.reach() }
+
+    if comb.reach() > furthest.reach() { furthest = comb }
+    if furthest.reach() >= @end { break }
   }
 
-  @end = min(@end, furthest)
+  (@end, @last_run) = (min(@end, furthest.reach()), LastRun.of(furthest))
   @vacancy = Vacancy.of(@combs, @start, @end)
   proof count_bytes(@combs, @start, @end)
 }

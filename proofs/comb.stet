@@ -94,6 +94,30 @@ pub proof fn Comb.ends_after_its_last_byte(self) {
   }
 }
 
+// A range that's longer than a comb's gaps can't overlap its span and miss its runs. This returns
+// a byte that they share.
+pub spec fn Comb.byte_in(self, from: Int, to: Int) -> Int {
+  opaque
+
+  require to - from > @pattern.gap(), from < @end(), @start < to
+  claim from <= result < to and @has(result)
+
+  if from <= @start { return @start }
+  if @has(from) { from } else { @start + (@row_of(from) + 1) * @pattern.stride }
+}
+
+// Combs whose spans overlap share a byte, if one's span is too long for the other's gaps, and the
+// other's runs are too long for its own.
+pub proof fn Comb.cannot_interleave(self, other: Comb) {
+  require @pattern.span() > other.pattern.gap(), other.pattern.run > @pattern.gap()
+  require @start < other.end(), other.start < @end()
+  claim not @is_apart_from(other)
+
+  run_start = other.start + other.row_of(other.byte_in(@start, @end())) * other.pattern.stride
+  shared = @byte_in(run_start, run_start + other.pattern.run)
+  prove @has(shared) and other.has(shared)
+}
+
 // Whether both runs exist, and overlap.
 pub spec fn Collision.is_between(self, a: Comb, b: Comb) -> Bool {
   a_run = a.start + @mine * a.pattern.stride

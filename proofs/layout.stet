@@ -194,16 +194,20 @@ proof fn Layout.has_places_of(
   }
 }
 
+// Whether the shelf has too little room for the request's size, or for its span.
+spec fn lacks_room(shelf: Shelf, attempt: Attempt) -> Bool {
+  Attempt { pattern, leeway, .. } = attempt
+  shelf.is_under(purpose_of(leeway), pattern.size() - 1)
+    or (leeway is not :inside and shelf.is_under(overhang_of(pattern), pattern.span() - 1))
+}
+
 // The shelves up to `untried` are dead ends, and those from there up to `to` have too little room.
 proof fn Layout.passes_shelves(self, from: Int, untried: Int, to: Int, attempt: Attempt) {
   spec pattern = attempt.pattern
 
   require 0 <= from <= to < @shelves.size, untried >= 0
   require every i in from..untried { @dead_ends.has(attempt, i) }
-  require every i in untried..to {
-    @shelves[i].is_under(purpose_of(attempt.leeway), pattern.size() - 1)
-  }
-
+  require every i in untried..to { lacks_room(@shelves[i], attempt) }
   decreases to - from
 
   claim every i in from..to {
@@ -217,7 +221,11 @@ proof fn Layout.passes_shelves(self, from: Int, untried: Int, to: Int, attempt: 
   if from < to {
     @passes_shelves(from + 1, untried, to, attempt)
     if from >= untried {
-      @shelves[from].is_too_full(pattern, attempt.alignment, attempt.leeway)
+      if @shelves[from].is_under(purpose_of(attempt.leeway), pattern.size() - 1) {
+        @shelves[from].is_too_full(pattern, attempt.alignment, attempt.leeway)
+      } else {
+        @shelves[from].is_too_short(pattern, attempt.alignment, attempt.leeway)
+      }
     }
 
     prove not @shelves[from].has_place(pattern, attempt.alignment, attempt.leeway)

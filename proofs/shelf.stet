@@ -144,6 +144,22 @@ pub proof fn Shelf.is_too_full(self, pattern: Pattern, alignment: Alignment, lee
   }
 }
 
+// Nor has one where its span can't run from a stretch into a hole.
+pub proof fn Shelf.is_too_short(self, pattern: Pattern, alignment: Alignment, leeway: Leeway) {
+  require leeway is not :inside, @is_under(overhang_of(pattern), pattern.span() - 1)
+  claim not @has_place(pattern, alignment, leeway)
+
+  prove every index, stretch in @stretches {
+    every start: Offset {
+      not stretch.fits(Comb { start, pattern }, leeway, @limit_of(index))
+    }
+  } by {
+    prove @room_at(index + 1, overhang_of(pattern)) < pattern.span()
+    stretch.has_bytes_for(Comb { start, pattern }, leeway, @limit_of(index))
+    stretch.clears_last_run(Comb { start, pattern }, leeway, @limit_of(index))
+  }
+}
+
 // Nothing can start in a stretch that has no unused bytes.
 proof fn Shelf.passes_full_stretches(self, wanted: Wanted, leeway: Leeway) {
   claim every index, stretch in @stretches {

@@ -107,6 +107,29 @@ pub proof fn Stretch.has_bytes_for(self, comb: Comb, leeway: Leeway, limit: Int)
   }
 }
 
+// A comb that fits, and runs past the stretch's end, doesn't start below the floor for its gaps.
+pub proof fn Stretch.clears_last_run(self, comb: Comb, leeway: Leeway, limit: Int) {
+  claim every gap: Offset {
+    if leeway is not :inside and @fits(comb, leeway, limit) and gap >= comb.pattern.gap() {
+      comb.start >= @overhang_floor(gap)
+    }
+  }
+
+  if @last_run.size > comb.pattern.gap() and comb.start < @last_run.end < comb.end() {
+    shared = comb.byte_in(@last_run.end - @last_run.size, @last_run.end)
+    prove comb.has(shared) and is_in_any(@combs, shared)
+  }
+}
+
+proof fn Stretch.has_no_vacancy(self, wanted: Wanted, limit: Int) {
+  require @vacancy.rules_out(wanted.pattern)
+  claim @has_floor(wanted, :inside, limit, max_size + 1)
+
+  prove every start: Offset {
+    not @fits(Comb { start, pattern: wanted.pattern }, :inside, limit)
+  }
+}
+
 // A pattern can't stop by `end` among combs that leave too few bytes for it.
 proof fn Stretch.is_too_full(self, wanted: Wanted, leeway: Leeway, limit: Int, end: Int) {
   spec pattern = wanted.pattern
