@@ -22,7 +22,6 @@ None.
 ## Other rules
 - A stretch grows only when a view's last byte is past its end. A view whose reach alone passes the end leaves it as it is, and so does closing the stretch that had cut it short.
 - A resize takes a time that doesn't depend on how many runs stay.
-- `clear` never fails, affects no other region, and doesn't bring pages into use that were never written.
 - An alignment is any positive number, and applies to the first run alone. It's counted from the region's start, and says nothing about the machine's addresses.
 - The stride has to be at least the run length, even for a single run. A plain array is one run, with its length as the stride.
-- Twice as many plain arrays take about twice as long, whatever their sizes. Full stretches don't slow a request down, and nor do holes that can't take it, unless they follow a stretch that isn't full, and whose furthest view has runs of less than twice the request's gaps. Any other slow case has to be listed in README.md.
+- Twice as many plain arrays take about twice as long, whatever their sizes. Full stretches don't slow a request down, and nor do holes that can't take it, but for two cases after a stretch that isn't full: its furthest view's runs are less than twice as long as the request's gaps, or the request's span would fit between that view and the next stretch, as when only its alignment keeps it out. Any other slow case has to be listed in README.md.

@@ -91,7 +91,7 @@ A stretch opens as far as its first view's reach, and grows to the reach of a vi
 
 A stretch's start never moves, and stretches never merge. So **a request whose bytes are all free can still be refused,** if its span would cross the start of a stretch.
 
-The stretches are kept in order on *shelves* of up to 256. A catalog remembers how much room each shelf has at most, in its stretches and, for each alignment in use, in its holes. So a request passes over full stretches, and over holes that can't take it, a shelf or 64 shelves at a time. For up to 256 recent shapes that had a long search, the region also remembers the shelves that were *dead ends*, and passes over each until it changes.
+The stretches are kept in order on *shelves* of up to 256. A catalog remembers how much room each shelf has at most, in its stretches and, for each alignment in use, in its holes. So a request passes over full stretches, and over holes that can't take it, a shelf or 64 shelves at a time. A request can't interleave with runs that are longer than its own gaps, so it passes a hole after those unless its whole span fits after the last one. For up to 256 recent shapes that had a long search, the region also remembers the shelves that were *dead ends*, and passes over each until it changes.
 
 Positions that are a whole number of strides apart make up a *lane*. Another view blocks the same lanes all along its length, and the greatest common divisor of the two strides says which. So one pass over a stretch's views, 16 at a time, sieves out nearly every position. Each one that's left is checked against its neighbors by Euclid's algorithm, without visiting their rows.
 
@@ -99,9 +99,9 @@ The sieve takes strides up to 8,192 with up to 1,024 aligned positions in each, 
 
 ## Speed
 
-bench/logger.stet is a busy data logger in 256 MiB. It allocates 5,000 views of mixed shapes, replaces 5,000, and writes and reads each one. That takes about 0.17 s on one core with AVX-512. Nearly half of the time goes to the region's own bytes. They're also nearly all of its peak of 123 MiB, since a page takes no memory until it's written. `free` writes to all of a view's pages, even those that the view never used.
+bench/logger.stet is a busy data logger in 256 MiB. It allocates 5,000 views of mixed shapes, replaces 5,000, and writes and reads each one. That takes about 0.17 s on one core with AVX-512. Nearly half of the time goes to the region's own bytes. They're also nearly all of its peak of 123 MiB, since a page takes no memory until it's written. `free` writes to all of a view's pages, even those that the view never used, but `clear` brings no page into use that was never written. It swaps the pages of a region of 32 MiB or more for fresh ones. In a smaller one, it reads as far as the last stretch, and zeroes what was written.
 
-These are from bench/main.stet, bench/arrays.stet and bench/growth.stet. The time to allocate usually depends on the number of views in stretches that aren't full, and not on the number of rows.
+These are from bench/main.stet, bench/arrays.stet, bench/growth.stet and bench/clearing.stet. The time to allocate usually depends on the number of views in stretches that aren't full, and not on the number of rows.
 
 | Job | Time for each |
 |-|-|
@@ -114,13 +114,16 @@ These are from bench/main.stet, bench/arrays.stet and bench/growth.stet. The tim
 | Allocate 100,000 blocks in one channel's gaps | 70 µs |
 | Free and allocate among 100 views of mixed shapes | 1.8 µs |
 | The same among 10,000 | 20 µs |
+| Free and allocate among 5,000 channels of 600 lengths, too wide to interleave | 16 µs |
+| Clear a region of 31 MiB with one run written | 1.4 ms |
 | Allocate 200 sparse views with unrelated strides in 1 GiB | 2.6 ms, and 0.8 s for the slowest |
 | Write a 2-byte run and read it back, in bulk | 0.6 ns |
 
 Twice as many plain arrays take about twice as long, up to a few million: 1 million take 0.7 s, 2 million 2 s and 8 million 13 s. Each needs about 500 bytes beside its own.
 
 These cases are slow, and a call has no time limit:
-- **Many stretches that have enough unused bytes for a request, but no place for it.** The hole after a stretch counts too. A request tries each of them, unless one of the same shape did lately. Replacing one of 50,000 channels that are too wide to share a stretch takes 9 µs if they have one length, 70 µs with 20 lengths and 850 µs with 600.
+- **Many stretches that have enough unused bytes for a request, but no place for it.** A request tries each of them, unless one of the same shape did lately. Replacing one of 50,000 channels that are too wide to interleave takes 15 µs if they have one length, 25 µs with 20 lengths and 120 µs with 600.
+- **Many holes that nearly suit a request, after stretches that aren't full.** These are tried in the same way, in two cases. One is that the stretch's furthest view has runs less than twice as long as the request's gaps, so that the two might interleave. The other is that the request's span would fit between that view and the next stretch, but its alignment or step 2's distance keeps it out. Allocating 20,000 padded arrays of 400 sizes, each with such a hole after it, takes 75 µs each.
 - **Very many views in one stretch,** such as blocks in a channel's gaps. Allocating, freeing or resizing one takes time in proportion to the number that are there. Among 10,000, a resize takes 25 µs.
 - **Very many different alignments in one region.** Each adds a little to every call that opens or grows a stretch, or frees or resizes a view. Replacing one of 200,000 arrays takes 2 µs with one alignment in use, 5 µs with 8 and 25 to 40 µs with 256. With 5,000 or more, a request may look at every hole.
 - **Many unrelated strides in one stretch.** Their pattern may never repeat, and then the time is in proportion to the stretch's size. Among 1,000 such views in 1 GiB, the slowest request in 800 trials took 20 s.
@@ -131,27 +134,30 @@ These cases are slow, and a call has no time limit:
 
 Proved, for every region and every series of calls:
 - **No byte belongs to two views.** A new view has the run length, stride, count and alignment that were asked for, lies inside the region and is all zeros. Allocating changes no byte and no other view.
-- **A request gets the lowest position of the first of the four steps that has one.** That covers the sieve and its 32-bit arithmetic, the slower search, what each stretch remembers of earlier searches, and the shelves, their catalog and their dead ends, however many stretches there are.
+- **A request gets the lowest position of the first of the four steps that has one.** That covers the sieve and its 32-bit arithmetic, the slower search, what each stretch remembers of its views and of earlier searches, and the shelves, their catalog and their dead ends, however many stretches there are.
 - **A request is refused with `:no_room` exactly when it's valid and none of the four steps has a place for it.** An invalid one gets the error that says why.
 - **A view reaches its own bytes, in order, and no others.** `run` lends just the run that was named, `read` and `read_into` copy the runs that were asked for, and `write` changes just those.
 - **`free` wipes the view's bytes, and leaves every other byte and view as it was.** The bytes are free for later requests, so one of the same shape and alignment then succeeds.
 - **`resize` keeps the bytes of every run that stays, and never takes or changes another view's byte.** The new view has the count that was asked for and is otherwise the same. Added and dropped runs are zeros. It fails exactly as the table above says.
+- **After `clear`, every byte is zero, and there's no view or stretch.** The region has the same size and label.
+- **A cleared region places any series of requests just where a new one would,** and refuses the same ones.
 - **Stretches never overlap, and each view lies wholly in one.** A stretch grows, is cut back and closes exactly as described above. Its start never moves, and a call changes no stretch but its view's.
 - **A region never reads, changes, frees or resizes anything for a view with another label.** The call fails with `:unknown_view`, whatever else is wrong with it, and leaves the caller's buffer as it was. A view bears its region's label, which never changes.
-- **A view that's been freed or resized stays unusable,** whatever is allocated or resized later.
+- **A view that's been freed or resized, or is from before a `clear`, stays unusable,** whatever is allocated, resized or cleared later.
 - **Any other call on a view succeeds exactly when** the view is allocated and any runs that it names are whole and within the view.
 - **A refused call changes no byte, view or stretch.** A refused `allocate` may update what's kept to make searches quick, which can't change a later request's position.
 - **The reports on stretches count exactly the views that are allocated,** and the bytes that they hold. Each view is in just one report.
-- **`allocate` and `resize` always end, and neither they nor `run`, `read`, `read_into`, `write`, `free` or `stretches` panic,** but for the cases below.
+- **`allocate`, `resize` and `clear` always end, and neither they nor `run`, `read`, `read_into`, `write`, `free` or `stretches` panic,** but for the cases below.
 
 Where the proofs stop:
 - `Region(size)` panics unless the size is from 0 to 2^48, which is checked at run time. Any call can run out of memory.
-- `allocate` and `resize` can panic after 2^56 such calls to one region. They also need stack for a recursion that's about 100 calls deep at most.
+- `allocate` and `resize` can panic after 2^56 such calls to one region, however often it's cleared. They also need stack for a recursion that's about 100 calls deep at most.
 - A view from another region with the same label isn't always refused.
 - The proofs take Stet's standard library on trust, and say nothing about time or memory.
 
 Only tested:
 - Whether a refused `run`, `read_into` or `write` on an allocated view gives `:out_of_range` or `:partial_run`, the errors' messages, `bytes()` and `density()`.
+- That `clear` returns the number of views, and brings no page into use. That depends on how Stet's runtime gets memory, so test/clearing.sh measures it.
 - That the sieve, the catalog, the dead ends and the search's shortcuts save work, and that a resize's time doesn't depend on the runs that stay. Code that tried every position would meet the same claims. test/arrays.sh and test/growth.sh time the jobs with very many arrays, stretches and resizes.
 - That a program which imports the package gets no warning about it (slow/importer.sh, which is run by hand).
 
