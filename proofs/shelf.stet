@@ -154,7 +154,6 @@ pub proof fn Shelf.is_too_short(self, pattern: Pattern, alignment: Alignment, le
       not stretch.fits(Comb { start, pattern }, leeway, @limit_of(index))
     }
   } by {
-    prove @room_at(index + 1, overhang_of(pattern)) < pattern.span()
     stretch.has_bytes_for(Comb { start, pattern }, leeway, @limit_of(index))
     stretch.clears_last_run(Comb { start, pattern }, leeway, @limit_of(index))
   }

@@ -124,10 +124,6 @@ pub proof fn Stretch.clears_last_run(self, comb: Comb, leeway: Leeway, limit: In
 proof fn Stretch.has_no_vacancy(self, wanted: Wanted, limit: Int) {
   require @vacancy.rules_out(wanted.pattern)
   claim @has_floor(wanted, :inside, limit, max_size + 1)
-
-  prove every start: Offset {
-    not @fits(Comb { start, pattern: wanted.pattern }, :inside, limit)
-  }
 }
 
 // A pattern can't stop by `end` among combs that leave too few bytes for it.
