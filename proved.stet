@@ -119,13 +119,13 @@ pub fn free_then_allocate(edit region: Region, view: View, alignment: Int) -> Bo
 
 // A cleared region places a series of requests just where a new one would, and refuses the same.
 pub fn clear_then_allocate(edit region: Region, requests: [Request]) -> (List<Int?>, List<Int?>) {
-  claim result.0 == result.1
+  claim result.0 == result.1 and result.0.size == requests.size
 
   var fresh = Region(region.bytes().size, region.label())
   var starts = List<Int?>(), fresh_starts = List<Int?>()
   _ = region.clear()
-  for request in requests {
-    invariant region.is_laid_out_as(fresh) and starts == fresh_starts
+  for done, request in requests {
+    invariant region.is_laid_out_as(fresh) and starts == fresh_starts and starts.size == done
 
     starts.push(start_of(edit region, request))
     fresh_starts.push(start_of(edit fresh, request))
