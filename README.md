@@ -134,31 +134,32 @@ These cases are slow, and a call has no time limit:
 
 Proved, for every region and every series of calls:
 - **No byte belongs to two views.** A new view has the run length, stride, count and alignment that were asked for, lies inside the region and is all zeros. Allocating changes no byte and no other view.
-- **A request gets the lowest position of the first of the four steps that has one.** That covers the sieve and its 32-bit arithmetic, the slower search, what each stretch remembers of its views and of earlier searches, and the shelves, their catalog and their dead ends, however many stretches there are.
-- **A request is refused with `:no_room` exactly when it's valid and none of the four steps has a place for it.** An invalid one gets the error that says why.
+- **A request gets the lowest position of the first of the four steps that has one.** None of the search's shortcuts changes that, however many stretches there are.
+- **A request is refused with `:no_room` exactly when it's valid and none of the four steps has a place for it.** It's valid if its four numbers are positive, its stride is at least its run length, and neither its stride nor its span is over 2^48 bytes. Any other gets the error that says why.
 - **A view reaches its own bytes, in order, and no others.** `run` lends just the run that was named, `read` and `read_into` copy the runs that were asked for, and `write` changes just those.
 - **`free` wipes the view's bytes, and leaves every other byte and view as it was.** The bytes are free for later requests, so one of the same shape and alignment then succeeds.
-- **`resize` keeps the bytes of every run that stays, and never takes or changes another view's byte.** The new view has the count that was asked for and is otherwise the same. Added and dropped runs are zeros. It fails exactly as the table above says.
+- **`resize` keeps the bytes of every run that stays, and never takes or changes another view's byte.** The new view has the count that was asked for and is otherwise the same. Added and dropped runs are zeros. It fails exactly as the table in "Resizing a view" says.
 - **After `clear`, every byte is zero, and there's no view or stretch.** The region has the same size and label.
 - **A cleared region places any series of requests just where a new one would,** and refuses the same ones.
-- **Stretches never overlap, and each view lies wholly in one.** A stretch grows, is cut back and closes exactly as described above. Its start never moves, and a call changes no stretch but its view's.
+- **Stretches never overlap, and each view lies wholly in one.** A stretch grows, is cut back and closes exactly as "Where a request goes" says. Its start never moves, and a call changes no stretch but its view's.
 - **A region never reads, changes, frees or resizes anything for a view with another label.** The call fails with `:unknown_view`, whatever else is wrong with it, and leaves the caller's buffer as it was. A view bears its region's label, which never changes.
 - **A view that's been freed or resized, or is from before a `clear`, stays unusable,** whatever is allocated, resized or cleared later.
-- **Any other call on a view succeeds exactly when** the view is allocated and any runs that it names are whole and within the view.
-- **A refused call changes no byte, view or stretch.** A refused `allocate` may update what's kept to make searches quick, which can't change a later request's position.
+- **`run`, `read`, `read_into`, `write` and `free` succeed exactly when** the view is allocated and any runs that it names are whole and within the view.
+- **A refused call changes no byte, view or stretch.** Nor does it change where a later request goes.
 - **The reports on stretches count exactly the views that are allocated,** and the bytes that they hold. Each view is in just one report.
 - **`allocate`, `resize` and `clear` always end, and neither they nor `run`, `read`, `read_into`, `write`, `free` or `stretches` panic,** but for the cases below.
 
 Where the proofs stop:
 - `Region(size)` panics unless the size is from 0 to 2^48, which is checked at run time. Any call can run out of memory.
 - `allocate` and `resize` can panic after 2^56 such calls to one region, however often it's cleared. They also need stack for a recursion that's about 100 calls deep at most.
-- A view from another region with the same label isn't always refused.
+- Each rule is about one region. Another with the same label, such as a copy or a replacement, may take this one's view for its own, even after it's been freed here. The call then reaches that region's bytes with no error.
 - The proofs take Stet's standard library on trust, and say nothing about time or memory.
 
 Only tested:
 - Whether a refused `run`, `read_into` or `write` on an allocated view gives `:out_of_range` or `:partial_run`, the errors' messages, `bytes()` and `density()`.
-- That `clear` returns the number of views, and brings no page into use. That depends on how Stet's runtime gets memory, so test/clearing.sh measures it.
-- That the sieve, the catalog, the dead ends and the search's shortcuts save work, and that a resize's time doesn't depend on the runs that stay. Code that tried every position would meet the same claims. test/arrays.sh and test/growth.sh time the jobs with very many arrays, stretches and resizes.
+- That `clear` returns the number of views.
+- That `clear` brings no unwritten page into use. test/clearing.sh measures that with one region at a time. In a program that has dropped other regions, it can bring the whole region into use (bug 1 in REVIEWS.md).
+- That requests are quick, and that a resize's time doesn't depend on the runs that stay. test/arrays.sh and test/growth.sh time the jobs with very many arrays, stretches and resizes. REVIEWS.md has slow cases that "Speed" doesn't list.
 - That a program which imports the package gets no warning about it (slow/importer.sh, which is run by hand).
 
 The tests also compare the package with an allocator that keeps a flag for each byte, which shares no code with it or its claims.
