@@ -44,3 +44,36 @@ README.md names the first four. I tried each, and it could hurt a user.
 - **A request whose bytes are all free can be refused.** In 32 bytes, with 1/8/2 at 0 and again at 16, 1/8/4 gets `:no_room`, though every byte that it would use from 1 is free.
 - **A call has no time limit.** After one-byte channels at strides 2, 4, 8 and so on in 1 GiB, the one at 2^26 took 6 s.
 - **A long stride can be slow among related ones,** in a way that README.md's list doesn't clearly cover. In 1 GiB, among about 1,000 random views whose strides were all powers of two, one request for 1/16384/46098 at alignment 4 took 4.5 s, and one for 2/65536/8192 took 3 s. That was rare, and I couldn't make it take minutes. For a small case, ask for 2/1048576/41 at alignment 2, 4/1048576/4, 3/1048576/7, 27/27/1, 5/16384/17798 at alignment 8, 5/4096/20575, 1/8/34154823, 3/8192/58460, 1/8/1431 at alignment 4, 1/8/1077 and 1/8/8388608. Then 6/16384/7182 takes 80 ms.
+
+## 2027-01-09, at 9024190
+I looked where the review above didn't, and found one more bug, in time. I found no wrong position, wrong byte or panic. The code hasn't changed since that review, so its two bugs still stand.
+
+### What I tried
+- Thousands of views that share one stride, as channels of many lengths and as the tiles of an image, changing only the alignment or the stride to compare answers and times. A separate model agreed on 7,100 of those positions.
+- 450,000 series of up to 20 requests with audio, video, decimal and unrelated strides, in regions of 256 MiB to 4 GiB. The slowest request took 4.7 s, among unrelated strides, which README.md lists.
+- Arrays used as a queue, and shrunk in place, at 100,000 and 200,000. The time doubled. Over 20 million replacements among 2,000 arrays, the peak memory stayed at 1 MiB.
+- Copying from one view to another in the same region, in six ways. The compiler refuses four, and the other two give the right bytes.
+- 1,600 recordings that were written, copied and cleared, at sizes on both sides of a page and of 32 MiB. Also views that lie beyond 4 GiB, in a region of 16 GiB.
+
+### Bug
+**3. Channels with one stride and different lengths take minutes, once there are more than fit side by side.**
+
+```stet
+var region = Region(64 << 20), views = List<View>(), rng = random.new(1)
+for _ in 0..3000 {
+  if views.size == 2000 { region.free(views.swap_remove(rng.below(2000))) }
+  views.push(region.allocate(Request { run: 4, stride: 4096, count: rng.between(100, 3000) }))
+}
+```
+
+- Right answer: it takes a second or so at most. With `alignment: 4` added, every view gets the same position, and the whole job takes 0.3 s. The model, in plain Python, finds those positions in 2 s.
+- What it did: 174 s in one run and 198 s in another. The first 2,000 requests took 4 s. Each later one took about 170 ms, and the slowest 1.2 s. The positions were right.
+- README.md says that some requests get "a slower search", but NOTES.md has it list every slow case, and none of its list fits this one. There's a single stride, and 2,000 views in 20 MB. Its nearest figures are 70 µs among 100,000 views in one stretch, and 5 ms for a short channel among 4,000.
+- It needs no frees: 4,000 channels of 2/4096/n, with n drawn as above, took 22 s to allocate. Replacing them then took 1 s each, and up to 4.5 s.
+- An alignment doesn't always avoid it. Those 4,000 were as slow at alignment 2. Among 2,000 of 16/16384/n at alignment 16, a replacement took 200 ms.
+- It shows with few channels too. Among 500 of 4/1028/n, 1,000 replacements took 11 s. With a stride of 1,024, they took 66 ms.
+
+### For the owner to decide
+- **A stretch that's just over 1 GiB makes ordinary requests about 70 times slower.** Run one round of bench/logger.stet in 2 GiB, after asking for one channel of 1/1024/1048576. That takes 0.3 s. With one more run in that channel, it takes 20 to 24 s. README.md gives the sieve's limit of 1 GiB, but not among its slow cases.
+- **Shrinking a view brings its dropped pages into use.** Ask for 2/4096/262144 in 1 GiB, write two runs, and resize it to 2. That took 1 s, and took the peak to 1 GiB. A logger that reserves plenty and then trims would meet this. README.md says it only of `free`.
+- **`region.read_into(a, edit region.run(b, i), first: i)` copies the whole region.** In 1 GiB, moving 4 bytes that way took 0.2 s each time, and took the peak to 1 GiB. The caller does get a `repeated-copy` warning. `region.write(b, region.read(a))` has no such cost.
