@@ -1,17 +1,7 @@
 // Times jobs that clear a region, and panics if one takes too long or too much memory.
 
 import interleave { Region, Request, StretchReport }
-import unix
-import ./jobs { place, timed }
-
-const mib = 1 << 20
-
-fn check_peak(limit: Int) {
-  :ok(_, _, peak) = Process.resource_usage() else panic("expected to learn the peak memory")
-  if peak >= limit {
-    panic("expected a peak under {limit / mib} MiB, and not {peak / mib}")
-  }
-}
+import ./jobs { check_peak, mib, place, timed }
 
 fn clear(edit region: Region, views: Int) {
   if region.clear() != views { panic("expected the region to hold {views} views") }
