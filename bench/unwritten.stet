@@ -1,8 +1,9 @@
 // Gives back bytes that were never written, and panics if that brings their pages into use. The
 // peak never falls, so a process does just one job, which its arguments name.
 
-import interleave { Region, Request }
-import ./jobs { check_peak, mib, place }
+import interleave { Region, Request, View }
+import random
+import ./jobs { check_peak, mib, peak, place }
 
 fn check(is_true: Bool, what: Str) {
   if not is_true { panic("expected that {what}") }
@@ -26,9 +27,46 @@ fn trim() {
   check_peak(50 * mib)
 }
 
+// Makes a call that has no reason to need more memory than a little for its records.
+fn without_new_pages<E>(call: fn() fails E) fails E {
+  limit = peak() + mib
+  call()
+  check_peak(limit)
+}
+
+// An array or a channel of 4 to 32 MiB, whose runs and gaps may be bytes or many pages long.
+fn drawn_request(edit rng: random.Rng) -> Request {
+  span = rng.between(4 * mib, 32 * mib)
+  stride = if rng.chance(0.2) { span } else { rng.between(1, 1 << rng.between(2, 22)) }
+  run = if rng.chance(0.3) { stride } else { rng.between(1, stride) >> rng.below(12) }
+  Request { run: max(run, 1), stride, count: span / stride }
+}
+
+// Writes a few bytes of each of some drawn views, and gives them back in every way that there is.
+fn drawn(seed: u64) {
+  var rng = random.new(seed), region = Region(256 * mib), views = List<View>()
+  for _ in 0..6 {
+    view = region.allocate(drawn_request(edit rng))
+    for _ in 0..rng.below(3) {
+      region.run(view, rng.below(view.count()))[rng.below(view.run())] = 1
+    }
+
+    views.push(view)
+  }
+
+  for edit view in views[..3] {
+    without_new_pages(() => view = region.resize(view, rng.between(1, view.count())))
+  }
+
+  for view in views[2..5] { without_new_pages(() => region.free(view)) }
+  without_new_pages(() => _ = region.clear())
+  check(region.bytes().max() == 0, "every byte is wiped")
+}
+
 fn main() {
   match Env.args() {
     ["trim"] => trim()
+    ["drawn", seed] => drawn(seed.to_u64() else panic("expected a seed"))
     else => panic("expected the name of a job")
   }
 }

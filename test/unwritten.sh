@@ -3,3 +3,4 @@
 set -e
 stet build bench/unwritten.stet -o tmp/unwritten
 tmp/unwritten trim
+for seed in $(seq 40); do tmp/unwritten drawn "$seed"; done
