@@ -18,6 +18,7 @@ None.
 12. However stretches grow and shrink, they never overlap, and each view lies wholly in one. A stretch's start never moves, and stretches never merge.
 13. After `clear`, no byte of the last recording is left in the region.
 14. A cleared region places every request just where a new one would.
+15. `free`, `resize` and `clear` bring no page of the region into use that was never written.
 
 ## Other rules
 - A stretch grows only when a view's last byte is past its end. A view whose reach alone passes the end leaves it as it is, and so does closing the stretch that had cut it short.

@@ -410,7 +410,7 @@ pub fn Region.clear(edit self) -> Int {
   }
 
   count = @views.size()
-  pages.zero(edit @memory, @layout.extent())
+  pages.zero_all(edit @memory, @layout.extent())
 
   // `allocations` counts on, so that no later view has the serial of one of these.
   (@layout, @views) = (Layout(@layout.size), IdMap.new())

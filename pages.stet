@@ -1,7 +1,10 @@
 // Zeroes memory without writing to the pages that were never written, which take no memory yet.
+//
+// A byte that isn't zero has been written, so its page is in use. There's no telling where a page
+// starts, but each byte between two such bytes that are within a page's length shares one's page.
 
 // No machine's pages are smaller.
-const page_size = 4096
+pub const page_size = 4096
 
 // The runtime takes a list this large straight from the system, as pages that aren't in use. For a
 // smaller one, it may reuse a block and write zeros all over it. test/clearing.sh checks both
@@ -9,7 +12,7 @@ const page_size = 4096
 const fresh_size = 1 << 25
 
 // Makes every byte zero, given that those from `extent` on already are.
-pub fn zero(edit memory: List<u8>, extent: Size) {
+pub fn zero_all(edit memory: List<u8>, extent: Size) {
   proved require extent <= memory.size, every at in extent..memory.size { memory[at] == 0 }
   claim never panics
   claim memory.size == old memory.size and every byte in memory { byte == 0 }
@@ -20,17 +23,33 @@ pub fn zero(edit memory: List<u8>, extent: Size) {
     memory = []
     memory = List.filled(size, 0)
   } else {
-    for start in 0..extent by page_size {
-      zero_written(edit memory[start..min(start + page_size, extent)])
-    }
+    zero(edit memory[..extent])
   }
 }
 
-// The bytes may lie across two pages, so this only writes between two bytes that aren't zero.
+// Makes every byte zero. A loop that tests each byte wouldn't do, since the compiler can turn that
+// into vector code that stores them all.
+pub fn zero(edit bytes: [u8]) {
+  claim never panics
+  claim every byte in bytes { byte == 0 }
+
+  for start in 0..bytes.size by page_size {
+    zero_written(edit bytes[start..min(start + page_size, bytes.size)])
+  }
+}
+
 fn zero_written(edit bytes: [u8]) {
-  // Most pages may be blank, and this looks at many bytes at a time.
-  if bytes.max() == 0 { return }
+  if is_blank(bytes) { return }
   first = bytes.find_where(byte => byte != 0) else return
   last = bytes.find_last_where(byte => byte != 0) else first
   bytes[first..last + 1].fill(0)
+}
+
+// Most pages may be blank, and this looks at many bytes at a time.
+pub inline fn is_blank(bytes: [u8]) -> Bool {
+  claim result == every byte in bytes { byte == 0 }
+
+  var bits: u8 = 0
+  for byte in bytes { bits |= byte }
+  bits == 0
 }

@@ -1,6 +1,7 @@
 // Copies bytes between a comb's runs and a packed buffer.
 
 import ./comb { Comb, owned_has_index }
+import ./pages { is_blank, page_size }
 
 // Fills `packed`, which holds a whole number of runs, from the runs that begin at `first`.
 pub fn gather(memory: [u8], comb: Comb, first: Int, edit packed: [u8]) {
@@ -33,6 +34,7 @@ pub fn scatter(edit memory: [u8], comb: Comb, first: Int, packed: [u8]) {
   })
 }
 
+// Zeroes the comb's bytes, and brings no page into use that was never written.
 pub fn wipe(edit memory: [u8], comb: Comb) {
   proved require comb.end() <= memory.size
   claim never panics
@@ -42,11 +44,22 @@ pub fn wipe(edit memory: [u8], comb: Comb) {
     if comb.has(at) { owned_has_index(comb, at) }
   }
 
+  // Testing every run is slow. So after one that's written, this tests the furthest that's within a
+  // page's length. If that's written too, the pages up to `in_use` need no more care.
+  (run, stride) = (comb.pattern.run, comb.pattern.stride)
+  leap = max(page_size - run, 0) / stride * stride
+  var in_use = 0
   each_run(comb, 0, comb.pattern.size(), (at, packed_at, size) => {
     invariant every i in 0..packed_at { memory.get(comb.offset_of(i)) == 0 }
     invariant is_same_outside(old memory, memory, comb, 0, packed_at)
 
-    memory[at..at + size].fill(0)
+    if at < in_use {
+      memory[at..at + size].fill(0)
+    } else if size > page_size or not is_blank(memory[at..at + size]) {
+      ahead = min(at + leap, comb.end() - size)
+      if ahead > at and not is_blank(memory[ahead..ahead + size]) { in_use = ahead }
+      pages.zero(edit memory[at..at + size])
+    }
   })
 }
 
