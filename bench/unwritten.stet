@@ -34,6 +34,20 @@ fn without_new_pages<E>(call: fn() fails E) fails E {
   check_peak(limit)
 }
 
+// Clears a region that's never written, each time just after some other regions were dropped.
+fn clear_after_others(size: Int, others: Int, channels: Int) {
+  var region = Region(size)
+  for _ in 0..2 {
+    var devices = List.filled_by(others, index => Region(16 * mib, label: index + 1))
+    for _ in 0..channels {
+      _ = region.allocate(Request { run: 2, stride: 8192, count: 100 })
+    }
+
+    devices.clear()
+    without_new_pages(() => check(region.clear() == channels, "each channel is counted"))
+  }
+}
+
 // An array or a channel of 4 to 32 MiB, whose runs and gaps may be bytes or many pages long.
 fn drawn_request(edit rng: random.Rng) -> Request {
   span = rng.between(4 * mib, 32 * mib)
@@ -66,6 +80,8 @@ fn drawn(seed: u64) {
 fn main() {
   match Env.args() {
     ["trim"] => trim()
+    ["clear-large"] => clear_after_others(1024 * mib, others: 70, channels: 4096)
+    ["clear-small"] => clear_after_others(64 * mib, others: 8, channels: 100)
     ["drawn", seed] => drawn(seed.to_u64() else panic("expected a seed"))
     else => panic("expected the name of a job")
   }
