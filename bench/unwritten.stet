@@ -56,6 +56,18 @@ fn drawn_request(edit rng: random.Rng) -> Request {
   Request { run: max(run, 1), stride, count: span / stride }
 }
 
+// Leaves the runtime with blocks to reuse, and returns a few regions that are still there.
+fn drop_others(edit rng: random.Rng) -> List<Region> {
+  var others = List<Region>()
+  size = rng.between(mib, 31 * mib)
+  for _ in 0..rng.below(4) {
+    others.clear()
+    for _ in 0..rng.between(1, 600 * mib / size) { others.push(Region(size)) }
+  }
+
+  others.split_off(others.size - min(rng.below(3), others.size))
+}
+
 // Writes a few bytes of each of some drawn views, and gives them back in every way that there is.
 fn drawn(seed: u64) {
   var rng = random.new(seed), region = Region(256 * mib), views = List<View>()
@@ -68,6 +80,7 @@ fn drawn(seed: u64) {
     views.push(view)
   }
 
+  others = drop_others(edit rng)
   for edit view in views[..3] {
     without_new_pages(() => view = region.resize(view, rng.between(1, view.count())))
   }
@@ -75,6 +88,7 @@ fn drawn(seed: u64) {
   for view in views[2..5] { without_new_pages(() => region.free(view)) }
   without_new_pages(() => _ = region.clear())
   check(region.bytes().max() == 0, "every byte is wiped")
+  check(others.all(other => other.stretches().is_empty()), "the other regions are as they were")
 }
 
 fn main() {
