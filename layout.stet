@@ -201,14 +201,6 @@ pub fn Layout.new(size: Offset, shelf_limit: ShelfLimit = 256) -> Layout {
   Layout { size, shelves: [Shelf(0, size)], shelf_limit }
 }
 
-// Where the last stretch ends, or 0 if there's none.
-pub fn Layout.extent(self) -> Offset {
-  claim never panics
-  claim result <= @size and every stretch in @stretches() { stretch.end <= result }
-
-  @shelves.last()?.stretches.last()?.end else 0
-}
-
 // Gives a pattern the lowest position of the first step that has one for it.
 pub fn Layout.place(edit self, pattern: Pattern, alignment: Alignment) -> Comb? {
   claim @size == old @size

@@ -2,30 +2,12 @@
 //
 // A byte that isn't zero has been written, so its page is in use. There's no telling where a page
 // starts, but each byte between two such bytes that are within a page's length shares one's page.
+//
+// Swapping a list for a new one wouldn't do. The runtime may reuse a block, and write zeros all
+// over it.
 
 // No machine's pages are smaller.
 pub const page_size = 4096
-
-// The runtime takes a list this large straight from the system, as pages that aren't in use. For a
-// smaller one, it may reuse a block and write zeros all over it. test/clearing.sh checks both
-// sides.
-const fresh_size = 1 << 25
-
-// Makes every byte zero, given that those from `extent` on already are.
-pub fn zero_all(edit memory: List<u8>, extent: Size) {
-  proved require extent <= memory.size, every at in extent..memory.size { memory[at] == 0 }
-  claim never panics
-  claim memory.size == old memory.size and every byte in memory { byte == 0 }
-
-  size = memory.size
-  if size >= fresh_size {
-    // The old list goes first, so that there needn't be room for both.
-    memory = []
-    memory = List.filled(size, 0)
-  } else {
-    zero(edit memory[..extent])
-  }
-}
 
 // Makes every byte zero. A loop that tests each byte wouldn't do, since the compiler can turn that
 // into vector code that stores them all.

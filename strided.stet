@@ -1,6 +1,6 @@
 // Copies bytes between a comb's runs and a packed buffer.
 
-import ./comb { Comb, owned_has_index }
+import ./comb { Comb, Offset, owned_has_index }
 import ./pages { is_blank, page_size }
 
 // Fills `packed`, which holds a whole number of runs, from the runs that begin at `first`.
@@ -61,6 +61,41 @@ pub fn wipe(edit memory: [u8], comb: Comb) {
       pages.zero(edit memory[at..at + size])
     }
   })
+}
+
+// Zeroes the bytes of combs that lie from `start` to `end`, and maybe those between them too.
+pub fn wipe_all(edit memory: [u8], combs: [Comb], start: Offset, end: Offset) {
+  proved require start <= end <= memory.size
+  proved require every comb in combs { start <= comb.start and comb.end() <= end }
+  claim never panics
+  claim every at, byte in memory {
+    byte == 0 or ((old memory)[at] != 0 and every comb in combs { not comb.has(at) })
+  }
+
+  if has_more_runs(combs, (end - start) / bytes_per_run) {
+    return pages.zero(edit memory[start..end])
+  }
+
+  for done, comb in combs {
+    invariant every at, byte in memory {
+      byte == 0 or ((old memory)[at] != 0 and every i in 0..done { not combs[i].has(at) })
+    }
+
+    wipe(edit memory, comb)
+  }
+}
+
+// Reading this many bytes in a row takes about as long as going to a run.
+const bytes_per_run = 256
+
+fn has_more_runs(combs: [Comb], limit: Offset) -> Bool {
+  var left: Offset = limit
+  for comb in combs {
+    if comb.pattern.count > left { return true }
+    left -= comb.pattern.count
+  }
+
+  false
 }
 
 // Whether `packed` begins with `size` of the comb's bytes, from the one at index `from` on.

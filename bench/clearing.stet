@@ -39,6 +39,18 @@ fn main() {
 
   check_peak(100 * mib)
 
+  // Reading all of this region would take seconds.
+  timed("10 recordings of a sparse channel and a far array in 4 GiB", () => {
+    var region = Region(4096 * mib)
+    for _ in 0..10 {
+      sparse = place(edit region, Request { run: 2, stride: mib, count: 2048 }, 0)
+      far = Request { run: 64, stride: 64, count: 1, alignment: 4000 * mib }
+      region.write(sparse, "L9", first: 2047)
+      region.write(place(edit region, far, 4000 * mib), List.filled(64, 1))
+      clear(edit region, 2)
+    }
+  }, limit: 1s)
+
   timed("200,000 arrays, cleared and allocated again", () => {
     var region = Region(64 * mib)
     array = Request { run: 64, stride: 64, count: 1 }
