@@ -178,6 +178,35 @@ test "a hole is passed untried if it's too short for a request that can't start 
   expect layout.first_with_room(0, attempt) == shelf
 }
 
+test "a hole is passed untried if it's too short for an array, whatever came before" (seed: u64) {
+  var rng = random.new(seed), layout = Layout(1 << 20, shelf_limit: 2), live = List<Comb>()
+  for _ in 0..60 {
+    if not live.is_empty() and rng.chance(0.2) {
+      layout.remove(live.swap_remove(rng.below(live.size)))
+    } else if not live.is_empty() and rng.chance(0.2) {
+      edit comb = live[rng.below(live.size)]
+      resized = Comb { ..comb, pattern: Pattern { ..comb.pattern, count: rng.between(1, 3) } }
+      if layout.resize(comb, resized) { comb = resized }
+    } else {
+      pattern = Pattern { run: rng.between(1, 30), stride: 32, count: rng.between(1, 3) }
+      live.push(try layout.place(pattern, if rng.chance(0.4) { 256 } else { 1 }))
+    }
+
+    // The array is a byte too long to start after any stretch's views and stop by its limit.
+    var size = 1
+    for shelf in layout.shelves[..layout.shelves.size - 1] {
+      for index, stretch in shelf.stretches {
+        end = try stretch.combs.map(comb => comb.end()).max()
+        size = max(size, shelf.limit_of(index) - end + 1)
+      }
+    }
+
+    array = Pattern { run: size, stride: size, count: 1 }
+    attempt = Attempt { pattern: array, alignment: 1, leeway: :anywhere }
+    expect layout.first_with_room(0, attempt) == layout.shelves.size - 1
+  }
+}
+
 test "the last run of a comb that has gone is no longer in a request's way" {
   var layout = Layout(1000)
   expect layout.put(1, 100, 1) == 0

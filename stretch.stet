@@ -69,6 +69,9 @@ pub fn Stretch.spare(self) -> Offset { @end - @start - @used }
 // No comb with gaps of at most `gap` bytes can start below this, and run past the stretch's end.
 // Unless the last run fits in one of those gaps, the comb has to start after it.
 pub inline fn Stretch.overhang_floor(self, gap: Offset) -> Offset {
+  // It's past every comb that's in the way, so no hole looks longer than it is.
+  claim every comb in @combs { comb.pattern.run <= gap or comb.end() <= result }
+
   if @last_run.size > gap { @last_run.end } else { @start }
 }
 
