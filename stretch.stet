@@ -19,10 +19,30 @@ data LastRun { end: Offset = 0, size: Offset = 0 }
 
 fn LastRun.of(comb: Comb) -> LastRun {
   proved require comb.end() <= max_size
-  claim result.end == comb.end()
-    and every byte in result.end - result.size..result.end { comb.has(byte) }
 
   LastRun { end: comb.end(), size: comb.pattern.run }
+}
+
+// The run that ends last, of those that are longer than `gap`.
+fn LastRun.among(combs: [Comb], gap: Offset) -> LastRun {
+  proved require every comb in combs { comb.end() <= max_size }
+  claim never panics
+  claim result.is_last_of(combs, gap)
+
+  var last = LastRun {}
+  for done, comb in combs {
+    invariant last.is_last_of(combs[..done], gap)
+
+    if comb.pattern.run > gap and comb.end() > last.end { last = LastRun.of(comb) }
+  }
+
+  last
+}
+
+spec fn LastRun.is_last_of(self, combs: [Comb], gap: Int) -> Bool {
+  (every comb in combs { comb.pattern.run <= gap or comb.end() <= @end })
+    and (self == LastRun {}
+      or (@size > gap and any comb in combs { comb.end() == @end and comb.pattern.run == @size }))
 }
 
 pub type Stretch {
@@ -30,7 +50,7 @@ pub type Stretch {
   pub readonly end: Offset,
   pub readonly used: Int,
   pub readonly combs: List<Comb>,
-  // That of a comb that reaches the stretch's end. A request has to pass it to grow the stretch.
+  // The run that ends last. An array has to pass it to grow the stretch.
   last_run: LastRun,
   vacancy: Vacancy,
   // It's boxed to keep the list of stretches quick to pass over.
@@ -41,8 +61,7 @@ pub type Stretch {
   claim @finder.site == Site { combs: @combs, start: @start }
   claim @used == @combs.sum(comb => comb.pattern.size())
   claim 0 <= @used <= @end - @start
-  claim @last_run.end <= @end
-  claim every byte in @last_run.end - @last_run.size..@last_run.end { is_in_any(@combs, byte) }
+  claim @last_run.is_last_of(@combs, 0)
   claim @vacancy.is_true_of(@combs, @start, @end)
 
 // Opens a stretch that starts with the comb.
@@ -67,12 +86,14 @@ pub fn Stretch.new(comb: Comb, end: Offset) -> Stretch {
 pub fn Stretch.spare(self) -> Offset { @end - @start - @used }
 
 // No comb with gaps of at most `gap` bytes can start below this, and run past the stretch's end.
-// Unless the last run fits in one of those gaps, the comb has to start after it.
+// It has to start after each run that doesn't fit in one of those gaps.
 pub inline fn Stretch.overhang_floor(self, gap: Offset) -> Offset {
   // It's past every comb that's in the way, so no hole looks longer than it is.
   claim every comb in @combs { comb.pattern.run <= gap or comb.end() <= result }
+  claim result == @start or any comb in @combs { comb.pattern.run > gap and comb.end() == result }
 
-  if @last_run.size > gap { @last_run.end } else { @start }
+  last = if @last_run.size > gap { @last_run } else { LastRun.among(@combs, gap) }
+  max(last.end, @start)
 }
 
 // Whether the comb starts in the stretch, and ends where the leeway says.
@@ -156,11 +177,13 @@ inline fn Stretch.may_overhang(self, wanted: Wanted, end: Offset) -> Bool {
   }
 
   if end <= @end { return false }
-  if @overhang_floor(wanted.pattern.gap()) > end - wanted.pattern.span() { return false }
+  latest = end - wanted.pattern.span()
+
+  // The floor is never past the last run, and may take a pass over the combs to find.
+  if @last_run.end > latest and @overhang_floor(wanted.pattern.gap()) > latest { return false }
 
   // A run that's longer than the unused bytes takes all of the stretch from where it starts.
-  wanted.pattern.run <= @spare()
-    or (@end - @spare()).round_up(wanted.alignment) <= end - wanted.pattern.span()
+  wanted.pattern.run <= @spare() or (@end - @spare()).round_up(wanted.alignment) <= latest
 }
 
 inline fn Stretch.add(edit self, comb: Comb, limit: Offset) {
@@ -173,10 +196,8 @@ inline fn Stretch.add(edit self, comb: Comb, limit: Offset) {
     prove comb.has(comb.start) and other.has(other.start)
   }
 
-  if comb.end() > @end {
-    (@end, @last_run) = (min(comb.reach(), limit), LastRun.of(comb))
-  }
-
+  if comb.end() > @end { @end = min(comb.reach(), limit) }
+  if comb.end() > @last_run.end { @last_run = LastRun.of(comb) }
   at = @combs.partition_point(other => other.start < comb.start)
   @combs.insert(at, comb)
   @finder.insert(at, comb)
@@ -239,7 +260,8 @@ fn Stretch.take_out(edit self, comb: Comb) {
 
   _ = @combs.remove(at)
   @used -= comb.pattern.size()
-  (@last_run, @vacancy) = (LastRun {}, unmeasured)  // `cut_back` works these out again.
+  if comb.end() == @last_run.end { @last_run = LastRun.among(@combs, 0) }
+  @vacancy = unmeasured  // `cut_back` works it out again.
   @finder.remove(at, comb)
 }
 
@@ -257,7 +279,7 @@ fn Stretch.cut_back(edit self) {
     if furthest.reach() >= @end { break }
   }
 
-  (@end, @last_run) = (min(@end, furthest.reach()), LastRun.of(furthest))
+  @end = min(@end, furthest.reach())
   @vacancy = Vacancy.of(@combs, @start, @end)
   proof count_bytes(@combs, @start, @end)
 }

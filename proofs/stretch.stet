@@ -115,9 +115,13 @@ pub proof fn Stretch.clears_last_run(self, comb: Comb, leeway: Leeway, limit: In
     }
   }
 
-  if @last_run.size > comb.pattern.gap() and comb.start < @last_run.end < comb.end() {
-    shared = comb.byte_in(@last_run.end - @last_run.size, @last_run.end)
-    prove comb.has(shared) and is_in_any(@combs, shared)
+  prove every other in @combs {
+    if other.pattern.run > comb.pattern.gap() and comb.start < other.end() < comb.end() {
+      not comb.is_apart_from(other)
+    }
+  } by {
+    shared = comb.byte_in(other.end() - other.pattern.run, other.end())
+    prove comb.has(shared) and other.has(shared)
   }
 }
 
