@@ -2,6 +2,7 @@
 // took, and panics if that's 2 s or more.
 
 import interleave { Region, Request, View }
+import random
 import ./jobs { mib, timed }
 
 data Starts { last: Int, sum: Int }
@@ -25,6 +26,37 @@ fn channel(run: Int, stride: Int, alignment: Int) -> Request {
   Request { run, stride, count: 1, alignment }
 }
 
+// What else is in the region, in one request out of 50.
+type Company = nothing | arrays | related_strides | any_strides
+
+fn Company.request(self, edit rng: random.Rng, usual: Request) -> Request {
+  match self {
+    :nothing => usual
+    :arrays => Request { ..usual, stride: usual.run, count: 1 }
+    :related_strides => Request { ..usual, stride: usual.stride * rng.between(1, 4) / 2 }
+    :any_strides => Request { ..usual, stride: rng.between(usual.run, 2 * usual.stride) }
+  }
+}
+
+// Keeps two or three times as many channels as fit side by side, and replaces drawn ones.
+fn drawn_job(edit rng: random.Rng, company: Company) {
+  stride = if rng.chance(0.5) { 1 << rng.between(11, 16) } else { 2 * rng.between(600, 30_000) }
+  widest = stride / rng.between(300, 600)
+  narrowest = if rng.chance(0.5) { widest } else { widest.ceil_div(2) }
+  alignment = [1, 1, 2, 3, widest][rng.below(5)]
+  timed("{narrowest} to {widest}/{stride} at alignment {alignment}, with {company}", () => {
+    var region = Region(2048 * mib), views = List<View>()
+    for _ in 0..2000 {
+      if views.size == 1200 { region.free(views.swap_remove(rng.below(1200))) }
+      run = rng.between(narrowest, widest)
+      usual = Request { run, stride, count: rng.between(20, 600), alignment }
+      views.push(
+        region.allocate(if rng.chance(0.02) { company.request(edit rng, usual) } else { usual })
+      )
+    }
+  })
+}
+
 fn main() {
   for alignment in [4, 1] {
     queue(channel(4, 4096, alignment), 3000, 2000, Starts { last: 3772, sum: 5_248_582_176 })
@@ -33,4 +65,9 @@ fn main() {
   queue(channel(2, 4096, 2), 4000, 4000, Starts { last: 8_623_778, sum: 9_707_875_860 })
   queue(channel(16, 16_384, 16), 2100, 2000, Starts { last: 1552, sum: 19_626_631_376 })
   queue(channel(4, 1028, 1), 1500, 500, Starts { last: 1_982_928, sum: 870_780_888 })
+
+  var rng = random.new(1)
+  for _ in 0..5 {
+    for company in Company.all { drawn_job(edit rng, company) }
+  }
 }
