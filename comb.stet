@@ -109,6 +109,33 @@ pub fn Comb.collision(self, other: Comb) -> Collision? {
   Collision { mine: first + steps, theirs: min(row, theirs.count - 1) }
 }
 
+// Counts the runs that come before the first with a byte at a multiple of `alignment`.
+pub fn Comb.runs_before_multiple(self, alignment: Length) -> Offset {
+  claim never panics except ["deep recursion"]
+  claim result <= @pattern.count
+  claim result > 0 or @start.round_up(alignment) < @start + @pattern.run
+  claim every byte: Int {
+    if @has(byte) and byte < @start + result * @pattern.stride { byte % alignment != 0 }
+  }
+
+  // A run has a multiple if its last byte is less than its length past one.
+  Pattern { run, stride, count } = @pattern
+  (last, reach) = (@start + run - 1, (count - 1) * stride)
+  prove every byte: Int {
+    if @has(byte) and byte % alignment == 0 {
+      Landing { steps: @row_of(byte), laps: byte / alignment - last / alignment }.is_on(
+        last % alignment,
+        stride,
+        alignment,
+        run,
+        reach,
+      )
+    }
+  }
+
+  first_landing(last % alignment, stride, alignment, run, reach) else count
+}
+
 // Walks around a circle of `modulus` points from `offset`, `step` at a time and at most `reach` in
 // all. Returns the number of steps to the first landing on a point below `width`.
 //

@@ -2,6 +2,7 @@
 
 import ./columns { Columns, max_range }
 import ./comb { Comb, Offset, Pattern }
+import ./crowd
 import ./floors { Floors, Site }
 import ./lanes { Lanes }
 import ./search { Alignment }
@@ -63,7 +64,7 @@ pub fn Finder.lowest_fit(
   found = if is_in_range and wanted.lanes is some(lanes) and @columns is some(columns) {
     sifting.lowest_fit(edit sieve, lanes, combs, columns, from, end)
   } else {
-    search.lowest_fit(pattern, alignment, combs, from, end)
+    crowd.lowest_fit(pattern, alignment, combs, from, end)
   }
 
   @floors.record(pattern, alignment, found else end - pattern.span() + 1)

@@ -59,6 +59,23 @@ pub fn lowest_fit(
   none
 }
 
+// What `lowest_fit` claims of its answer, for the searches that stand in for it.
+pub spec fn is_lowest_fit(
+  found: Offset?,
+  pattern: Pattern,
+  alignment: Alignment,
+  combs: [Comb],
+  from: Int,
+  to: Int,
+) -> Bool {
+  pattern.is_shut_out(alignment, combs, from, found else to - pattern.span() + 1)
+    and if found is some(start) {
+      from <= start <= to - pattern.span()
+        and start % alignment == 0
+        and every other in combs { Comb { start, pattern }.is_apart_from(other) }
+    }
+}
+
 pub spec fn is_in_order(combs: [Comb]) -> Bool {
   every j in 0..combs.size {
     every i in 0..j { combs[i].start < combs[j].start }

@@ -17,7 +17,10 @@ pub fn place(edit region: Region, request: Request, start: Int) -> View {
 pub fn timed<E>(label: Str, job: fn() fails E, limit: Duration = 2s) fails E {
   start = Clock.monotonic()
   job()
-  taken = Clock.monotonic() - start
+  check_time(label, Clock.monotonic() - start, limit)
+}
+
+pub fn check_time(label: Str, taken: Duration, limit: Duration = 2s) {
   Console.print("{label.pad_end(72)} {taken.ms()} ms")
   if taken >= limit { panic("expected it to take under {limit}") }
 }

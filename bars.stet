@@ -1,0 +1,65 @@
+// Which lanes a comb blocks, and for how long. Unlike the sieve's shadows, bars are worked out one
+// at a time, and for any stride.
+
+import ./comb { Comb, Length, Pattern, Strides, max_size }
+
+pub type Position = Int where -8 * max_size <= it <= 8 * max_size
+
+// The positions from `from` up to `until` that are less than `width` past `edge`, give or take a
+// whole number of periods.
+pub data Bar { from: Position, until: Position, edge: Position, width: Position, period: Length }
+  where width >= 1 and until <= 2 * max_size
+
+// Returns the positions at which the comb blocks the pattern, if both last for the least common
+// multiple of their strides. This is the rule that `shadows` follows.
+pub inline fn Bar.of(pattern: Pattern, other: Comb) -> Bar? {
+  claim never panics
+  claim if result is some(bar) {
+    pattern.stride % bar.period == 0 and every at: Int {
+      if bar.has(at) { pattern.meets(at, other) }
+    }
+  }
+
+  // A single run has no stride of its own, so it takes the pattern's.
+  theirs = if other.pattern.count == 1 { pattern.stride } else { other.pattern.stride }
+  var period = pattern.stride, slack = 0
+  if theirs != pattern.stride {
+    period = pattern.stride.gcd(theirs)
+    (my_runs, their_runs) = (theirs / period, pattern.stride / period)
+    if pattern.count < my_runs or other.pattern.count < their_runs { return none }
+    slack = (my_runs - 1) * pattern.stride + period - theirs
+  }
+
+  spec strides = Strides { mine: pattern.stride, theirs, divisor: period }
+  prove strides.suit(pattern, other.pattern) and slack == strides.slack() and slack >= 0
+  bar = Bar {
+    from: other.start + slack - pattern.span() + 1,
+    until: other.end() - slack,
+    edge: other.start - pattern.run + 1,
+    width: pattern.run + other.pattern.run - 1,
+    period,
+  }
+
+  prove every at: Int {
+    if bar.has(at) { pattern.meets(at, other) }
+  } by {
+    pattern.meets_in_step(at, other, strides)
+  }
+
+  bar
+}
+
+// Whether it blocks every lane.
+pub fn Bar.is_solid(self) -> Bool { @width >= @period }
+
+pub spec fn Bar.has(self, at: Int) -> Bool {
+  @from <= at < @until and (at - @edge).floor_mod(@period) < @width
+}
+
+pub spec fn Bar.is_true_of(self, pattern: Pattern, combs: [Comb]) -> Bool {
+  opaque
+
+  pattern.stride % @period == 0 and every at: Int {
+    if @has(at) { pattern.is_blocked(at, combs) }
+  }
+}

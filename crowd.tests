@@ -1,0 +1,55 @@
+import random
+import ./plain
+
+const room = 700
+
+test "a crowd's search agrees with trying every position" (seed: u64) {
+  var rng = random.new(seed), is_taken = List.filled(room, false), combs = List<Comb>()
+  (unit, crowd) = (rng.between(1, 12), rng.between(1, 3))
+  for _ in 0..30 {
+    shape = plain.random_shape(edit rng, unit, if rng.chance(0.2) { room } else { 150 })
+    pattern = Pattern { run: shape.run, stride: shape.stride, count: shape.count }
+    from = if rng.chance(0.5) { 0 } else { rng.below(room / 2) }
+    found = lowest_fit(pattern, shape.alignment, combs, from, room, crowd)
+    expect found == plain.lowest_fit(shape, is_taken, from, room)
+
+    start = found else continue
+    for byte in shape.bytes_at(start) { is_taken[byte] = true }
+    combs.push(Comb { start, pattern })
+    combs.sort_by(each => each.start)
+  }
+}
+
+test "it agrees with the search, among channels of one stride at any scale" (seed: u64) {
+  var rng = random.new(seed), combs = List<Comb>()
+  stride = rng.between(16, 1 << rng.between(4, 36))
+  from = rng.below(1 << rng.between(0, 46))
+  for step in 0..40 {
+    if step % 4 == 3 and not combs.is_empty() { _ = combs.remove(rng.below(combs.size)) }
+    run = rng.between(stride / 16, stride / 4)
+    pattern = Pattern {
+      run,
+      stride: if rng.chance(0.9) { stride } else { 2 * stride },
+      count: rng.between(1, 30),
+    }
+
+    alignment = [1, run, rng.between(1, 9), rng.between(1, 3 * stride)][rng.below(4)]
+    to = from + 150 * stride
+    found = lowest_fit(pattern, alignment, combs, from, to, crowd: 2)
+    expect found == search.lowest_fit(pattern, alignment, combs, from, to)
+
+    combs.push(Comb { start: found else continue, pattern })
+    combs.sort_by(each => each.start)
+  }
+}
+
+// This would take hours if the strips went on row by row.
+test "what the strips can't pass is left to the search" {
+  terabyte = 1 << 40
+  combs = [
+    Comb { start: 0, pattern: Pattern { run: 4, stride: 7, count: terabyte / 7 } },
+    Comb { start: 4, pattern: Pattern { run: 1, stride: 1, count: 1 } },
+  ]
+  pattern = Pattern { run: 4, stride: 64, count: 2 }
+  expect lowest_fit(pattern, 1, combs, 0, 2 * terabyte, crowd: 1) == combs[0].end()
+}

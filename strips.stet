@@ -1,0 +1,113 @@
+// The positions that a search hasn't ruled out, as strips of neighboring lanes.
+
+part proofs/strips
+
+import ./bars { Bar }
+import ./comb { Collision, Comb, Length, Offset, Pattern, max_size }
+
+// The `width` positions from `at` on, and those that are a whole number of strides after them.
+pub data Strip { at: Size, width: Length } where at <= 4 * max_size
+
+// Each of the next three returns a strip's lowest lanes, from further up. There may be no such
+// lanes, and then it returns the strip as it is.
+
+// Passes the positions that the bar blocks.
+pub inline fn Strip.past_bar(self, bar: Bar, stride: Length) -> Strip {
+  claim never panics
+  claim every goal: Goal {
+    if goal.pattern.stride == stride and bar.is_true_of(goal.pattern, goal.combs) {
+      @leads_to(result, goal)
+    }
+  } by {
+    @passes_bar(result, bar, goal)
+  }
+
+  if not bar.from <= @at < bar.until { return self }
+  width = min(min(@width, bar.until - @at), bar.width - (@at - bar.edge).floor_mod(bar.period))
+  if width <= 0 { return self }
+  Strip { at: @at + ((bar.until - @at - width) / stride + 1) * stride, width }
+}
+
+// Passes the positions at which one of the pattern's runs would meet the same run of the comb.
+pub fn Strip.past_run(self, pattern: Pattern, other: Comb, hit: Collision) -> Strip {
+  proved require @at <= max_size, hit.is_between(Comb { start: @at, pattern }, other)
+  claim never panics
+  claim every goal: Goal {
+    if goal.pattern == pattern and goal.combs.has(other) { @leads_to(result, goal) }
+  } by {
+    @passes_run(result, other, hit, goal)
+  }
+
+  mine = @at + hit.mine * pattern.stride
+  theirs = other.start + hit.theirs * other.pattern.stride
+  Strip { at: mine + pattern.stride, width: min(@width, theirs + other.pattern.run - mine) }
+}
+
+// Passes the positions that aren't aligned, until it's past `last`.
+pub fn Strip.past_unaligned(self, stride: Length, alignment: Length, last: Offset) -> Strip {
+  proved require @at <= last <= max_size - stride, @width <= stride
+  claim never panics except ["deep recursion"]
+  claim result.at > @at or @at % alignment == 0
+  claim every goal: Goal {
+    if goal.pattern.stride == stride and goal.alignment == alignment { @leads_to(result, goal) }
+  }
+
+  width = min(@width, @at.round_up(alignment) - @at)
+  if width == 0 { return self }
+  lanes = Comb {
+    start: @at,
+    pattern: Pattern { run: width, stride, count: (last - @at) / stride + 1 },
+  }
+
+  Strip { at: @at + lanes.runs_before_multiple(alignment) * stride, width }
+}
+
+// Only the positions up to `last` matter.
+pub type Strips { pub readonly stride: Length, pub readonly last: Offset, heap: Heap<Strip> }
+  claim is_heap(@heap.items(), is_lower)
+  claim every strip in @heap.items() { strip.at <= @last and strip.width <= @stride }
+
+fn is_lower(a: Strip, b: Strip) -> Bool { a.at < b.at }
+
+// Every position from `from` up to `last`.
+pub fn Strips.new(stride: Length, from: Size, last: Offset) -> Strips {
+  claim never panics
+  claim result.stride == stride and result.last == last
+  claim every at: Int { at > last or result.has(at) == (from <= at) }
+
+  var heap = Heap<Strip>()
+  if from <= last { heap.push(Strip { at: from, width: stride }, is_lower) }
+  Strips { stride, last, heap }
+}
+
+pub fn Strips.lowest(self) -> Strip? {
+  claim never panics
+  claim if result is some(strip) {
+    strip.at <= @last and strip.width <= @stride and @has(strip.at)
+  }
+
+  claim every at: Int {
+    if @has(at) { result is some(strip) and strip.at <= at }
+  }
+
+  try @heap.peek()
+}
+
+// Swaps the lowest strip for `next`, and for the lanes that `next` leaves out.
+pub fn Strips.advance(edit self, next: Strip) {
+  proved require @lowest() is some(strip) and next.width <= strip.width and strip.at <= next.at
+  claim never panics
+  claim @stride == old @stride and @last == old @last
+
+  strip = @lowest() else panic("there's a strip to advance")
+  if next.width < strip.width and strip.at + next.width <= @last {
+    @heap.replace_first(
+      Strip { at: strip.at + next.width, width: strip.width - next.width },
+      is_lower,
+    )
+  } else {
+    @heap.pop(is_lower)
+  }
+
+  if next.at <= @last { @heap.push(next, is_lower) }
+}
