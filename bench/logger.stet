@@ -22,7 +22,18 @@ fn random_request(edit rng: random.Rng) -> Request {
   Request { run, stride, count: rng.between(16, 2048), alignment: if run == 3 { 1 } else { run } }
 }
 
-type Logger { rng: random.Rng, samples: List<u8>, block: List<u8>, digest: u64 = 0 }
+pub type Logger {
+  rng: random.Rng,
+  samples: List<u8>,
+  block: List<u8>,
+  pub readonly digest: u64 = 0,
+}
+
+pub fn Logger.new() -> Logger {
+  var rng = random.new(1)
+  samples = rng.bytes(256 + 8 * 2048)
+  Logger { rng, samples, block: List.filled(8 * block_runs, 0) }
+}
 
 fn Logger.note(edit self, number: Int) { @digest = (@digest ^ u64(number)) *% 0x100_0000_01b3 }
 
@@ -43,8 +54,8 @@ fn Logger.open(edit self, edit region: Region) -> View {
   view
 }
 
-fn Logger.round(edit self) {
-  var region = Region(1 << 28), views = List<View>()
+pub fn Logger.round(edit self, take region: Region) {
+  var views = List<View>()
   for _ in 0..live_views { views.push(@open(edit region)) }
   for done in 1..=replacements {
     region.free(views.swap_remove(@rng.below(views.size)))
@@ -58,9 +69,7 @@ fn Logger.round(edit self) {
 
 fn main() {
   rounds = Env.args().first()?.to_int() else 10
-  var rng = random.new(1)
-  samples = rng.bytes(256 + 8 * 2048)
-  var logger = Logger { rng, samples, block: List.filled(8 * block_runs, 0) }
-  for _ in 0..rounds { logger.round() }
+  var logger = Logger()
+  for _ in 0..rounds { logger.round(Region(1 << 28)) }
   Console.print(logger.digest.hex(16))
 }
