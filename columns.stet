@@ -6,7 +6,7 @@ part proofs/columns
 import ./comb { Comb, Offset, Pattern }
 import ./lanes { max_period }
 
-// A longer stretch has no columns.
+// A longer stretch only has columns for windows on it.
 pub const max_range = 1 << 30
 
 // Starts and ends are counted from `base`. Each list has 15 zeros after its last comb, so that the

@@ -58,6 +58,31 @@ pub fn Comb.runs_beyond(self, other: Comb) -> Comb? {
   Comb { start: other.reach(), pattern: Pattern { ..@pattern, count } }
 }
 
+// The first of its bytes from `from` up to `to`, as whole runs or else as part of one.
+pub fn Comb.first_piece(self, from: Offset, to: Offset) -> Comb? {
+  claim never panics
+  claim if result is some(piece) {
+    from <= piece.start
+      and piece.end() <= to
+      and every byte in from..piece.end() { piece.has(byte) == @has(byte) }
+  } else {
+    every byte in from..to { not @has(byte) }
+  }
+
+  if max(@start, from) >= min(@end(), to) { return none }
+  Pattern { run, stride, count } = @pattern
+  passed = if from < @start + run { 0 } else { (from - @start - run) / stride + 1 }
+  start = @start + passed * stride
+  if from <= start <= to - run {
+    whole = min(count - passed, (to - run - start) / stride + 1)
+    return Comb { start, pattern: Pattern { run, stride, count: whole } }
+  }
+
+  size = min(start + run, to) - max(start, from)
+  if size <= 0 { return none }
+  Comb { start: max(start, from), pattern: Pattern { run: size, stride: size, count: 1 } }
+}
+
 // Whether the combs' remainders by a common divisor of their strides keep them apart. That's
 // quicker to test than `collision`, and is how most neighbors miss each other.
 pub inline fn Comb.is_out_of_step(self, other: Comb, divisor: Length) -> Bool {

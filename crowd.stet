@@ -35,7 +35,7 @@ pub fn lowest_fit(
   claim never panics except ["deep recursion"]
   claim search.is_lowest_fit(result, pattern, alignment, combs, from, to)
 
-  if pattern.count == 1 or alignment > max_size or not has_crowd(pattern, combs, crowd) {
+  if pattern.count == 1 or alignment > max_size or not has_crowd(pattern, combs, to, crowd) {
     return search.lowest_fit(pattern, alignment, combs, from, to)
   }
 
@@ -76,10 +76,11 @@ spec fn are_nearby(nearby: [Comb], combs: [Comb], admitted: Int, at: Int) -> Boo
     and every i in 0..admitted { combs[i].end() <= at or nearby.has(combs[i]) }
 }
 
-fn has_crowd(pattern: Pattern, combs: [Comb], crowd: Length) -> Bool {
+fn has_crowd(pattern: Pattern, combs: [Comb], to: Offset, crowd: Length) -> Bool {
   if combs.size < crowd { return false }
   var missing = crowd
   for other in combs {
+    if other.start >= to { break }
     if bar_for(pattern, other) is none { continue }
     if missing == 1 { return true }
     missing -= 1

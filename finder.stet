@@ -1,30 +1,38 @@
 // What a stretch keeps to make its searches quick, and the choice of how to search it.
 
 import ./columns { Columns, max_range }
-import ./comb { Comb, Offset, Pattern }
+import ./comb { Comb, Offset, Pattern, are_apart }
 import ./crowd
 import ./floors { Floors, Site }
 import ./lanes { Lanes }
 import ./search { Alignment }
 import ./sieve { Sieve }
 import ./sifting
+import ./windows { Windows }
 
 // A request, with its lanes unless it has too many.
 pub data Wanted { pattern: Pattern, alignment: Alignment, lanes: Lanes? }
   where if lanes is some(few) { few.pattern == pattern and few.alignment == alignment }
 
-// The columns are made when they're first needed, and dropped if a comb is out of their range.
+// The columns are made when they're first needed, and dropped if a comb is out of their range. A
+// search beyond that range has the windows instead.
 pub type Finder {
   pub readonly site: ProofOnly<Site>,
   floors: Floors = Floors(),
   columns: Columns? = none,
+  windows: Windows = Windows(),
 }
+  claim are_apart(@site.combs) and @windows.show(@site.combs)
   claim @floors.are_true_of(@site)
   claim if @columns is some(columns) {
     columns.combs == @site.combs and columns.base == @site.start
   }
 
-pub fn Finder.new(site: ProofOnly<Site>) -> Finder { Finder { site } }
+pub fn Finder.new(site: ProofOnly<Site>) -> Finder {
+  proved require are_apart(site.combs)
+
+  Finder { site }
+}
 
 // Returns the lowest legal position from the stretch's `start` up to `end`, which may be past its
 // own. The stretch holds `combs`.
@@ -63,6 +71,8 @@ pub fn Finder.lowest_fit(
 
   found = if is_in_range and wanted.lanes is some(lanes) and @columns is some(columns) {
     sifting.lowest_fit(edit sieve, lanes, combs, columns, from, end)
+  } else if wanted.lanes is some(lanes) {
+    @windows.lowest_fit(edit sieve, lanes, combs, from, end)
   } else {
     crowd.lowest_fit(pattern, alignment, combs, from, end)
   }
@@ -76,11 +86,13 @@ pub fn Finder.insert(edit self, index: Size, comb: Comb) {
   spec before = old @site
 
   proved require index <= before.combs.size, before.start <= comb.start
+  proved require every other in before.combs { comb.is_apart_from(other) }
   claim never panics
   claim @site == Site { ..before, combs: before.combs[..index] + [comb] + before.combs[index..] }
 
   if @columns is some(columns) and comb.end() - columns.base > max_range { @columns = none }
   if edit @columns is some(columns) { columns.insert(index, comb) }
+  @windows.insert(proof_only(before.combs), index, comb)
   @site =
     proof_only(Site { ..before, combs: before.combs[..index] + [comb] + before.combs[index..] })
 }
@@ -93,6 +105,7 @@ pub fn Finder.remove(edit self, index: Size, comb: Comb) {
   claim @site == Site { ..before, combs: before.combs.without(index) }
 
   if edit @columns is some(columns) { columns.remove(index) }
+  @windows.remove(proof_only(before.combs), index, comb)
   @site = proof_only(Site { ..before, combs: before.combs.without(index) })
   @floors.lower_for(comb)
 }

@@ -10,12 +10,12 @@ pub module
 must only panic explicitly
 
 import idmap { Id, IdMap }
-import ./comb { Comb, Length, Pattern, max_size }
+import ./comb { Comb, Length, Pattern, is_in_any, max_size }
 import ./counter { next_count }
 import ./layout { Layout }
 import ./search { Alignment }
 import ./shelf { Shelf }
-import ./stretch { Stretch, is_in_any }
+import ./stretch { Stretch }
 import ./strided
 
 // Asks for `count` runs of `run` bytes, each starting `stride` bytes after the one before. The

@@ -4,14 +4,14 @@ part proofs/layout
 
 import ./catalog { Catalog }
 import ./census { Census }
-import ./comb { Comb, Offset, Pattern, max_size }
+import ./comb { Comb, Offset, Pattern, is_in_any, max_size }
 import ./dead_ends { Attempt, DeadEnds, few_stretches }
 import ./finder { Wanted }
 import ./lanes { Lanes }
 import ./search { Alignment }
 import ./shelf { Shelf, overhang_of, purpose_of }
 import ./sieve { Sieve }
-import ./stretch { Leeway, Stretch, count_bytes, count_starts, is_in_any, starts_any }
+import ./stretch { Leeway, Stretch, count_bytes, count_starts, starts_any }
 
 // A shelf is split in two when it has this many stretches. Tests make it small.
 type ShelfLimit = Int where it >= 2

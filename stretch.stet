@@ -2,7 +2,7 @@
 
 part proofs/stretch
 
-import ./comb { Comb, Length, Offset, Pattern, max_size }
+import ./comb { Comb, Length, Offset, Pattern, are_apart, is_in_any, max_size }
 import ./finder { Finder, Wanted }
 import ./floors { Site }
 import ./search

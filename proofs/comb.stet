@@ -11,6 +11,16 @@ pub spec fn Comb.is_apart_from(self, other: Comb) -> Bool {
   every byte: Int { not (@has(byte) and other.has(byte)) }
 }
 
+pub spec fn is_in_any(combs: [Comb], byte: Int) -> Bool {
+  any comb in combs { comb.has(byte) }
+}
+
+pub spec fn are_apart(combs: [Comb]) -> Bool {
+  every j in 0..combs.size {
+    every i in 0..j { combs[i].is_apart_from(combs[j]) }
+  }
+}
+
 // The offset in the region of the comb's byte at this index, counting only the bytes of its runs.
 pub spec fn Comb.offset_of(self, index: Int) -> Int {
   opaque

@@ -63,6 +63,13 @@ pub proof fn Comb.meeting_shares_a_byte(self, other: Comb) {
   }
 }
 
+pub proof fn Comb.shared_byte_meets(self, other: Comb, byte: Int) {
+  require @has(byte), other.has(byte)
+  claim @pattern.meets(@start, other)
+
+  @pattern.meets_by_runs(@start, other, @row_of(byte), other.row_of(byte))
+}
+
 pub proof fn Collision.shares_a_byte(self, a: Comb, b: Comb) {
   require @is_between(a, b)
   claim not a.is_apart_from(b)

@@ -2,18 +2,8 @@
 
 part of stretch
 
-pub spec fn is_in_any(combs: [Comb], byte: Int) -> Bool {
-  any comb in combs { comb.has(byte) }
-}
-
 pub spec fn starts_any(combs: [Comb], byte: Int) -> Bool {
   any comb in combs { comb.start == byte }
-}
-
-spec fn are_apart(combs: [Comb]) -> Bool {
-  every j in 0..combs.size {
-    every i in 0..j { combs[i].is_apart_from(combs[j]) }
-  }
 }
 
 pub proof fn count_bytes(combs: [Comb], from: Int, to: Int) {

@@ -1,0 +1,144 @@
+// The combs in a range that's short enough for the sieve, cut off at its edges.
+
+import ./columns { Columns, max_range }
+import ./comb { Comb, Offset, are_apart, is_in_any }
+import ./lanes { Lanes }
+import ./search
+import ./sieve { Sieve }
+import ./sifting
+
+// A comb that crosses an edge is in up to three pieces, since the edge may cut one of its runs.
+pub type Window {
+  pub readonly start: Offset,
+  pub readonly end: Offset,
+  pieces: List<Comb> = [],
+  columns: Columns,
+}
+  claim @end - @start <= max_range and @columns.base == @start and @columns.combs == @pieces
+  claim search.is_in_order(@pieces) and are_apart(@pieces)
+  claim every piece in @pieces { @start <= piece.start and piece.end() <= @end }
+
+pub spec fn Window.has(self, byte: Int) -> Bool { is_in_any(@pieces, byte) }
+
+// Whether it has just the combs' bytes, within its range.
+pub spec fn Window.shows(self, combs: [Comb]) -> Bool {
+  every byte in @start..@end { @has(byte) == is_in_any(combs, byte) }
+}
+
+pub fn Window.new(start: Offset, end: Offset, combs: [Comb]) -> Window {
+  proved require end - start <= max_range, are_apart(combs)
+  claim never panics
+  claim result.start == start and result.end == end and result.shows(combs)
+
+  var window = Window { start, end, columns: Columns(start, []) }
+  for done, comb in combs {
+    invariant window.start == start and window.end == end and window.shows(combs[..done])
+
+    window.insert(comb)
+  }
+
+  window
+}
+
+pub fn Window.insert(edit self, comb: Comb) {
+  proved require every byte in @start..@end { not (comb.has(byte) and @has(byte)) }
+  claim never panics
+  claim @start == old @start and @end == old @end
+  claim every byte in @start..@end { @has(byte) == ((old self).has(byte) or comb.has(byte)) }
+
+  var from = @start
+  while comb.first_piece(from, @end) is some(piece) {
+    invariant @start == old @start and @end == old @end and @start <= from
+    invariant every byte in @start..@end {
+      @has(byte) == ((old self).has(byte) or (byte < from and comb.has(byte)))
+    }
+
+    decreases @end - from
+
+    @insert_piece(piece)
+    from = piece.end()
+  }
+}
+
+fn Window.insert_piece(edit self, piece: Comb) {
+  proved require @start <= piece.start, piece.end() <= @end
+  proved require every byte in @start..@end { not (piece.has(byte) and @has(byte)) }
+  claim never panics
+  claim @start == old @start and @end == old @end
+  claim every byte: Int { @has(byte) == ((old self).has(byte) or piece.has(byte)) }
+
+  prove every other in @pieces { other.is_apart_from(piece) and other.start != piece.start } by {
+    prove piece.has(piece.start) and other.has(other.start)
+  }
+
+  index = @pieces.partition_point(other => other.start < piece.start)
+  @pieces.insert(index, piece)
+  @columns.insert(index, piece)
+}
+
+// Returns false if it doesn't have the comb's pieces, and is then of no further use.
+pub fn Window.remove(edit self, comb: Comb) -> Bool {
+  claim never panics
+  claim @start == old @start and @end == old @end
+  claim if result {
+    every byte in @start..@end { @has(byte) == ((old self).has(byte) and not comb.has(byte)) }
+  }
+
+  var from = @start
+  while comb.first_piece(from, @end) is some(piece) {
+    invariant @start == old @start and @end == old @end and @start <= from
+    invariant every byte in @start..@end {
+      @has(byte) == ((old self).has(byte) and not (byte < from and comb.has(byte)))
+    }
+
+    decreases @end - from
+
+    if not @remove_piece(piece) { return false }
+    from = piece.end()
+  }
+
+  true
+}
+
+fn Window.remove_piece(edit self, piece: Comb) -> Bool {
+  claim never panics
+  claim @start == old @start and @end == old @end
+  claim if result {
+    every byte: Int { @has(byte) == ((old self).has(byte) and not piece.has(byte)) }
+  }
+
+  index = @pieces.partition_point(other => other.start < piece.start)
+  if @pieces.get(index) != piece { return false }
+  _ = @pieces.remove(index)
+  @columns.remove(index)
+  true
+}
+
+// Gives the same answer as `search.lowest_fit` would among the combs that it shows.
+pub fn Window.lowest_fit(
+  self,
+  edit sieve: Sieve,
+  lanes: Lanes,
+  combs: ProofOnly<List<Comb>>,
+  from: Offset,
+  to: Offset,
+) -> Offset? {
+  proved require @shows(combs), @start <= from, to <= @end
+  claim terminates
+  claim never panics except ["deep recursion"]
+  claim search.is_lowest_fit(result, lanes.pattern, lanes.alignment, combs, from, to) by {
+    prove every at in from..=to - lanes.pattern.span() {
+      lanes.pattern.is_blocked(at, @pieces) == lanes.pattern.is_blocked(at, combs)
+    } by {
+      @blocks_as(combs, Comb { start: at, pattern: lanes.pattern })
+    }
+  }
+
+  sifting.lowest_fit(edit sieve, lanes, @pieces, @columns, from, to)
+}
+
+proof fn Window.blocks_as(self, combs: [Comb], candidate: Comb) {
+  require @shows(combs), @start <= candidate.start, candidate.end() <= @end
+  claim candidate.pattern.is_blocked(candidate.start, @pieces)
+    == candidate.pattern.is_blocked(candidate.start, combs)
+}
