@@ -1,3 +1,4 @@
+import random
 import ./comb { Pattern }
 
 // The claims would also hold of a sieve that let every position through, and was only slow.
@@ -29,4 +30,17 @@ test "a position that's refused takes the rest of its lane with it" {
   expect sieve.lowest(lanes, [far], columns) == 4
   sieve.refuse(lanes, far, try Comb { start: 4, pattern }.collision(far))
   expect sieve.lowest(lanes, [far], columns) == 10_004
+}
+
+test "a run that's too long for the pattern's gaps is passed in one refusal" (seed: u64) {
+  var rng = random.new(seed), sieve = Sieve()
+  stride = rng.between(2, 1024)
+  pattern = Pattern { run: rng.between(1, stride), stride, count: rng.between(1, 1000) }
+  run = rng.between(max_period, 1 << rng.between(14, 28))
+  long = Comb { start: 0, pattern: Pattern { run, stride: run + (1 << 21), count: 2 } }
+  (lanes, columns) = (try Lanes.of(pattern, 1, 1), Columns(0, [long]))
+  sieve.start(lanes, columns, 0, long.end())
+  expect sieve.lowest(lanes, [long], columns) == 0
+  sieve.refuse(lanes, long, try Comb { start: 0, pattern }.collision(long))
+  expect sieve.lowest(lanes, [long], columns) == run
 }
