@@ -221,8 +221,10 @@ pub fn Sieve.refuse(edit self, lanes: Lanes, other: Comb, hit: Collision) {
 
   spec scene = @scene(lanes)
   (mine, theirs) = (lanes.pattern, other.pattern)
-  if mine.count == 1 {
-    proof pass_run(scene, other, @at, hit.theirs)
+
+  // A run that's too long for my gaps has to be passed as a whole.
+  if theirs.run > mine.gap() {
+    proof pass_run(scene, other, @at, hit.mine, hit.theirs)
     @at = other.start - @base + hit.theirs * theirs.stride + theirs.run
     return
   }

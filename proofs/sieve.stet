@@ -135,15 +135,20 @@ proof fn run_closes(scene: Scene, other: Comb, from: Int, anchor: Int, i: Int, j
   }
 }
 
-// Two runs that meet at `at` go on meeting until mine starts past the end of theirs.
-proof fn pass_run(scene: Scene, other: Comb, at: Int, j: Int) {
+// If their run is too long for my gaps, one of mine meets it until I start past its end.
+proof fn pass_run(scene: Scene, other: Comb, at: Int, i: Int, j: Int) {
   spec mine = scene.lanes.pattern
   spec until = other.start - scene.base + j * other.pattern.stride + other.pattern.run
 
   require is_passed(scene, at), scene.combs.has(other)
-  require 0 <= j < other.pattern.count, mine.runs_meet(scene.base + at, other, 0, j)
+  require other.pattern.run > mine.gap(), 0 <= i < mine.count
+  require 0 <= j < other.pattern.count, mine.runs_meet(scene.base + at, other, i, j)
 
   claim is_passed(scene, until) and at < until <= other.end() - scene.base
+
+  prove every later in at..until { scene.is_blocked(later) } by {
+    mine.meets_by_ranges(scene.base + later, other, (0, i), (j, j))
+  }
 }
 
 // Nothing between a position and the next is aligned.
