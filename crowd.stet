@@ -41,7 +41,7 @@ pub fn lowest_fit(
 
   // Strips only ever get narrower, so the search starts afresh for each band of positions. A band
   // takes in as many new combs as the pattern reaches from its first position.
-  var nearby = List<Comb>(), admitted: Size = 0, at = from
+  var nearby = List<Comb>(), admitted: Size = 0, at: Offset = from
   while at + pattern.span() <= to {
     invariant from <= at and pattern.is_shut_out(alignment, combs, from, at)
     invariant are_nearby(nearby, combs, admitted, at)

@@ -409,6 +409,7 @@ pub fn Region.clear(edit self) -> Int {
   }
 
   count = @views.size()
+  prove every stretch in @layout.stretches() { stretch.end <= @memory.size }
   wipe_shelves(edit @memory, @layout.shelves)
 
   // `allocations` counts on, so that no later view has the serial of one of these.

@@ -181,6 +181,7 @@ pub fn Shelf.join(edit self, wanted: Wanted, leeway: Leeway, edit sieve: Sieve) 
     index = @unfilled[at]
     limit = @limit_of(index)
     comb = @stretches[index].place(wanted, leeway, limit, edit sieve) else continue
+    proof @stretches[index].keeps_floors((old @stretches)[index])
     if @stretches[index].spare() == 0 { _ = @unfilled.remove(at) }
     return (index + 1, comb)
   }
@@ -279,6 +280,7 @@ pub fn Shelf.resize(edit self, comb: Comb, resized: Comb) -> Size? {
   limit = @limit_of(index)
   if not @stretches[index].resize(comb, resized, limit) { return none }
   relist(edit @unfilled, index, @stretches[index].spare() > 0)
+  proof @follows_swap(old self, index, comb, resized)
   index + 1
 }
 

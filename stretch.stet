@@ -90,6 +90,7 @@ pub fn Stretch.spare(self) -> Offset { @end - @start - @used }
 pub inline fn Stretch.overhang_floor(self, gap: Offset) -> Offset {
   // It's past every comb that's in the way, so no hole looks longer than it is.
   claim every comb in @combs { comb.pattern.run <= gap or comb.end() <= result }
+  claim result >= @start
   claim result == @start or any comb in @combs { comb.pattern.run > gap and comb.end() == result }
 
   last = if @last_run.size > gap { @last_run } else { LastRun.among(@combs, gap) }

@@ -8,8 +8,8 @@ import ./comb { Collision, Comb, Length, Offset, Pattern, max_size }
 // The `width` positions from `at` on, and those that are a whole number of strides after them.
 pub data Strip { at: Size, width: Length } where at <= 4 * max_size
 
-// Each of the next three returns a strip's lowest lanes, from further up. There may be no such
-// lanes, and then it returns the strip as it is.
+// Each of the next three returns a strip's lowest lanes, from further up. If it can't pass the
+// strip's first position, it returns the strip as it is.
 
 // Passes the positions that the bar blocks.
 pub inline fn Strip.past_bar(self, bar: Bar, stride: Length) -> Strip {
@@ -18,14 +18,29 @@ pub inline fn Strip.past_bar(self, bar: Bar, stride: Length) -> Strip {
     if goal.pattern.stride == stride and bar.is_true_of(goal.pattern, goal.combs) {
       @leads_to(result, goal)
     }
-  } by {
-    @passes_bar(result, bar, goal)
   }
 
   if not bar.from <= @at < bar.until { return self }
   width = min(min(@width, bar.until - @at), bar.width - (@at - bar.edge).floor_mod(bar.period))
   if width <= 0 { return self }
-  Strip { at: @at + ((bar.until - @at - width) / stride + 1) * stride, width }
+  laps = (bar.until - @at - width) / stride + 1
+  next = Strip { at: @at + laps * stride, width }
+  prove every goal: Goal {
+    if goal.pattern.stride == stride and bar.is_true_of(goal.pattern, goal.combs) {
+      @leads_to(next, goal)
+    }
+  } by {
+    prove every at in @at..next.at {
+      if (at - @at) % stride < width { goal.rules_out(at) }
+    } by {
+      (lap, lane) = ((at - @at) / stride, (at - @at) % stride)
+      prove lap < laps
+      mul_monotonic(lap, laps - 1, stride)
+      bar_repeats(bar, goal, @at, lap, lane)
+    }
+  }
+
+  next
 }
 
 // Passes the positions at which one of the pattern's runs would meet the same run of the comb.
@@ -35,7 +50,11 @@ pub fn Strip.past_run(self, pattern: Pattern, other: Comb, hit: Collision) -> St
   claim every goal: Goal {
     if goal.pattern == pattern and goal.combs.has(other) { @leads_to(result, goal) }
   } by {
-    @passes_run(result, other, hit, goal)
+    prove every at in @at..result.at {
+      if (at - @at) % pattern.stride < result.width { goal.rules_out(at) }
+    } by {
+      pattern.meets_by_runs(at, other, hit.mine - (at - @at) / pattern.stride, hit.theirs)
+    }
   }
 
   mine = @at + hit.mine * pattern.stride
@@ -73,7 +92,11 @@ fn is_lower(a: Strip, b: Strip) -> Bool { a.at < b.at }
 pub fn Strips.new(stride: Length, from: Size, last: Offset) -> Strips {
   claim never panics
   claim result.stride == stride and result.last == last
-  claim every at: Int { at > last or result.has(at) == (from <= at) }
+  claim every at: Int {
+    if result.has(at) { from <= at }
+  }
+
+  claim every at in from..=last { result.has(at) }
 
   var heap = Heap<Strip>()
   if from <= last { heap.push(Strip { at: from, width: stride }, is_lower) }
@@ -98,7 +121,18 @@ pub fn Strips.advance(edit self, next: Strip) {
   proved require @lowest() is some(strip) and next.width <= strip.width and strip.at <= next.at
   claim never panics
   claim @stride == old @stride and @last == old @last
+  claim every goal: Goal {
+    every from: Int {
+      if goal.pattern.stride == @stride
+          and (old self).hold_all(goal, from)
+          and (old self).lowest() is some(strip)
+          and strip.leads_to(next, goal) {
+        @hold_all(goal, from)
+      }
+    }
+  }
 
+  spec before = self
   strip = @lowest() else panic("there's a strip to advance")
   if next.width < strip.width and strip.at + next.width <= @last {
     @heap.replace_first(
@@ -110,4 +144,18 @@ pub fn Strips.advance(edit self, next: Strip) {
   }
 
   if next.at <= @last { @heap.push(next, is_lower) }
+  prove every other in before.heap.items() { other == strip or @heap.items().has(other) }
+  prove every other in @heap.items() { strip.at <= other.at }
+  prove every goal: Goal {
+    every at: Int {
+      if goal.pattern.stride == @stride
+          and strip.leads_to(next, goal)
+          and strip.has(at, @stride)
+          and at <= @last {
+        goal.rules_out(at) or @has(at)
+      }
+    }
+  } by {
+    strip.splits(next, goal, at)
+  }
 }

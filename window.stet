@@ -128,17 +128,36 @@ pub fn Window.lowest_fit(
   claim never panics except ["deep recursion"]
   claim search.is_lowest_fit(result, lanes.pattern, lanes.alignment, combs, from, to) by {
     prove every at in from..=to - lanes.pattern.span() {
-      lanes.pattern.is_blocked(at, @pieces) == lanes.pattern.is_blocked(at, combs)
+      if lanes.pattern.is_blocked(at, @pieces) { lanes.pattern.is_blocked(at, combs) }
     } by {
-      @blocks_as(combs, Comb { start: at, pattern: lanes.pattern })
+      is_blocked_alike(Comb { start: at, pattern: lanes.pattern }, @pieces, combs)
     }
   }
 
   sifting.lowest_fit(edit sieve, lanes, @pieces, @columns, from, to)
 }
 
-proof fn Window.blocks_as(self, combs: [Comb], candidate: Comb) {
-  require @shows(combs), @start <= candidate.start, candidate.end() <= @end
-  claim candidate.pattern.is_blocked(candidate.start, @pieces)
-    == candidate.pattern.is_blocked(candidate.start, combs)
+// A candidate is blocked by any combs that have the same bytes within its span.
+proof fn is_blocked_alike(candidate: Comb, these: [Comb], those: [Comb]) {
+  require every byte in candidate.start..candidate.end() {
+    is_in_any(these, byte) == is_in_any(those, byte)
+  }
+
+  claim if candidate.pattern.is_blocked(candidate.start, these) {
+    candidate.pattern.is_blocked(candidate.start, those)
+  }
+
+  prove every byte: Int {
+    every other in those {
+      if candidate.has(byte) and other.has(byte) { candidate.pattern.meets(candidate.start, other) }
+    }
+  } by {
+    candidate.shared_byte_meets(other, byte)
+  }
+
+  prove every other in these {
+    if candidate.pattern.meets(candidate.start, other) { not candidate.is_apart_from(other) }
+  } by {
+    candidate.meeting_shares_a_byte(other)
+  }
 }

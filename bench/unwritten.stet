@@ -56,6 +56,10 @@ fn drawn_request(edit rng: random.Rng) -> Request {
   Request { run: max(run, 1), stride, count: span / stride }
 }
 
+fn mark(edit region: Region, view: View, index: Int, byte: Int) {
+  region.run(view, index)[byte] = 1
+}
+
 // Leaves the runtime with blocks to reuse, and returns a few regions that are still there.
 fn drop_others(edit rng: random.Rng) -> List<Region> {
   var others = List<Region>()
@@ -74,7 +78,7 @@ fn drawn(seed: u64) {
   for _ in 0..6 {
     view = region.allocate(drawn_request(edit rng))
     for _ in 0..rng.below(3) {
-      region.run(view, rng.below(view.count()))[rng.below(view.run())] = 1
+      mark(edit region, view, rng.below(view.count()), rng.below(view.run()))
     }
 
     views.push(view)

@@ -130,6 +130,26 @@ pub spec fn Shelf.has_resized(self, before: Shelf, comb: Comb, resized: Comb) ->
     }
 }
 
+// Swapping a comb in its own stretch leaves the others as they should be.
+proof fn Shelf.follows_swap(self, before: Shelf, index: Size, comb: Comb, resized: Comb) {
+  spec was = before.stretches[index]
+
+  require index < before.stretches.size, @stretches.size == before.stretches.size
+  require every i, now in @stretches { i == index or identical(now, before.stretches[i]) }
+  require was.combs.has(comb), resized.start == comb.start
+  require @stretches[index].follows_resize(was, resized, before.limit_of(index))
+  require every other: Comb {
+    @stretches[index].combs.has(other)
+      == (other == resized or (was.combs.has(other) and other != comb))
+  }
+
+  claim @has_resized(before, comb, resized)
+
+  prove every i, now in @stretches {
+    i == index or (not now.combs.has(comb) and not now.start <= resized.start < now.end)
+  }
+}
+
 // A shelf with too little room has no place for a pattern.
 pub proof fn Shelf.is_too_full(self, pattern: Pattern, alignment: Alignment, leeway: Leeway) {
   require @is_under(purpose_of(leeway), pattern.size() - 1)

@@ -115,6 +115,12 @@ pub proof fn Stretch.clears_last_run(self, comb: Comb, leeway: Leeway, limit: In
   }
 }
 
+// Another comb can only be more in the way.
+pub proof fn Stretch.keeps_floors(self, before: Stretch) {
+  require @start == before.start, every comb in before.combs { @combs.has(comb) }
+  claim every gap: Offset { @overhang_floor(gap) >= before.overhang_floor(gap) }
+}
+
 proof fn Stretch.has_no_vacancy(self, wanted: Wanted, limit: Int) {
   require @vacancy.rules_out(wanted.pattern)
   claim @has_floor(wanted, :inside, limit, max_size + 1)

@@ -14,6 +14,8 @@ spec fn Strip.has(self, at: Int, stride: Length) -> Bool {
 }
 
 pub spec fn Strips.has(self, at: Int) -> Bool {
+  opaque
+
   any strip in @heap.items() { strip.has(at, @stride) }
 }
 
@@ -28,12 +30,43 @@ pub spec fn Strip.leads_to(self, next: Strip, goal: Goal) -> Bool {
     }
 }
 
-proof fn Strip.passes_bar(self, next: Strip, bar: Bar, goal: Goal) {}
+// A bar that has a position has those that are whole strides further on, until it ends.
+proof fn bar_repeats(bar: Bar, goal: Goal, first: Int, laps: Int, lane: Int) {
+  spec at = first + laps * goal.pattern.stride + lane
 
-proof fn Strip.passes_run(self, next: Strip, other: Comb, hit: Collision, goal: Goal) {}
+  require bar.is_true_of(goal.pattern, goal.combs), bar.from <= first, at < bar.until
+  require laps >= 0, 0 <= lane < bar.width - (first - bar.edge).floor_mod(bar.period)
+
+  claim goal.rules_out(at)
+
+  unfold bar.is_true_of(goal.pattern, goal.combs)
+  periods = (first - bar.edge).floor_div(bar.period) + laps * (goal.pattern.stride / bar.period)
+  prove at - bar.edge == periods * bar.period + (first - bar.edge).floor_mod(bar.period) + lane
+  prove (at - bar.edge).floor_mod(bar.period) <= (first - bar.edge).floor_mod(bar.period) + lane
+  prove bar.has(at)
+}
+
+// What one strip had is ruled out, or is in the strip that it leads to or in the lanes left over.
+proof fn Strip.splits(self, next: Strip, goal: Goal, at: Int) {
+  spec stride = goal.pattern.stride
+
+  require @leads_to(next, goal), @has(at, stride), @width <= stride
+
+  claim goal.rules_out(at)
+    or next.has(at, stride)
+    or (at >= @at + next.width and (at - (@at + next.width)) % stride < @width - next.width)
+
+  (laps, lane) = ((at - @at) / stride, (at - @at) % stride)
+  if lane >= next.width {
+    division_is_unique(at - (@at + next.width), stride, laps, lane - next.width)
+  } else if at >= next.at {
+    division_is_unique(at - next.at, stride, laps - (next.at - @at) / stride, lane)
+  }
+}
 
 // Whether the strips have each position from `from` on that isn't ruled out, and none below it.
 pub spec fn Strips.hold_all(self, goal: Goal, from: Int) -> Bool {
-  (every strip in @heap.items() { from <= strip.at })
-    and every at in from..=@last { goal.rules_out(at) or @has(at) }
+  (every at: Int {
+    if @has(at) { from <= at }
+  }) and every at in from..=@last { goal.rules_out(at) or @has(at) }
 }
