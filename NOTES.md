@@ -26,3 +26,4 @@ None.
 - An alignment is any positive number, and applies to the first run alone. It's counted from the region's start, and says nothing about the machine's addresses.
 - The stride has to be at least the run length, even for a single run. A plain array is one run, with its length as the stride.
 - Twice as many plain arrays take about twice as long, whatever their sizes. Full stretches don't slow a request down, and nor do holes that can't take it, but for two cases after a stretch that isn't full: its furthest view's runs are less than twice as long as the request's gaps, or the request's span would fit between that view and the next stretch, as when only its alignment keeps it out. Any other slow case has to be listed in README.md.
+- Channels of one stride and many lengths are quick to place at any stride and alignment, and small requests take about as long in a stretch of any length.

@@ -42,6 +42,8 @@ demo/main.stet draws a region as it fills, and a stretch as it grows and shrinks
 
 A view has `start()`, `run()`, `stride()`, `count()`, `size()` and `label()`. `allocate` fails with `:not_positive`, `:runs_overlap`, `:too_large` or `:no_room`, and the calls that reach a view's bytes with `:unknown_view`, `:out_of_range` or `:partial_run`.
 
+**To copy one view to another in the same region,** write `region.write(to, region.read(from))`, or take a block at a time through a buffer of your own with `read_into` and `write`. Don't aim `read_into` at a run of the same region, as in `region.read_into(from, edit region.run(to, i), first: i)`. That copies the whole region on each call, and the compiler warns of it with `repeated-copy`.
+
 ## Resizing a view
 
 `resize` returns a view with the same start, run, stride and label, and never moves or copies one. Runs that stay keep their bytes, added runs are zeros, and dropped runs are wiped and can be allocated again. **Keep the view that it returns.** The old one and its copies are unknown for good, as if freed, even if the count was the same.
@@ -95,19 +97,24 @@ The stretches are kept in order on *shelves* of up to 256. A catalog remembers h
 
 Positions that are a whole number of strides apart make up a *lane*. Another view blocks the same lanes all along its length, and the greatest common divisor of the two strides says which. So one pass over a stretch's views, 16 at a time, sieves out nearly every position. Each one that's left is checked against its neighbors by Euclid's algorithm, without visiting their rows.
 
-The sieve takes strides up to 8,192 with up to 1,024 aligned positions in each, in stretches of up to 1 GiB. Other requests get the same answer from a slower search, which rules out a class of positions for each collision that it finds.
+The sieve takes strides up to 8,192 with up to 1,024 aligned positions in each. It goes through a stretch of over 1 GiB a *window* at a time, for requests that span up to 512 MiB.
+
+Any other channel that's in a *crowd* of views with its stride, or a closely related one, is searched for by *strips* of neighboring lanes. Each strip is taken up past the views that block it, and the lowest that's left is checked. That suits any stride and alignment. The remaining requests get the same answer from a slower search, which rules out a class of positions for each collision that it finds.
 
 ## Speed
 
-bench/logger.stet is a busy data logger in 256 MiB. It allocates 5,000 views of mixed shapes, replaces 5,000, and writes and reads each one. That takes about 0.17 s on one core with AVX-512. Nearly half of the time goes to the region's own bytes. They're also nearly all of its peak of 123 MiB, since a page takes no memory until it's written. `free` writes to all of a view's pages, even those that the view never used, but `clear` brings no page into use that was never written. It swaps the pages of a region of 32 MiB or more for fresh ones. In a smaller one, it reads as far as the last stretch, and zeroes what was written.
+bench/logger.stet is a busy data logger in 256 MiB. It allocates 5,000 views of mixed shapes, replaces 5,000, and writes and reads each one. That takes about 0.17 s on one core with AVX-512. Nearly half of the time goes to the region's own bytes. They're also nearly all of its peak of 123 MiB, since a page takes no memory until it's written.
 
-These are from bench/main.stet, bench/arrays.stet, bench/growth.stet and bench/clearing.stet. The time to allocate usually depends on the number of views in stretches that aren't full, and not on the number of rows.
+**`free`, `resize` and `clear` bring no page into use that was never written.** They read the bytes that are given back, and zero what was written. `clear` reads each stretch whole, or just the runs of a sparse one. A page that was written stays in use until the region is dropped.
+
+These are from the programs in bench/. The time to allocate usually depends on the number of views in stretches that aren't full, and not on the number of rows.
 
 | Job | Time for each |
 |-|-|
 | Make a region of 256 bytes with four views | 0.7 µs |
 | Allocate 64 channels that fill 1 GiB | 0.6 µs |
 | Allocate 4,096 channels that fill 1 GiB | 15 µs |
+| Free and allocate among 2,000 channels of one stride and many lengths | 0.1 ms |
 | Allocate 200,000 plain arrays, of one size or many | 0.5 µs |
 | Allocate 100,000 channels, two to a stretch | 1.1 µs |
 | Lengthen one of two channels by a run, however long it is | 0.07 µs |
@@ -115,7 +122,7 @@ These are from bench/main.stet, bench/arrays.stet, bench/growth.stet and bench/c
 | Free and allocate among 100 views of mixed shapes | 1.8 µs |
 | The same among 10,000 | 20 µs |
 | Free and allocate among 5,000 channels of 600 lengths, too wide to interleave | 16 µs |
-| Clear a region of 31 MiB with one run written | 1.4 ms |
+| Clear 1 GiB that's full of unwritten channels | 0.16 s the first time, and then 25 ms |
 | Allocate 200 sparse views with unrelated strides in 1 GiB | 2.6 ms, and 0.8 s for the slowest |
 | Write a 2-byte run and read it back, in bulk | 0.6 ns |
 
@@ -128,7 +135,9 @@ These cases are slow, and a call has no time limit:
 - **Very many different alignments in one region.** Each adds a little to every call that opens or grows a stretch, or frees or resizes a view. Replacing one of 200,000 arrays takes 2 µs with one alignment in use, 5 µs with 8 and 25 to 40 µs with 256. With 5,000 or more, a request may look at every hole.
 - **Many unrelated strides in one stretch.** Their pattern may never repeat, and then the time is in proportion to the stretch's size. Among 1,000 such views in 1 GiB, the slowest request in 800 trials took 20 s.
 - **A long stride whose first free lane is far along.** The lanes are tried in turn, even if the strides are related. After one-byte channels at strides 2, 4, 8 and so on, the one at 2^16 takes 4 ms, and the one at 2^26 takes 7 s.
-- **Small views among thousands of channels in one stretch.** Among 4,000 with a stride of 8,192 or 16,384, an array takes about 1 ms, and a short channel 5 ms.
+- **A rare long stride among related ones.** Among about 1,000 views in 1 GiB whose strides were all powers of two, one request for 46,098 runs of 1 byte at a stride of 16,384 took 4.5 s. A dozen views are enough for one to take 0.1 s.
+- **Small views among thousands of channels in one stretch.** Among 4,000 with a stride of 8,192 or 16,384, an array takes about 1 ms, and a short channel 5 ms. Among 2,000 of many lengths, either can take 0.1 s.
+- **A stride that's unrelated to thousands of channels in one stretch.** Among 2,000 of many lengths with a stride of 4,096, one with a stride of 5,000 takes 1.5 s.
 
 ## What's proved, and what's tested
 
@@ -158,8 +167,8 @@ Where the proofs stop:
 Only tested:
 - Whether a refused `run`, `read_into` or `write` on an allocated view gives `:out_of_range` or `:partial_run`, the errors' messages, `bytes()` and `density()`.
 - That `clear` returns the number of views.
-- That `clear` brings no unwritten page into use. test/clearing.sh measures that with one region at a time. In a program that has dropped other regions, it can bring the whole region into use (bug 1 in REVIEWS.md).
-- That requests are quick, and that a resize's time doesn't depend on the runs that stay. test/arrays.sh and test/growth.sh time the jobs with very many arrays, stretches and resizes. REVIEWS.md has slow cases that "Speed" doesn't list.
+- That `free`, `resize` and `clear` bring no unwritten page into use. test/unwritten.sh measures that for views of many shapes, in programs that have dropped other regions.
+- That requests are quick, and that a resize's time doesn't depend on the runs that stay. The scripts in test/ time the jobs with very many arrays, holes, channels, stretches and resizes, and those in stretches of over 1 GiB.
 - That a program which imports the package gets no warning about it (slow/importer.sh, which is run by hand).
 
 The tests also compare the package with an allocator that keeps a flag for each byte, which shares no code with it or its claims.
