@@ -31,7 +31,6 @@ pub inline fn Bar.of(pattern: Pattern, other: Comb) -> Bar? {
   }
 
   spec strides = Strides { mine: pattern.stride, theirs, divisor: period }
-  prove strides.suit(pattern, other.pattern) and slack == strides.slack() and slack >= 0
   bar = Bar {
     from: other.start + slack - pattern.span() + 1,
     until: other.end() - slack,

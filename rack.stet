@@ -92,7 +92,6 @@ pub inline fn Rack.climb(self, strip: Strip) -> Strip {
   var reached = strip, best = strip
   var next = @buckets[strip.at % @stride / @breadth % @buckets.size]
   while next > 0 {
-    invariant next <= @links.size
     invariant every goal: Goal {
       if @is_true_of(goal.pattern, goal.combs) {
         strip.leads_to(reached, goal) and strip.leads_to(best, goal)

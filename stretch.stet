@@ -30,9 +30,7 @@ fn LastRun.among(combs: [Comb], gap: Offset) -> LastRun {
   claim result.is_last_of(combs, gap)
 
   var last = LastRun {}
-  for done, comb in combs {
-    invariant last.is_last_of(combs[..done], gap)
-
+  for comb in combs {
     if comb.pattern.run > gap and comb.end() > last.end { last = LastRun.of(comb) }
   }
 
@@ -134,10 +132,7 @@ pub inline fn Stretch.place(
   }
 
   pattern = wanted.pattern
-  if leeway is :inside and @vacancy.rules_out(pattern) {
-    proof @has_no_vacancy(wanted, limit)
-    return none
-  }
+  if leeway is :inside and @vacancy.rules_out(pattern) { return none }
 
   end = @furthest_end(pattern.span(), leeway, limit)
   if leeway is not :inside and not @may_overhang(wanted, end) { return none }

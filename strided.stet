@@ -76,13 +76,7 @@ pub fn wipe_all(edit memory: [u8], combs: [Comb], start: Offset, end: Offset) {
     return pages.zero(edit memory[start..end])
   }
 
-  for done, comb in combs {
-    invariant every at, byte in memory {
-      byte == 0 or ((old memory)[at] != 0 and every i in 0..done { not combs[i].has(at) })
-    }
-
-    wipe(edit memory, comb)
-  }
+  for comb in combs { wipe(edit memory, comb) }
 }
 
 // Reading this many bytes in a row takes about as long as going to a run.

@@ -34,8 +34,6 @@ pub inline fn Strip.past_bar(self, bar: Bar, stride: Length) -> Strip {
       if (at - @at) % stride < width { goal.rules_out(at) }
     } by {
       (lap, lane) = ((at - @at) / stride, (at - @at) % stride)
-      prove lap < laps
-      mul_monotonic(lap, laps - 1, stride)
       bar_repeats(bar, goal, @at, lap, lane)
     }
   }

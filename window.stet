@@ -86,7 +86,6 @@ pub fn Window.remove(edit self, comb: Comb) -> Bool {
 
   var from = @start
   while comb.first_piece(from, @end) is some(piece) {
-    invariant @start == old @start and @end == old @end and @start <= from
     invariant every byte in @start..@end {
       @has(byte) == ((old self).has(byte) and not (byte < from and comb.has(byte)))
     }

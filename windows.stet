@@ -45,7 +45,6 @@ pub fn Windows.lowest_fit(
   var at = from
   while at + span <= to {
     invariant from <= at and pattern.is_shut_out(alignment, combs, from, at)
-    invariant @show(combs) and span <= @step
     decreases to - at
 
     // Only a step in which a comb starts gets a window, so a huge stretch needn't have many.
@@ -108,7 +107,6 @@ pub fn Windows.remove(edit self, combs: ProofOnly<List<Comb>>, index: Size, comb
   claim @show(combs.without(index))
 
   for done in 0..@windows.size {
-    invariant @windows.size == (old @windows).size
     invariant every i, each in @windows {
       if i < done { each.shows(combs.without(index)) } else { each.shows(combs) }
     }

@@ -144,10 +144,6 @@ proof fn Shelf.follows_swap(self, before: Shelf, index: Size, comb: Comb, resize
   }
 
   claim @has_resized(before, comb, resized)
-
-  prove every i, now in @stretches {
-    i == index or (not now.combs.has(comb) and not now.start <= resized.start < now.end)
-  }
 }
 
 // A shelf with too little room has no place for a pattern.

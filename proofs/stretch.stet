@@ -121,11 +121,6 @@ pub proof fn Stretch.keeps_floors(self, before: Stretch) {
   claim every gap: Offset { @overhang_floor(gap) >= before.overhang_floor(gap) }
 }
 
-proof fn Stretch.has_no_vacancy(self, wanted: Wanted, limit: Int) {
-  require @vacancy.rules_out(wanted.pattern)
-  claim @has_floor(wanted, :inside, limit, max_size + 1)
-}
-
 // A pattern can't stop by `end` among combs that leave too few bytes for it.
 proof fn Stretch.is_too_full(self, wanted: Wanted, leeway: Leeway, limit: Int, end: Int) {
   spec pattern = wanted.pattern

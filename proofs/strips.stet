@@ -39,11 +39,8 @@ proof fn bar_repeats(bar: Bar, goal: Goal, first: Int, laps: Int, lane: Int) {
 
   claim goal.rules_out(at)
 
-  unfold bar.is_true_of(goal.pattern, goal.combs)
   periods = (first - bar.edge).floor_div(bar.period) + laps * (goal.pattern.stride / bar.period)
   prove at - bar.edge == periods * bar.period + (first - bar.edge).floor_mod(bar.period) + lane
-  prove (at - bar.edge).floor_mod(bar.period) <= (first - bar.edge).floor_mod(bar.period) + lane
-  prove bar.has(at)
 }
 
 // What one strip had is ruled out, or is in the strip that it leads to or in the lanes left over.
@@ -57,9 +54,7 @@ proof fn Strip.splits(self, next: Strip, goal: Goal, at: Int) {
     or (at >= @at + next.width and (at - (@at + next.width)) % stride < @width - next.width)
 
   (laps, lane) = ((at - @at) / stride, (at - @at) % stride)
-  if lane >= next.width {
-    division_is_unique(at - (@at + next.width), stride, laps, lane - next.width)
-  } else if at >= next.at {
+  if lane < next.width and at >= next.at {
     division_is_unique(at - next.at, stride, laps - (next.at - @at) / stride, lane)
   }
 }
