@@ -58,6 +58,21 @@ test "a bad request is refused with its reason" {
   expect region.allocate(Request { run: 1, stride: 1, count: 1 << 48 }) fails :no_room
 }
 
+test "a call with two things wrong gets one error" {
+  var region = Region(100), buffer = [u8(0); 3]
+  expect region.put(5, 4, 0) fails :not_positive
+  expect region.put(5, 4, each(1, 1 << 62)) fails :runs_overlap
+
+  view = region.put(2, 8, 3)
+  expect view.start() == 0
+  expect region.write(view, "abc", 7) fails :partial_run
+  expect region.read_into(view, edit buffer, 7) fails :partial_run
+  expect region.write(view, "", 3) succeeds
+  expect region.read_into(view, edit buffer[..0], 3) succeeds
+  expect region.write(view, "", 4) fails :out_of_range
+  expect region.read_into(view, edit buffer[..0], 4) fails :out_of_range
+}
+
 test "a request that finds no room leaves the stretches as they were" {
   var region = Region(16)
   _ = region.allocate(stereo)
@@ -89,6 +104,16 @@ test "each error's message names its cause" {
 }
 
 // Where a request goes.
+
+test "an alignment needn't be a power of two, and applies to the first run alone" {
+  var region = Region(100)
+  expect region.put(1, 1, 1).start() == 0
+  channel = region.put(4, 6, 5, 7)
+  for index in 0..5 { region.run(channel, index)[0] = 1 }
+  expect channel.start() == 7 and [7, 13, 19, 25, 31].all(at => region.bytes()[at] == 1)
+  expect region.put(2, 6, 4, 3).start() == 39
+  expect region.reports() == [(0, 1, 1, 1), (7, 30, 20, 1), (39, 24, 8, 1)]
+}
 
 test "a long channel fits beside a short one, and the stretch follows it" {
   var region = Region(8000)
@@ -187,6 +212,21 @@ test "a stretch that was cut back grows again" {
   expect region.put(2, 8, 600).start() == 0 and region.reports() == [(0, 4800, 1201, 2)]
 }
 
+test "a stretch that was cut short stays so until a view runs past its end" {
+  var region = Region(200)
+  (first, second) = (region.put(10, 10, 1), region.put(10, 10, 1))
+  expect (first.start(), second.start()) == (0, 10)
+  region.free(first)
+  channel = region.put(2, 8, 2)
+  expect channel.start() == 0 and region.reports() == [(0, 10, 4, 1), (10, 10, 10, 1)]
+
+  region.free(second)
+  expect region.reports() == [(0, 10, 4, 1)]
+  _ = region.resize(channel, 2)
+  expect region.reports() == [(0, 10, 4, 1)]
+  expect region.put(1, 8, 2).start() == 2 and region.reports() == [(0, 18, 6, 2)]
+}
+
 // Reading and writing.
 
 test "packed bytes go to the runs that were named, and come back" {
@@ -207,6 +247,15 @@ test "packed bytes go to the runs that were named, and come back" {
 
   region.free(view)
   expect region.bytes().all(byte => byte == 0)
+}
+
+test "one view is copied to another by writing what's read from it" {
+  var region = Region(32)
+  (from, to) = (region.put(2, 8, 3), region.put(3, 16, 2))
+  expect (from.start(), to.start()) == (0, 2)
+  region.write(from, "A1A2A3")
+  region.write(to, region.read(from))
+  expect region.bytes() == "A1A1A...A2......A32A3...........".replace(".", "\0")
 }
 
 test "a run outside the view is refused" {
@@ -320,6 +369,35 @@ test "added runs may pass a stretch's end from far into it, and dropped ones can
   expect region.read(region.resize(view, 2)) == List.filled(8, u8(9))
   next = region.put(4, 4, 1)
   expect next.start() == 108 and region.read(next) == [0, 0, 0, 0]
+}
+
+test "runs that are dropped in a crowd can be had again" {
+  var region = Region(1 << 20), channels = List<View>()
+  for k in 0..32 {
+    channels.push(region.put(64, 2048, 40 + k))
+    expect channels[k].start() == 64 * k
+  }
+
+  expect region.reports() == [(0, 147_392, 113_664, 32)]
+  shorter = region.resize(channels[20], 3)
+  expect region.put(64, 2048, 5).start() == 7424
+  expect region.resize(shorter, 4) fails :no_room
+  expect region.put(64, 2048, 5).start() == 17_664 and region.put(65, 2048, 5).start() == 83_968
+  expect region.reports() == [(0, 147_392, 110_981, 35)]
+}
+
+test "views that cross the 1 GiB mark of a stretch are resized and freed like any others" {
+  var region = Region(1 << 31)
+  expect region.put(1, 1_610_612_736, 1).start() == 0
+  expect region.put(1_073_741_799, 1_073_741_799, 1).start() == 1
+  (first, second) = (region.put(4, 8, 10), region.put(4, 8, 10))
+  expect (first.start(), second.start()) == (1_073_741_800, 1_073_741_804)
+
+  _ = region.resize(first, 4)
+  expect region.put(4, 8, 6).start() == 1_073_741_832
+  region.free(second)
+  expect region.put(2, 8, 10).start() == 1_073_741_804
+  expect region.reports() == [(0, 1_610_612_736, 1_073_741_860, 5)]
 }
 
 // Clearing.
@@ -455,6 +533,20 @@ test "a copy of a region keeps its label and its views" {
   expect duplicate.label() == 7 and duplicate.read(view) == "A1A2A3"
   duplicate.free(view)
   expect original.read(view) == "A1A2A3"
+}
+
+test "a copy of a region goes its own way" {
+  var original = Region(64, label: 7)
+  view = original.allocate(samples)
+  original.write(view, "A1A2A3")
+  var duplicate = copy original
+  shorter = duplicate.resize(view, 1)
+  expect original.read(view) == "A1A2A3" and not original.has(shorter)
+  expect duplicate.read(shorter) == "A1" and not duplicate.has(view)
+
+  expect original.put(8, 8, 1).start() == 24 and duplicate.put(8, 8, 1).start() == 2
+  expect original.reports() == [(0, 24, 6, 1), (24, 8, 8, 1)]
+  expect duplicate.reports() == [(0, 10, 10, 2)]
 }
 
 test "clearing a region leaves an earlier copy alone" {
