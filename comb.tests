@@ -1,9 +1,6 @@
 import random
+import ./fixtures { comb }
 import ./plain
-
-fn comb(start: Int, run: Int, stride: Int, count: Int) -> Comb {
-  Comb { start, pattern: Pattern { run, stride, count } }
-}
 
 // Tries every pair of runs.
 fn plain_collision(a: Comb, b: Comb) -> Collision? {

@@ -1,4 +1,5 @@
 import random
+import ./fixtures { comb, terabyte }
 import ./plain
 
 const room = 700
@@ -45,11 +46,7 @@ test "it agrees with the search, among channels of one stride at any scale" (see
 
 // This would take hours if the strips went on row by row.
 test "what the strips can't pass is left to the search" {
-  terabyte = 1 << 40
-  combs = [
-    Comb { start: 0, pattern: Pattern { run: 4, stride: 7, count: terabyte / 7 } },
-    Comb { start: 4, pattern: Pattern { run: 1, stride: 1, count: 1 } },
-  ]
+  combs = [comb(0, 4, 7, terabyte / 7), comb(4, 1, 1, 1)]
   pattern = Pattern { run: 4, stride: 64, count: 2 }
   expect lowest_fit(pattern, 1, combs, 0, 2 * terabyte, crowd: 1) == combs[0].end()
 }

@@ -1,17 +1,13 @@
 import random
-import ./comb { Pattern }
+import ./fixtures { random_pattern }
 import ./plain
-
-fn random_pattern(edit rng: random.Rng) -> Pattern {
-  stride = rng.between(1, 120)
-  run = rng.between(1, if rng.chance(0.8) { min(stride, 4) } else { stride })
-  Pattern { run, stride, count: if rng.chance(0.1) { 1 } else { rng.between(2, 40) } }
-}
 
 test "in its range, a comb blocks every position with a close remainder" (seed: u64) {
   var rng = random.new(seed)
   for _ in 0..10 {
-    (mine, theirs) = (random_pattern(edit rng), random_pattern(edit rng))
+    (my_stride, their_stride) = (rng.between(1, 120), rng.between(1, 120))
+    mine = random_pattern(edit rng, my_stride, single_share: 0.1)
+    theirs = random_pattern(edit rng, their_stride, single_share: 0.1)
     other = Comb { start: mine.span() + rng.below(1 << 40), pattern: theirs }
     divisor = if mine.count == 1 { 1 } else { mine.stride.gcd(theirs.stride) }
     (from, until) = blocked_range(try Lanes.of(mine, 1, 12), other, divisor) else continue

@@ -1,5 +1,6 @@
 import random
 import ./columns { max_range }
+import ./fixtures { terabyte }
 import ./plain { Shape }
 
 fn Layout.put(edit self, run: Int, stride: Int, count: Int, alignment: Int = 1) -> Int? {
@@ -254,6 +255,19 @@ fn Layout.searched_afresh(self, pattern: Pattern, alignment: Int) -> Int? {
   none
 }
 
+// Places the pattern, and expects it where `searched_afresh` says, or else in a new stretch.
+fn Layout.place_checked(edit self, pattern: Pattern, alignment: Int) -> Comb {
+  (fit, stretches) = (@searched_afresh(pattern, alignment), @listed().size)
+  comb = @place(pattern, alignment) else panic("expected the layout to have room")
+  if fit is some(lowest) {
+    expect comb.start == lowest
+  } else {
+    expect @listed().size == stretches + 1
+  }
+
+  comb
+}
+
 test "a crowded layout of a logger's channels agrees with a search from the start" (seed: u64) {
   var rng = random.new(seed), layout = Layout(1 << 28), live = List<Comb>()
   for step in 0..120 {
@@ -263,17 +277,7 @@ test "a crowded layout of a logger's channels agrees with a search from the star
     var pattern = Pattern { run, stride, count: rng.between(2, 60) }
     if rng.chance(0.1) { pattern = Pattern { run: stride, stride, count: 1 } }
     alignment = if run == 3 { 1 } else { run }
-
-    fit = layout.searched_afresh(pattern, alignment)
-    stretches = layout.listed().size
-    comb = try layout.place(pattern, alignment)
-    if fit is some(lowest) {
-      expect comb.start == lowest
-    } else {
-      expect layout.listed().size == stretches + 1
-    }
-
-    live.push(comb)
+    live.push(layout.place_checked(pattern, alignment))
   }
 }
 
@@ -293,21 +297,11 @@ test "patterns that the sieve takes find the lowest place among any that it does
     run = any_scale(edit rng, stride)
     count = if is_small { any_scale(edit rng, 1 << 13) } else { rng.between(1, 4) }
     (pattern, alignment) = (Pattern { run, stride, count }, any_scale(edit rng, 16))
-    fit = layout.searched_afresh(pattern, alignment)
-    stretches = layout.listed().size
-    comb = try layout.place(pattern, alignment)
-    if fit is some(lowest) {
-      expect comb.start == lowest
-    } else {
-      expect layout.listed().size == stretches + 1
-    }
-
-    live.push(comb)
+    live.push(layout.place_checked(pattern, alignment))
   }
 }
 
 // Each of the next two tests would take hours if the search visited every row.
-const terabyte = 1 << 40
 
 test "a long channel isn't tried row by row against a marker that it can't avoid" {
   var layout = Layout(2 * terabyte)

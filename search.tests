@@ -1,9 +1,6 @@
 import random
+import ./fixtures { comb, terabyte }
 import ./plain
-
-fn comb(start: Int, run: Int, stride: Int, count: Int) -> Comb {
-  Comb { start, pattern: Pattern { run, stride, count } }
-}
 
 test "a pattern takes the first gap that's wide enough and aligned" {
   combs = [comb(0, 2, 16, 10), comb(3, 1, 16, 10)]
@@ -63,7 +60,6 @@ test "a ban only covers positions that collide" (seed: u64) {
 }
 
 // Each of the next tests would take hours if the search visited every row.
-const terabyte = 1 << 40
 
 test "strides with no common divisor are ruled out at once" {
   combs = [comb(0, 1, 100_003, terabyte / 100_003)]

@@ -1,6 +1,7 @@
 import random
 import ./columns { Columns, max_range }
 import ./comb { Comb, Pattern }
+import ./fixtures { random_pattern }
 
 fn Shadow.blocks(self, lane: Int) -> Bool { @phase +% u32(lane) *% @step <= @width }
 
@@ -12,20 +13,20 @@ fn shadows_of(lanes: Lanes, first: Int, combs: [Comb]) -> Shadows {
   shadows
 }
 
-fn random_pattern(edit rng: random.Rng, unit: Int) -> Pattern {
+// Its stride is more often than not a multiple of `unit`.
+fn often_related(edit rng: random.Rng, unit: Int) -> Pattern {
   stride = if rng.chance(0.6) { unit * rng.between(1, 7) } else { rng.between(1, 120) }
-  run = rng.between(1, if rng.chance(0.8) { min(stride, 4) } else { stride })
-  Pattern { run, stride, count: if rng.chance(0.2) { 1 } else { rng.between(2, 40) } }
+  random_pattern(edit rng, stride, single_share: 0.2)
 }
 
 test "a shadow only covers positions that collide" (seed: u64) {
   var rng = random.new(seed)
   (unit, first) = (rng.between(1, 8), rng.below(max_range - 20_000))
-  mine = random_pattern(edit rng, unit)
+  mine = often_related(edit rng, unit)
   lanes = try Lanes.of(mine, rng.between(1, 6), unit * 12)
   combs = List.filled_by(16, k => Comb {
     start: first + mine.span() + k,
-    pattern: random_pattern(edit rng, unit),
+    pattern: often_related(edit rng, unit),
   })
 
   shadows = shadows_of(lanes, first, combs)
