@@ -1,23 +1,14 @@
 import random
-import ./fixtures { comb, terabyte }
-import ./plain
-
-const room = 700
+import ./fixtures { Trial, comb, room, terabyte }
 
 test "a crowd's search agrees with trying every position" (seed: u64) {
-  var rng = random.new(seed), is_taken = List.filled(room, false), combs = List<Comb>()
-  (unit, crowd) = (rng.between(1, 12), rng.between(1, 3))
+  var rng = random.new(seed), trial = Trial(unit: rng.between(1, 12))
+  crowd = rng.between(1, 3)
   for _ in 0..30 {
-    shape = plain.random_shape(edit rng, unit, if rng.chance(0.2) { room } else { 150 })
-    pattern = Pattern { run: shape.run, stride: shape.stride, count: shape.count }
-    from = if rng.chance(0.5) { 0 } else { rng.below(room / 2) }
-    found = lowest_fit(pattern, shape.alignment, combs, from, room, crowd)
-    expect found == plain.lowest_fit(shape, is_taken, from, room)
-
-    start = found else continue
-    for byte in shape.bytes_at(start) { is_taken[byte] = true }
-    combs.push(Comb { start, pattern })
-    combs.sort_by(each => each.start)
+    longest = if rng.chance(0.2) { room } else { 150 }
+    _ = trial.check(edit rng, longest, (draw, combs) => {
+      lowest_fit(draw.pattern, draw.alignment, combs, draw.from, room, crowd)
+    })
   }
 }
 

@@ -1,6 +1,5 @@
 import random
-import ./fixtures { comb, terabyte }
-import ./plain
+import ./fixtures { Trial, comb, room, terabyte }
 
 test "a pattern takes the first gap that's wide enough and aligned" {
   combs = [comb(0, 2, 16, 10), comb(3, 1, 16, 10)]
@@ -16,22 +15,12 @@ test "a short pattern fits where an endless one would collide" {
   expect lowest_fit(Pattern { run: 1, stride: 5, count: 7 }, 1, combs, 0, 140) is none
 }
 
-const room = 700
-
 test "the search agrees with trying every position" (seed: u64) {
-  var rng = random.new(seed), is_taken = List.filled(room, false), combs = List<Comb>()
-  unit = rng.between(1, 8)
+  var rng = random.new(seed), trial = Trial(unit: rng.between(1, 8))
   for _ in 0..25 {
-    shape = plain.random_shape(edit rng, unit, room)
-    pattern = Pattern { run: shape.run, stride: shape.stride, count: shape.count }
-    from = if rng.chance(0.5) { 0 } else { rng.below(room / 2) }
-    found = lowest_fit(pattern, shape.alignment, combs, from, room)
-    expect found == plain.lowest_fit(shape, is_taken, from, room)
-
-    start = found else continue
-    for byte in shape.bytes_at(start) { is_taken[byte] = true }
-    combs.push(Comb { start, pattern })
-    combs.sort_by(each => each.start)
+    _ = trial.check(edit rng, room, (draw, combs) => {
+      lowest_fit(draw.pattern, draw.alignment, combs, draw.from, room)
+    })
   }
 }
 

@@ -1,26 +1,18 @@
 import random
 import ./columns { max_range }
 import ./comb { Pattern }
-import ./plain
-
-const room = 700
+import ./fixtures { Trial, room }
 
 test "sifting agrees with trying every position" (seed: u64) {
-  var rng = random.new(seed), is_taken = List.filled(room, false), combs = List<Comb>()
-  var sieve = Sieve()
+  var rng = random.new(seed), sieve = Sieve()
   unit = rng.between(1, 8)
+  var trial = Trial(unit)
   for _ in 0..25 {
-    shape = plain.random_shape(edit rng, unit, room)
-    pattern = Pattern { run: shape.run, stride: shape.stride, count: shape.count }
-    from = if rng.chance(0.5) { 0 } else { rng.below(room / 2) }
-    lanes = try Lanes.of(pattern, shape.alignment, unit * rng.between(1, 12))
-    found = lowest_fit(edit sieve, lanes, combs, Columns(0, combs), from, room)
-    expect found == plain.lowest_fit(shape, is_taken, from, room)
-
-    start = found else continue
-    for byte in shape.bytes_at(start) { is_taken[byte] = true }
-    combs.push(Comb { start, pattern })
-    combs.sort_by(each => each.start)
+    usual_period = unit * rng.between(1, 12)
+    _ = trial.check(edit rng, room, (draw, combs) => {
+      lanes = Lanes.of(draw.pattern, draw.alignment, usual_period) else panic("expected lanes")
+      lowest_fit(edit sieve, lanes, combs, Columns(0, combs), draw.from, room)
+    })
   }
 }
 
