@@ -107,7 +107,7 @@ bench/logger.stet is a busy data logger in 256 MiB. It allocates 5,000 views of 
 
 **`free`, `resize` and `clear` bring no page into use that was never written.** They read the bytes that are given back, and zero what was written. `clear` reads each stretch whole, or just the runs of a sparse one. A page that was written stays in use until the region is dropped.
 
-These are from the programs in bench/. The time to allocate usually depends on the number of views in stretches that aren't full, and not on the number of rows.
+These are from the programs in bench/, of which those in bench/limits/ are also tests. The time to allocate usually depends on the number of views in stretches that aren't full, and not on the number of rows.
 
 | Job | Time for each |
 |-|-|

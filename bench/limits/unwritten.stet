@@ -3,7 +3,7 @@
 
 import interleave { Region, Request, View }
 import random
-import ./jobs { check_peak, mib, peak, place }
+import ../../bench/jobs { check_peak, mib, peak, place }
 
 fn check(is_true: Bool, what: Str) {
   if not is_true { panic("expected that {what}") }

@@ -3,7 +3,7 @@
 
 import interleave { Region, Request, StretchReport, View }
 import random
-import ./jobs { place, timed }
+import ../../bench/jobs { place, timed }
 
 // Returns a region with 50,000 stretches of two channels each, and those views.
 fn pairs(request: Request) -> (Region, List<View>) {

@@ -3,8 +3,8 @@
 
 import interleave { Region, Request, StretchReport }
 import random
-import ./jobs { mib, place, timed }
-import ./logger { Logger }
+import ../../bench/jobs { mib, place, timed }
+import ../../bench/logger { Logger }
 
 fn shape(run: Int, stride: Int, count: Int) -> Request { Request { run, stride, count } }
 

@@ -2,7 +2,7 @@
 // took, and panics if that's over its limit.
 
 import interleave { Region, Request, StretchReport }
-import ./jobs { mib, place, timed }
+import ../../bench/jobs { mib, place, timed }
 
 fn array(size: Int) -> Request { Request { run: size, stride: size, count: 1 } }
 

@@ -1,7 +1,7 @@
 // Times jobs that clear a region, and panics if one takes too long or too much memory.
 
 import interleave { Region, Request, StretchReport }
-import ./jobs { check_peak, mib, place, timed }
+import ../../bench/jobs { check_peak, mib, place, timed }
 
 fn clear(edit region: Region, views: Int) {
   if region.clear() != views { panic("expected the region to hold {views} views") }

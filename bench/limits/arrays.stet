@@ -3,7 +3,7 @@
 
 import interleave { Region, Request, View }
 import random
-import ./jobs { place, timed }
+import ../../bench/jobs { place, timed }
 
 const arrays = 200_000
 

@@ -3,7 +3,7 @@
 
 import interleave { Region, Request, View }
 import random
-import ./jobs { check_time, mib, timed }
+import ../../bench/jobs { check_time, mib, timed }
 
 data Starts { last: Int, sum: Int }
 
