@@ -1,10 +1,23 @@
-// What the jobs that have a limit on their time or memory share.
+// What the programs in this folder share. Those beside this file only measure. Those in limits/ are
+// tests, which the scripts in test/ run, and they panic if a job takes too much time or memory.
 
 import interleave { Region, Request, View }
 import unix
 
 pub const mib = 1 << 20
 
+pub fn array(size: Int, alignment: Int = 1) -> Request {
+  Request { run: size, stride: size, count: 1, alignment }
+}
+
+// Adds a number to a digest, which starts at 0.
+pub fn digest_with(digest: u64, number: Int) -> u64 { (digest ^ u64(number)) *% 0x100_0000_01b3 }
+
+pub fn check(is_true: Bool, what: Str) {
+  if not is_true { panic("expected that {what}") }
+}
+
+// Allocates a view, which has to get this start.
 pub fn place(edit region: Region, request: Request, start: Int) -> View {
   view = region.allocate(request)
   if view.start() != start {
@@ -14,10 +27,14 @@ pub fn place(edit region: Region, request: Request, start: Int) -> View {
   view
 }
 
-pub fn timed<E>(label: Str, job: fn() fails E, limit: Duration = 2s) fails E {
+pub fn time_of<E>(job: fn() fails E) -> Duration fails E {
   start = Clock.monotonic()
   job()
-  check_time(label, Clock.monotonic() - start, limit)
+  Clock.monotonic() - start
+}
+
+pub fn timed<E>(label: Str, job: fn() fails E, limit: Duration = 2s) fails E {
+  check_time(label, time_of(job), limit)
 }
 
 pub fn check_time(label: Str, taken: Duration, limit: Duration = 2s) {

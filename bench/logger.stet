@@ -3,6 +3,7 @@
 
 import interleave { Region, Request, View }
 import random
+import ./jobs { array, digest_with }
 
 const live_views = 5000
 const replacements = 5000
@@ -12,10 +13,7 @@ const usual_strides = [16, 24, 32, 48, 64, 96, 128, 256]
 
 fn random_request(edit rng: random.Rng) -> Request {
   kind = rng.below(100)
-  if kind >= 90 {
-    size = rng.between(4, 256)
-    return Request { run: size, stride: size, count: 1, alignment: 4 }
-  }
+  if kind >= 90 { return array(rng.between(4, 256), alignment: 4) }
 
   run = sample_sizes[rng.below(5)]
   stride = if kind < 85 { usual_strides[rng.below(8)] } else { rng.between(9, 1000) }
@@ -35,7 +33,7 @@ pub fn Logger.new() -> Logger {
   Logger { rng, samples, block: List.filled(8 * block_runs, 0) }
 }
 
-fn Logger.note(edit self, number: Int) { @digest = (@digest ^ u64(number)) *% 0x100_0000_01b3 }
+fn Logger.note(edit self, number: Int) { @digest = digest_with(@digest, number) }
 
 // Allocates a view, writes it whole, reads it back in blocks and changes a few runs in place.
 fn Logger.open(edit self, edit region: Region) -> View {

@@ -2,25 +2,24 @@
 
 import interleave { Region, Request, View }
 import random
+import ./jobs { array, time_of }
 
-fn timed<E>(label: Str, calls: Int, work: fn() fails E) fails E {
-  start = Clock.monotonic()
-  work()
-  nanos = (Clock.monotonic() - start).float_seconds() * 1e9 / F64(calls)
+fn time_each<E>(label: Str, calls: Int, job: fn() fails E) fails E {
+  nanos = time_of(job).float_seconds() * 1e9 / F64(calls)
   Console.print("{label.pad_end(58)} {nanos.to_fixed(1).pad_start(10)} ns each")
 }
 
 fn repeat_request(label: Str, first: Request, request: Request, times: Int) {
   var region = Region(1 << 30)
   _ = region.allocate(first)
-  timed(label, times, () => for _ in 0..times { _ = region.allocate(request) })
+  time_each(label, times, () => for _ in 0..times { _ = region.allocate(request) })
 }
 
 // Keeps `live` views of mixed shapes, and replaces one at a time.
 fn churn(live: Int, rounds: Int) {
   var region = Region(1 << 30), rng = random.new(1), views = List<View>()
   for _ in 0..live { views.push(region.allocate(random_request(edit rng))) }
-  timed("free and allocate among {live.with_commas()} mixed views", rounds, () => {
+  time_each("free and allocate among {live.with_commas()} mixed views", rounds, () => {
     for _ in 0..rounds {
       region.free(views.swap_remove(rng.below(live)))
       views.push(region.allocate(random_request(edit rng)))
@@ -37,7 +36,7 @@ fn random_request(edit rng: random.Rng) -> Request {
 // The hard case: long, sparse patterns whose strides have little in common.
 fn unrelated_strides(regions: Int, requests: Int) {
   var rng = random.new(1), slowest = 0s
-  timed("{requests} views with unrelated strides in 1 GiB", regions * requests, () => {
+  time_each("{requests} views with unrelated strides in 1 GiB", regions * requests, () => {
     for _ in 0..regions {
       var region = Region(1 << 30)
       for _ in 0..requests {
@@ -58,11 +57,11 @@ fn unrelated_strides(regions: Int, requests: Int) {
 
 // What a caller pays who only wants a few views.
 fn tiny_regions(regions: Int) {
-  timed("make a region of 256 bytes with four views", regions, () => {
+  time_each("make a region of 256 bytes with four views", regions, () => {
     for _ in 0..regions {
       var region = Region(256)
       for _ in 0..3 { _ = region.allocate(Request { run: 2, stride: 8, count: 8 }) }
-      _ = region.allocate(Request { run: 4, stride: 4, count: 1 })
+      _ = region.allocate(array(4))
     }
   })
 }
@@ -71,7 +70,7 @@ fn copy_runs(run: Int) {
   count = 1 << 14
   var region = Region(1 << 20), packed = List.filled(run * count, u8(1))
   view = region.allocate(Request { run, stride: 4 * run, count })
-  timed(
+  time_each(
     "write and read back a run of {run}",
     1000 * count,
     () => for _ in 0..1000 {
@@ -80,7 +79,7 @@ fn copy_runs(run: Int) {
     },
   )
 
-  timed(
+  time_each(
     "change a run of {run} in place",
     1000 * count,
     () => for round in 0..1000 {
@@ -97,11 +96,10 @@ fn main() {
 
   pair = Request { run: 3, stride: 8, count: 1000 }
   repeat_request("100,000 channels, two to a stretch", pair, pair, 100_000)
-  block = Request { run: 4, stride: 4, count: 1 }
   repeat_request(
     "100,000 blocks in one channel's gaps",
     Request { ..pair, count: 1 << 27 },
-    block,
+    array(4),
     100_000,
   )
   for live in [100, 10_000] { churn(live, 10_000) }

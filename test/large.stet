@@ -1,12 +1,9 @@
 // Fills a region of 256 MiB with channels at two rates, and checks every byte after some are freed.
 
 import interleave { Region, Request, View }
+import ../bench/jobs { check }
 
 const size = 1 << 28
-
-fn check(is_true: Bool, what: Str) {
-  if not is_true { panic("expected that {what}") }
-}
 
 fn main() {
   var region = Region(size), views = List<View>()

@@ -3,13 +3,9 @@
 
 import interleave { Region, Request, View }
 import random
-import ../../bench/jobs { place, timed }
+import ../../bench/jobs { array, place, timed }
 
 const arrays = 200_000
-
-fn array(size: Int, alignment: Int = 1) -> Request {
-  Request { run: size, stride: size, count: 1, alignment }
-}
 
 // Returns a region of 64 MiB that has met the request every 64 bytes, and those views.
 fn filled(request: Request) -> (Region, List<View>) {

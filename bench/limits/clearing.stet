@@ -1,7 +1,7 @@
 // Times jobs that clear a region, and panics if one takes too long or too much memory.
 
 import interleave { Region, Request, StretchReport }
-import ../../bench/jobs { check_peak, mib, place, timed }
+import ../../bench/jobs { array, check_peak, mib, place, timed }
 
 fn clear(edit region: Region, views: Int) {
   if region.clear() != views { panic("expected the region to hold {views} views") }
@@ -44,7 +44,7 @@ fn main() {
     var region = Region(4096 * mib)
     for _ in 0..10 {
       sparse = place(edit region, Request { run: 2, stride: mib, count: 2048 }, 0)
-      far = Request { run: 64, stride: 64, count: 1, alignment: 4000 * mib }
+      far = array(64, alignment: 4000 * mib)
       region.write(sparse, "L9", first: 2047)
       region.write(place(edit region, far, 4000 * mib), List.filled(64, 1))
       clear(edit region, 2)
@@ -53,9 +53,8 @@ fn main() {
 
   timed("200,000 arrays, cleared and allocated again", () => {
     var region = Region(64 * mib)
-    array = Request { run: 64, stride: 64, count: 1 }
-    for k in 0..200_000 { _ = place(edit region, array, 64 * k) }
+    for k in 0..200_000 { _ = place(edit region, array(64), 64 * k) }
     clear(edit region, 200_000)
-    for k in 0..200_000 { _ = place(edit region, array, 64 * k) }
+    for k in 0..200_000 { _ = place(edit region, array(64), 64 * k) }
   })
 }

@@ -3,7 +3,7 @@
 
 import interleave { Region, Request, StretchReport, View }
 import random
-import ../../bench/jobs { place, timed }
+import ../../bench/jobs { digest_with, place, timed }
 
 // Returns a region with 50,000 stretches of two channels each, and those views.
 fn pairs(request: Request) -> (Region, List<View>) {
@@ -42,7 +42,7 @@ fn replace_wide_channels() {
   for _ in 0..25_000 {
     if views.size == 5000 { region.free(views.swap_remove(rng.below(5000))) }
     view = region.allocate(Request { run: 5, stride: 8, count: rng.between(400, 999) })
-    digest = (digest ^ u64(view.start())) *% 0x100_0000_01b3
+    digest = digest_with(digest, view.start())
     views.push(view)
   }
 

@@ -2,9 +2,7 @@
 // took, and panics if that's over its limit.
 
 import interleave { Region, Request, StretchReport }
-import ../../bench/jobs { mib, place, timed }
-
-fn array(size: Int) -> Request { Request { run: size, stride: size, count: 1 } }
+import ../../bench/jobs { array, mib, place, timed }
 
 // The second channel of each stretch ends well after the first, and doesn't grow the stretch.
 fn after_pairs(pairs: Int, size: Int, last_start: Int, limit: Duration) {

@@ -3,11 +3,7 @@
 
 import interleave { Region, Request, View }
 import random
-import ../../bench/jobs { check_peak, mib, peak, place }
-
-fn check(is_true: Bool, what: Str) {
-  if not is_true { panic("expected that {what}") }
-}
+import ../../bench/jobs { check, check_peak, mib, peak, place }
 
 // Reserves two channels of 1 GiB, writes a few runs, and then trims one and frees the other.
 fn trim() {
