@@ -8,6 +8,7 @@ pub const max_size = 1 << 48
 
 pub type Offset = Int where 0 <= it <= max_size
 pub type Length = Int where 1 <= it <= max_size
+pub type Alignment = Int where it >= 1
 
 // `count` runs of `run` bytes, each of which starts `stride` bytes after the one before it.
 pub data Pattern { run: Length, stride: Length, count: Length }
@@ -132,6 +133,27 @@ pub fn Comb.collision(self, other: Comb) -> Collision? {
   steps = try first_landing(offset % theirs.stride, mine.stride, theirs.stride, width, reach)
   row = (offset + steps * mine.stride) / theirs.stride
   Collision { mine: first + steps, theirs: min(row, theirs.count - 1) }
+}
+
+// Returns the first comb with an index in `from..to` that the candidate collides with.
+pub fn find_collision(candidate: Comb, combs: [Comb], from: Size, to: Size) -> (Size, Collision)? {
+  proved require is_in_order(combs), to <= combs.size
+  claim if result is some(found) {
+    found.0 < to and found.1.is_between(candidate, combs[found.0])
+  } else {
+    every index in from..to { candidate.is_apart_from(combs[index]) }
+  }
+
+  (start, end, stride) = (candidate.start, candidate.end(), candidate.pattern.stride)
+  for index in from..to {
+    other = combs[index]
+    if other.start >= end { break }
+    if other.end() <= start { continue }
+    if candidate.is_out_of_step(other, stride.gcd(other.pattern.stride)) { continue }
+    if candidate.collision(other) is some(hit) { return (index, hit) }
+  }
+
+  none
 }
 
 // Counts the runs that come before the first with a byte at a multiple of `alignment`.

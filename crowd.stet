@@ -5,10 +5,11 @@
 // lanes are only told apart where a channel's edge lies, so it suits any stride and alignment.
 
 import ./bars { Bar }
-import ./comb { Collision, Comb, Length, Offset, Pattern, max_size }
+import ./comb {
+  Alignment, Collision, Comb, Length, Offset, Pattern, find_collision, is_in_order, max_size,
+}
 import ./rack { Rack, bar_for }
-import ./search { Alignment }
-import ./sifting { find_collision }
+import ./search
 import ./strips { Goal, Strips }
 
 // `search` is quicker among fewer combs than this. Tests make it small.
@@ -30,7 +31,7 @@ pub fn lowest_fit(
   to: Offset,
   crowd: Length = crowd_size,
 ) -> Offset? {
-  proved require search.is_in_order(combs)
+  proved require is_in_order(combs)
   claim terminates
   claim never panics except ["deep recursion"]
   claim search.is_lowest_fit(result, pattern, alignment, combs, from, to)
@@ -71,7 +72,7 @@ pub fn lowest_fit(
 // Whether `nearby` has each of the first `admitted` combs that ends after `at`, and no later one.
 spec fn are_nearby(nearby: [Comb], combs: [Comb], admitted: Int, at: Int) -> Bool {
   0 <= admitted <= combs.size
-    and search.is_in_order(nearby)
+    and is_in_order(nearby)
     and (every comb in nearby { combs[..admitted].has(comb) })
     and every i in 0..admitted { combs[i].end() <= at or nearby.has(combs[i]) }
 }
@@ -96,7 +97,7 @@ fn lowest_in_band(
   from: Offset,
   to: Offset,
 ) -> Offset? {
-  proved require search.is_in_order(combs), pattern.count > 1, from + pattern.span() <= to
+  proved require is_in_order(combs), pattern.count > 1, from + pattern.span() <= to
   claim terminates
   claim never panics except ["deep recursion"]
   claim search.is_lowest_fit(result, pattern, alignment, combs, from, to)
@@ -111,7 +112,7 @@ fn lowest_in_band(
   for step in 0..patience * combs.size {
     invariant strips.stride == stride and strips.last == last and strips.hold_all(goal, from)
     invariant rack.is_true_of(pattern, combs) and refusals <= step
-    invariant search.is_in_order(strangers) and every other in strangers { combs.has(other) }
+    invariant is_in_order(strangers) and every other in strangers { combs.has(other) }
 
     strip = try strips.lowest()
     var next = rack.climb(strip)
@@ -145,7 +146,7 @@ fn lowest_in_band(
 }
 
 inline fn in_the_way(candidate: Comb, combs: [Comb]) -> (Comb, Collision)? {
-  proved require search.is_in_order(combs)
+  proved require is_in_order(combs)
 
   (index, hit) = try find_collision(candidate, combs, 0, combs.size)
   (combs[index], hit)

@@ -3,8 +3,7 @@
 
 part proofs/dead_ends
 
-import ./comb { Pattern }
-import ./search { Alignment }
+import ./comb { Alignment, Pattern }
 import ./shelf { Shelf }
 import ./stretch { Leeway }
 

@@ -1,11 +1,10 @@
 // What a stretch keeps to make its searches quick, and the choice of how to search it.
 
 import ./columns { Columns, max_range }
-import ./comb { Comb, Offset, Pattern, are_apart }
+import ./comb { Alignment, Comb, Offset, Pattern, are_apart, is_in_order }
 import ./crowd
 import ./floors { Floors, Site }
 import ./lanes { Lanes }
-import ./search { Alignment }
 import ./sieve { Sieve }
 import ./sifting
 import ./windows { Windows }
@@ -44,7 +43,7 @@ pub fn Finder.lowest_fit(
   start: Offset,
   end: Offset,
 ) -> Offset? {
-  proved require search.is_in_order(combs), @site == Site { combs, start }
+  proved require is_in_order(combs), @site == Site { combs, start }
   proved require every comb in combs { start <= comb.start and comb.end() <= end }
   claim never panics except ["deep recursion"]
   claim @site == old @site

@@ -4,8 +4,7 @@
 part proofs/floors
 
 import masks
-import ./comb { Comb, Offset, Pattern }
-import ./search { Alignment }
+import ./comb { Alignment, Comb, Offset, Pattern }
 
 // Only so many are kept. Forgetting one just costs a search.
 const capacity = 64

@@ -10,10 +10,9 @@ pub module
 must only panic explicitly
 
 import idmap { Id, IdMap }
-import ./comb { Comb, Length, Pattern, is_in_any, max_size }
+import ./comb { Alignment, Comb, Length, Pattern, is_in_any, max_size }
 import ./counter { next_count }
 import ./layout { Layout }
-import ./search { Alignment }
 import ./shelf { Shelf }
 import ./stretch { Stretch }
 import ./strided

@@ -3,8 +3,7 @@
 
 part proofs/lanes
 
-import ./comb { Comb, Offset, Pattern }
-import ./search { Alignment }
+import ./comb { Alignment, Comb, Offset, Pattern }
 
 // A pattern that's beyond these limits is searched for without lanes. They keep the work for each
 // comb short, and a shadow's fractions exact enough.

@@ -4,11 +4,10 @@ part proofs/layout
 
 import ./catalog { Catalog }
 import ./census { Census }
-import ./comb { Comb, Offset, Pattern, is_in_any, max_size }
+import ./comb { Alignment, Comb, Offset, Pattern, is_in_any, max_size }
 import ./dead_ends { Attempt, DeadEnds, few_stretches }
 import ./finder { Wanted }
 import ./lanes { Lanes }
-import ./search { Alignment }
 import ./shelf { Shelf, overhang_of, purpose_of }
 import ./sieve { Sieve }
 import ./stretch { Leeway, Stretch, count_bytes, count_starts, starts_any }

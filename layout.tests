@@ -2,6 +2,7 @@ import random
 import ./columns { max_range }
 import ./fixtures { terabyte }
 import ./plain { Shape }
+import ./search
 
 fn Layout.put(edit self, run: Int, stride: Int, count: Int, alignment: Int = 1) -> Int? {
   @place(Pattern { run, stride, count }, alignment)?.start

@@ -10,9 +10,10 @@
 
 part proofs/search
 
-import ./comb { Collision, Comb, Length, Offset, Pattern, Strides, max_size, sum_is_multiple }
-
-pub type Alignment = Int where it >= 1
+import ./comb {
+  Alignment, Collision, Comb, Length, Offset, Pattern, Strides, is_in_order, max_size,
+  sum_is_multiple,
+}
 
 // Returns the lowest multiple of `alignment` at which the pattern lies within `from..to` and shares
 // no byte with any of `combs`, which are sorted by their start.
@@ -74,12 +75,6 @@ pub spec fn is_lowest_fit(
         and start % alignment == 0
         and every other in combs { Comb { start, pattern }.is_apart_from(other) }
     }
-}
-
-pub spec fn is_in_order(combs: [Comb]) -> Bool {
-  every j in 0..combs.size {
-    every i in 0..j { combs[i].start < combs[j].start }
-  }
 }
 
 // The combs whose spans overlap a candidate's, kept up to date as the candidate moves up.

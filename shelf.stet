@@ -3,9 +3,8 @@
 
 part proofs/shelf
 
-import ./comb { Comb, Length, Offset, Pattern, max_size }
+import ./comb { Alignment, Comb, Length, Offset, Pattern, max_size }
 import ./finder { Wanted }
-import ./search { Alignment }
 import ./sieve { Sieve }
 import ./stretch { Leeway, Stretch }
 

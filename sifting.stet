@@ -1,7 +1,7 @@
 // Finds the lowest position for a pattern, by checking the few that get through the sieve.
 
 import ./columns { Columns, max_range }
-import ./comb { Collision, Comb, Offset }
+import ./comb { Comb, Offset, find_collision, is_in_order }
 import ./lanes { Lanes }
 import ./search
 import ./sieve { Sieve }
@@ -19,7 +19,7 @@ pub fn lowest_fit(
   from: Offset,
   to: Offset,
 ) -> Offset? {
-  proved require search.is_in_order(combs)
+  proved require is_in_order(combs)
   proved require columns.combs == combs, columns.base <= from, to - columns.base <= max_range
   claim terminates
   claim never panics except ["deep recursion"]
@@ -58,25 +58,4 @@ pub fn lowest_fit(
   }
 
   search.lowest_fit(pattern, alignment, combs, at, to)
-}
-
-// Returns the first comb with an index in `from..to` that the candidate collides with.
-pub fn find_collision(candidate: Comb, combs: [Comb], from: Size, to: Size) -> (Size, Collision)? {
-  proved require search.is_in_order(combs), to <= combs.size
-  claim if result is some(found) {
-    found.0 < to and found.1.is_between(candidate, combs[found.0])
-  } else {
-    every index in from..to { candidate.is_apart_from(combs[index]) }
-  }
-
-  (start, end, stride) = (candidate.start, candidate.end(), candidate.pattern.stride)
-  for index in from..to {
-    other = combs[index]
-    if other.start >= end { break }
-    if other.end() <= start { continue }
-    if candidate.is_out_of_step(other, stride.gcd(other.pattern.stride)) { continue }
-    if candidate.collision(other) is some(hit) { return (index, hit) }
-  }
-
-  none
 }

@@ -2,12 +2,12 @@
 
 part proofs/stretch
 
-import ./comb { Comb, Length, Offset, Pattern, are_apart, is_in_any, max_size }
+import ./comb {
+  Comb, Length, Offset, Pattern, are_apart, find_collision, is_in_any, is_in_order, max_size,
+}
 import ./finder { Finder, Wanted }
 import ./floors { Site }
-import ./search
 import ./sieve { Sieve }
-import ./sifting
 import ./vacancy { Vacancy, unmeasured }
 
 // Where a comb that starts in a stretch may end: inside it, or else past its end but not past its
@@ -54,7 +54,7 @@ pub type Stretch {
   // It's boxed to keep the list of stretches quick to pass over.
   finder: Box<Finder>,
 }
-  claim @start < @end and search.is_in_order(@combs) and are_apart(@combs)
+  claim @start < @end and is_in_order(@combs) and are_apart(@combs)
   claim every comb in @combs { @start <= comb.start and comb.end() <= @end }
   claim @finder.site == Site { combs: @combs, start: @start }
   claim @used == @combs.sum(comb => comb.pattern.size())
@@ -232,7 +232,7 @@ pub fn Stretch.resize(edit self, comb: Comb, resized: Comb, limit: Offset) -> Bo
 
   if resized.end() > limit { return false }
   if resized.runs_beyond(comb) is some(added)
-      and sifting.find_collision(added, @combs, 0, @combs.size) is some((index, hit)) {
+      and find_collision(added, @combs, 0, @combs.size) is some((index, hit)) {
     proof hit.shares_a_byte(added, @combs[index])
     return false
   }

@@ -1,7 +1,7 @@
 // The combs in a range that's short enough for the sieve, cut off at its edges.
 
 import ./columns { Columns, max_range }
-import ./comb { Comb, Offset, are_apart, is_in_any }
+import ./comb { Comb, Offset, are_apart, is_in_any, is_in_order }
 import ./lanes { Lanes }
 import ./search
 import ./sieve { Sieve }
@@ -15,7 +15,7 @@ pub type Window {
   columns: Columns,
 }
   claim @end - @start <= max_range and @columns.base == @start and @columns.combs == @pieces
-  claim search.is_in_order(@pieces) and are_apart(@pieces)
+  claim is_in_order(@pieces) and are_apart(@pieces)
   claim every piece in @pieces { @start <= piece.start and piece.end() <= @end }
 
 pub spec fn Window.has(self, byte: Int) -> Bool { is_in_any(@pieces, byte) }

@@ -1,7 +1,7 @@
 // Lets the sieve search a stretch that's too long for its 32 bits, a window at a time.
 
 import ./columns { max_range }
-import ./comb { Comb, Offset, are_apart, max_size }
+import ./comb { Comb, Offset, are_apart, is_in_order, max_size }
 import ./crowd
 import ./lanes { Lanes }
 import ./search
@@ -34,7 +34,7 @@ pub fn Windows.lowest_fit(
   from: Offset,
   to: Offset,
 ) -> Offset? {
-  proved require search.is_in_order(combs), are_apart(combs), @show(combs)
+  proved require is_in_order(combs), are_apart(combs), @show(combs)
   claim terminates
   claim never panics except ["deep recursion"]
   claim @show(combs)

@@ -15,6 +15,12 @@ pub spec fn is_in_any(combs: [Comb], byte: Int) -> Bool {
   any comb in combs { comb.has(byte) }
 }
 
+pub spec fn is_in_order(combs: [Comb]) -> Bool {
+  every j in 0..combs.size {
+    every i in 0..j { combs[i].start < combs[j].start }
+  }
+}
+
 pub spec fn are_apart(combs: [Comb]) -> Bool {
   every j in 0..combs.size {
     every i in 0..j { combs[i].is_apart_from(combs[j]) }

@@ -22,7 +22,7 @@ pub proof fn count_bytes(combs: [Comb], from: Int, to: Int) {
 }
 
 pub proof fn count_starts(combs: [Comb], from: Int, to: Int) {
-  require search.is_in_order(combs), every comb in combs { from <= comb.start < to }
+  require is_in_order(combs), every comb in combs { from <= comb.start < to }
   claim range_list(from, to).count(byte => starts_any(combs, byte)) == combs.size
 
   if combs.last() is some(last) {
