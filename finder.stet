@@ -2,11 +2,11 @@
 
 import ./columns { Columns, max_range }
 import ./comb { Alignment, Comb, Offset, Pattern, are_apart, is_in_order }
-import ./crowd
 import ./floors { Floors, Site }
 import ./lanes { Lanes }
+import ./search_by_sieve
+import ./search_by_strips
 import ./sieve { Sieve }
-import ./sifting
 import ./windows { Windows }
 
 // A request, with its lanes unless it has too many.
@@ -69,11 +69,11 @@ pub fn Finder.lowest_fit(
   }
 
   found = if is_in_range and wanted.lanes is some(lanes) and @columns is some(columns) {
-    sifting.lowest_fit(edit sieve, lanes, combs, columns, from, end)
+    search_by_sieve.lowest_fit(edit sieve, lanes, combs, columns, from, end)
   } else if wanted.lanes is some(lanes) {
     @windows.lowest_fit(edit sieve, lanes, combs, from, end)
   } else {
-    crowd.lowest_fit(pattern, alignment, combs, from, end)
+    search_by_strips.lowest_fit(pattern, alignment, combs, from, end)
   }
 
   @floors.record(pattern, alignment, found else end - pattern.span() + 1)

@@ -5,8 +5,8 @@ part proofs/lanes
 
 import ./comb { Alignment, Comb, Offset, Pattern }
 
-// A pattern that's beyond these limits is searched for without lanes. They keep the work for each
-// comb short, and a shadow's fractions exact enough.
+// The sieve only takes a pattern that's within these limits. They keep the work for each comb
+// short, and a shadow's fractions exact enough. The search by strips has lanes too, but no limits.
 pub const max_lanes = 1024
 pub const max_period = 1 << 13
 

@@ -2,7 +2,7 @@ import random
 import ./columns { max_range }
 import ./fixtures { terabyte }
 import ./plain { Shape }
-import ./search
+import ./search_by_bans
 
 fn Layout.put(edit self, run: Int, stride: Int, count: Int, alignment: Int = 1) -> Int? {
   @place(Pattern { run, stride, count }, alignment)?.start
@@ -239,17 +239,18 @@ test "stretches on both sides of the sieve's limit give the same places" {
   expect layout.put(2, 2, 1) == size
 }
 
-// The place that step 1 or 2 gives, by the slower search and with nothing remembered.
+// The place that step 1 or 2 gives, found by bans alone and with nothing remembered.
 fn Layout.searched_afresh(self, pattern: Pattern, alignment: Int) -> Int? {
   stretches = @listed()
   for stretch in stretches {
-    found = search.lowest_fit(pattern, alignment, stretch.combs, stretch.start, stretch.end)
+    found = search_by_bans.lowest_fit(pattern, alignment, stretch.combs, stretch.start, stretch.end)
     if found is some(start) { return start }
   }
 
   for index, stretch in stretches {
     limit = stretches.get(index + 1)?.start else @size
-    start = search.lowest_fit(pattern, alignment, stretch.combs, stretch.start, limit) else continue
+    start = search_by_bans.lowest_fit(pattern, alignment, stretch.combs, stretch.start, limit)
+      else continue
     if start < stretch.end and start - stretch.start < pattern.span() { return start }
   }
 

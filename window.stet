@@ -3,9 +3,9 @@
 import ./columns { Columns, max_range }
 import ./comb { Comb, Offset, are_apart, is_in_any, is_in_order }
 import ./lanes { Lanes }
-import ./search
+import ./search_by_bans
+import ./search_by_sieve
 import ./sieve { Sieve }
-import ./sifting
 
 // A comb that crosses an edge is in up to three pieces, since the edge may cut one of its runs.
 pub type Window {
@@ -113,7 +113,7 @@ fn Window.remove_piece(edit self, piece: Comb) -> Bool {
   true
 }
 
-// Gives the same answer as `search.lowest_fit` would among the combs that it shows.
+// Gives the same answer as `search_by_bans.lowest_fit` would among the combs that it shows.
 pub fn Window.lowest_fit(
   self,
   edit sieve: Sieve,
@@ -125,7 +125,7 @@ pub fn Window.lowest_fit(
   proved require @shows(combs), @start <= from, to <= @end
   claim terminates
   claim never panics except ["deep recursion"]
-  claim search.is_lowest_fit(result, lanes.pattern, lanes.alignment, combs, from, to) by {
+  claim search_by_bans.is_lowest_fit(result, lanes.pattern, lanes.alignment, combs, from, to) by {
     prove every at in from..=to - lanes.pattern.span() {
       if lanes.pattern.is_blocked(at, @pieces) { lanes.pattern.is_blocked(at, combs) }
     } by {
@@ -133,7 +133,7 @@ pub fn Window.lowest_fit(
     }
   }
 
-  sifting.lowest_fit(edit sieve, lanes, @pieces, @columns, from, to)
+  search_by_sieve.lowest_fit(edit sieve, lanes, @pieces, @columns, from, to)
 }
 
 // A candidate is blocked by any combs that have the same bytes within its span.

@@ -2,9 +2,9 @@
 
 import ./columns { max_range }
 import ./comb { Comb, Offset, are_apart, is_in_order, max_size }
-import ./crowd
 import ./lanes { Lanes }
-import ./search
+import ./search_by_bans
+import ./search_by_strips
 import ./sieve { Sieve }
 import ./window { Window }
 
@@ -25,7 +25,7 @@ pub spec fn Windows.show(self, combs: [Comb]) -> Bool {
   every window in @windows { window.shows(combs) }
 }
 
-// Gives the same answer as `search.lowest_fit`.
+// Gives the same answer as `search_by_bans.lowest_fit`.
 pub fn Windows.lowest_fit(
   edit self,
   edit sieve: Sieve,
@@ -38,10 +38,13 @@ pub fn Windows.lowest_fit(
   claim terminates
   claim never panics except ["deep recursion"]
   claim @show(combs)
-  claim search.is_lowest_fit(result, lanes.pattern, lanes.alignment, combs, from, to)
+  claim search_by_bans.is_lowest_fit(result, lanes.pattern, lanes.alignment, combs, from, to)
 
   (pattern, alignment, span) = (lanes.pattern, lanes.alignment, lanes.pattern.span())
-  if span > @step { return crowd.lowest_fit(pattern, alignment, combs, from, to) }
+  if span > @step {
+    return search_by_strips.lowest_fit(pattern, alignment, combs, from, to)
+  }
+
   var at = from
   while at + span <= to {
     invariant from <= at and pattern.is_shut_out(alignment, combs, from, at)
@@ -57,7 +60,7 @@ pub fn Windows.lowest_fit(
       index = @open(start, combs)
       @windows[index].lowest_fit(edit sieve, lanes, proof_only(combs), at, end)
     } else {
-      crowd.lowest_fit(pattern, alignment, combs, at, end)
+      search_by_strips.lowest_fit(pattern, alignment, combs, at, end)
     }
 
     if found is not none { return found }

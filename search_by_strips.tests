@@ -12,7 +12,7 @@ test "a crowd's search agrees with trying every position" (seed: u64) {
   }
 }
 
-test "it agrees with the search, among channels of one stride at any scale" (seed: u64) {
+test "it agrees with the bans, among channels of one stride at any scale" (seed: u64) {
   var rng = random.new(seed), combs = List<Comb>()
   stride = rng.between(16, 1 << rng.between(4, 36))
   from = rng.below(1 << rng.between(0, 46))
@@ -28,7 +28,7 @@ test "it agrees with the search, among channels of one stride at any scale" (see
     alignment = [1, run, rng.between(1, 9), rng.between(1, 3 * stride)][rng.below(4)]
     to = from + 150 * stride
     found = lowest_fit(pattern, alignment, combs, from, to, crowd: 2)
-    expect found == search.lowest_fit(pattern, alignment, combs, from, to)
+    expect found == search_by_bans.lowest_fit(pattern, alignment, combs, from, to)
 
     combs.push(Comb { start: found else continue, pattern })
     combs.sort_by(each => each.start)
@@ -36,7 +36,7 @@ test "it agrees with the search, among channels of one stride at any scale" (see
 }
 
 // This would take hours if the strips went on row by row.
-test "what the strips can't pass is left to the search" {
+test "what the strips can't pass is left to the bans" {
   combs = [comb(0, 4, 7, terabyte / 7), comb(4, 1, 1, 1)]
   pattern = Pattern { run: 4, stride: 64, count: 2 }
   expect lowest_fit(pattern, 1, combs, 0, 2 * terabyte, crowd: 1) == combs[0].end()

@@ -1,4 +1,4 @@
-// Finds the lowest position at which a pattern fits among the combs that are already there.
+// Finds the lowest position for any pattern, by ruling out a class of positions at each collision.
 //
 // Each collision yields a ban, which rules out a range of positions and says how that range
 // repeats. When the bans add up to one whole period, the search jumps to where they stop repeating.
@@ -8,7 +8,7 @@
 // the shorter stride take it through a period of the longer one. Where both are long, or the
 // combs' strides are unrelated, it may still have to step through much of the stretch.
 
-part proofs/search
+part proofs/search_by_bans
 
 import ./comb {
   Alignment, Collision, Comb, Length, Offset, Pattern, Strides, is_in_order, max_size,

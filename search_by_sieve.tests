@@ -16,7 +16,7 @@ test "sifting agrees with trying every position" (seed: u64) {
   }
 }
 
-test "sifting agrees with the search, among long combs and far from the start" (seed: u64) {
+test "sifting agrees with the bans, among long combs and far from the start" (seed: u64) {
   var rng = random.new(seed), combs = List<Comb>(), sieve = Sieve()
   (unit, from) = (rng.between(1, 40), rng.below(1 << rng.between(0, 47)))
   to = from + rng.between(1, 100_000)
@@ -26,14 +26,14 @@ test "sifting agrees with the search, among long combs and far from the start" (
     pattern = Pattern { run, stride, count: rng.between(1, 1 << rng.between(0, 11)) }
     lanes = try Lanes.of(pattern, rng.between(1, 8), unit * 12)
     found = lowest_fit(edit sieve, lanes, combs, Columns(from, combs), from, to)
-    expect found == search.lowest_fit(pattern, lanes.alignment, combs, from, to)
+    expect found == search_by_bans.lowest_fit(pattern, lanes.alignment, combs, from, to)
 
     combs.push(Comb { start: found else continue, pattern })
     combs.sort_by(each => each.start)
   }
 }
 
-test "what the sieve can't see is left to the search" {
+test "what the sieve can't see is left to the bans" {
   size = each(1 << 20, max_range - 8)
   combs =
     [0, 4].map(start => Comb { start, pattern: Pattern { run: 3, stride: 8, count: size / 8 } })
@@ -43,7 +43,7 @@ test "what the sieve can't see is left to the search" {
   expect lowest_fit(edit sieve, lanes, combs, Columns(0, combs), 0, size + 1) == size - 1
 }
 
-test "sifting agrees with the search, at strides and alignments around its limits" (seed: u64) {
+test "sifting agrees with the bans, at strides and alignments around its limits" (seed: u64) {
   var rng = random.new(seed), combs = List<Comb>(), sieve = Sieve()
   unit = if rng.chance(0.5) { 1 << rng.between(0, 13) } else { rng.between(1, 3000) }
   from = max_range - 200 * unit
@@ -52,7 +52,7 @@ test "sifting agrees with the search, at strides and alignments around its limit
     run = rng.between(1, max(stride / rng.between(1, 20), 1))
     pattern = Pattern { run, stride, count: rng.between(1, 1 << rng.between(0, 5)) }
     alignment = if rng.chance(0.5) { 1 << rng.between(0, 14) } else { max(unit / 8, 1) }
-    found = search.lowest_fit(pattern, alignment, combs, from, max_range)
+    found = search_by_bans.lowest_fit(pattern, alignment, combs, from, max_range)
     if Lanes.of(pattern, alignment, min(unit, 1024)) is some(lanes) {
       expect lowest_fit(edit sieve, lanes, combs, Columns(0, combs), from, max_range) == found
     }

@@ -1,28 +1,29 @@
 // Finds the lowest position for a channel in a crowd of others with its stride, or a related one.
 //
-// `search` would go through the whole crowd again for each row in which a channel ends. This takes
-// a strip of lanes up past all that blocks it, so it passes each channel only a few times. Its
-// lanes are only told apart where a channel's edge lies, so it suits any stride and alignment.
+// `search_by_bans` would go through the whole crowd again for each row in which a channel ends.
+// This takes a strip of lanes up past all that blocks it, so it passes each channel only a few
+// times. Its lanes are only told apart where a channel's edge lies, so it suits any stride and
+// alignment.
 
 import ./bars { Bar }
 import ./comb {
   Alignment, Collision, Comb, Length, Offset, Pattern, find_collision, is_in_order, max_size,
 }
 import ./rack { Rack, bar_for }
-import ./search
+import ./search_by_bans
 import ./strips { Goal, Strips }
 
-// `search` is quicker among fewer combs than this. Tests make it small.
+// `search_by_bans` is quicker among fewer combs than this. Tests make it small.
 const crowd_size = 32
 
 // How many steps a band's search may take for each comb. After that, it's probably going row by row
-// through something that repeats, which `search` can pass in one step.
+// through something that repeats, which `search_by_bans` can pass in one step.
 const patience = 256
 
 // A search that starts at a floor is often over by the second position, and then needs no rack.
 const refusals_before_rack = 2
 
-// Gives the same answer as `search.lowest_fit`.
+// Gives the same answer as `search_by_bans.lowest_fit`.
 pub fn lowest_fit(
   pattern: Pattern,
   alignment: Alignment,
@@ -34,10 +35,10 @@ pub fn lowest_fit(
   proved require is_in_order(combs)
   claim terminates
   claim never panics except ["deep recursion"]
-  claim search.is_lowest_fit(result, pattern, alignment, combs, from, to)
+  claim search_by_bans.is_lowest_fit(result, pattern, alignment, combs, from, to)
 
   if pattern.count == 1 or alignment > max_size or not has_crowd(pattern, combs, to, crowd) {
-    return search.lowest_fit(pattern, alignment, combs, from, to)
+    return search_by_bans.lowest_fit(pattern, alignment, combs, from, to)
   }
 
   // Strips only ever get narrower, so the search starts afresh for each band of positions. A band
@@ -57,7 +58,7 @@ pub fn lowest_fit(
 
     end = min(combs.get(admitted)?.start else to, to)
     found = if reached < crowd {
-      search.lowest_fit(pattern, alignment, nearby, at, end)
+      search_by_bans.lowest_fit(pattern, alignment, nearby, at, end)
     } else {
       lowest_in_band(pattern, alignment, nearby, at, end)
     }
@@ -100,7 +101,7 @@ fn lowest_in_band(
   proved require is_in_order(combs), pattern.count > 1, from + pattern.span() <= to
   claim terminates
   claim never panics except ["deep recursion"]
-  claim search.is_lowest_fit(result, pattern, alignment, combs, from, to)
+  claim search_by_bans.is_lowest_fit(result, pattern, alignment, combs, from, to)
 
   spec goal = Goal { pattern, alignment, combs }
   (stride, last) = (pattern.stride, to - pattern.span())
@@ -142,7 +143,7 @@ fn lowest_in_band(
     strips.advance(next)
   }
 
-  search.lowest_fit(pattern, alignment, combs, (try strips.lowest()).at, to)
+  search_by_bans.lowest_fit(pattern, alignment, combs, (try strips.lowest()).at, to)
 }
 
 inline fn in_the_way(candidate: Comb, combs: [Comb]) -> (Comb, Collision)? {

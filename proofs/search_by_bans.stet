@@ -1,6 +1,6 @@
 // Why the search passes over no position that's free. None of this is compiled.
 
-part of search
+part of search_by_bans
 
 // Whether a ban that was found at `start` rules out this position.
 spec fn Ban.covers(self, start: Int, at: Int) -> Bool {

@@ -3,14 +3,14 @@
 import ./columns { Columns, max_range }
 import ./comb { Comb, Offset, find_collision, is_in_order }
 import ./lanes { Lanes }
-import ./search
+import ./search_by_bans
 import ./sieve { Sieve }
 
 // How many positions may be refused for each lane and comb. After that, the sieve is probably going
-// row by row through something that repeats, which `search` can pass in one step.
+// row by row through something that repeats, which `search_by_bans` can pass in one step.
 const patience = 8
 
-// Gives the same answer as `search.lowest_fit`.
+// Gives the same answer as `search_by_bans.lowest_fit`.
 pub fn lowest_fit(
   edit sieve: Sieve,
   lanes: Lanes,
@@ -57,5 +57,5 @@ pub fn lowest_fit(
     sieve.refuse(lanes, combs[index], hit)
   }
 
-  search.lowest_fit(pattern, alignment, combs, at, to)
+  search_by_bans.lowest_fit(pattern, alignment, combs, at, to)
 }
