@@ -3,6 +3,7 @@
 import ./columns { Columns, max_range }
 import ./comb { Alignment, Comb, Offset, Pattern, are_apart, is_in_order }
 import ./floors { Floors, Site }
+import ./goal { is_lowest_fit }
 import ./lanes { Lanes }
 import ./search_by_sieve
 import ./search_by_strips
@@ -47,18 +48,7 @@ pub fn Finder.lowest_fit(
   proved require every comb in combs { start <= comb.start and comb.end() <= end }
   claim never panics except ["deep recursion"]
   claim @site == old @site
-  claim @site.has_floor(
-    wanted.pattern,
-    wanted.alignment,
-    result else end - wanted.pattern.span() + 1,
-  )
-  claim if result is some(at) {
-    start <= at <= end - wanted.pattern.span()
-      and at % wanted.alignment == 0
-      and every other in combs {
-        Comb { start: at, pattern: wanted.pattern }.is_apart_from(other)
-      }
-  }
+  claim is_lowest_fit(result, wanted.pattern, wanted.alignment, combs, start, end)
 
   (pattern, alignment) = (wanted.pattern, wanted.alignment)
   from = max(start, @floors.lowest(pattern, alignment))

@@ -2,7 +2,8 @@
 
 import ./bars { Bar }
 import ./comb { Comb, Length, Offset, Pattern }
-import ./strips { Goal, Strip }
+import ./goal { Goal }
+import ./strips { Strip }
 
 // A bar that comes back more often than this in one stride isn't worth keeping.
 const most_repeats = 8

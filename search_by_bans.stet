@@ -14,9 +14,8 @@ import ./comb {
   Alignment, Collision, Comb, Length, Offset, Pattern, Strides, is_in_order, max_size,
   sum_is_multiple,
 }
+import ./goal { Goal, is_lowest_fit }
 
-// Returns the lowest multiple of `alignment` at which the pattern lies within `from..to` and shares
-// no byte with any of `combs`, which are sorted by their start.
 pub fn lowest_fit(
   pattern: Pattern,
   alignment: Alignment,
@@ -27,15 +26,10 @@ pub fn lowest_fit(
   proved require is_in_order(combs)
   claim terminates
   claim never panics except ["deep recursion"]
-  claim pattern.is_shut_out(alignment, combs, from, result else to - pattern.span() + 1)
-  claim if result is some(start) {
-    from <= start <= to - pattern.span()
-      and start % alignment == 0
-      and every other in combs { Comb { start, pattern }.is_apart_from(other) }
-  }
+  claim is_lowest_fit(result, pattern, alignment, combs, from, to)
 
   last = to - pattern.span()
-  spec scene = Scene { pattern, combs }
+  spec goal = Goal { pattern, alignment, combs }
   var sweep = Sweep {}, streak = Streak {}, inner = InnerStreak {}, at = from.round_up(alignment)
   while at <= last {
     // The sweep may forget the combs behind `at`, because it never moves back.
@@ -45,7 +39,7 @@ pub fn lowest_fit(
       if later % alignment == 0 and streak.covers(at, later) { pattern.is_blocked(later, combs) }
     }
 
-    invariant inner.is_valid(at, alignment) and inner.is_true_of(scene, at, alignment)
+    invariant inner.is_valid(at, alignment) and inner.is_true_of(goal, at)
     decreases last - at
 
     bans = sweep.find_bans(Comb { start: at, pattern }, combs) else return at
@@ -58,23 +52,6 @@ pub fn lowest_fit(
   }
 
   none
-}
-
-// What `lowest_fit` claims of its answer, for the searches that stand in for it.
-pub spec fn is_lowest_fit(
-  found: Offset?,
-  pattern: Pattern,
-  alignment: Alignment,
-  combs: [Comb],
-  from: Int,
-  to: Int,
-) -> Bool {
-  pattern.is_shut_out(alignment, combs, from, found else to - pattern.span() + 1)
-    and if found is some(start) {
-      from <= start <= to - pattern.span()
-        and start % alignment == 0
-        and every other in combs { Comb { start, pattern }.is_apart_from(other) }
-    }
 }
 
 // The combs whose spans overlap a candidate's, kept up to date as the candidate moves up.
@@ -322,10 +299,9 @@ type InnerStreak { streak: Streak = Streak {}, period: Spacing = 1, until: Int =
 fn InnerStreak.extend(edit self, at: Int, bans: Bans, alignment: Alignment) -> Ban {
   proved require @is_valid(at, alignment), at % alignment == 0, at <= max_size, bans.are_valid(at)
   claim result.is_valid(at) and @is_valid(result.end.round_up(alignment), alignment)
-  claim every scene: Scene {
-    if (old self).is_true_of(scene, at, alignment) and scene.has(bans, at) {
-      scene.is_banned(result, at, alignment)
-        and @is_true_of(scene, result.end.round_up(alignment), alignment)
+  claim every goal: Goal {
+    if goal.alignment == alignment and (old self).is_true_of(goal, at) and bans.hold_for(goal, at) {
+      result.holds_for(goal, at) and @is_true_of(goal, result.end.round_up(alignment))
     }
   }
 
@@ -337,10 +313,10 @@ fn InnerStreak.extend(edit self, at: Int, bans: Bans, alignment: Alignment) -> B
     @until = at  // No region is that long, so nothing repeats.
   }
 
-  proof @takes_in(old self, at, bans, alignment)
+  proof @takes_in(old self, at, bans)
   end = @streak.skip(at, quick, alignment)
   ban = if end == lasting.end { lasting } else { Ban { end, period: @period, until: @until } }
-  proof ban.follows_from_its_start(at, alignment)
+  proof ban.follows_from_its_start(at)
   ban
 }
 

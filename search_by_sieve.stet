@@ -2,6 +2,7 @@
 
 import ./columns { Columns, max_range }
 import ./comb { Comb, Offset, find_collision, is_in_order }
+import ./goal { is_lowest_fit }
 import ./lanes { Lanes }
 import ./search_by_bans
 import ./sieve { Sieve }
@@ -10,7 +11,6 @@ import ./sieve { Sieve }
 // row by row through something that repeats, which `search_by_bans` can pass in one step.
 const patience = 8
 
-// Gives the same answer as `search_by_bans.lowest_fit`.
 pub fn lowest_fit(
   edit sieve: Sieve,
   lanes: Lanes,
@@ -23,17 +23,7 @@ pub fn lowest_fit(
   proved require columns.combs == combs, columns.base <= from, to - columns.base <= max_range
   claim terminates
   claim never panics except ["deep recursion"]
-  claim lanes.pattern.is_shut_out(
-    lanes.alignment,
-    combs,
-    from,
-    result else to - lanes.pattern.span() + 1,
-  )
-  claim if result is some(start) {
-    from <= start <= to - lanes.pattern.span()
-      and start % lanes.alignment == 0
-      and every other in combs { Comb { start, pattern: lanes.pattern }.is_apart_from(other) }
-  }
+  claim is_lowest_fit(result, lanes.pattern, lanes.alignment, combs, from, to)
 
   (pattern, alignment) = (lanes.pattern, lanes.alignment)
   var at = from.round_up(alignment), suspect: Size = 0

@@ -9,9 +9,10 @@ import ./bars { Bar }
 import ./comb {
   Alignment, Collision, Comb, Length, Offset, Pattern, find_collision, is_in_order, max_size,
 }
+import ./goal { Goal, is_lowest_fit }
 import ./rack { Rack, bar_for }
 import ./search_by_bans
-import ./strips { Goal, Strips }
+import ./strips { Strips }
 
 // `search_by_bans` is quicker among fewer combs than this. Tests make it small.
 const crowd_size = 32
@@ -23,7 +24,6 @@ const patience = 256
 // A search that starts at a floor is often over by the second position, and then needs no rack.
 const refusals_before_rack = 2
 
-// Gives the same answer as `search_by_bans.lowest_fit`.
 pub fn lowest_fit(
   pattern: Pattern,
   alignment: Alignment,
@@ -35,7 +35,7 @@ pub fn lowest_fit(
   proved require is_in_order(combs)
   claim terminates
   claim never panics except ["deep recursion"]
-  claim search_by_bans.is_lowest_fit(result, pattern, alignment, combs, from, to)
+  claim is_lowest_fit(result, pattern, alignment, combs, from, to)
 
   if pattern.count == 1 or alignment > max_size or not has_crowd(pattern, combs, to, crowd) {
     return search_by_bans.lowest_fit(pattern, alignment, combs, from, to)
@@ -101,7 +101,7 @@ fn lowest_in_band(
   proved require is_in_order(combs), pattern.count > 1, from + pattern.span() <= to
   claim terminates
   claim never panics except ["deep recursion"]
-  claim search_by_bans.is_lowest_fit(result, pattern, alignment, combs, from, to)
+  claim is_lowest_fit(result, pattern, alignment, combs, from, to)
 
   spec goal = Goal { pattern, alignment, combs }
   (stride, last) = (pattern.stride, to - pattern.span())

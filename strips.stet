@@ -4,6 +4,7 @@ part proofs/strips
 
 import ./bars { Bar }
 import ./comb { Collision, Comb, Length, Offset, Pattern, max_size }
+import ./goal { Goal }
 
 // The `width` positions from `at` on, and those that are a whole number of strides after them.
 pub data Strip { at: Size, width: Length } where at <= 4 * max_size

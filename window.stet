@@ -2,8 +2,8 @@
 
 import ./columns { Columns, max_range }
 import ./comb { Comb, Offset, are_apart, is_in_any, is_in_order }
+import ./goal { is_lowest_fit }
 import ./lanes { Lanes }
-import ./search_by_bans
 import ./search_by_sieve
 import ./sieve { Sieve }
 
@@ -113,7 +113,7 @@ fn Window.remove_piece(edit self, piece: Comb) -> Bool {
   true
 }
 
-// Gives the same answer as `search_by_bans.lowest_fit` would among the combs that it shows.
+// Searches among the combs that it shows.
 pub fn Window.lowest_fit(
   self,
   edit sieve: Sieve,
@@ -125,7 +125,7 @@ pub fn Window.lowest_fit(
   proved require @shows(combs), @start <= from, to <= @end
   claim terminates
   claim never panics except ["deep recursion"]
-  claim search_by_bans.is_lowest_fit(result, lanes.pattern, lanes.alignment, combs, from, to) by {
+  claim is_lowest_fit(result, lanes.pattern, lanes.alignment, combs, from, to) by {
     prove every at in from..=to - lanes.pattern.span() {
       if lanes.pattern.is_blocked(at, @pieces) { lanes.pattern.is_blocked(at, combs) }
     } by {

@@ -2,8 +2,8 @@
 
 import ./columns { max_range }
 import ./comb { Comb, Offset, are_apart, is_in_order, max_size }
+import ./goal { is_lowest_fit }
 import ./lanes { Lanes }
-import ./search_by_bans
 import ./search_by_strips
 import ./sieve { Sieve }
 import ./window { Window }
@@ -25,7 +25,6 @@ pub spec fn Windows.show(self, combs: [Comb]) -> Bool {
   every window in @windows { window.shows(combs) }
 }
 
-// Gives the same answer as `search_by_bans.lowest_fit`.
 pub fn Windows.lowest_fit(
   edit self,
   edit sieve: Sieve,
@@ -38,7 +37,7 @@ pub fn Windows.lowest_fit(
   claim terminates
   claim never panics except ["deep recursion"]
   claim @show(combs)
-  claim search_by_bans.is_lowest_fit(result, lanes.pattern, lanes.alignment, combs, from, to)
+  claim is_lowest_fit(result, lanes.pattern, lanes.alignment, combs, from, to)
 
   (pattern, alignment, span) = (lanes.pattern, lanes.alignment, lanes.pattern.span())
   if span > @step {

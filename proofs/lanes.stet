@@ -1,4 +1,4 @@
-// Which lane a position is in, and what a sieve's search is about. None of this is compiled.
+// Which lane a position is in, and how the sieve sees the combs. None of this is compiled.
 
 part of lanes
 
@@ -46,8 +46,8 @@ pub proof fn Lanes.share_a_lane(self, first: Int, a: Int, b: Int) {
   prove b - a == laps * (@period / @stride) * @stride
 }
 
-// A search for a pattern's place among combs. Positions are counted from `base`, and lane 0 is at
-// `first`.
+// How the sieve sees the combs. Unlike a Goal's positions, its own are counted from `base`, and are
+// in lanes, of which lane 0 is at `first`.
 pub spec data Scene { lanes: Lanes, combs: List<Comb>, base: Offset, first: Offset }
 
 pub spec fn Scene.has(self, at: Int) -> Bool { @lanes.has(@first, at) }

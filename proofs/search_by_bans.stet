@@ -41,27 +41,24 @@ spec fn Bans.are_true_of(self, candidate: Comb, other: Comb) -> Bool {
   }
 }
 
-// What a search is for, and what's in its way.
-spec data Scene { pattern: Pattern, combs: List<Comb> }
-
 // Whether the position is blocked, and so is each of its repeats.
-spec fn Scene.stays_blocked(self, at: Int, period: Spacing, until: Int) -> Bool {
+spec fn stays_blocked(goal: Goal, at: Int, period: Spacing, until: Int) -> Bool {
   every later: Int {
-    if is_repeat(later, at, period, until) { @pattern.is_blocked(later, @combs) }
+    if is_repeat(later, at, period, until) { goal.pattern.is_blocked(later, goal.combs) }
   }
 }
 
 // Whether all that the quick ban covers is blocked, and repeats as the lasting one says.
-spec fn Scene.has(self, bans: Bans, start: Int) -> Bool {
+spec fn Bans.hold_for(self, goal: Goal, start: Int) -> Bool {
   every at: Int {
-    if bans.quick.covers(start, at) { @stays_blocked(at, bans.lasting.period, bans.lasting.until) }
+    if @quick.covers(start, at) { stays_blocked(goal, at, @lasting.period, @lasting.until) }
   }
 }
 
-// Whether each aligned position that the ban covers is blocked.
-spec fn Scene.is_banned(self, ban: Ban, start: Int, alignment: Alignment) -> Bool {
+// Whether each position that the ban covers is ruled out.
+spec fn Ban.holds_for(self, goal: Goal, start: Int) -> Bool {
   every at: Int {
-    if at % alignment == 0 and ban.covers(start, at) { @pattern.is_blocked(at, @combs) }
+    if @covers(start, at) { goal.rules_out(at) }
   }
 }
 
@@ -72,9 +69,11 @@ spec fn InnerStreak.is_valid(self, now: Int, alignment: Alignment) -> Bool {
 }
 
 // Whether all that the streak covers is blocked, and repeats by its period.
-spec fn InnerStreak.is_true_of(self, scene: Scene, now: Int, alignment: Alignment) -> Bool {
+spec fn InnerStreak.is_true_of(self, goal: Goal, now: Int) -> Bool {
   every at: Int {
-    if at % alignment == 0 and @streak.covers(now, at) { scene.stays_blocked(at, @period, @until) }
+    if at % goal.alignment == 0 and @streak.covers(now, at) {
+      stays_blocked(goal, at, @period, @until)
+    }
   }
 }
 
@@ -193,28 +192,22 @@ proof fn runs_repeat(
 }
 
 // A multiple of the period, or an earlier limit, only leaves repeats out.
-proof fn Scene.fewer_repeats(
-  self,
+proof fn fewer_repeats(
+  goal: Goal,
   at: Int,
   period: Spacing,
   until: Int,
   multiple: Spacing,
   sooner: Int,
 ) {
-  claim if @stays_blocked(at, period, until)
+  claim if stays_blocked(goal, at, period, until)
       and (sooner <= at or (multiple % period == 0 and sooner <= until)) {
-    @stays_blocked(at, multiple, sooner)
+    stays_blocked(goal, at, multiple, sooner)
   }
 }
 
 // What an inner streak and its next ban rule out repeats by the period that they have in common.
-proof fn InnerStreak.takes_in(
-  self,
-  before: InnerStreak,
-  now: Offset,
-  bans: Bans,
-  alignment: Alignment,
-) {
+proof fn InnerStreak.takes_in(self, before: InnerStreak, now: Offset, bans: Bans) {
   spec lasting = bans.lasting
 
   require @until <= now or (@period % lasting.period == 0 and @until <= lasting.until)
@@ -222,38 +215,39 @@ proof fn InnerStreak.takes_in(
     or before.streak.is_over(now)
     or (@period % before.period == 0 and @until <= before.until)
 
-  claim every scene: Scene {
+  claim every goal: Goal {
     every at: Int {
-      if before.is_true_of(scene, now, alignment)
-          and scene.has(bans, now)
-          and at % alignment == 0
+      if before.is_true_of(goal, now)
+          and bans.hold_for(goal, now)
+          and at % goal.alignment == 0
           and before.streak.covers_with(bans.quick, now, at) {
-        scene.stays_blocked(at, @period, @until)
+        stays_blocked(goal, at, @period, @until)
       }
     }
   } by {
-    scene.fewer_repeats(at, before.period, before.until, @period, @until)
+    fewer_repeats(goal, at, before.period, before.until, @period, @until)
   }
 }
 
 // A ban holds if the positions below its end stay blocked. The unaligned ones can be left out, if
 // they only repeat at unaligned ones.
-proof fn Ban.follows_from_its_start(self, start: Int, alignment: Alignment) {
-  claim every scene: Scene {
+proof fn Ban.follows_from_its_start(self, start: Int) {
+  claim every goal: Goal {
     if (every at in start..@end {
-      (at % alignment != 0 and @period % alignment == 0) or scene.stays_blocked(at, @period, @until)
+      (at % goal.alignment != 0 and @period % goal.alignment == 0)
+        or stays_blocked(goal, at, @period, @until)
     }) {
-      scene.is_banned(self, start, alignment)
+      @holds_for(goal, start)
     }
   } by {
     prove every later: Int {
-      if later % alignment == 0 and @covers(start, later) {
-        scene.pattern.is_blocked(later, scene.combs)
+      if later % goal.alignment == 0 and @covers(start, later) {
+        goal.pattern.is_blocked(later, goal.combs)
       }
     } by {
       first = @first_of(start, later)
-      prove @period % alignment != 0 or first % alignment == 0
-      prove scene.stays_blocked(first, @period, @until)
+      prove @period % goal.alignment != 0 or first % goal.alignment == 0
+      prove stays_blocked(goal, first, @period, @until)
     }
   }
 }

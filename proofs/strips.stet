@@ -2,13 +2,6 @@
 
 part of strips
 
-// What a search is for, and what's in its way.
-pub spec data Goal { pattern: Pattern, alignment: Length, combs: List<Comb> }
-
-pub spec fn Goal.rules_out(self, at: Int) -> Bool {
-  at % @alignment != 0 or @pattern.is_blocked(at, @combs)
-}
-
 spec fn Strip.has(self, at: Int, stride: Length) -> Bool {
   @at <= at and (at - @at) % stride < @width
 }
