@@ -1,18 +1,95 @@
-// What a stretch keeps to make its searches quick, and the choice of how to search it.
+// Chooses which search a request gets in a stretch, and keeps what makes those searches quick. They
+// all give the same answer, so the choice only affects the time.
 
 import ./columns { Columns, max_range }
-import ./comb { Alignment, Comb, Offset, Pattern, are_apart, is_in_order }
+import ./comb { Alignment, Comb, Offset, Pattern, are_apart, is_in_order, max_size }
 import ./floors { Floors, Site }
 import ./goal { is_lowest_fit }
 import ./lanes { Lanes }
+import ./rack { bar_for }
+import ./search_by_bans
 import ./search_by_sieve
-import ./search_by_strips
+import ./search_by_strips { crowd_size }
 import ./sieve { Sieve }
-import ./windows { Windows }
+import ./windows { Step, Windows }
 
 // A request, with its lanes unless it has too many.
 pub data Wanted { pattern: Pattern, alignment: Alignment, lanes: Lanes? }
   where if lanes is some(few) { few.pattern == pattern and few.alignment == alignment }
+
+// The sieve needs the request's lanes, and the start of the window that it's to work in.
+type Search = by_sieve(Lanes, Offset) | by_strips | by_bans
+
+// The part of a stretch that one search takes. It has the positions whose spans stop by `end`.
+data Leg { search: Search, end: Offset }
+
+// Chooses the search for the positions from `from` on, whose spans have to stop by `to`.
+inline fn next_leg(wanted: Wanted, combs: [Comb], from: Offset, to: Offset, step: Step) -> Leg {
+  span = wanted.pattern.span()
+  var end = to
+  if wanted.lanes is some(lanes) and span <= step {
+    // Only a step in which a comb starts gets a window, so a huge stretch needn't have many.
+    window = from - from % step
+    next = combs.get(combs.partition_point(comb => comb.start < window))?.start else to + step
+    if next < window + step {
+      return Leg { search: :by_sieve(lanes, window), end: min(window + step - 1 + span, to) }
+    }
+
+    end = min(next - next % step - 1 + span, to)
+  }
+
+  Leg { search: if is_in_crowd(wanted, combs, end) { :by_strips } else { :by_bans }, end }
+}
+
+// Whether the request is a channel, and many combs below `end` have its stride or a related one.
+fn is_in_crowd(wanted: Wanted, combs: [Comb], end: Offset) -> Bool {
+  if wanted.pattern.count == 1 or wanted.alignment > max_size { return false }
+  if combs.size < crowd_size { return false }
+  var missing = crowd_size
+  for other in combs {
+    if other.start >= end { break }
+    if bar_for(wanted.pattern, other) is none { continue }
+    if missing == 1 { return true }
+    missing -= 1
+  }
+
+  false
+}
+
+// Searches one leg after another, until one has a place.
+inline fn search_legs(
+  edit windows: Windows,
+  edit sieve: Sieve,
+  wanted: Wanted,
+  combs: [Comb],
+  from: Offset,
+  to: Offset,
+) -> Offset? {
+  proved require is_in_order(combs), are_apart(combs), windows.show(combs)
+  claim terminates
+  claim never panics except ["deep recursion"]
+  claim windows.show(combs)
+  claim is_lowest_fit(result, wanted.pattern, wanted.alignment, combs, from, to)
+
+  (pattern, alignment) = (wanted.pattern, wanted.alignment)
+  var at = from
+  while at + pattern.span() <= to {
+    invariant from <= at and pattern.is_shut_out(alignment, combs, from, at)
+    decreases to - at
+
+    Leg { search, end } = next_leg(wanted, combs, at, to, windows.step)
+    found = match search {
+      :by_sieve(lanes, window) => windows.lowest_fit(edit sieve, lanes, combs, window, at, end)
+      :by_strips => search_by_strips.lowest_fit(pattern, alignment, combs, at, end)
+      :by_bans => search_by_bans.lowest_fit(pattern, alignment, combs, at, end)
+    }
+
+    if found is not none { return found }
+    at = end - pattern.span() + 1
+  }
+
+  none
+}
 
 // The columns are made when they're first needed, and dropped if a comb is out of their range. A
 // search beyond that range has the windows instead.
@@ -60,10 +137,8 @@ pub fn Finder.lowest_fit(
 
   found = if is_in_range and wanted.lanes is some(lanes) and @columns is some(columns) {
     search_by_sieve.lowest_fit(edit sieve, lanes, combs, columns, from, end)
-  } else if wanted.lanes is some(lanes) {
-    @windows.lowest_fit(edit sieve, lanes, combs, from, end)
   } else {
-    search_by_strips.lowest_fit(pattern, alignment, combs, from, end)
+    search_legs(edit @windows, edit sieve, wanted, combs, from, end)
   }
 
   @floors.record(pattern, alignment, found else end - pattern.span() + 1)

@@ -6,16 +6,14 @@
 // alignment.
 
 import ./bars { Bar }
-import ./comb {
-  Alignment, Collision, Comb, Length, Offset, Pattern, find_collision, is_in_order, max_size,
-}
+import ./comb { Collision, Comb, Length, Offset, Pattern, find_collision, is_in_order }
 import ./goal { Goal, is_lowest_fit }
-import ./rack { Rack, bar_for }
+import ./rack { Rack }
 import ./search_by_bans
 import ./strips { Strips }
 
 // `search_by_bans` is quicker among fewer combs than this. Tests make it small.
-const crowd_size = 32
+pub const crowd_size = 32
 
 // How many steps a band's search may take for each comb. After that, it's probably going row by row
 // through something that repeats, which `search_by_bans` can pass in one step.
@@ -26,20 +24,16 @@ const refusals_before_rack = 2
 
 pub fn lowest_fit(
   pattern: Pattern,
-  alignment: Alignment,
+  alignment: Length,
   combs: [Comb],
   from: Offset,
   to: Offset,
   crowd: Length = crowd_size,
 ) -> Offset? {
-  proved require is_in_order(combs)
+  proved require is_in_order(combs), pattern.count > 1
   claim terminates
   claim never panics except ["deep recursion"]
   claim is_lowest_fit(result, pattern, alignment, combs, from, to)
-
-  if pattern.count == 1 or alignment > max_size or not has_crowd(pattern, combs, to, crowd) {
-    return search_by_bans.lowest_fit(pattern, alignment, combs, from, to)
-  }
 
   // Strips only ever get narrower, so the search starts afresh for each band of positions. A band
   // takes in as many new combs as the pattern reaches from its first position.
@@ -57,6 +51,8 @@ pub fn lowest_fit(
     nearby.extend(combs[reach..admitted])
 
     end = min(combs.get(admitted)?.start else to, to)
+
+    // The crowd may be in just some of the bands.
     found = if reached < crowd {
       search_by_bans.lowest_fit(pattern, alignment, nearby, at, end)
     } else {
@@ -76,19 +72,6 @@ spec fn are_nearby(nearby: [Comb], combs: [Comb], admitted: Int, at: Int) -> Boo
     and is_in_order(nearby)
     and (every comb in nearby { combs[..admitted].has(comb) })
     and every i in 0..admitted { combs[i].end() <= at or nearby.has(combs[i]) }
-}
-
-fn has_crowd(pattern: Pattern, combs: [Comb], to: Offset, crowd: Length) -> Bool {
-  if combs.size < crowd { return false }
-  var missing = crowd
-  for other in combs {
-    if other.start >= to { break }
-    if bar_for(pattern, other) is none { continue }
-    if missing == 1 { return true }
-    missing -= 1
-  }
-
-  false
 }
 
 fn lowest_in_band(

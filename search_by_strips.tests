@@ -1,14 +1,22 @@
 import random
-import ./fixtures { Trial, comb, room, terabyte }
+import ./fixtures { Draw, Trial, comb, room, terabyte }
+
+// The strips take no single runs, but those still have to get in their way.
+fn search(draw: Draw, combs: [Comb], to: Offset, crowd: Length) -> Offset? {
+  Draw { pattern, alignment, from } = draw
+  if pattern.count == 1 {
+    return search_by_bans.lowest_fit(pattern, alignment, combs, from, to)
+  }
+
+  lowest_fit(pattern, alignment, combs, from, to, crowd)
+}
 
 test "a crowd's search agrees with trying every position" (seed: u64) {
   var rng = random.new(seed), trial = Trial(unit: rng.between(1, 12))
   crowd = rng.between(1, 3)
   for _ in 0..30 {
     longest = if rng.chance(0.2) { room } else { 150 }
-    _ = trial.check(edit rng, longest, (draw, combs) => {
-      lowest_fit(draw.pattern, draw.alignment, combs, draw.from, room, crowd)
-    })
+    _ = trial.check(edit rng, longest, (draw, combs) => search(draw, combs, room, crowd))
   }
 }
 
@@ -27,7 +35,7 @@ test "it agrees with the bans, among channels of one stride at any scale" (seed:
 
     alignment = [1, run, rng.between(1, 9), rng.between(1, 3 * stride)][rng.below(4)]
     to = from + 150 * stride
-    found = lowest_fit(pattern, alignment, combs, from, to, crowd: 2)
+    found = search(Draw { pattern, alignment, from }, combs, to, crowd: 2)
     expect found == search_by_bans.lowest_fit(pattern, alignment, combs, from, to)
 
     combs.push(Comb { start: found else continue, pattern })

@@ -4,16 +4,15 @@ import ./columns { max_range }
 import ./comb { Comb, Offset, are_apart, is_in_order, max_size }
 import ./goal { is_lowest_fit }
 import ./lanes { Lanes }
-import ./search_by_strips
 import ./sieve { Sieve }
 import ./window { Window }
 
 // A window starts at a multiple of the step, and is two steps long. So it holds any pattern that
 // starts in its first half, and spans no more than a step. Tests make it small.
-type Step = Int where 1 <= it <= max_range / 2
+pub type Step = Int where 1 <= it <= max_range / 2
 
 // A window is made when it's first needed.
-pub type Windows { step: Step, windows: List<Window> = [] }
+pub type Windows { pub readonly step: Step, pub readonly windows: List<Window> = [] }
 
 pub fn Windows.new(step: Step = max_range / 2) -> Windows {
   claim every combs: List<Comb> { result.show(combs) }
@@ -25,48 +24,25 @@ pub spec fn Windows.show(self, combs: [Comb]) -> Bool {
   every window in @windows { window.shows(combs) }
 }
 
+// Sieves the positions from `from` on, in the window that begins at `start`.
 pub fn Windows.lowest_fit(
   edit self,
   edit sieve: Sieve,
   lanes: Lanes,
   combs: [Comb],
+  start: Offset,
   from: Offset,
   to: Offset,
 ) -> Offset? {
   proved require is_in_order(combs), are_apart(combs), @show(combs)
+  proved require start <= from, to <= start + 2 * @step
   claim terminates
   claim never panics except ["deep recursion"]
-  claim @show(combs)
+  claim @show(combs) and @step == old @step
   claim is_lowest_fit(result, lanes.pattern, lanes.alignment, combs, from, to)
 
-  (pattern, alignment, span) = (lanes.pattern, lanes.alignment, lanes.pattern.span())
-  if span > @step {
-    return search_by_strips.lowest_fit(pattern, alignment, combs, from, to)
-  }
-
-  var at = from
-  while at + span <= to {
-    invariant from <= at and pattern.is_shut_out(alignment, combs, from, at)
-    decreases to - at
-
-    // Only a step in which a comb starts gets a window, so a huge stretch needn't have many.
-    start = at - at % @step
-    next = combs.get(combs.partition_point(comb => comb.start < start))?.start else to + @step
-    has_start = next < start + @step
-    until = if has_start { start + @step } else { next - next % @step }
-    end = min(until - 1 + span, to)
-    found = if has_start {
-      index = @open(start, combs)
-      @windows[index].lowest_fit(edit sieve, lanes, proof_only(combs), at, end)
-    } else {
-      search_by_strips.lowest_fit(pattern, alignment, combs, at, end)
-    }
-
-    if found is not none { return found }
-    at = end - span + 1
-  }
-
-  none
+  index = @open(start, combs)
+  @windows[index].lowest_fit(edit sieve, lanes, proof_only(combs), from, to)
 }
 
 // Returns the index of the window with this start.
