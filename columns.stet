@@ -1,4 +1,4 @@
-// A stretch's combs again, in the same order, with a list of 32-bit numbers for each field. That
+// A window's combs again, in the same order, with a list of 32-bit numbers for each field. That
 // lets the sieve read a batch of them at a time.
 
 part proofs/columns
@@ -6,7 +6,7 @@ part proofs/columns
 import ./comb { Comb, Offset, Pattern }
 import ./lanes { max_period }
 
-// A longer stretch only has columns for windows on it.
+// No window is longer than this.
 pub const max_range = 1 << 30
 
 // Starts and ends are counted from `base`. Each list has 15 zeros after its last comb, so that the
@@ -35,7 +35,7 @@ pub fn Columns.new(base: Offset, combs: [Comb]) -> Columns {
   columns
 }
 
-pub fn Columns.insert(edit self, index: Size, comb: Comb) {
+pub inline fn Columns.insert(edit self, index: Size, comb: Comb) {
   proved require index <= @combs.size, is_in_range(comb, @base)
   claim never panics
   claim @base == old @base and @combs == (old @combs)[..index] + [comb] + (old @combs)[index..]

@@ -11,7 +11,7 @@ import ./sieve { Sieve }
 // row by row through something that repeats, which `search_by_bans` can pass in one step.
 const patience = 8
 
-pub fn lowest_fit(
+pub inline fn lowest_fit(
   edit sieve: Sieve,
   lanes: Lanes,
   combs: [Comb],
