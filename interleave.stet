@@ -10,7 +10,7 @@ pub module
 must only panic explicitly
 
 import idmap { Id, IdMap }
-import ./comb { Alignment, Comb, Length, Pattern, is_in_any, max_size }
+import ./comb { Alignment, Comb, Length, Pattern, max_size }
 import ./counter { next_count }
 import ./layout { Layout }
 import ./shelf { Shelf }
@@ -408,38 +408,11 @@ pub fn Region.clear(edit self) -> Int {
   }
 
   count = @views.size()
-  prove every stretch in @layout.stretches() { stretch.end <= @memory.size }
-  wipe_shelves(edit @memory, @layout.shelves)
+  strided.wipe_layout(edit @memory, @layout)
 
   // `allocations` counts on, so that no later view has the serial of one of these.
   (@layout, @views) = (Layout(@layout.size), IdMap.new())
   count
-}
-
-fn wipe_shelves(edit memory: [u8], shelves: [Shelf]) {
-  proved require every stretch in layout.stretches_on(shelves) { stretch.end <= memory.size }
-  claim never panics
-  claim is_wiped(old memory, memory, layout.stretches_on(shelves))
-
-  for index, shelf in shelves {
-    spec below = layout.stretches_on(shelves[..index])
-
-    invariant is_wiped(old memory, memory, below)
-
-    for slot, stretch in shelf.stretches {
-      invariant is_wiped(old memory, memory, below + shelf.stretches[..slot])
-
-      strided.wipe_all(edit memory, stretch.combs, stretch.start, stretch.end)
-    }
-  }
-}
-
-// Whether each byte is zero that was before, or is in one of these stretches' combs.
-spec fn is_wiped(before: [u8], after: [u8], stretches: [Stretch]) -> Bool {
-  after.size == before.size and every at, byte in after {
-    byte == 0
-      or (before[at] != 0 and every stretch in stretches { not is_in_any(stretch.combs, at) })
-  }
 }
 
 // Whether the two are the same in all that decides where a request goes.

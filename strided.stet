@@ -1,7 +1,10 @@
-// Copies bytes between a comb's runs and a packed buffer.
+// Works on a comb's bytes, run by run. This file copies them to and from a packed buffer, and
+// wiping.stet zeroes them. The two are one module so that `each_run` can be private, without which
+// the guards in its callers' closures aren't proved.
 
-import ./comb { Comb, Offset, owned_has_index }
-import ./pages { is_blank, page_size }
+part wiping
+
+import ./comb { Comb }
 
 // Fills `packed`, which holds a whole number of runs, from the runs that begin at `first`.
 pub fn gather(memory: [u8], comb: Comb, first: Int, edit packed: [u8]) {
@@ -32,64 +35,6 @@ pub fn scatter(edit memory: [u8], comb: Comb, first: Int, packed: [u8]) {
 
     memory[at..at + size].copy_from(packed[packed_at..packed_at + size])
   })
-}
-
-// Zeroes the comb's bytes, and brings no page into use that was never written.
-pub fn wipe(edit memory: [u8], comb: Comb) {
-  proved require comb.end() <= memory.size
-  claim never panics
-  claim every at, byte in memory {
-    byte == if comb.has(at) { 0 } else { (old memory)[at] }
-  } by {
-    if comb.has(at) { owned_has_index(comb, at) }
-  }
-
-  // Testing every run is slow. So after one that's written, this tests the furthest that's within a
-  // page's length. If that's written too, the pages up to `in_use` need no more care.
-  (run, stride) = (comb.pattern.run, comb.pattern.stride)
-  leap = max(page_size - run, 0) / stride * stride
-  var in_use = 0
-  each_run(comb, 0, comb.pattern.size(), (at, packed_at, size) => {
-    invariant every i in 0..packed_at { memory.get(comb.offset_of(i)) == 0 }
-    invariant is_same_outside(old memory, memory, comb, 0, packed_at)
-
-    if at < in_use {
-      memory[at..at + size].fill(0)
-    } else if size > page_size or not is_blank(memory[at..at + size]) {
-      ahead = min(at + leap, comb.end() - size)
-      if ahead > at and not is_blank(memory[ahead..ahead + size]) { in_use = ahead }
-      pages.zero(edit memory[at..at + size])
-    }
-  })
-}
-
-// Zeroes the bytes of combs that lie from `start` to `end`, and maybe those between them too.
-pub fn wipe_all(edit memory: [u8], combs: [Comb], start: Offset, end: Offset) {
-  proved require start <= end <= memory.size
-  proved require every comb in combs { start <= comb.start and comb.end() <= end }
-  claim never panics
-  claim every at, byte in memory {
-    byte == 0 or ((old memory)[at] != 0 and every comb in combs { not comb.has(at) })
-  }
-
-  if has_more_runs(combs, (end - start) / bytes_per_run) {
-    return pages.zero(edit memory[start..end])
-  }
-
-  for comb in combs { wipe(edit memory, comb) }
-}
-
-// Reading this many bytes in a row takes about as long as going to a run.
-const bytes_per_run = 256
-
-fn has_more_runs(combs: [Comb], limit: Offset) -> Bool {
-  var left: Offset = limit
-  for comb in combs {
-    if comb.pattern.count > left { return true }
-    left -= comb.pattern.count
-  }
-
-  false
 }
 
 // Whether `packed` begins with `size` of the comb's bytes, from the one at index `from` on.
