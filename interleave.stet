@@ -13,7 +13,6 @@ import idmap { Id, IdMap }
 import ./comb { Alignment, Comb, Length, Pattern, max_size }
 import ./counter { next_count }
 import ./layout { Layout }
-import ./shelf { Shelf }
 import ./stretch { Stretch }
 import ./strided
 
@@ -482,27 +481,7 @@ pub fn Region.stretches(self) -> List<StretchReport> {
     report.views > 0 and every i in 0..j { result[i].start + result[i].size <= report.start }
   }
 
-  reports_on(@layout.shelves)
-}
-
-fn reports_on(shelves: [Shelf]) -> List<StretchReport> {
-  claim never panics
-  claim result == layout.stretches_on(shelves).map(report_on)
-
-  var reports = List<StretchReport>()
-  for index, shelf in shelves {
-    spec below = layout.stretches_on(shelves[..index])
-
-    invariant reports == below.map(report_on)
-
-    for slot, stretch in shelf.stretches {
-      invariant reports == (below + shelf.stretches[..slot]).map(report_on)
-
-      reports.push(report_on(stretch))
-    }
-  }
-
-  reports
+  @layout.map_stretches(report_on)
 }
 
 fn report_on(stretch: Stretch) -> StretchReport {

@@ -200,6 +200,26 @@ pub fn Layout.new(size: Offset, shelf_limit: ShelfLimit = 256) -> Layout {
   Layout { size, shelves: [Shelf(0, size)], shelf_limit }
 }
 
+// Returns what `describe` gives for each stretch, from the lowest up.
+pub fn Layout.map_stretches<T: Plain>(self, describe: pure fn(Stretch) -> T) -> List<T> {
+  claim identical(result, @stretches().map(describe))
+
+  var described = List<T>()
+  for index, shelf in @shelves {
+    spec below = stretches_on(@shelves[..index])
+
+    invariant identical(described, below.map(describe))
+
+    for slot, stretch in shelf.stretches {
+      invariant identical(described, (below + shelf.stretches[..slot]).map(describe))
+
+      described.push(describe(stretch))
+    }
+  }
+
+  described
+}
+
 // Gives a pattern the lowest position of the first step that has one for it.
 pub fn Layout.place(edit self, pattern: Pattern, alignment: Alignment) -> Comb? {
   claim @size == old @size
