@@ -2,11 +2,11 @@
 
 part proofs/layout
 
-import ./catalog { Catalog }
 import ./census { Census }
 import ./comb { Alignment, Comb, Offset, Pattern, is_in_any, max_size }
-import ./dead_ends { Attempt, DeadEnds, few_stretches }
+import ./dead_ends { Attempt, few_stretches }
 import ./finder { Wanted }
+import ./hints { Hints }
 import ./lanes { Lanes }
 import ./shelf { Shelf, overhang_of, purpose_of }
 import ./sieve { Sieve }
@@ -19,14 +19,12 @@ pub type Layout {
   pub readonly size: Offset,
   pub readonly shelves: List<Shelf>,
   shelf_limit: ShelfLimit,
-  catalog: Catalog = Catalog(),
-  dead_ends: DeadEnds = DeadEnds(),
+  hints: Hints = Hints {},
   sieve: Sieve = Sieve(),
   census: Census = Census(),
 }
   claim are_tiled(@shelves) and @shelves.first()?.start == 0 and @shelves.last()?.end == @size
-  claim @catalog.is_true_of(@shelves)
-  claim @dead_ends.are_true_of(@shelves)
+  claim @hints.are_true_of(@shelves)
 
 // All of the stretches, from the lowest up.
 pub spec fn Layout.stretches(self) -> [Stretch] {
@@ -272,17 +270,15 @@ fn Layout.join(edit self, wanted: Wanted, leeway: Leeway) -> Comb? {
       not (old self).can_join(Comb { start, pattern }, alignment, leeway)
     }
 
-    untried = @dead_ends.first_untried(attempt, from, @shelves.size - 1)
+    untried = @hints.dead_ends.first_untried(attempt, from, @shelves.size - 1)
     index = @first_with_room(untried, attempt)
     spec before = self
     proof before.passes_shelves(from, untried, index, attempt)
     proof before.has_places_of(index, pattern, alignment, :inside)
     proof before.joins_as(old self)
     if @shelves[index].join(wanted, leeway, edit @sieve) is some((slot, comb)) {
-      @dead_ends.forget(index)
-
       // A stretch that has grown may have more unused bytes than before.
-      if leeway is not :inside { @catalog.raise(@shelves, index, slot) }
+      @hints.shelf_changed(@shelves, index, gained: if leeway is :inside { none } else { slot })
       proof before.follows_join(self, index, wanted, leeway, comb)
       return comb
     }
@@ -291,7 +287,7 @@ fn Layout.join(edit self, wanted: Wanted, leeway: Leeway) -> Comb? {
     from = index + 1
     patience = max(patience - @shelves[index].unfilled.size, 0)
     if from < @shelves.size {
-      @dead_ends.record(attempt, untried, from, is_long: patience == 0)
+      @hints.dead_ends.record(attempt, untried, from, is_long: patience == 0)
     }
   }
 
@@ -302,13 +298,14 @@ fn Layout.join(edit self, wanted: Wanted, leeway: Leeway) -> Comb? {
 fn Layout.first_with_room(edit self, from: Size, attempt: Attempt) -> Size {
   proved require from < @shelves.size
   claim never panics
-  claim identical(self, Layout { ..old self, catalog: @catalog }) and from <= result < @shelves.size
+  claim identical(self, Layout { ..old self, hints: @hints }) and from <= result < @shelves.size
+  claim identical(@hints.dead_ends, old @hints.dead_ends)
   claim every index in from..result { lacks_room(@shelves[index], attempt) }
 
   Attempt { pattern, leeway, .. } = attempt
-  roomy = @catalog.first_with_room(@shelves, from, purpose_of(leeway), pattern.size())
+  roomy = @hints.catalog.first_with_room(@shelves, from, purpose_of(leeway), pattern.size())
   if leeway is :inside { return roomy }
-  @catalog.first_with_room(@shelves, roomy, overhang_of(pattern), pattern.span())
+  @hints.catalog.first_with_room(@shelves, roomy, overhang_of(pattern), pattern.span())
 }
 
 // Uses the lowest hole between stretches that holds the pattern's span.
@@ -319,24 +316,19 @@ fn Layout.open_stretch(edit self, pattern: Pattern, alignment: Alignment) -> Com
       and is_added(old self, self, comb)
       and is_opened_lowest(old self, self, comb, alignment)
   } else {
-    identical(self, Layout { ..old self, catalog: @catalog })
+    identical(self, Layout { ..old self, hints: @hints })
+      and identical(@hints.dead_ends, old @hints.dead_ends)
       and not (old self).has_hole(pattern, alignment)
   }
 
-  index = @catalog.first_with_room(@shelves, 0, :open(alignment), pattern.span())
+  index = @hints.catalog.first_with_room(@shelves, 0, :open(alignment), pattern.span())
   spec before = self
   proof before.opens_on(index, pattern, alignment)
   (slot, comb) = try @shelves[index].open(pattern, alignment)
-  @catalog.raise(@shelves, index, slot + 1)
-  @dead_ends.forget(index)
+  @hints.shelf_changed(@shelves, index, gained: slot + 1)
   proof before.follows_open(self, index, slot, comb, alignment)
   if @shelves[index].stretches.size >= @shelf_limit {
-    spec whole = @shelves
-    upper = @shelves[index].split()
-    @shelves.insert(index + 1, upper)
-    @catalog.insert(index + 1)
-    @dead_ends.insert(index + 1)
-    proof split_moves_nothing(whole, @shelves, index)
+    split_shelf(edit @shelves, edit @hints, index)
   }
 
   comb
@@ -358,23 +350,13 @@ pub fn Layout.remove(edit self, comb: Comb) {
   index = @shelf_of(comb)
   spec before = self
   slot = @shelves[index].remove(comb)
-  @catalog.raise(@shelves, index, slot)
-  @dead_ends.forget(index)
+  @hints.shelf_changed(@shelves, index, gained: slot)
   proof before.follows_remove(@shelves, index, comb)
   if index == 0 or slot > 0 { return }
 
   // The shelf's first stretch has closed, which lets the one before it grow further.
-  spec removed = @shelves
-  @shelves[index - 1].take_first_hole(edit @shelves[index])
-  @catalog.raise(@shelves, index - 1, @shelves[index - 1].stretches.size)
-  @dead_ends.forget(index - 1)
-  proof hold_the_same(removed, @shelves)
-  if @shelves[index].stretches.is_empty() {
-    proof empty_shelf_adds_nothing(@shelves, index)
-    _ = @shelves.remove(index)
-    @catalog.remove(index)
-    @dead_ends.remove(index)
-  }
+  hand_hole_down(edit @shelves, edit @hints, index)
+  if @shelves[index].stretches.is_empty() { drop_shelf(edit @shelves, edit @hints, index) }
 }
 
 // Swaps a comb that's in place for one with another count. Returns false if there's no room.
@@ -394,8 +376,7 @@ pub fn Layout.resize(edit self, comb: Comb, resized: Comb) -> Bool {
   spec before = self
   proof before.resizes_on(index, comb, resized)
   slot = @shelves[index].resize(comb, resized) else return false
-  @catalog.raise(@shelves, index, slot)
-  @dead_ends.forget(index)
+  @hints.shelf_changed(@shelves, index, gained: slot)
   proof before.follows_swap(self, index, comb, resized)
   proof before.holds_swapped(self, index, comb, resized)
   true
@@ -410,4 +391,47 @@ inline fn Layout.shelf_of(self, comb: Comb) -> Size {
   index = @shelves.partition_point(shelf => shelf.end <= comb.start)
   proof @is_held_on(index, comb)
   index
+}
+
+// The next three rearrange the shelves, and leave the stretches as they are. They aren't methods,
+// since the shelves may not be tiled in between.
+
+// Moves the upper half of a shelf's stretches to a new shelf after it.
+fn split_shelf(edit shelves: List<Shelf>, edit hints: Hints, index: Size) {
+  proved require index < shelves.size, shelves[index].stretches.size >= 2
+  proved require are_tiled(shelves), hints.are_true_of(shelves)
+  claim never panics
+  claim are_tiled(shelves) and hints.are_true_of(shelves) and is_rearranged(old shelves, shelves)
+
+  upper = shelves[index].split()
+  shelves.insert(index + 1, upper)
+  hints.shelf_came(index + 1)
+  proof split_moves_nothing(old shelves, shelves, index)
+}
+
+// Gives the hole before a shelf's first stretch to the shelf below it.
+fn hand_hole_down(edit shelves: List<Shelf>, edit hints: Hints, index: Size) {
+  proved require 0 < index < shelves.size, are_tiled_but_for(shelves, index)
+  proved require hints.are_true_of(shelves)
+  claim never panics
+  claim hints.are_true_of(shelves) and is_rearranged(old shelves, shelves)
+  claim shelves.size == (old shelves).size and are_tiled_but_for(shelves, index)
+  claim shelves[index].start == (shelves[index].stretches.first()?.start else shelves[index].end)
+
+  shelves[index - 1].take_first_hole(edit shelves[index])
+  hints.shelf_changed(shelves, index - 1, gained: shelves[index - 1].stretches.size)
+  proof hold_the_same(old shelves, shelves)
+}
+
+// Drops a shelf that has no stretch and no hole left.
+fn drop_shelf(edit shelves: List<Shelf>, edit hints: Hints, index: Size) {
+  proved require 0 < index < shelves.size, are_tiled_but_for(shelves, index)
+  proved require shelves[index].stretches.is_empty(), shelves[index].start == shelves[index].end
+  proved require hints.are_true_of(shelves)
+  claim never panics
+  claim are_tiled(shelves) and hints.are_true_of(shelves) and is_rearranged(old shelves, shelves)
+
+  proof empty_shelf_adds_nothing(shelves, index)
+  _ = shelves.remove(index)
+  hints.shelf_went(index)
 }

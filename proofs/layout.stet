@@ -27,6 +27,21 @@ spec fn are_tiled(shelves: [Shelf]) -> Bool {
   }
 }
 
+// The same, except that the shelf at this index needn't start with a stretch.
+spec fn are_tiled_but_for(shelves: [Shelf], index: Int) -> Bool {
+  every i in 1..shelves.size {
+    shelves[i - 1].end == shelves[i].start
+      and (i == index or shelves[i].stretches.first()?.start == shelves[i].start)
+  }
+}
+
+// Whether two rows of shelves have the same stretches, and the same two ends.
+spec fn is_rearranged(before: [Shelf], after: [Shelf]) -> Bool {
+  identical(stretches_on(after), stretches_on(before))
+    and after.first()?.start == before.first()?.start
+    and after.last()?.end == before.last()?.end
+}
+
 pub spec fn stretches_on(shelves: [Shelf]) -> [Stretch] {
   opaque
 
@@ -206,7 +221,7 @@ proof fn Layout.passes_shelves(self, from: Int, untried: Int, to: Int, attempt: 
   spec pattern = attempt.pattern
 
   require 0 <= from <= to < @shelves.size, untried >= 0
-  require every i in from..untried { @dead_ends.has(attempt, i) }
+  require every i in from..untried { @hints.dead_ends.has(attempt, i) }
   require every i in untried..to { lacks_room(@shelves[i], attempt) }
   decreases to - from
 
