@@ -1,7 +1,7 @@
 // Which lanes a comb blocks, and for how long. Unlike the sieve's shadows, bars are worked out one
 // at a time, and for any stride.
 
-import ./comb { Comb, Length, Pattern, Strides, max_size }
+import ./comb { Comb, Length, Pattern, max_size }
 
 pub type Position = Int where -8 * max_size <= it <= 8 * max_size
 
@@ -11,7 +11,7 @@ pub data Bar { from: Position, until: Position, edge: Position, width: Position,
   where width >= 1 and until <= 2 * max_size
 
 // Returns the positions at which the comb blocks the pattern, if both last for the least common
-// multiple of their strides. This is the rule that `shadows` follows.
+// multiple of their strides.
 pub inline fn Bar.of(pattern: Pattern, other: Comb) -> Bar? {
   claim never panics
   claim if result is some(bar) {
@@ -22,30 +22,15 @@ pub inline fn Bar.of(pattern: Pattern, other: Comb) -> Bar? {
 
   // A single run has no stride of its own, so it takes the pattern's.
   theirs = if other.pattern.count == 1 { pattern.stride } else { other.pattern.stride }
-  var period = pattern.stride, slack = 0
-  if theirs != pattern.stride {
-    period = pattern.stride.gcd(theirs)
-    (my_runs, their_runs) = (theirs / period, pattern.stride / period)
-    if pattern.count < my_runs or other.pattern.count < their_runs { return none }
-    slack = (my_runs - 1) * pattern.stride + period - theirs
-  }
-
-  spec strides = Strides { mine: pattern.stride, theirs, divisor: period }
-  bar = Bar {
-    from: other.start + slack - pattern.span() + 1,
-    until: other.end() - slack,
+  period = if theirs == pattern.stride { theirs } else { pattern.stride.gcd(theirs) }
+  (from, until) = try pattern.blocked_in_step(other, theirs, period)
+  Bar {
+    from,
+    until,
     edge: other.start - pattern.run + 1,
     width: pattern.run + other.pattern.run - 1,
     period,
   }
-
-  prove every at: Int {
-    if bar.has(at) { pattern.meets(at, other) }
-  } by {
-    pattern.meets_in_step(at, other, strides)
-  }
-
-  bar
 }
 
 // Whether it blocks every lane.

@@ -100,6 +100,50 @@ pub inline fn Comb.is_out_of_step(self, other: Comb, divisor: Length) -> Bool {
   other.pattern.run <= gap <= divisor - @pattern.run
 }
 
+// Returns the range of positions in which the pattern meets the comb wherever the two are in step,
+// which is where their remainders by `divisor`, their strides' greatest, are close. It's none
+// unless both last for the strides' least common multiple. A single run can be given any stride.
+//
+// They have to overlap by more than a slack, since only from there up is every multiple of the
+// divisor a sum of multiples of the strides. `Probe.cast` has this rule in vector form.
+pub inline fn Pattern.blocked_in_step(
+  self,
+  other: Comb,
+  their_stride: Length,
+  divisor: Length,
+) -> (Int, Int)? {
+  spec strides = Strides { mine: @stride, theirs: their_stride, divisor }
+
+  proved require strides.is_valid()
+  proved require other.pattern.count == 1 or their_stride == other.pattern.stride
+  claim never panics
+  claim if result is some((from, until)) {
+    -max_size <= from <= 2 * max_size and -max_size <= until <= other.end()
+  }
+
+  claim if result is some((from, until)) {
+    every at in from..until {
+      if @is_in_step(at, other, divisor) { @meets(at, other) }
+    }
+  }
+
+  var slack = 0
+  if their_stride != @stride {
+    (my_runs, their_runs) = (their_stride / divisor, @stride / divisor)
+    if @count < my_runs or other.pattern.count < their_runs { return none }
+    slack = (my_runs - 1) * @stride + divisor - their_stride
+  }
+
+  (from, until) = (other.start + slack - @span() + 1, other.end() - slack)
+  prove every at in from..until {
+    if @is_in_step(at, other, divisor) { @meets(at, other) }
+  } by {
+    @meets_in_step(at, other, strides)
+  }
+
+  (from, until)
+}
+
 // Two runs that share a byte, each by its index in its own comb.
 pub data Collision { mine: Int, theirs: Int }
 

@@ -2,7 +2,7 @@
 
 part proofs/distant
 
-import ./comb { Comb, Length, Pattern, Strides, max_size }
+import ./comb { Comb, Length, Pattern, max_size }
 import ./lanes { Lanes, Period, max_period }
 
 // Returns a range of positions in which the comb blocks every lane that it ever meets, if that's
@@ -37,20 +37,7 @@ pub fn blocked_range(lanes: Lanes, other: Comb, divisor: Period) -> (Int, Int)? 
     return if width >= theirs.stride { (other.start - mine.run + 1, other.end()) } else { none }
   }
 
-  // This is the rule that `shadows` follows, for any length of slack.
-  if width <= divisor {
-    (my_runs, their_runs) = (theirs.stride / divisor, lanes.stride / divisor)
-    if mine.count < my_runs or theirs.count < their_runs { return none }
-    slack = (theirs.stride - divisor) * (their_runs - 1)
-    spec strides = Strides { mine: mine.stride, theirs: theirs.stride, divisor }
-    prove every at in other.start - mine.span() + 1 + slack..other.end() - slack {
-      if mine.is_in_step(at, other, divisor) { mine.meets(at, other) }
-    } by {
-      mine.meets_in_step(at, other, strides)
-    }
-
-    return (other.start - mine.span() + 1 + slack, other.end() - slack)
-  }
+  if width <= divisor { return mine.blocked_in_step(other, theirs.stride, divisor) }
 
   // The runs are wider than the divisor, so they meet in every lane, and well within a period. The
   // pattern has to overlap enough of the comb's runs for that, wherever it starts.
