@@ -18,7 +18,5 @@ None.
 
 ## Other rules
 - A stretch grows only when a view's last byte is past its end. It doesn't grow for a view whose reach alone passes the end, or when the stretch that had cut it short closes.
-- An alignment is any positive number, and applies to the first run alone. It's counted from the region's start, and says nothing about the machine's addresses.
-- The stride has to be at least the run length, even for a single run. A plain array is one run, with its length as the stride.
-- Full stretches don't slow a request down, and nor do holes that can't take it, but for the two cases that README.md lists. Any other slow case has to be listed there too.
+- Every slow case has to be listed in README.md.
 - Channels of one stride and many lengths are quick to place at any stride and alignment, and small requests take about as long in a stretch of any length.
