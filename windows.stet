@@ -126,7 +126,6 @@ fn Window.new(frame: Frame, end: Offset, combs: [Comb]) -> Window {
 
   var window = Window { start, end, columns: Columns(start, []), pieces: [] }
   for done, comb in combs {
-    invariant window.start == start and window.end == end and window.pieces is not none
     invariant window.shows(combs[..done])
 
     window.insert_pieces(comb)

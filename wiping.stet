@@ -61,7 +61,6 @@ pub fn wipe_layout(edit memory: [u8], layout: Layout) {
   claim never panics
   claim is_wiped(old memory, memory, layout.stretches())
 
-  prove every stretch in layout.stretches() { stretch.end <= memory.size }
   for index, shelf in layout.shelves {
     spec below = stretches_on(layout.shelves[..index])
 

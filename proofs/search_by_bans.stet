@@ -191,21 +191,6 @@ proof fn runs_repeat(
   by_mine.is_true_alone(candidate, other)
 }
 
-// A multiple of the period, or an earlier limit, only leaves repeats out.
-proof fn fewer_repeats(
-  goal: Goal,
-  at: Int,
-  period: Spacing,
-  until: Int,
-  multiple: Spacing,
-  sooner: Int,
-) {
-  claim if stays_blocked(goal, at, period, until)
-      and (sooner <= at or (multiple % period == 0 and sooner <= until)) {
-    stays_blocked(goal, at, multiple, sooner)
-  }
-}
-
 // What an inner streak and its next ban rule out repeats by the period that they have in common.
 proof fn InnerStreak.takes_in(self, before: InnerStreak, now: Offset, bans: Bans) {
   spec lasting = bans.lasting
@@ -224,8 +209,6 @@ proof fn InnerStreak.takes_in(self, before: InnerStreak, now: Offset, bans: Bans
         stays_blocked(goal, at, @period, @until)
       }
     }
-  } by {
-    fewer_repeats(goal, at, before.period, before.until, @period, @until)
   }
 }
 
